@@ -1,0 +1,52 @@
+// One line of an ingredient list, once it has been read. It either has a weight or is flagged. A
+// flagged line has no weight at all, so there's no zero for other code to add up by mistake.
+import ./pantry { Food, Part }
+import ./units { Amount, Weight }
+
+pub table Problem   | explanation: Str {
+  unknown_food      | "This ingredient isn't in the pantry."
+  no_amount         | "It has no amount that can be weighed."
+  unclear_amount    | "Its amounts disagree, or can't be read."
+  unsuitable_amount | "There's no telling what that much of it weighs."
+}
+
+// Whatever could be made out of a line that couldn't be converted. `name` is its words without the
+// amount, so it's the same in a batch of any size.
+pub data Flag { problem: Problem, name: Text, food: Food? = none, amount: Amount? = none }
+
+pub type Reading = weighed(food: Food, weight: Weight) | flagged(Flag)
+
+pub data Line { text: Text, reading: Reading }
+
+// This is the only way that a line gets its weight.
+pub fn convert(name: Str, food: Food?, amount: Amount?) -> Reading {
+  claim match result {
+    :weighed(found, weight) =>
+      food == found and amount is some(given) and units.weigh(given, found) == weight
+    :flagged(flag) => flag.food == food and flag.amount == amount
+  }
+
+  claim if food is some(known) and amount is some(given) and units.weigh(given, known) is not none {
+    result is :weighed(_, _)
+  }
+
+  // A line only weighs nothing if its amount is zero.
+  claim if result is :weighed(_, 0) { amount?.quantity == 0 }
+
+  flag = Flag { problem: :unknown_food, name, food, amount }
+  known = food else return :flagged(flag)
+  given = amount else return :flagged(Flag { ..flag, problem: :no_amount })
+  weight =
+    units.weigh(given, known) else return :flagged(Flag { ..flag, problem: :unsuitable_amount })
+  :weighed(known, weight)
+}
+
+pub fn Line.is_flagged(self) -> Bool { @reading is :flagged(_) }
+
+// Whether the line could hold some of this part that hasn't been counted. A drizzle of oil can't
+// hide any sugar, but a food that isn't known could be anything, even flour.
+pub fn Line.may_hide(self, part: Part) -> Bool {
+  :flagged(flag) = @reading else return false
+  food = flag.food else return true
+  food.percent(part) > 0
+}
