@@ -1,11 +1,4 @@
-import ./lines { convert }
-import ./units { Amount }
-
-fn grams(count: Int, food: Food) -> Line {
-  Line { text: "", reading: convert("", food, Amount { quantity: count * units.one, unit: :gram }) }
-}
-
-fn some_of(food: Food?) -> Line { Line { text: "", reading: convert("", food, none) } }
+import ./kitchen { grams, some_of }
 
 fn labels(list: [Line]) -> List<Text> {
   Measure.all.map(measure => ratio(list, measure.part).label())

@@ -1,0 +1,22 @@
+// Builds lines and recipes for the rules' tests, without going through the reader.
+import ./lines { Line, convert }
+import ./pantry { Food }
+import ./recipes { Recipe }
+import ./units { Amount }
+
+pub fn grams(count: Int, food: Food?, name: Str = "") -> Line {
+  Line {
+    text: name,
+    reading: convert(name, food, Amount { quantity: count * units.one, unit: :gram }),
+  }
+}
+
+pub fn some_of(food: Food?) -> Line {
+  name = food?.label else "mystery"
+  Line { text: "some {name}", reading: convert(name, food, none) }
+}
+
+// With 100 g of flour, each gram of anything else is one point.
+pub fn loaf(id: Str, rest: List<Line>, flour: Int = 100) -> Recipe {
+  Recipe.of(id, id, "", [grams(flour, :white_flour)] + rest) else panic("It has flour.")
+}
