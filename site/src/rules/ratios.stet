@@ -36,16 +36,19 @@ pub fn known_total(lines: [Line], tally: Tally) -> Int {
   lines.sum(line => known_share(line, tally))
 }
 
+// Grams for each 100 g of flour.
+pub type Points = Int where it >= 0
+
 // `amount` as a percentage of `flour`, to the nearest whole number.
-pub fn percent(amount: Int, flour: Int) -> Int {
+pub fn percent(amount: Int, flour: Int) -> Points {
   require amount >= 0 and flour > 0
   claim (2 * result - 1) * flour <= 200 * amount < (2 * result + 1) * flour
 
   Int((200 * i128(amount) + flour) / (2 * i128(flour)))
 }
 
-// Grams for each 100 g of flour. It's `unknown` if even the flour is in doubt.
-pub type Ratio = exactly(Int) | at_least(Int) | unknown
+// A ratio is `unknown` if even the flour is in doubt.
+pub type Ratio = exactly(Points) | at_least(Points) | unknown
 
 pub fn ratio(lines: [Line], part: Part) -> Ratio {
   // A flagged line is never taken for zero.

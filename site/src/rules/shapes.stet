@@ -1,7 +1,7 @@
 // A recipe with its size taken away, and the test of whether two are really the same.
 import ./lines { Line }
 import ./pantry { Kind }
-import ./ratios { Measure, Tally, known_total, percent }
+import ./ratios { Measure, Points, Tally, known_total, percent }
 import ./units { Dimension }
 
 // Cooks round when they change a recipe's size or its units, so this many points of sugar, fat or
@@ -18,9 +18,10 @@ pub const main_kinds: List<Kind> = Kind.all.filter(kind => kind != :seasoning)
 pub data Gap { name: Text, dimension: Dimension? = none, share: i128? = none }
 
 // Every number is a percentage of the flour, and `kinds` has one for each of `main_kinds`.
-pub data Shape { sugar: Int, fat: Int, water: Int, kinds: List<Int>, gaps: List<Gap> }
+pub data Shape { sugar: Points, fat: Points, water: Points, kinds: List<Points>, gaps: List<Gap> }
+  where kinds.size == main_kinds.size
 
-pub fn Shape.points(self, measure: Measure) -> Int {
+pub fn Shape.points(self, measure: Measure) -> Points {
   match measure {
     :sugar => @sugar
     :fat => @fat
@@ -39,15 +40,23 @@ pub fn shape_of(lines: [Line]) -> Shape? {
     fat: share_of(lines, :part(:fat), flour),
     water: share_of(lines, :part(:water), flour),
     kinds: main_kinds.map(kind => share_of(lines, :kind(kind), flour)),
-    gaps: lines.filter_map(line => gap_of(line, flour)),
+    gaps: gaps_of(lines, flour),
   }
 }
 
-pub fn share_of(lines: [Line], tally: Tally, flour: Int) -> Int {
+pub fn share_of(lines: [Line], tally: Tally, flour: Int) -> Points {
   require flour > 0
 
   percent(known_total(lines, tally), flour)
 }
+
+pub fn gaps_of(lines: [Line], flour: Int) -> List<Gap> {
+  require flour > 0
+
+  present(lines.map(line => gap_of(line, flour)))
+}
+
+fn present(gaps: [Gap?]) -> List<Gap> { gaps.filter_map(gap => gap) }
 
 pub fn gap_of(line: Line, flour: Int) -> Gap? {
   require flour > 0
@@ -62,6 +71,7 @@ pub fn gap_of(line: Line, flour: Int) -> Gap? {
 }
 
 pub fn are_same(a: Shape, b: Shape) -> Bool {
+  claim never panics
   claim if a == b { result }
   claim if result {
     every measure: Measure { -4 <= a.points(measure) - b.points(measure) <= 4 }
@@ -77,7 +87,7 @@ pub fn are_same(a: Shape, b: Shape) -> Bool {
     and have_same_gaps(a.gaps, b.gaps)
 }
 
-fn have_same_kinds(a: [Int], b: [Int]) -> Bool {
+fn have_same_kinds(a: [Points], b: [Points]) -> Bool {
   for at, share in a {
     if (share == 0) != (b[at] == 0) or (share - b[at]).abs() > kind_tolerance { return false }
   }
