@@ -1,0 +1,155 @@
+// Splits a line into words and numbers, however a cook has written them.
+import text_search
+import ../rules/units { Quantity, one }
+
+// Words are in lower case and singular. A pause is a comma, a bracket or the like, and a number is
+// `unreadable` if it can't be held exactly, as with 1/0 or 1/7.
+pub type Token = word(Text) | number(Quantity) | unreadable | pause
+
+const respellings: List<(Text, Text)> = [
+  ("½", " 1/2 "),
+  ("⅓", " 1/3 "),
+  ("⅔", " 2/3 "),
+  ("¼", " 1/4 "),
+  ("¾", " 3/4 "),
+  ("⅛", " 1/8 "),
+  ("⅜", " 3/8 "),
+  ("⅝", " 5/8 "),
+  ("⅞", " 7/8 "),
+  ("\u{2044}", "/"),
+  ("–", "-"),
+  ("—", "-"),
+  ("’", ""),
+  ("'", ""),
+  ("\u{a0}", " "),
+  ("\u{2009}", " "),
+  ("+", " plus "),
+  ("&", " and "),
+]
+
+const openings: List<(Text, Text)> = [
+  ("half a ", "1/2 "), ("half an ", "1/2 "), ("a half ", "1/2 "), ("half ", "1/2 "), ("a ", "1 "),
+  ("an ", "1 "), ("one ", "1 "), ("two ", "2 "), ("three ", "3 "), ("four ", "4 "), ("five ", "5 "),
+  ("six ", "6 "), ("seven ", "7 "), ("eight ", "8 "), ("nine ", "9 "), ("ten ", "10 "),
+  ("twelve ", "12 "), ("pinch ", "1 pinch "), ("dash ", "1 dash "),
+]
+
+const pauses = ascii_set(",;:/()[]")
+
+pub fn tokens_of(line: Str) -> List<Token> {
+  joined = join_ranges(join_fractions(scan(respell(line))))
+  joined.filter(token => token != :word("-"))
+}
+
+pub fn words_of(line: Str) -> List<Text> { tokens_of(line).filter_map(token => token.as_word()) }
+
+pub fn Token.as_word(self) -> Text? {
+  if self is :word(word) { word } else { none }
+}
+
+fn respell(line: Str) -> Text {
+  var text: Text = line
+  for (from, to) in respellings { text = text.replace(from, to) }
+
+  plain = text_search.fold(text.trim()).replace(" and a half ", " 1/2 ")
+  for (from, to) in openings {
+    if plain.strip_prefix(from) is some(rest) { return "{to}{rest}" }
+  }
+
+  plain
+}
+
+fn scan(text: Str) -> List<Token> {
+  var tokens = List<Token>(), at = 0
+  while at < text.size {
+    start = at
+    at += 1
+    if is_digit_at(text, start) or (text[start] == '.' and is_digit_at(text, at)) {
+      while is_in_numeral(text, at) { at += 1 }
+
+      // The number in "2% milk" isn't an amount.
+      if text.get(at) != '%' { tokens.push(number_token(text[start..at])) }
+    } else if is_letter(text[start]) {
+      while at < text.size and is_letter(text[at]) { at += 1 }
+      tokens.push(:word(singular(text[start..at])))
+    } else if text[start] == '-' {
+      tokens.push(:word("-"))
+    } else if pauses.has(text[start]) {
+      tokens.push(:pause)
+    }
+  }
+
+  tokens
+}
+
+fn is_letter(byte: u8) -> Bool { byte is 'a'..='z' or byte >= 128 }
+
+fn is_digit_at(text: Str, at: Int) -> Bool { at < text.size and text[at].is_digit() }
+
+fn is_in_numeral(text: Str, at: Int) -> Bool {
+  is_digit_at(text, at) or (is_digit_at(text, at + 1) and text[at] is '.' | ',' | '/')
+}
+
+// This needn't give real words, since the pantry's own names go through it too.
+fn singular(word: Str) -> Text {
+  if word.strip_suffix("ies") is some(stem) { return "{stem}y" }
+  if word.ends_with("ches") or word.ends_with("shes") { return word.trim_suffix("es") }
+  if word.size > 2 { word.trim_suffix("s") } else { word }
+}
+
+fn number_token(numeral: Str) -> Token {
+  if read_numeral(numeral) is some(quantity) { :number(quantity) } else { :unreadable }
+}
+
+// Reads 2, 3/4, 1.5, 1,5 or 1,000.
+fn read_numeral(numeral: Str) -> Quantity? {
+  if numeral.size > 12 { return none }
+  if numeral.cut('/') is (top, some(bottom)) { return fraction(top, try bottom.to_int()) }
+  if numeral.cut(',') is (thousands, some(rest)) and rest.size == 3 and thousands != "0" {
+    return fraction("{thousands}{rest}", 1)
+  }
+
+  (whole, rest) = numeral.cut_in(ascii_set(".,"))
+  decimals = rest else ""
+  fraction("{whole}{decimals}", Int(10).pow(decimals.size))
+}
+
+fn fraction(top: Str, bottom: Int) -> Quantity? {
+  scaled = one * (try top.to_int())
+  if bottom == 0 or scaled % bottom != 0 { return none }
+  Quantity.of(scaled / bottom)
+}
+
+// "1 1/2", "1-1/2" and "1 and 1/2" are each one number.
+fn join_fractions(tokens: [Token]) -> List<Token> {
+  join_numbers(tokens, ["", "-", "and"], (whole, part) => {
+    if whole % one == 0 and part < one { Quantity.of(whole + part) } else { none }
+  })
+}
+
+// "2-3", "2 to 3" and "2 or 3" are read as their middle.
+fn join_ranges(tokens: [Token]) -> List<Token> {
+  join_numbers(tokens, ["-", "to", "or"], (low, high) => {
+    if low < high and (low + high) % 2 == 0 { Quantity.of((low + high) / 2) } else { none }
+  })
+}
+
+// Joins two numbers that have one of the `links` between them, where "" stands for no word at all.
+fn join_numbers(tokens: [Token], links: [Str], join: fn(Int, Int) -> Quantity?) -> List<Token> {
+  var joined = List<Token>()
+  for token in tokens {
+    link = joined.last()?.as_word() else ""
+    first_at = joined.size - if link == "" { 1 } else { 2 }
+    if token is :number(second)
+        and links.has(link)
+        and joined.get(first_at) is some(:number(first))
+        and join(first, second) is some(both) {
+      joined.truncate(first_at)
+      joined.push(:number(both))
+    } else {
+      joined.push(token)
+    }
+  }
+
+  joined
+}
