@@ -27,6 +27,12 @@ const respellings: List<(Text, Text)> = [
   ("&", " and "),
 ]
 
+// Each of these has to end up as one token.
+const phrases: List<(Text, Text)> = [
+  (" and a half ", " 1/2 "), ("extra-large", "xl"), ("extra large", "xl"), ("fluid ounce", "floz"),
+  ("fl. oz", "floz"), ("fl oz", "floz"),
+]
+
 const openings: List<(Text, Text)> = [
   ("half a ", "1/2 "), ("half an ", "1/2 "), ("a half ", "1/2 "), ("half ", "1/2 "), ("a ", "1 "),
   ("an ", "1 "), ("one ", "1 "), ("two ", "2 "), ("three ", "3 "), ("four ", "4 "), ("five ", "5 "),
@@ -48,15 +54,18 @@ pub fn Token.as_word(self) -> Text? {
 }
 
 fn respell(line: Str) -> Text {
-  var text: Text = line
-  for (from, to) in respellings { text = text.replace(from, to) }
-
-  plain = text_search.fold(text.trim()).replace(" and a half ", " 1/2 ")
+  plain = replace_each(text_search.fold(replace_each(line, respellings).trim()), phrases)
   for (from, to) in openings {
     if plain.strip_prefix(from) is some(rest) { return "{to}{rest}" }
   }
 
   plain
+}
+
+fn replace_each(text: Str, changes: [(Text, Text)]) -> Text {
+  var changed: Text = text
+  for (from, to) in changes { changed = changed.replace(from, to) }
+  changed
 }
 
 fn scan(text: Str) -> List<Token> {
@@ -91,10 +100,10 @@ fn is_in_numeral(text: Str, at: Int) -> Bool {
 }
 
 // This needn't give real words, since the pantry's own names go through it too.
-fn singular(word: Str) -> Text {
+pub fn singular(word: Str) -> Text {
   if word.strip_suffix("ies") is some(stem) { return "{stem}y" }
   if word.ends_with("ches") or word.ends_with("shes") { return word.trim_suffix("es") }
-  if word.size > 2 { word.trim_suffix("s") } else { word }
+  if word.size > 2 and word != "plus" { word.trim_suffix("s") } else { word }
 }
 
 fn number_token(numeral: Str) -> Token {

@@ -1,0 +1,79 @@
+fn summary(row: Str) -> Text {
+  line = read_line(row) else return "skipped"
+  match line.reading {
+    :weighed(food, weight) => "{units.in_grams(weight).to_fixed(0)} g {food.label}"
+    :flagged(flag) => flag.problem.name
+  }
+}
+
+test "lines are read as cooks write them" {
+  (row, expected) = each(
+    ("2 cups all-purpose flour", "250 g white flour"),
+    ("▢ 1½ c. (190g) Plain Flour, spooned & leveled", "190 g white flour"),
+    ("Flour: 250 g", "250 g white flour"),
+    ("140g/5oz caster sugar", "140 g white sugar"),
+    ("3. 1 cup sugar, brown", "213 g brown sugar"),
+    ("1/2 cup plus 2 tbsp sugar", "125 g white sugar"),
+    ("2 sticks unsalted butter, plus extra for greasing", "227 g butter"),
+    ("1 cup melted butter (or 3/4 cup oil)", "227 g butter"),
+    ("1/2 cup peanut butter", "129 g peanut butter"),
+    ("- 3 very ripe, large bananas, mashed with a fork", "402 g banana"),
+    ("2-3 bananas", "295 g banana"),
+    ("4 bananas (about 2 cups mashed)", "450 g banana"),
+    ("two eggs, at room temperature", "100 g egg"),
+    ("an extra-large egg", "56 g egg"),
+    ("3 egg yolks", "51 g egg yolk"),
+    ("4 fl. oz. 2% milk", "122 g milk"),
+    ("0 g sugar", "0 g white sugar"),
+    ("a handful of walnuts = 30 g walnuts", "30 g walnuts"),
+  )
+  expect summary(row) == expected
+}
+
+test "a food isn't mistaken for one that's named in it" {
+  row = each(
+    "1 cup apple butter",
+    "1 cup banana chips",
+    "1 cup chocolate milk",
+    "1/2 cup maple syrup (sugar-free)",
+    "1 cup milk, powdered",
+    "1/2 cup butter or oil",
+    "1 cup flour, honey to taste",
+    "2 cups flour, 1 cup sugar",
+    "100 g 砂糖",
+  )
+  expect summary(row) == "unknown_food"
+}
+
+test "an amount that's in doubt is flagged" {
+  (row, expected) = each(
+    ("a drizzle of honey", "no_amount"),
+    ("honey, to taste", "no_amount"),
+    ("a few bananas", "no_amount"),
+    ("1 heaped cup sugar", "no_amount"),
+    ("Honey:", "no_amount"),
+    ("1 can pumpkin", "unsuitable_amount"),
+    ("6 dates", "unsuitable_amount"),
+    ("5000 kg sugar", "unsuitable_amount"),
+    ("1/0 cup sugar", "unclear_amount"),
+    ("3 cups (190 g) flour", "unclear_amount"),
+    ("1/2 cup sugar and 1/2 cup for the top", "unclear_amount"),
+    ("2 large eggs and 2 yolks", "unclear_amount"),
+  )
+  expect summary(row) == expected
+}
+
+test "only blank lines and headings are skipped" {
+  list = read_list("Ingredients\r\n\r\nFor the batter:\r\n 1 egg \r\nMix well\r\n1 cup of this:")
+  expect list.map(line => line.text) == ["1 egg", "Mix well", "1 cup of this:"]
+  expect list.map(line => line.is_flagged()) == [false, true, true]
+}
+
+const pieces: List<Text> = [
+  "1", "0", "999999", "1/2", "½", "cup", "kg", "pinch", "plus", "or", "-", "(", ",", "=", ":",
+  "egg", "flour", "large", "é",
+]
+
+test "any jumble can be read" (picks: List<u8>, noise: Text) {
+  _ = read_list(picks.map(pick => pieces[Int(pick) % pieces.size]).join(" ") + "\n" + noise)
+}

@@ -1,0 +1,142 @@
+// The words that the reader knows. A name has to match as a whole, so that "apple butter" is
+// flagged and isn't quietly counted as butter.
+import ../rules/pantry { Food }
+import ../rules/units { Unit }
+import ./tokens { singular, words_of }
+
+// A food also goes by its label.
+table other_names(food: Food) -> Str {
+  :white_flour       => "flour, all-purpose flour, ap flour, bread flour, cake flour, wheat flour"
+  :self_rising_flour => "self-raising flour"
+  :gluten_free_flour => "gluten-free flour blend, gluten-free all-purpose flour"
+  :almond_flour      => "almond meal, ground almonds"
+  :whole_wheat_flour => "wholemeal flour, wholewheat flour, white whole wheat flour"
+  :spelt_flour       => "whole spelt flour"
+  :cornmeal          => "polenta"
+  :oats              => "rolled oats, quick oats, old-fashioned oats, porridge oats, oat flour"
+  :oil               => "oil, canola oil, sunflower oil, rapeseed oil, neutral oil, avocado oil"
+  :olive_oil         => "extra virgin olive oil"
+  :white_sugar       => "sugar, caster sugar, golden caster sugar, cane sugar, demerara sugar"
+  :brown_sugar       => "light brown sugar, dark brown sugar, light or dark brown sugar, muscovado sugar"
+  :powdered_sugar    => "icing sugar, confectioners sugar"
+  :honey             => "runny honey, clear honey"
+  :agave             => "agave, agave nectar"
+  :molasses          => "treacle, black treacle"
+  :condensed_milk    => "sweetened condensed milk"
+  :applesauce        => "apple sauce, unsweetened applesauce"
+  :pumpkin           => "pumpkin"
+  :zucchini          => "courgette"
+  :dates             => "dried dates, medjool dates"
+  :raisins           => "sultanas, golden raisins"
+  :egg               => "whole egg"
+  :egg_yolk          => "yolk"
+  :milk              => "whole milk"
+  :skim_milk         => "skimmed milk, nonfat milk"
+  :almond_milk       => "unsweetened almond milk"
+  :coffee            => "strong coffee, black coffee"
+  :rum               => "rum, dark rum, whiskey, whisky, bourbon, brandy"
+  :yogurt            => "yoghurt"
+  :greek_yogurt      => "greek yoghurt"
+  :sour_cream        => "soured cream"
+  :heavy_cream       => "whipping cream, heavy whipping cream"
+  :walnuts           => "walnut halves, walnut pieces"
+  :pecans            => "pecan halves, pecan nuts"
+  :mixed_nuts        => "nuts, walnuts or pecans, pecans or walnuts"
+  :flaxseed          => "flaxseed, flaxseed meal, ground flax"
+  :coconut           => "desiccated coconut, unsweetened coconut"
+  :peanut_butter     => "creamy peanut butter, smooth peanut butter, crunchy peanut butter"
+  :chocolate_chips   => "chocolate, semisweet chocolate chips, semi-sweet chocolate chips"
+  :dark_chocolate    => "dark chocolate chips, bittersweet chocolate"
+  :milk_chocolate    => "milk chocolate chips"
+  :white_chocolate   => "white chocolate chips"
+  :cocoa             => "cocoa powder, unsweetened cocoa, unsweetened cocoa powder"
+  :baking_soda       => "bicarbonate of soda, bicarb, bicarb soda"
+  :salt              => "sea salt, kosher salt, table salt"
+  :vanilla           => "vanilla extract, vanilla essence"
+  :vinegar           => "cider vinegar, apple cider vinegar, white vinegar"
+  :cinnamon          => "ground cinnamon"
+  :nutmeg            => "ground nutmeg"
+  :spice             => "mixed spice, allspice, ground ginger, ground cloves, cardamom, ground cardamom"
+  else               => ""
+}
+
+pub table unit_named(word: Str) -> Unit? {
+  "pinch"                                   => :pinch
+  "dash"                                    => :dash
+  "tsp" or "teaspoon"                       => :teaspoon
+  "tbsp" or "tb" or "tbl" or "tablespoon"   => :tablespoon
+  "floz"                                    => :fluid_ounce
+  "stick"                                   => :stick
+  "c" or "cup"                              => :cup
+  "ml" or "milliliter" or "millilitre"      => :milliliter
+  "dl"                                      => :deciliter
+  "l" or "liter" or "litre"                 => :liter
+  "g" or "gr" or "gram"                     => :gram
+  "kg" or "kilo" or "kilogram"              => :kilogram
+  "oz" or "ounce"                           => :ounce
+  "lb" or "pound"                           => :pound
+  "can" or "tin" or "jar" or "tub" or "bag" => :package
+  "bar" or "box" or "packet" or "package"   => :package
+  else                                      => none
+}
+
+pub table size_named(word: Str) -> Unit? {
+  "small"          => :small
+  "medium"         => :medium
+  "large" or "big" => :large
+  "xl"             => :extra_large
+  else             => none
+}
+
+// These say how a food is bought or prepared, and don't change what's in it.
+const asides = word_list("""
+  a about and approx approximately around at beaten boiling chilled chopped coarsely cold cooled
+  crushed cubed diced divided dusting fine finely firmly for fork fresh freshly frozen granulated
+  grated greasing hot level leveled lightly loosely mashed melted natural of optional or organic
+  overripe packed pan peeled pitted plain pure raw ripe room roughly salted shredded sifted sized
+  sliced slightly soft softened spooned spotty taste temp temperature thawed the to toasted top
+  topping total unbleached unsalted very warm well whisked with
+  """)
+
+// These make an amount a matter of opinion.
+const vague_words = word_list("""
+  bit dollop drizzle few generous glug handful heaped heaping knob little scant some splash sprinkle
+  """)
+
+fn word_list(text: Str) -> List<Text> { text.words().list().map(word => singular(word)) }
+
+pub fn is_vague(word: Str) -> Bool { vague_words.has(word) }
+
+// Whether the word can stand between a number and its unit, as in "1 packed cup".
+pub fn describes_measure(word: Str) -> Bool { word is "level" | "packed" or is_vague(word) }
+
+// Leaves just the words that say which food it is.
+pub fn name_in(words: [Text]) -> Text {
+  words
+    .filter(word => not asides.has(word) and not is_vague(word) and size_named(word) is none)
+    .join(" ")
+}
+
+pub fn names_of(food: Food) -> List<Text> {
+  names = "{food.label}, {other_names(food)}"
+  names.split_text(", ").map(name => name_in(words_of(name))).filter(name => name != "")
+}
+
+const foods_by_name = index_foods()
+
+fn index_foods() -> Map<Text, Food> {
+  var foods = Map<Text, Food>()
+  for food in Food.all {
+    for name in names_of(food) { foods[name] = food }
+  }
+
+  foods
+}
+
+pub fn food_named(name: Str) -> Food? { foods_by_name.get(name) }
+
+test "no two foods share a name" {
+  for food in Food.all {
+    expect not names_of(food).is_empty() and names_of(food).all(name => food_named(name) == food)
+  }
+}
