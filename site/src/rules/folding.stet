@@ -45,6 +45,8 @@ pub fn Shelf.group_for(self, shape: Shape) -> Int? {
   @originals.find_where(at => are_same(@recipes[at].shape, shape))
 }
 
+pub fn Shelf.all_groups(self) -> List<Int> { List.filled_by(@originals.size, group => group) }
+
 pub fn Shelf.original(self, group: Int) -> read Recipe { @recipes[@originals[group]] }
 
 // The places of a group's versions, with its original first.

@@ -1,0 +1,110 @@
+// Finds the recipes that are less sweet, more moist or richer than the one that a baker knows.
+import ./folding { Shelf }
+import ./ratios { Measure, Ratio }
+import ./recipes { Recipe }
+import ./shapes { Shape }
+
+// A result has to differ by this many points. That's more than folding allows, so what's true of a
+// group's original is true of every version that's folded into it.
+pub const least_step = shapes.ratio_tolerance + 1
+
+// Two results that are within this many points, over all that was asked, would taste much alike.
+const variety = 10
+
+pub type Lean = less | either | more
+
+pub data Wish { sugar: Lean = :either, fat: Lean = :either, water: Lean = :either }
+
+pub fn Wish.lean(self, measure: Measure) -> Lean {
+  match measure {
+    :sugar => @sugar
+    :fat => @fat
+    :water => @water
+  }
+}
+
+pub fn Wish.asked(self) -> List<Measure> {
+  Measure.all.filter(measure => @lean(measure) != :either)
+}
+
+// A flagged line can only add to a ratio, so the low one has to be exact and the high one needn't
+// be.
+fn is_surely_below(low: Ratio, high: Ratio) -> Bool {
+  :exactly(points) = low else return false
+  match high {
+    :exactly(limit) | :at_least(limit) => limit - points >= least_step
+    :unknown => false
+  }
+}
+
+pub fn Wish.is_met_in(self, measure: Measure, start: Recipe, other: Recipe) -> Bool {
+  match @lean(measure) {
+    :less => is_surely_below(other.ratio(measure), start.ratio(measure))
+    :more => is_surely_below(start.ratio(measure), other.ratio(measure))
+    :either => true
+  }
+}
+
+pub fn Wish.is_met(self, start: Recipe, other: Recipe) -> Bool {
+  @is_met_in(:sugar, start, other)
+    and @is_met_in(:fat, start, other)
+    and @is_met_in(:water, start, other)
+}
+
+// Returns the groups that meet the wish, starting from the version at `start`. The first change
+// least of what wasn't asked about, and are unlike each other.
+pub fn search(shelf: Shelf, start: Size, wish: Wish) -> List<Int> {
+  require start < shelf.recipes.size
+  claim every group in result { 0 <= group < shelf.originals.size }
+  claim every group in 0..shelf.originals.size {
+    result.has(group)
+      == (group != shelf.groups[start] and wish.is_met(shelf.recipes[start], shelf.original(group)))
+  }
+
+  mine = shelf.recipes[start]
+  var found = shelf.all_groups()
+    .filter(group => group != shelf.groups[start] and wish.is_met(mine, shelf.original(group)))
+  found.sort_by(group => drift(mine.shape, shelf.original(group).shape, wish))
+  varied = unlike_each_other(shelf, found, wish)
+  found.sort_by(group => not varied.has(group))
+  found
+}
+
+// How much would change that the baker didn't ask to change.
+fn drift(start: Shape, other: Shape, wish: Wish) -> Int {
+  unasked = Measure.all.filter(measure => wish.lean(measure) == :either)
+  var swapped = 0
+  for at, share in start.kinds { swapped += (share - other.kinds[at]).abs() }
+
+  // A point of a ratio is noticed more than a point of the ingredient that it comes from.
+  4 * distance(start, other, unasked) + swapped
+}
+
+fn distance(a: Shape, b: Shape, measures: [Measure]) -> Int {
+  measures.sum(measure => (a.points(measure) - b.points(measure)).abs())
+}
+
+fn unlike_each_other(shelf: Shelf, groups: [Int], wish: Wish) -> List<Int> {
+  asked = wish.asked()
+  var kept = List<Int>()
+  for group in groups {
+    shape = shelf.original(group).shape
+    if kept.all(other => distance(shelf.original(other).shape, shape, asked) >= variety) {
+      kept.push(group)
+    }
+  }
+
+  kept
+}
+
+// The groups that would meet the wish but for ratios that their own flagged lines leave open.
+pub fn undecided(shelf: Shelf, start: Size, wish: Wish) -> List<Int> {
+  mine = shelf.recipes[start]
+  shelf.all_groups().filter(group => {
+    other = shelf.original(group)
+    unmet = Measure.all.filter(measure => not wish.is_met_in(measure, mine, other))
+    group != shelf.groups[start]
+      and not unmet.is_empty()
+      and unmet.all(measure => other.ratio(measure) is not :exactly(_))
+  })
+}

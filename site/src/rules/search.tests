@@ -1,0 +1,59 @@
+import ./kitchen { grams, loaf, some_of }
+
+fn sweet(count: Int) -> Recipe { loaf("{count}", [grams(count, :white_sugar)]) }
+
+// Starts from the first recipe.
+fn results(recipes: [Recipe], wish: Wish) -> List<Text> {
+  shelf = Shelf().plus(recipes)
+  search(shelf, 0, wish).map(group => shelf.original(group).id)
+}
+
+test "honey and dates don't make a loaf less sweet" {
+  recipes = [
+    sweet(60),
+    loaf("honey", [grams(80, :honey)]),
+    loaf("dates", [grams(120, :dates)]),
+    sweet(40),
+  ]
+  expect results(recipes, Wish { sugar: :less }) == ["40"]
+  expect results(recipes, Wish { sugar: :more }) == ["honey", "dates"]
+}
+
+test "a result has to differ by five points" {
+  expect results([sweet(60), sweet(55)], Wish { sugar: :less }) == ["55"]
+  expect results([sweet(60), loaf("56", [grams(68, :honey)])], Wish { sugar: :less }) == []
+}
+
+test "every part of a wish has to be met" {
+  recipes = [
+    sweet(60),
+    sweet(40),
+    loaf("rich", [grams(60, :white_sugar), grams(30, :oil)]),
+    loaf("both", [grams(40, :white_sugar), grams(30, :oil)]),
+  ]
+  expect results(recipes, Wish { sugar: :less, fat: :more }) == ["both"]
+  expect results(recipes, Wish {}) == ["40", "rich", "both"]
+}
+
+test "results that change little else come first, and a near repeat comes last" {
+  oily = loaf("oily", [grams(50, :white_sugar), grams(50, :oil)])
+  expect results([sweet(90), oily, sweet(74), sweet(30), sweet(80)], Wish { sugar: :less })
+    == ["80", "30", "oily", "74"]
+}
+
+test "a recipe isn't offered as less sweet while a flagged line could be sugar" {
+  recipes = [
+    sweet(60),
+    loaf("honey", [some_of(:honey)]),
+    loaf("oil", [some_of(:oil)]),
+    loaf("mystery", [some_of(none)]),
+  ]
+  expect results(recipes, Wish { sugar: :less }) == ["oil"]
+  expect undecided(Shelf().plus(recipes), 0, Wish { sugar: :less }) == [1, 3]
+}
+
+test "from a start with a drizzle of honey, only less sweet is certain" {
+  recipes = [loaf("start", [grams(60, :white_sugar), some_of(:honey)]), sweet(40), sweet(90)]
+  expect results(recipes, Wish { sugar: :less }) == ["40"]
+  expect results(recipes, Wish { sugar: :more }) == []
+}
