@@ -51,9 +51,8 @@ pub fn Wish.is_met(self, start: Recipe, other: Recipe) -> Bool {
     and @is_met_in(:water, start, other)
 }
 
-// Returns the groups that meet the wish, starting from the version at `start`. The first change
-// least of what wasn't asked about, and are unlike each other.
-pub fn search(shelf: Shelf, start: Size, wish: Wish) -> List<Int> {
+// Returns the groups that meet the wish, starting from the version at `start`.
+fn matches(shelf: Shelf, start: Size, wish: Wish) -> List<Int> {
   require start < shelf.recipes.size
   claim every group in result { 0 <= group < shelf.originals.size }
   claim every group in 0..shelf.originals.size {
@@ -61,9 +60,22 @@ pub fn search(shelf: Shelf, start: Size, wish: Wish) -> List<Int> {
       == (group != shelf.groups[start] and wish.is_met(shelf.recipes[start], shelf.original(group)))
   }
 
+  var found = List<Int>()
+  for group in 0..shelf.originals.size {
+    if group == shelf.groups[start] { continue }
+    if wish.is_met(shelf.recipes[start], shelf.original(group)) { found.push(group) }
+  }
+
+  found
+}
+
+// Ranks the matches. The first change least of what wasn't asked about, and are unlike each other.
+pub fn search(shelf: Shelf, start: Size, wish: Wish) -> List<Int> {
+  require start < shelf.recipes.size
+  claim is_permutation(result, matches(shelf, start, wish))
+
   mine = shelf.recipes[start]
-  var found = shelf.all_groups()
-    .filter(group => group != shelf.groups[start] and wish.is_met(mine, shelf.original(group)))
+  var found = matches(shelf, start, wish)
   found.sort_by(group => drift(mine.shape, shelf.original(group).shape, wish))
   varied = unlike_each_other(shelf, found, wish)
   found.sort_by(group => not varied.has(group))

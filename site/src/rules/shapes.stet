@@ -1,6 +1,6 @@
 // A recipe with its size taken away, and the test of whether two are really the same.
 import ./lines { Line }
-import ./pantry { Kind }
+import ./pantry { Kind, Part }
 import ./ratios { Measure, Points, Tally, known_total, percent }
 import ./units { Dimension }
 
@@ -62,7 +62,9 @@ pub fn gap_of(line: Line, flour: Int) -> Gap? {
   require flour > 0
 
   :flagged(flag) = line.reading else return none
-  if flag.food is some(food) and food.kind == :seasoning { return none }
+
+  // "Salt to taste" can't change any ratio, however much it is.
+  if not Part.all.any(part => line.may_hide(part)) { return none }
   amount = flag.amount else return Gap { name: flag.name }
 
   // The factor is large enough to tell one teaspoon from two in a loaf.
