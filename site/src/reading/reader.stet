@@ -170,3 +170,9 @@ table exactness(dimension: units.Dimension) -> Int {
   :volume => 1
   else    => 0
 }
+
+// The amount that a line begins with, unless it's vague.
+pub fn amount_in(row: Str) -> Amount? {
+  parts = take_apart(tokens_of(row))
+  if parts.is_vague { none } else { parts.main_amount() }
+}
