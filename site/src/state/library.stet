@@ -1,0 +1,4 @@
+// All the recipes that the page knows.
+import ../exchange/exchange
+
+pub live shelf = exchange.shelf()

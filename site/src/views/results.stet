@@ -1,0 +1,80 @@
+// The few distinct recipes that meet the baker's wish.
+import ../rules/differences { spell_out }
+import ../rules/ratios { Measure }
+import ../state/asking
+import ../state/library
+import ./ratio_bars { ChangeBar }
+import ./wording { wish_phrase }
+import ../rules/search
+
+const few = 3
+
+pub view Results() {
+  var shows_all = false
+  live count = asking.results.size
+
+  task start_with_a_few {
+    restart on asking.wish, asking.start_at
+
+    @shows_all = false
+  }
+
+  <section class="results" aria-label="Results">
+    <hgroup>
+      <h2 aria-live="polite">
+        if asking.wish.asked().is_empty() {
+          "The nearest recipes to yours"
+        } else {
+          "{@count.with_noun("recipe is", "recipes are")} {wish_phrase(asking.wish)}"
+        }
+      </h2>
+      <p class="muted">{explanation()}</p>
+    </hgroup>
+    <div class="cards">
+      for group in asking.results.first_items(if @shows_all { @count } else { few }) {
+        <ResultCard group={group}/>
+      }
+    </div>
+    if @count > few {
+      <button on.click={@shows_all = not @shows_all}>
+        if @shows_all { "Show the best {few}" } else { "Show all {@count}" }
+      </button>
+    }
+    if not asking.undecided.is_empty() {
+      titles = asking.undecided.map(group => library.shelf.original(group).title)
+      <p class="undecided muted">
+        "Left out, since an ingredient couldn't be converted: {titles.join(", ")}."
+      </p>
+    }
+  </section>
+}
+
+fn explanation() -> Text {
+  is_open = asking.wish.asked().any(measure => asking.start.ratio(measure) is not :exactly(_))
+  if not asking.results.is_empty() {
+    flour = differences.grams_label(asking.start.flour_grams())
+    "Amounts are scaled to your {flour} of flour, and each tick marks your ratio."
+  } else if is_open {
+    "A flagged line leaves your own ratios open. Open your recipe to give it a weight."
+  } else {
+    "None differs by {search.least_step} points in all that you asked. Try setting one back to Any."
+  }
+}
+
+view ResultCard(group: Int) {
+  live recipe = library.shelf.original(group)
+  live version_count = library.shelf.versions(group).size
+
+  <article class="panel result">
+    <hgroup>
+      <h3>{@recipe.title}</h3>
+      <p class="muted">"By {@recipe.cook} · {@version_count.with_noun("version", "versions")}"</p>
+    </hgroup>
+    for measure in Measure.all {
+      <ChangeBar mine={asking.start} theirs={@recipe} measure={measure}/>
+    }
+    <ul>
+      for at, sentence in spell_out(asking.start, @recipe) key at { <li>{sentence}</li> }
+    </ul>
+  </article>
+}

@@ -1,0 +1,70 @@
+// Where the baker picks the version that she knows, and says how she'd like it changed.
+import text_search
+import widgets/combobox
+import ../rules/ratios { Measure }
+import ../rules/search { Lean }
+import ../state/asking
+import ../state/library
+import ./ratio_bars { SourceBar }
+import ./wording { lean_label }
+
+pub view StartPanel() {
+  <section class="panel start" aria-label="Your starting recipe">
+    <Picker/>
+    <hgroup>
+      <h2>{asking.start.title}</h2>
+      <p class="muted">"Grams for every 100 g of its flour"</p>
+    </hgroup>
+    for at, line in asking.start.lines if line.is_flagged() key at {
+      <p class="alert warning">"Couldn't convert “{line.text}”."</p>
+    }
+    for measure in Measure.all {
+      <div class="wish measure-{measure.name}">
+        <SourceBar recipe={asking.start} measure={measure}/>
+        <div class="leans" role="group" aria-label={measure.label}>
+          for lean in Lean.all {
+            <button
+              class="small lean-{lean.name}"
+              aria-label={if lean == :either { "Any {measure.name}" }}
+              aria-pressed={asking.wish.lean(measure) == lean}
+              on.click={asking.ask(measure, lean)}
+            >
+              {lean_label(measure, lean)}
+            </button>
+          }
+        </div>
+      </div>
+    }
+  </section>
+}
+
+view Picker() {
+  var typed = ""
+  live options = library.shelf.recipes
+    .filter(recipe => is_found("{recipe.title} {recipe.cook}", @typed))
+    .map(recipe => combobox.Option { value: recipe.id, label: recipe.title })
+
+  <label>
+    "Start from a version you know"
+    <combobox.Combobox
+      text={@typed}
+      options={@options}
+      mode={:auto_highlight}
+      placeholder="Search by title or cook"
+      no_options="No title or cook matches."
+      on.input={@typed = value}
+      on.pick={
+        asking.start_from(value.value)
+        @typed = ""
+      }
+    >
+      view row(option) { {option.label} }
+    </combobox.Combobox>
+  </label>
+}
+
+// Keyboards differ in which apostrophe they type.
+fn is_found(text: Str, typed: Str) -> Bool {
+  query = typed.replace("’", "'")
+  query.words().list().all(word => text_search.contains(text.replace("’", "'"), word))
+}
