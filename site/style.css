@@ -29,3 +29,6 @@ body { background: var(--paper) }
 
 h2 { font-size: 1.3rem }
 h2, h3 { overflow-wrap: anywhere }
+
+dialog.roomy { width: min(56rem, 100vw - 1rem); max-width: none; margin-top: 4vh; max-height: 92vh }
+dialog.roomy h2 { font-size: 1.6rem }

@@ -1,6 +1,8 @@
 import icons { Icon }
 import site
 import ./state/library
+import ./state/opened
+import ./views/recipe_dialog { RecipeDialog }
 import ./views/results { Results }
 import ./views/start_panel { StartPanel }
 
@@ -23,5 +25,6 @@ view Page() {
       <StartPanel/>
       <div class="found"><Results/></div>
     </main>
+    if opened.place is some(place) { <RecipeDialog place={place}/> }
   </div>
 }

@@ -52,3 +52,47 @@ test "another starting recipe is found by typing, and is kept after a reload" {
   expect tab.texts(css(".results h2")) == ["0 recipes are less sweet"]
   expect tab.has_text(css(".results"), "Try setting one back to Any.")
 }
+
+test "a recipe shows how each line was converted" {
+  tab = open_tab("/")
+  tab.click("Open the recipe")
+  cells = tab.texts(css("dialog td")).filter(text => text != "")
+  expect cells[..5] == ["2 cups flour", "250 g white flour", "0 g", "3 g", "30 g"]
+  expect cells[5..10] == ["3 bananas", "354 g banana", "42 g", "0 g", "266 g"]
+  tab.press("escape")
+  expect tab.count(css("dialog")) == 0
+}
+
+test "a doubled version is in the same group, and gets the same results at its own size" {
+  tab = open_tab("/")
+  titles = tab.texts(css(".result h3"))
+  tab.click("Open the recipe")
+  tab.click("Its versions")
+  cells = tab.texts(css("dialog td")).filter(text => text != "")
+  expect cells[5..10] == ["Femi’s Two Loaves", "× 2", "97%", "42%", "156%"]
+  tab.click("Femi’s Two Loaves")
+  expect tab.is_visible("4 cups flour")
+  tab.click("Start from this one")
+  expect tab.texts(css(".result h3")) == titles
+  expect tab.texts(css(".result:nth-child(2) li")) == ["133 g white sugar, down from 400 g"]
+  tab.click("Compare Breakfast Slice")
+  expect tab.texts(css("dialog td b")) == ["white sugar", "400 g", "133 g"]
+}
+
+test "a flagged line shows question marks, and leaves its ratios open" {
+  tab = open_tab("/")
+  tab.click("Nonna’s By-Eye Bread")
+  expect tab.texts(css("dialog .figure b")) == ["at least 27%", "48%", "at least 149%"]
+  expect tab.texts(css("dialog td .warning")) == [
+    "a generous drizzle of honey",
+    "Flagged. It has no amount that can be weighed.",
+    "?",
+    "?",
+    "?",
+  ]
+  tab.click("Start from this one")
+  tab.click("Sweeter")
+  expect tab.is_visible("Couldn't convert “a generous drizzle of honey”.")
+  expect tab.count(css(".result")) == 0
+    and tab.has_text(css(".results"), "leaves your own ratios open")
+}

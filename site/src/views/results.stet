@@ -3,6 +3,7 @@ import ../rules/differences { spell_out }
 import ../rules/ratios { Measure }
 import ../state/asking
 import ../state/library
+import ../state/opened
 import ./ratio_bars { ChangeBar }
 import ./wording { wish_phrase }
 import ../rules/search
@@ -19,7 +20,7 @@ pub view Results() {
     @shows_all = false
   }
 
-  <section class="results" aria-label="Results">
+  <section class="results" aria-label="Results" tabindex="-1">
     <hgroup>
       <h2 aria-live="polite">
         if asking.wish.asked().is_empty() {
@@ -40,12 +41,7 @@ pub view Results() {
         if @shows_all { "Show the best {few}" } else { "Show all {@count}" }
       </button>
     }
-    if not asking.undecided.is_empty() {
-      titles = asking.undecided.map(group => library.shelf.original(group).title)
-      <p class="undecided muted">
-        "Left out, since an ingredient couldn't be converted: {titles.join(", ")}."
-      </p>
-    }
+    if not asking.undecided.is_empty() { <Undecided/> }
   </section>
 }
 
@@ -76,5 +72,33 @@ view ResultCard(group: Int) {
     <ul>
       for at, sentence in spell_out(asking.start, @recipe) key at { <li>{sentence}</li> }
     </ul>
+    <div class="row">
+      <button
+        class="small"
+        aria-label="Compare {@recipe.title}"
+        on.click={opened.show(@recipe.id, wanted: :compared)}
+      >
+        "Compare"
+      </button>
+      <button
+        class="small ghost"
+        aria-label="Start from {@recipe.title}"
+        on.click={asking.start_from(@recipe.id)}
+      >
+        "Start from this"
+      </button>
+    </div>
   </article>
+}
+
+view Undecided() {
+  <p class="undecided muted">
+    "Left out, since an ingredient couldn't be converted: "
+    for at, group in asking.undecided key group {
+      recipe = library.shelf.original(group)
+      if at > 0 { ", " }
+      <button class="link" on.click={opened.show(recipe.id)}>{recipe.title}</button>
+    }
+    "."
+  </p>
 }

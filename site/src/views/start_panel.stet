@@ -5,15 +5,24 @@ import ../rules/ratios { Measure }
 import ../rules/search { Lean }
 import ../state/asking
 import ../state/library
+import ../state/opened
 import ./ratio_bars { SourceBar }
 import ./wording { lean_label }
 
 pub view StartPanel() {
+  live version_count = library.shelf.versions(library.shelf.groups[asking.start_at]).size
+
   <section class="panel start" aria-label="Your starting recipe">
     <Picker/>
     <hgroup>
       <h2>{asking.start.title}</h2>
-      <p class="muted">"Grams for every 100 g of its flour"</p>
+      <p class="row">
+        <button class="link" on.click={opened.show(asking.start.id)}>"Open the recipe"</button>
+        <button class="link" on.click={opened.show(asking.start.id, wanted: :versions)}>
+          {@version_count.with_noun("version", "versions")}
+        </button>
+      </p>
+      <p class="muted">"Each ratio is against the weight of its flour."</p>
     </hgroup>
     for at, line in asking.start.lines if line.is_flagged() key at {
       <p class="alert warning">"Couldn't convert “{line.text}”."</p>

@@ -1,0 +1,53 @@
+// One version in full: how each line was converted, how it compares, and what it's folded with.
+import icons { Icon }
+import widgets/dialog
+import widgets/tabs
+import ../rules/ratios { Measure }
+import ../state/asking
+import ../state/library
+import ../state/opened { Sheet }
+import ./ratio_bars { SourceBar }
+import ./recipe_tables { ComparedTable, VersionsTable, WrittenTable }
+
+pub view RecipeDialog(place: Int) {
+  live recipe = library.shelf.recipes[place]
+
+  <dialog.Dialog class="roomy" aria-label="Recipe" on.close={opened.close()}>
+    <header>
+      <hgroup><h2>{@recipe.title}</h2><p class="muted">"By {@recipe.cook}"</p></hgroup>
+      <button class="ghost icon" aria-label="Close" on.click={opened.close()}>
+        <Icon name={icons.x}/>
+      </button>
+    </header>
+    <div class="ratios">
+      for measure in Measure.all { <SourceBar recipe={@recipe} measure={measure}/> }
+    </div>
+    <tabs.Tabs
+      id="sheets"
+      aria-label="About this recipe"
+      items={Sheet.all}
+      selected={opened.sheet}
+      on.select={opened.show(@recipe.id, wanted: value)}
+    >
+      view label(sheet) { {sheet.label} }
+    </tabs.Tabs>
+    <tabs.Panel id="sheets" class="stack">
+      match opened.sheet {
+        :written => <WrittenTable recipe={@recipe}/>
+        :compared => <ComparedTable mine={asking.start} theirs={@recipe}/>
+        :versions => <VersionsTable place={place}/>
+      }
+    </tabs.Panel>
+    <footer>
+      <button
+        class="primary"
+        on.click={
+          asking.start_from(@recipe.id)
+          opened.close()
+        }
+      >
+        "Start from this one"
+      </button>
+    </footer>
+  </dialog.Dialog>
+}

@@ -1,0 +1,130 @@
+// The tables in a recipe's dialog.
+import fields
+import extra/data_table { Column }
+import ../rules/differences { grams_label, side_by_side }
+import ../rules/lines { Line }
+import ../rules/pantry { Part }
+import ../rules/recipes { Recipe }
+import ../rules/shapes { ratio_tolerance }
+import ../rules/units { in_grams }
+import ../state/library
+import ../state/opened
+
+fn words(field: Str, label: Str) -> Column {
+  data_table.column(field, label, sortable: false, cell_class: "wrap")
+}
+
+fn figures(field: Str, label: Str) -> Column {
+  data_table.column(field, label, sortable: false, numeric: true)
+}
+
+fn with_measures(take columns: List<Column>) -> List<Column> {
+  columns + [figures("sugar", "Sugar"), figures("fat", "Fat"), figures("water", "Water")]
+}
+
+pub data LineRow {
+  at: Int,
+  written: Text,
+  counted: Text,
+  is_flagged: Bool = false,
+  sugar: Text,
+  fat: Text,
+  water: Text,
+}
+
+pub LineRow is fields.Fields
+
+fn line_row(at: Int, line: Line) -> LineRow {
+  counted = match line.reading {
+    :weighed(food, weight) => "{grams_label(in_grams(weight))} {food.label}"
+    :flagged(flag) => "Flagged. {flag.problem.explanation}"
+  }
+
+  LineRow {
+    at,
+    written: line.text,
+    counted,
+    is_flagged: line.is_flagged(),
+    sugar: part_label(line, :sugar),
+    fat: part_label(line, :fat),
+    water: part_label(line, :water),
+  }
+}
+
+fn part_label(line: Line, part: Part) -> Text {
+  :weighed(food, weight) = line.reading else return "?"
+  grams_label(in_grams(weight * food.percent(part)) / 100.0)
+}
+
+pub view WrittenTable(recipe: Recipe) {
+  live rows = List.filled_by(recipe.lines.size, at => line_row(at, recipe.lines[at]))
+  live columns = with_measures([words("written", "The list says"), words("counted", "Counted as")])
+  live table = data_table.table(@rows, row => "{row.at}", @columns, is_paged: false)
+
+  <data_table.Table table={@table} label="Ingredients">
+    view cell(row, field) {
+      <span class.warning={row.is_flagged}>{@table.cell_text(row, field)}</span>
+    }
+  </data_table.Table>
+}
+
+pub data PairRow { name: Text, mine: Text, theirs: Text }
+pub PairRow is fields.Fields
+
+pub view ComparedTable(mine: Recipe, theirs: Recipe) {
+  live rows = side_by_side(mine, theirs)
+    .map(pair => PairRow { name: pair.name, mine: pair.mine.label(), theirs: pair.theirs.label() })
+  live columns = [
+    words("name", "Ingredient"), figures("mine", "Yours"), figures("theirs", "This one"),
+  ]
+  live table = data_table.table(@rows, row => row.name, @columns, is_paged: false)
+
+  <p class="muted">
+    "Scaled to the {grams_label(mine.flour_grams())} of flour that's weighed in {mine.title}."
+  </p>
+  <data_table.Table table={@table} label="Side by side" cards={false}>
+    view cell(row, field) {
+      text = @table.cell_text(row, field)
+      if row.mine == row.theirs { <span class="muted">{text}</span> } else { <b>{text}</b> }
+    }
+  </data_table.Table>
+}
+
+pub data VersionRow { id: Text, title: Text, size: Text, sugar: Text, fat: Text, water: Text }
+pub VersionRow is fields.Fields
+
+fn version_row(version: Recipe, open: Recipe) -> VersionRow {
+  times = version.flour_grams() / open.flour_grams()
+  VersionRow {
+    id: version.id,
+    title: version.title,
+    size: if version.id == open.id {
+      "this one"
+    } else {
+      "× {times.to_fixed(2).without_trailing_zeros()}"
+    },
+    sugar: version.ratio(:sugar).label(),
+    fat: version.ratio(:fat).label(),
+    water: version.ratio(:water).label(),
+  }
+}
+
+pub view VersionsTable(place: Int) {
+  live rows = library.shelf.versions(library.shelf.groups[place])
+    .map(at => version_row(library.shelf.recipes[at], library.shelf.recipes[place]))
+  live columns = with_measures([words("title", "Version"), figures("size", "Size")])
+  live table = data_table.table(@rows, row => row.id, @columns, is_paged: false)
+
+  <p class="muted">
+    "A version is folded in if it has much the same ingredients as the first, and each ratio is within {ratio_tolerance} points."
+  </p>
+  <data_table.Table table={@table} label="Versions" style.max-height="20rem">
+    view cell(row, field) {
+      if field == "title" {
+        <button class="link" on.click={opened.show(row.id)}>{row.title}</button>
+      } else {
+        {@table.cell_text(row, field)}
+      }
+    }
+  </data_table.Table>
+}
