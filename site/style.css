@@ -32,3 +32,5 @@ h2, h3 { overflow-wrap: anywhere }
 
 dialog.roomy { width: min(56rem, 100vw - 1rem); max-width: none; margin-top: 4vh; max-height: 92vh }
 dialog.roomy h2 { font-size: 1.6rem }
+dialog.roomy header { display: flex; justify-content: space-between; align-items: start }
+.ratios { display: grid; grid-template-columns: repeat(auto-fit, minmax(12rem, 1fr)); gap: 0.6rem 1.5rem }

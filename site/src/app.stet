@@ -1,5 +1,8 @@
 import icons { Icon }
 import site
+import widgets/toasts
+import ./state/editing
+import ./views/editor { Editor }
 import ./state/library
 import ./state/opened
 import ./views/recipe_dialog { RecipeDialog }
@@ -20,11 +23,16 @@ view Page() {
           " among them."
         </p>
       </hgroup>
+      <button class="primary" on.click={editing.begin_blank()}>
+        <Icon name={icons.clipboard_paste}/>"Paste your recipe"
+      </button>
     </header>
     <main class="finder">
       <StartPanel/>
       <div class="found"><Results/></div>
     </main>
     if opened.place is some(place) { <RecipeDialog place={place}/> }
+    if editing.is_open { <Editor/> }
+    <toasts.ToastList/>
   </div>
 }

@@ -1,4 +1,34 @@
-// All the recipes that the page knows.
+// All the recipes that the page knows: the exchange's, and then the baker's own.
+import json { Json }
+import storage
+import widgets/toasts
 import ../exchange/exchange
+import ../reading/drafts { Draft }
 
-pub live shelf = exchange.shelf()
+data Pasted { drafts: List<Draft> = [] }
+Pasted is Json
+
+live pasted = storage.slot("pasted", Pasted {})
+live exchange_shelf = exchange.shelf()
+
+pub live shelf = @exchange_shelf.plus(@pasted.value.drafts.filter_map(draft => draft.recipe()))
+
+pub fn own(id: Str) -> Draft? { @pasted.value.drafts.first_where(draft => draft.id == id) }
+
+pub fn save(draft: Draft) {
+  @pasted.change(it => {
+    if it.drafts.find_where(other => other.id == draft.id) is some(at) {
+      it.drafts[at] = draft
+    } else {
+      it.drafts.push(draft)
+    }
+  })
+}
+
+pub action delete(id: Text) {
+  overlap if running
+
+  draft = own(id) else return
+  @pasted.change(it => it.drafts.retain(other => other.id != id))
+  if await toasts.show_with_button("Recipe deleted.", "Undo") { save(draft) }
+}

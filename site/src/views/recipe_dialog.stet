@@ -4,6 +4,7 @@ import widgets/dialog
 import widgets/tabs
 import ../rules/ratios { Measure }
 import ../state/asking
+import ../state/editing
 import ../state/library
 import ../state/opened { Sheet }
 import ./ratio_bars { SourceBar }
@@ -11,6 +12,7 @@ import ./recipe_tables { ComparedTable, VersionsTable, WrittenTable }
 
 pub view RecipeDialog(place: Int) {
   live recipe = library.shelf.recipes[place]
+  live is_own = library.own(@recipe.id) is not none
 
   <dialog.Dialog class="roomy" aria-label="Recipe" on.close={opened.close()}>
     <header>
@@ -39,6 +41,25 @@ pub view RecipeDialog(place: Int) {
       }
     </tabs.Panel>
     <footer>
+      if @is_own {
+        <button
+          class="ghost"
+          on.click={
+            library.delete(@recipe.id)
+            opened.close()
+          }
+        >
+          "Delete"
+        </button>
+      }
+      <button
+        on.click={
+          editing.begin_from(@recipe)
+          opened.close()
+        }
+      >
+        if @is_own { "Edit" } else { "Make my own copy" }
+      </button>
       <button
         class="primary"
         on.click={

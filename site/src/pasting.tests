@@ -1,0 +1,93 @@
+import test_tabs { css, open_tab }
+
+with test_tabs
+
+const ingredients = "Ingredients, one on each line"
+const save = "Save and start from it"
+
+test "the classic, doubled in other words, is folded in with it" {
+  tab = open_tab("/")
+  tab.click("Paste your recipe")
+  tab.type(ingredients, "4 large eggs\n2 sticks butter\n400 g sugar\nsix bananas\n½ kg plain flour")
+  expect tab.is_visible("This is really Classic Banana Bread.")
+  tab.click(save)
+  tab.reload()
+  expect tab.has_text(css(".tally"), "201 banana breads, and only 26 different")
+  expect tab.texts(css(".start h2")) == ["My Banana Bread"]
+}
+
+test "a flagged line can be given a weight" {
+  tab = open_tab("/")
+  tab.click("Paste your recipe")
+  tab.type(ingredients, "200 g flour\n1 cup panela")
+  expect tab.texts(css("dialog .figure b")) == ["unknown", "unknown", "unknown"]
+  tab.type("Grams in line 2", "100")
+  expect tab.is_disabled("Count line 2")
+  tab.type("Food in line 2", "honey")
+  tab.click("Count line 2")
+  expect tab.value(ingredients) == "200 g flour\n1 cup panela = 100 g honey"
+  expect tab.texts(css(".readings b")) == ["200 g white flour", "100 g honey"]
+  expect tab.texts(css("dialog .figure b")) == ["41%", "1%", "21%"]
+}
+
+test "a list can't be saved if it's empty, flourless or endless" {
+  tab = open_tab("/")
+  tab.click("Paste your recipe")
+  expect tab.is_disabled(save)
+  tab.type(ingredients, "3 bananas")
+  expect tab.is_disabled(save) and tab.has_text(css(".verdict"), "no flour")
+  tab.type(ingredients, "1 g flour\n".repeat(201))
+  expect tab.is_disabled(save) and tab.has_text(css(".verdict"), "over 200 lines")
+}
+
+test "the most lopsided list that can be saved is still drawn" {
+  tab = open_tab("/")
+  tab.click("Paste your recipe")
+  tab.type(ingredients, "1000 kg sugar\n".repeat(199) + "1/12000 pinch oats")
+  tab.click(save)
+  expect tab.texts(css(".results h2")) == ["24 recipes are less sweet"]
+}
+
+test "a half-typed list waits while another recipe is copied, until it's discarded" {
+  tab = open_tab("/")
+  tab.click("Paste your recipe")
+  tab.type(ingredients, "2 cups fl")
+  tab.press("escape")
+  tab.click("Open the recipe")
+  tab.click("Make my own copy")
+  expect tab.value("Title") == "My Classic Banana Bread"
+  tab.click(save)
+  tab.click("Paste your recipe")
+  expect tab.value(ingredients) == "2 cups fl"
+  tab.click("Discard")
+  tab.click("Paste your recipe")
+  expect tab.value(ingredients) == ""
+}
+
+test "a recipe can be edited in place, deleted and brought back" {
+  tab = open_tab("/")
+  for label in ["Paste your recipe", "Try an example", save, "Open the recipe", "Edit"] {
+    tab.click(label)
+  }
+
+  tab.type("Title", "Gran's")
+  tab.click(save)
+  expect tab.has_text(css(".tally"), "201 banana breads, and only 27 different")
+  tab.click("Open the recipe")
+  tab.click("Delete")
+  expect tab.texts(css(".start h2")) == ["Classic Banana Bread"]
+  tab.click("Undo")
+  expect tab.texts(css(".start h2")) == ["Gran's"] and tab.count(css("dialog")) == 0
+}
+
+test "two tabs can each paste a recipe, and one can delete what the other has open" {
+  (first, second) = (open_tab("/"), open_tab("/"))
+  for label in ["Paste your recipe", "Try an example", save, "Open the recipe"] {
+    first.click(label)
+    second.click(label)
+  }
+
+  expect first.has_text(css(".tally"), "202 banana breads, and only 27 different")
+  second.click("Delete")
+  expect first.has_text(css(".tally"), "201 banana breads") and first.count(css("dialog")) == 0
+}

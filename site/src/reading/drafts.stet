@@ -1,0 +1,45 @@
+// A recipe that the baker has pasted. Only her text is saved, and it's read afresh each time.
+import ../rules/lines { Line }
+import ../rules/pantry { Food }
+import ../rules/recipes { Recipe }
+import ./reader { read_line, read_list }
+import ../rules/units
+
+// This keeps the totals from overflowing.
+pub const max_lines = 200
+
+pub data Draft { id: Text, title: Text = "", text: Text = "" }
+
+pub fn Draft.lines(self) -> List<Line> { read_list(@text) }
+
+// Returns none if it's too long, or has no flour.
+pub fn Draft.recipe(self) -> Recipe? {
+  lines = @lines()
+  if lines.size > max_lines { return none }
+  Recipe.of(@id, if @title.is_blank() { "My Banana Bread" } else { @title.trim() }, "you", lines)
+}
+
+// Writes what the line at `place` in `lines()` counts as after it, and keeps the cook's own words.
+pub fn Draft.settle(edit self, place: Int, grams: Int, food: Food) {
+  var rows = List<Text>(), seen = 0
+  for row in @text.lines() {
+    is_line = read_line(row) is not none
+    rows.push(
+      if is_line and seen == place {
+        "{row.cut('=').0.trim_end()} = {grams} g {food.label}"
+      } else {
+        row
+      }
+    )
+    if is_line { seen += 1 }
+  }
+
+  @text = rows.join("\n")
+}
+
+test "a line can be settled as any food, and just that line changes" (food: Food) {
+  var draft = Draft { id: "", text: "Batter:\n\nsomething\nsomething" }
+  draft.settle(1, 30, food)
+  expect draft.lines()[0].is_flagged()
+  expect draft.lines()[1].reading == :weighed(food, 30 * units.gram)
+}
