@@ -36,14 +36,14 @@ test "a list can't be saved if it's empty, flourless or endless" {
   expect tab.is_disabled(save)
   tab.type(ingredients, "3 bananas")
   expect tab.is_disabled(save) and tab.has_text(css(".verdict"), "no flour")
-  tab.type(ingredients, "1 g flour\n".repeat(201))
+  tab.paste(ingredients, "1 g flour\n".repeat(201))
   expect tab.is_disabled(save) and tab.has_text(css(".verdict"), "over 200 lines")
 }
 
 test "the most lopsided list that can be saved is still drawn" {
   tab = open_tab("/")
   tab.click("Paste your recipe")
-  tab.type(ingredients, "1000 kg sugar\n".repeat(199) + "1/12000 pinch oats")
+  tab.paste(ingredients, "1000 kg sugar\n".repeat(199) + "1/12000 pinch oats")
   tab.click(save)
   expect tab.texts(css(".results h2")) == ["24 recipes are less sweet"]
 }
