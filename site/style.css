@@ -12,7 +12,7 @@
   --water: light-dark(#1f6f96, #72bfe4);
 }
 
-body { background: var(--paper) }
+html, body { background: var(--paper) }
 
 /* Each ratio has one color, wherever it's shown. */
 .measure-sugar { --measure: var(--sugar) }
@@ -27,8 +27,8 @@ body { background: var(--paper) }
   min-width: 0;
 }
 
-h2 { font-size: 1.3rem }
-h2, h3 { overflow-wrap: anywhere }
+h2 { font-size: 1.45rem }
+h2, h3 { font-family: var(--font-heading); overflow-wrap: anywhere }
 
 dialog.roomy { width: min(56rem, 100vw - 1rem); max-width: none; margin-top: 4vh; max-height: 92vh }
 dialog.roomy h2 { font-size: 1.6rem }

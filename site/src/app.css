@@ -1,6 +1,6 @@
 .page { max-width: 84rem; margin: 0 auto; padding: 1.25rem clamp(0.75rem, 2.5vw, 2rem) 3rem }
 
-header { display: flex; flex-wrap: wrap; align-items: center; gap: 0.9rem; margin-bottom: 0.8rem }
+header { display: flex; flex-wrap: wrap; align-items: center; gap: 0.9rem; margin-bottom: 1.2rem }
 hgroup { flex: 1 1 14rem }
 h1 { font-size: clamp(1.4rem, 3vw, 2rem); line-height: 1.1 }
 .tally b { color: var(--foreground) }

@@ -15,7 +15,7 @@ fn words(field: Str, label: Str) -> Column {
 }
 
 fn figures(field: Str, label: Str) -> Column {
-  data_table.column(field, label, sortable: false, numeric: true)
+  data_table.column(field, label, sortable: false, width: 110, numeric: true)
 }
 
 fn with_measures(take columns: List<Column>) -> List<Column> {
