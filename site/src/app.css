@@ -21,4 +21,7 @@ h1 { font-size: clamp(1.4rem, 3vw, 2rem); line-height: 1.1 }
 
 @media (max-width: 52rem) {
   .finder { grid-template-columns: minmax(0, 1fr) }
+
+  /* On a phone, the results come straight after the buttons that change them. */
+  .found :global(.map) { order: 1 }
 }

@@ -1,6 +1,8 @@
 import icons { Icon }
 import site
 import widgets/toasts
+import widgets/tooltips
+import ./views/recipe_map { RecipeMap }
 import ./state/editing
 import ./views/editor { Editor }
 import ./state/library
@@ -29,10 +31,11 @@ view Page() {
     </header>
     <main class="finder">
       <StartPanel/>
-      <div class="found"><Results/></div>
+      <div class="found"><RecipeMap/><Results/></div>
     </main>
     if opened.place is some(place) { <RecipeDialog place={place}/> }
     if editing.is_open { <Editor/> }
     <toasts.ToastList/>
+    <tooltips.Tooltips/>
   </div>
 }

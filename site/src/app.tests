@@ -96,3 +96,24 @@ test "a flagged line shows question marks, and leaves its ratios open" {
   expect tab.count(css(".result")) == 0
     and tab.has_text(css(".results"), "leaves your own ratios open")
 }
+
+test "the map puts each version at its ratios, or at its weights" {
+  tab = open_tab("/")
+  classic = css(`.dot[data-tip="Classic Banana Bread"]`)
+  expect tab.count(css(".dot")) == 192 and tab.has_text(css(".map"), "8 flagged ones")
+  expect tab.count(css(".dot.is-yours")) == 29 and tab.is_visible("29 versions")
+  expect tab.texts(css(".dot.is-result .name")) == tab.texts(css(".result h3"))
+
+  // Its 97% of sugar is on an axis from 0 to 150, and its 156% of water on one from 100 to 250.
+  expect tab.texts(css(".tick-up")) == ["100%", "125%", "150%", "175%", "200%", "225%", "250%"]
+  expect tab.attribute(classic, "style") is some(style)
+    and style.contains("left: 64.6")
+    and style.contains("bottom: 37.3")
+
+  // Its 242 g of sugar is on an axis from 0 to 1,200.
+  tab.click("By weight")
+  expect tab.texts(css(".tick-across")).last() == "1200 g"
+  expect tab.attribute(classic, "style") is some(moved) and moved.contains("left: 20.2")
+  tab.click("Richer")
+  expect tab.texts(css(".axis-up")) == ["↑ Fat"]
+}

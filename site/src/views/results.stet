@@ -8,7 +8,7 @@ import ./ratio_bars { ChangeBar }
 import ./wording { wish_phrase }
 import ../rules/search
 
-const few = 3
+pub const few = 3
 
 pub view Results() {
   var shows_all = false
