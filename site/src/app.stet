@@ -1,7 +1,10 @@
 import icons { Icon }
 import site
+import widgets/tabs
 import widgets/toasts
 import widgets/tooltips
+import ./views/catalog { Catalog }
+import ./state/asking { Screen }
 import ./views/recipe_map { RecipeMap }
 import ./state/editing
 import ./views/editor { Editor }
@@ -29,13 +32,33 @@ view Page() {
         <Icon name={icons.clipboard_paste}/>"Paste your recipe"
       </button>
     </header>
-    <main class="finder">
-      <StartPanel/>
-      <div class="found"><RecipeMap/><Results/></div>
+    <main class="stack">
+      <tabs.Tabs
+        id="screens"
+        aria-label="Screens"
+        items={Screen.all}
+        selected={asking.screen}
+        on.select={asking.go_to(value)}
+      >
+        view label(choice) { {choice.label} }
+      </tabs.Tabs>
+      <tabs.Panel id="screens">
+        match asking.screen {
+          :finder => <Finder/>
+          :catalog => <Catalog/>
+        }
+      </tabs.Panel>
     </main>
     if opened.place is some(place) { <RecipeDialog place={place}/> }
     if editing.is_open { <Editor/> }
     <toasts.ToastList/>
     <tooltips.Tooltips/>
+  </div>
+}
+
+view Finder() {
+  <div class="finder">
+    <StartPanel/>
+    <div class="found"><RecipeMap/><Results/></div>
   </div>
 }

@@ -117,3 +117,28 @@ test "the map puts each version at its ratios, or at its weights" {
   tab.click("Richer")
   expect tab.texts(css(".axis-up")) == ["↑ Fat"]
 }
+
+test "sorted by sugar, a flagged recipe doesn't pass for the least sweet" {
+  tab = open_tab("/")
+  tab.click("Browse them all")
+  tab.click(css("th button", text: "Sugar"))
+  cells = tab.texts(css("td")).filter(text => text != "")
+  expect cells[..6] == ["Toddler Loaf", "Anders", "5", "24%", "25%", "194%"]
+  tab.click("Toddler Loaf")
+  tab.click("Start from this one")
+  expect tab.texts(css(".start h2")) == ["Toddler Loaf"]
+}
+
+test "the page fits a phone" {
+  tab = open_tab("/")
+  tab.resize(360, 740)
+  expect not tab.overflows_horizontally(css("html"))
+  tab.click("Paste your recipe")
+  tab.click("Try an example")
+  expect not tab.overflows_horizontally(css("dialog"))
+}
+
+test "the page survives random use" {
+  set_time_limit(120s)
+  open_tab("/").run_random_steps(60)
+}

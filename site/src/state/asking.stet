@@ -8,6 +8,13 @@ import ./library
 data Question { start_id: Text = "1", wish: Wish = Wish { sugar: :less } }
 Question is Json
 
+pub table Screen | label: Str {
+  finder         | "Find a recipe"
+  catalog        | "Browse them all"
+}
+
+pub var screen = Screen.finder
+
 live question = storage.slot("question", Question {})
 
 // If her starting recipe has been deleted, she starts from the first one.
@@ -17,7 +24,12 @@ pub live wish = @question.value.wish
 pub live results = search.search(library.shelf, @start_at, @wish)
 pub live undecided = search.undecided(library.shelf, @start_at, @wish)
 
-pub fn start_from(id: Str) { @question.change(it => it.start_id = id) }
+pub fn go_to(wanted: Screen) { @screen = wanted }
+
+pub fn start_from(id: Str) {
+  @question.change(it => it.start_id = id)
+  @screen = :finder
+}
 
 pub fn ask(measure: Measure, lean: Lean) {
   @question.change(it => match measure {
