@@ -47,7 +47,7 @@ type Parts {
 
 fn take_apart(tokens: [Token]) -> Parts {
   var parts = Parts {
-    is_garbled: tokens.has(:unreadable),
+    is_garbled: tokens.has(:unreadable) or could_mean_each(tokens),
     is_vague: tokens.any(token => token is :word(word) and is_vague(word)),
   }
 
@@ -70,12 +70,16 @@ fn take_apart(tokens: [Token]) -> Parts {
   parts
 }
 
+// In "2 (4 oz) bananas", the weight could be of each or of both.
+fn could_mean_each(tokens: [Token]) -> Bool { tokens is [:number(_), :pause, :number(_), ..] }
+
 // A remark offers another choice, or is about something that doesn't go in the batter.
 fn is_remark(clause: [Token]) -> Bool {
   words = clause.filter_map(token => token.as_word())
   match word_at(clause, 0) {
     "or" | "such" | "see" | "preferably" => true
-    "plus" => words.any(word => word is "greasing" | "dusting" | "pan" | "tin")
+    "plus" if words.size == clause.size =>
+      words.any(word => word is "greasing" | "dusting" | "pan" | "tin")
     else => false
   }
 }

@@ -1,3 +1,5 @@
+import ../rules/shapes { shape_of }
+
 fn summary(row: Str) -> Text {
   line = read_line(row) else return "skipped"
   match line.reading {
@@ -55,6 +57,9 @@ test "an amount that's in doubt is flagged" {
     ("1 can pumpkin", "unsuitable_amount"),
     ("6 dates", "unsuitable_amount"),
     ("5000 kg sugar", "unsuitable_amount"),
+    ("1 (4 oz) banana", "unclear_amount"),
+    ("2 (4 oz) bananas", "unclear_amount"),
+    ("1 cup sugar, plus 1/4 cup for dusting", "unknown_food"),
     ("1/0 cup sugar", "unclear_amount"),
     ("3 cups (190 g) flour", "unclear_amount"),
     ("1/2 cup sugar and 1/2 cup for the top", "unclear_amount"),
@@ -76,4 +81,22 @@ const pieces: List<Text> = [
 
 test "any jumble can be read" (picks: List<u8>, noise: Text) {
   _ = read_list(picks.map(pick => pieces[Int(pick) % pieces.size]).join(" ") + "\n" + noise)
+}
+
+const unit_words: List<Text> = [
+  "", "large", "cups", "tbsp", "tsp", "g", "oz", "ml", "sticks", "cans", "heaped cups", "handfuls",
+]
+
+// Each item is some eighths, a unit, and a food that may not be in the pantry.
+fn written(items: [(u8, u8, Food?)], times: Int) -> Text {
+  rows = items.map(((eighths, unit, food)) => {
+    "{times * eighths}/8 {unit_words[Int(unit) % unit_words.size]} {food?.label else "panela"}"
+  })
+
+  "{times} cups flour\n{rows.join("\n")}"
+}
+
+test "any list has the same shape when it's written out doubled" (items: List<(u8, u8, Food?)>) {
+  shape = shape_of(read_list(written(items, 1)))
+  expect shape is not none and shape_of(read_list(written(items, 2))) == shape
 }
