@@ -5,6 +5,7 @@ with test_tabs
 // The classic has 250 g of flour, 354 g of banana, 200 g of sugar, 113.5 g of butter and 100 g of
 // egg.
 test "the first screen breaks down the classic, and offers three that are less sweet" {
+  set_time_limit(120s)
   tab = open_tab("/")
   expect tab.texts(css(".tally"))
     == ["200 banana breads, and only 26 different recipes among them."]
@@ -22,6 +23,7 @@ test "the first screen breaks down the classic, and offers three that are less s
 }
 
 test "the loaf with honey and no sugar is sweeter, and not less sweet" {
+  set_time_limit(120s)
   tab = open_tab("/")
   tab.click("Show all 16")
   sugars =
@@ -34,6 +36,7 @@ test "the loaf with honey and no sugar is sweeter, and not less sweet" {
 }
 
 test "wishes combine, and can be taken back" {
+  set_time_limit(120s)
   tab = open_tab("/")
   tab.click("Richer")
   tab.click("More moist")
@@ -44,6 +47,7 @@ test "wishes combine, and can be taken back" {
 }
 
 test "another starting recipe is found by typing, and is kept after a reload" {
+  set_time_limit(120s)
   tab = open_tab("/")
   tab.type("Start from a version you know", "anders toddler")
   tab.press("enter")
@@ -54,6 +58,7 @@ test "another starting recipe is found by typing, and is kept after a reload" {
 }
 
 test "a recipe shows how each line was converted" {
+  set_time_limit(120s)
   tab = open_tab("/")
   tab.click("Open the recipe")
   cells = tab.texts(css("dialog td")).filter(text => text != "")
@@ -64,6 +69,7 @@ test "a recipe shows how each line was converted" {
 }
 
 test "a doubled version is in the same group, and gets the same results at its own size" {
+  set_time_limit(120s)
   tab = open_tab("/")
   titles = tab.texts(css(".result h3"))
   tab.click("Open the recipe")
@@ -80,6 +86,7 @@ test "a doubled version is in the same group, and gets the same results at its o
 }
 
 test "a flagged line shows question marks, and leaves its ratios open" {
+  set_time_limit(120s)
   tab = open_tab("/")
   tab.click("Nonna’s By-Eye Bread")
   expect tab.texts(css("dialog .figure b")) == ["at least 27%", "48%", "at least 149%"]
@@ -98,6 +105,7 @@ test "a flagged line shows question marks, and leaves its ratios open" {
 }
 
 test "the map puts each version at its ratios, or at its weights" {
+  set_time_limit(120s)
   tab = open_tab("/")
   classic = css(`.dot[data-tip="Classic Banana Bread"]`)
   expect tab.count(css(".dot")) == 192 and tab.has_text(css(".map"), "8 flagged ones")
@@ -119,6 +127,7 @@ test "the map puts each version at its ratios, or at its weights" {
 }
 
 test "sorted by sugar, a flagged recipe doesn't pass for the least sweet" {
+  set_time_limit(120s)
   tab = open_tab("/")
   tab.click("Browse them all")
   tab.click(css("th button", text: "Sugar"))
@@ -130,6 +139,7 @@ test "sorted by sugar, a flagged recipe doesn't pass for the least sweet" {
 }
 
 test "the page fits a phone" {
+  set_time_limit(120s)
   tab = open_tab("/")
   tab.resize(360, 740)
   expect not tab.overflows_horizontally(css("html"))

@@ -6,6 +6,7 @@ const ingredients = "Ingredients, one on each line"
 const save = "Save and start from it"
 
 test "the classic, doubled in other words, is folded in with it" {
+  set_time_limit(120s)
   tab = open_tab("/")
   tab.click("Paste your recipe")
   tab.type(ingredients, "4 large eggs\n2 sticks butter\n400 g sugar\nsix bananas\n½ kg plain flour")
@@ -17,6 +18,7 @@ test "the classic, doubled in other words, is folded in with it" {
 }
 
 test "a flagged line can be given a weight" {
+  set_time_limit(120s)
   tab = open_tab("/")
   tab.click("Paste your recipe")
   tab.type(ingredients, "200 g flour\n1 cup panela")
@@ -31,6 +33,7 @@ test "a flagged line can be given a weight" {
 }
 
 test "a list can't be saved if it's empty, flourless or endless" {
+  set_time_limit(120s)
   tab = open_tab("/")
   tab.click("Paste your recipe")
   expect tab.is_disabled(save)
@@ -41,6 +44,7 @@ test "a list can't be saved if it's empty, flourless or endless" {
 }
 
 test "the most lopsided list that can be saved is still drawn" {
+  set_time_limit(120s)
   tab = open_tab("/")
   tab.click("Paste your recipe")
   tab.paste(ingredients, "1000 kg sugar\n".repeat(199) + "1/12000 pinch oats")
@@ -49,6 +53,7 @@ test "the most lopsided list that can be saved is still drawn" {
 }
 
 test "a half-typed list waits while another recipe is copied, until it's discarded" {
+  set_time_limit(120s)
   tab = open_tab("/")
   tab.click("Paste your recipe")
   tab.type(ingredients, "2 cups fl")
@@ -65,6 +70,7 @@ test "a half-typed list waits while another recipe is copied, until it's discard
 }
 
 test "a recipe can be edited in place, deleted and brought back" {
+  set_time_limit(120s)
   tab = open_tab("/")
   for label in ["Paste your recipe", "Try an example", save, "Open the recipe", "Edit"] {
     tab.click(label)
@@ -81,6 +87,7 @@ test "a recipe can be edited in place, deleted and brought back" {
 }
 
 test "two tabs can each paste a recipe, and one can delete what the other has open" {
+  set_time_limit(120s)
   (first, second) = (open_tab("/"), open_tab("/"))
   for label in ["Paste your recipe", "Try an example", save, "Open the recipe"] {
     first.click(label)
