@@ -20,6 +20,7 @@ html, body { background: var(--paper) }
 .measure-water { --measure: var(--water) }
 
 .panel {
+  --background: var(--card);
   background: var(--card);
   border: 1px solid var(--border);
   border-radius: 14px;
