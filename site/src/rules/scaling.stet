@@ -53,6 +53,7 @@ proof fn size_leaves_the_shape(batch: [Line], original: [Line], times: Int) {
     prove every tally: Tally {
       share_of(batch, tally, more_flour) == share_of(original, tally, flour)
     } by {
+      // Each total grows by the same factor as the flour, so the factor cancels.
       totals_scale(batch, original, times, tally)
       factor_cancels(200 * known_total(original, tally) + flour, 2 * flour, times)
     }
