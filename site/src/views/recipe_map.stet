@@ -55,11 +55,13 @@ view Grid(layout: Plot, scale: Scale) {
   }
 }
 
+// A click on a dot is only a shortcut, since the picker and the tables reach every version too.
 view Mark(layout: Plot, dot: Dot, scale: Scale) {
   live title = library.shelf.recipes[dot.place].title
 
   <span
     class="dot is-{role(dot.place).name}"
+    role="presentation"
     data-tip={@title}
     style.left="{layout.across.percent_along(dot.across)}%"
     style.bottom="{layout.up.percent_along(dot.up)}%"
