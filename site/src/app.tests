@@ -35,6 +35,26 @@ test "the loaf with honey and no sugar is sweeter, and not less sweet" {
   expect tab.texts(css(".result h3")).has("“No Sugar” Honey Loaf")
 }
 
+// The proofs begin at a Wish, so this checks that each button makes the one that it names.
+test "each of the six wishes gives results on its own side of the classic" {
+  set_time_limit(120s)
+  (label, measure, classic, direction) = each(
+    ("Less sweet", "sugar", 97, -1),
+    ("Sweeter", "sugar", 97, 1),
+    ("Leaner", "fat", 42, -1),
+    ("Richer", "fat", 42, 1),
+    ("Drier", "water", 156, -1),
+    ("More moist", "water", 156, 1),
+  )
+  tab = open_tab("/")
+  tab.click("Any sugar")
+  tab.click(label)
+  expect tab.has_text(css(".results h2"), "are {label.lower_ascii()}")
+  figures = tab.texts(css(".result .measure-{measure} b"))
+    .filter_map(text => text.trim_suffix("%").to_int())
+  expect figures.size == 3 and figures.all(figure => direction * (figure - classic) >= 5)
+}
+
 test "wishes combine, and can be taken back" {
   set_time_limit(120s)
   tab = open_tab("/")

@@ -55,6 +55,10 @@ pub fn Wish.is_met(self, start: Recipe, other: Recipe) -> Bool {
 fn matches(shelf: Shelf, start: Size, wish: Wish) -> List<Int> {
   require start < shelf.recipes.size
   claim every group in result { 0 <= group < shelf.originals.size }
+  claim every later in 0..result.size {
+    every earlier in 0..later { result[earlier] < result[later] }
+  }
+
   claim every group in 0..shelf.originals.size {
     result.has(group)
       == (group != shelf.groups[start] and wish.is_met(shelf.recipes[start], shelf.original(group)))
@@ -73,6 +77,13 @@ fn matches(shelf: Shelf, start: Size, wish: Wish) -> List<Int> {
 pub fn search(shelf: Shelf, start: Size, wish: Wish) -> List<Int> {
   require start < shelf.recipes.size
   claim is_permutation(result, matches(shelf, start, wish))
+
+  // No recipe is offered twice, and the baker isn't offered her own.
+  claim every later in 0..result.size {
+    every earlier in 0..later { result[earlier] != result[later] }
+  }
+
+  claim not result.has(shelf.groups[start])
 
   mine = shelf.recipes[start]
   var found = matches(shelf, start, wish)
