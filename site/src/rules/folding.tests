@@ -39,3 +39,12 @@ test "a flagged ingredient is neither absent nor the same as any other" {
     loaf("something else", [grams(10, none, name: "miso")]),
   ]) == [0, 1, 2, 3, 4]
 }
+
+test "flagged lines match in any order, but not in any number" {
+  (jaggery, miso) = (grams(10, none, name: "jaggery"), grams(10, none, name: "miso"))
+  expect groups_of([
+    loaf("first", [jaggery, jaggery, miso]),
+    loaf("reordered", [miso, jaggery, jaggery]),
+    loaf("more miso", [jaggery, miso, miso]),
+  ]) == [0, 0, 1]
+}

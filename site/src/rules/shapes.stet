@@ -1,6 +1,6 @@
 // A recipe with its size taken away, and the test of whether two are really the same.
 import ./lines { Line }
-import ./pantry { Kind, Part }
+import ./pantry { Food, Kind, Part }
 import ./ratios { Measure, Points, Tally, known_total, percent }
 import ./units { Dimension }
 
@@ -15,7 +15,7 @@ const kind_tolerance = 8
 pub const main_kinds: List<Kind> = Kind.all.filter(kind => kind != :seasoning)
 
 // A flagged line, with whatever amount it has set against the flour.
-pub data Gap { name: Text, dimension: Dimension? = none, share: i128? = none }
+pub data Gap { name: Text, food: Food?, dimension: Dimension? = none, share: i128? = none }
 
 // Every number is a percentage of the flour, and `kinds` has one for each of `main_kinds`.
 pub data Shape { sugar: Points, fat: Points, water: Points, kinds: List<Points>, gaps: List<Gap> }
@@ -65,11 +65,11 @@ pub fn gap_of(line: Line, flour: Int) -> Gap? {
 
   // "Salt to taste" can't change any ratio, however much it is.
   if not Part.all.any(part => line.may_hide(part)) { return none }
-  amount = flag.amount else return Gap { name: flag.name }
+  amount = flag.amount else return Gap { name: flag.name, food: flag.food }
 
   // The factor is large enough to tell one teaspoon from two in a loaf.
   share = i128(amount.size()) * 100_000_000 / flour
-  Gap { name: flag.name, dimension: amount.unit.dimension, share }
+  Gap { name: flag.name, food: flag.food, dimension: amount.unit.dimension, share }
 }
 
 pub fn are_same(a: Shape, b: Shape) -> Bool {
@@ -80,9 +80,7 @@ pub fn are_same(a: Shape, b: Shape) -> Bool {
   }
 
   // A flagged ingredient isn't taken for one that's absent.
-  claim if result {
-    a.gaps.size == b.gaps.size and every gap in a.gaps { b.gaps.has(gap) }
-  }
+  claim if result { is_permutation(a.gaps, b.gaps) }
 
   Measure.all.all(measure => (a.points(measure) - b.points(measure)).abs() <= ratio_tolerance)
     and have_same_kinds(a.kinds, b.kinds)
@@ -98,5 +96,13 @@ fn have_same_kinds(a: [Points], b: [Points]) -> Bool {
 }
 
 fn have_same_gaps(a: [Gap], b: [Gap]) -> Bool {
-  a.size == b.size and a.all(gap => b.has(gap)) and b.all(gap => a.has(gap))
+  claim result == is_permutation(a, b)
+
+  a.size == b.size
+    and a.all(gap => is_as_common(gap, a, b))
+    and b.all(gap => is_as_common(gap, a, b))
+}
+
+fn is_as_common(gap: Gap, a: [Gap], b: [Gap]) -> Bool {
+  a.count(other => other == gap) == b.count(other => other == gap)
 }

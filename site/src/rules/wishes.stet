@@ -2,57 +2,43 @@
 // They're about the exact weights, before any rounding.
 import ./folding { Shelf }
 import ./lines { Line }
-import ./pantry { Part }
+import ./pantry { Food, Part }
 import ./ratios { Measure, known_share, known_total, percent }
 import ./recipes { Recipe }
 import ./search { Lean, Wish, search }
 
-// `true_start` and `true_result` are the two recipes, whatever their flagged lines turn out to be.
+// This covers a result's original, and every version that's folded into it. `true_start` and
+// `true_version` are the two recipes, whatever their flagged lines turn out to be.
 pub proof fn a_result_meets_the_wish(
   shelf: Shelf,
   start: Size,
   wish: Wish,
-  group: Size,
+  version: Size,
   true_start: [Line],
-  true_result: [Line],
+  true_version: [Line],
 ) {
-  require start < shelf.recipes.size and group < shelf.originals.size
-  require search(shelf, start, wish).has(group)
-  require settles(true_start, shelf.recipes[start].lines)
-  require settles(true_result, shelf.original(group).lines)
-
-  claim is_granted(wish, true_start, true_result)
-
-  (mine, theirs) = (shelf.recipes[start], shelf.original(group))
-  prove wish.is_met(mine, theirs)
-  prove every measure: Measure {
-    (wish.lean(measure) != :less or has_less(true_result, true_start, measure.part))
-      and (wish.lean(measure) != :more or has_less(true_start, true_result, measure.part))
-  } by {
-    prove wish.is_met_in(measure, mine, theirs)
-    if wish.lean(measure) == :less { stays_below(theirs, mine, true_result, true_start, measure) }
-    if wish.lean(measure) == :more { stays_below(mine, theirs, true_start, true_result, measure) }
-  }
-}
-
-// Folding can't slip a version that goes against the wish in under a result.
-pub proof fn folded_versions_meet_the_wish(shelf: Shelf, start: Size, wish: Wish, version: Size) {
   require start < shelf.recipes.size and version < shelf.recipes.size
   require search(shelf, start, wish).has(shelf.groups[version])
+  require settles(true_start, shelf.recipes[start].lines)
+  require settles(true_version, shelf.recipes[version].lines)
 
-  claim is_granted(wish, shelf.recipes[start].lines, shelf.recipes[version].lines)
+  claim is_granted(wish, true_start, true_version)
 
   (mine, theirs) = (shelf.recipes[start], shelf.recipes[version])
   original = shelf.original(shelf.groups[version])
   prove wish.is_met(mine, original)
+  prove is_permutation(original.shape.gaps, theirs.shape.gaps)
+  folded_versions_hide_the_same(original, theirs, :flour)
   prove every measure: Measure {
-    (wish.lean(measure) != :less or has_less(theirs.lines, mine.lines, measure.part))
-      and (wish.lean(measure) != :more or has_less(mine.lines, theirs.lines, measure.part))
+    (wish.lean(measure) != :less or has_less(true_version, true_start, measure.part))
+      and (wish.lean(measure) != :more or has_less(true_start, true_version, measure.part))
   } by {
+    // The original differs by five points, and folding gives back four at most.
     prove wish.is_met_in(measure, mine, original)
     prove -4 <= theirs.shape.points(measure) - original.shape.points(measure) <= 4
-    if wish.lean(measure) == :less { rounding_keeps_order(theirs, mine, measure) }
-    if wish.lean(measure) == :more { rounding_keeps_order(mine, theirs, measure) }
+    folded_versions_hide_the_same(original, theirs, measure.part)
+    if wish.lean(measure) == :less { stays_below(theirs, mine, true_version, true_start, measure) }
+    if wish.lean(measure) == :more { stays_below(mine, theirs, true_start, true_version, measure) }
   }
 }
 
@@ -133,6 +119,26 @@ spec fn settles_line(settled: Line, line: Line) -> Bool {
   settled.reading is :weighed(food, _) and (flag.food is none or flag.food == food)
 }
 
+spec fn hides(recipe: Recipe, part: Part) -> Bool { recipe.lines.any(line => line.may_hide(part)) }
+
+proof fn folded_versions_hide_the_same(original: Recipe, version: Recipe, part: Part) {
+  require is_permutation(original.shape.gaps, version.shape.gaps)
+
+  claim hides(original, part) == hides(version, part)
+
+  gaps_show_what_is_hidden(original, part)
+  gaps_show_what_is_hidden(version, part)
+}
+
+proof fn gaps_show_what_is_hidden(recipe: Recipe, part: Part) {
+  claim hides(recipe, part) == recipe.shape.gaps.any(gap => could_hold(gap.food, part))
+}
+
+spec fn could_hold(food: Food?, part: Part) -> Bool {
+  known = food else return true
+  known.percent(part) > 0
+}
+
 proof fn stays_below(
   low: Recipe,
   high: Recipe,
@@ -141,7 +147,7 @@ proof fn stays_below(
   measure: Measure,
 ) {
   require settles(true_low, low.lines) and settles(true_high, high.lines)
-  require low.ratio(measure) is :exactly(_) and high.ratio(measure) != :unknown
+  require not hides(low, :flour) and not hides(high, :flour) and not hides(low, measure.part)
   require low.shape.points(measure) < high.shape.points(measure)
 
   claim has_less(true_low, true_high, measure.part)
