@@ -2,17 +2,31 @@
 import ./folding { Shelf }
 import ./lines { Flag, Line }
 import ./ratios { Tally, known_share, known_total }
-import ./shapes { gap_of, shape_of, share_of }
+import ./recipes { Recipe }
+import ./shapes { Gap, Shape, are_same, gap_of, present, share_of }
 
-// This holds for any whole multiple, whichever version came first, and whatever else is on the
-// shelf.
-pub proof fn a_multiple_joins_its_original(shelf: Shelf, original: Size, batch: Size, times: Int) {
+// This holds for any whole multiple, with its lines in any order, whichever version came first, and
+// whatever else is on the shelf. `reordered` is the original's lines in the batch's order.
+pub proof fn a_multiple_joins_its_original(
+  shelf: Shelf,
+  original: Size,
+  batch: Size,
+  reordered: [Line],
+  times: Int,
+) {
   require original < shelf.recipes.size and batch < shelf.recipes.size and times > 0
-  require is_multiple(shelf.recipes[batch].lines, shelf.recipes[original].lines, times)
+  require is_permutation(reordered, shelf.recipes[original].lines)
+  require is_multiple(shelf.recipes[batch].lines, reordered, times)
 
   claim shelf.groups[batch] == shelf.groups[original]
 
-  size_leaves_the_shape(shelf.recipes[batch].lines, shelf.recipes[original].lines, times)
+  size_leaves_the_shape(shelf.recipes[batch], shelf.recipes[original], reordered, times)
+  prove every recipe in shelf.recipes {
+    are_same(recipe.shape, shelf.recipes[batch].shape)
+      == are_same(recipe.shape, shelf.recipes[original].shape)
+  } by {
+    alike_shapes_fold_alike(recipe.shape, shelf.recipes[batch].shape, shelf.recipes[original].shape)
+  }
 }
 
 spec fn is_multiple(batch: [Line], original: [Line], times: Int) -> Bool {
@@ -41,41 +55,83 @@ spec fn is_flag_multiple(batch: Flag, original: Flag, times: Int) -> Bool {
     }
 }
 
-proof fn size_leaves_the_shape(batch: [Line], original: [Line], times: Int) {
-  require times > 0 and is_multiple(batch, original, times)
+// Only the order of their flagged lines can differ.
+spec fn are_alike(a: Shape, b: Shape) -> Bool {
+  a.sugar == b.sugar
+    and a.fat == b.fat
+    and a.water == b.water
+    and a.kinds == b.kinds
+    and is_permutation(a.gaps, b.gaps)
+}
 
-  claim shape_of(batch) == shape_of(original)
+proof fn alike_shapes_fold_alike(other: Shape, a: Shape, b: Shape) {
+  require are_alike(a, b)
 
-  flour = known_total(original, :part(:flour))
-  more_flour = known_total(batch, :part(:flour))
-  totals_scale(batch, original, times, :part(:flour))
-  if flour > 0 {
-    prove every tally: Tally {
-      share_of(batch, tally, more_flour) == share_of(original, tally, flour)
-    } by {
-      // Each total grows by the same factor as the flour, so the factor cancels.
-      totals_scale(batch, original, times, tally)
-      factor_cancels(200 * known_total(original, tally) + flour, 2 * flour, times)
-    }
+  claim are_same(other, a) == are_same(other, b)
+}
 
-    prove every at in 0..batch.size {
-      gap_of(batch[at], more_flour) == gap_of(original[at], flour)
-    } by {
-      if original[at].reading is :flagged(flag) and flag.amount is some(amount) {
-        factor_cancels(amount.size() * 100_000_000, flour, times)
-      }
-    }
+proof fn size_leaves_the_shape(batch: Recipe, original: Recipe, reordered: [Line], times: Int) {
+  require times > 0 and is_permutation(reordered, original.lines)
+  require is_multiple(batch.lines, reordered, times)
 
-    if shape_of(batch) is some(large) and shape_of(original) is some(small) {
-      prove large.kinds == small.kinds
-      prove large.gaps == small.gaps by {
-        prove identical(
-          batch.map(line => gap_of(line, more_flour)),
-          original.map(line => gap_of(line, flour)),
-        )
-      }
+  claim are_alike(batch.shape, original.shape)
+
+  flour = known_total(original.lines, :part(:flour))
+  more_flour = known_total(batch.lines, :part(:flour))
+  totals_scale(batch.lines, reordered, times, :part(:flour))
+  permutation_sum(reordered, original.lines, line => known_share(line, :part(:flour)))
+  prove every tally: Tally {
+    share_of(batch.lines, tally, more_flour) == share_of(original.lines, tally, flour)
+  } by {
+    // Each total grows by the same factor as the flour, so the factor cancels.
+    totals_scale(batch.lines, reordered, times, tally)
+    permutation_sum(reordered, original.lines, line => known_share(line, tally))
+    factor_cancels(200 * known_total(original.lines, tally) + flour, 2 * flour, times)
+  }
+
+  prove batch.shape.kinds == original.shape.kinds
+  prove every at in 0..reordered.size {
+    gap_of(batch.lines[at], more_flour) == gap_of(reordered[at], flour)
+  } by {
+    if reordered[at].reading is :flagged(flag) and flag.amount is some(amount) {
+      factor_cancels(amount.size() * 100_000_000, flour, times)
     }
   }
+
+  prove identical(
+    batch.lines.map(line => gap_of(line, more_flour)),
+    reordered.map(line => gap_of(line, flour)),
+  )
+  permutation_map(reordered, original.lines, line => gap_of(line, flour))
+  gaps_come_from_the_lines(batch)
+  gaps_come_from_the_lines(original)
+  order_leaves_the_gaps(
+    batch.lines.map(line => gap_of(line, more_flour)),
+    original.lines.map(line => gap_of(line, flour)),
+  )
+}
+
+proof fn gaps_come_from_the_lines(recipe: Recipe) {
+  spec flour = known_total(recipe.lines, :part(:flour))
+  claim identical(recipe.shape.gaps, present(recipe.lines.map(line => gap_of(line, flour))))
+}
+
+proof fn order_leaves_the_gaps(a: [Gap?], b: [Gap?]) {
+  require is_permutation(a, b)
+
+  claim is_permutation(present(a), present(b))
+
+  prove every wanted: Gap { present(a).count_of(wanted) == present(b).count_of(wanted) } by {
+    gaps_keep_their_count(a, wanted)
+    gaps_keep_their_count(b, wanted)
+    permutation_count_of(a, b, some(wanted))
+  }
+}
+
+proof fn gaps_keep_their_count(gaps: [Gap?], wanted: Gap) {
+  claim present(gaps).count_of(wanted) == gaps.count_of(some(wanted))
+
+  if gaps.size > 0 { gaps_keep_their_count(gaps[..gaps.size - 1], wanted) }
 }
 
 proof fn factor_cancels(top: Int, bottom: Int, times: Int) {

@@ -56,7 +56,7 @@ pub fn gaps_of(lines: [Line], flour: Int) -> List<Gap> {
   present(lines.map(line => gap_of(line, flour)))
 }
 
-fn present(gaps: [Gap?]) -> List<Gap> { gaps.filter_map(gap => gap) }
+pub fn present(gaps: [Gap?]) -> List<Gap> { gaps.filter_map(gap => gap) }
 
 pub fn gap_of(line: Line, flour: Int) -> Gap? {
   require flour > 0
