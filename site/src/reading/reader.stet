@@ -2,9 +2,9 @@
 import unicode
 import ../rules/lines { Flag, Line, Problem, Reading, convert }
 import ../rules/pantry { Food }
-import ../rules/units { Amount, Quantity, Unit, weigh }
-import ./tokens { Token, tokens_of }
-import ./vocabulary { describes_measure, food_named, is_vague, name_in, size_named, unit_named }
+import ../rules/units { Amount, Unit, weigh }
+import ./parts { Parts, take_apart }
+import ./tokens { tokens_of }
 
 pub fn read_list(text: Str) -> List<Line> { text.lines().filter_map(row => read_line(row)) }
 
@@ -35,98 +35,6 @@ fn is_heading(text: Str) -> Bool {
   if not text.ends_with(":") { return false }
   parts = take_apart(tokens_of(text))
   parts.amounts.is_empty() and not parts.is_garbled and parts.food() is none
-}
-
-// A line's amounts, and the words around them, in clauses that were set off by commas or brackets.
-type Parts {
-  amounts: List<Amount> = [],
-  clauses: List<List<Text>> = [],
-  is_garbled: Bool,
-  is_vague: Bool,
-}
-
-fn take_apart(tokens: [Token]) -> Parts {
-  var parts = Parts {
-    is_garbled: tokens.has(:unreadable) or could_mean_each(tokens),
-    is_vague: tokens.any(token => token is :word(word) and is_vague(word)),
-  }
-
-  for index, clause in tokens.split_where(token => token == :pause) {
-    if index > 0 and is_remark(clause) { continue }
-
-    var words = List<Text>(), at = 0
-    while at < clause.size {
-      if read_sum(clause, edit at) is some(amount) {
-        parts.amounts.push(amount)
-      } else {
-        if clause[at].as_word() is some(word) { words.push(word) }
-        at += 1
-      }
-    }
-
-    parts.clauses.push(words)
-  }
-
-  parts
-}
-
-// In "2 (4 oz) bananas", the weight could be of each or of both.
-fn could_mean_each(tokens: [Token]) -> Bool { tokens is [:number(_), :pause, :number(_), ..] }
-
-// A remark offers another choice, or is about something that doesn't go in the batter.
-fn is_remark(clause: [Token]) -> Bool {
-  words = clause.filter_map(token => token.as_word())
-  match word_at(clause, 0) {
-    "or" | "such" | "see" | "preferably" => true
-    "plus" if words.size == clause.size =>
-      words.any(word => word is "greasing" | "dusting" | "pan" | "tin")
-    else => false
-  }
-}
-
-fn word_at(tokens: [Token], at: Int) -> Text { tokens.get(at)?.as_word() else "" }
-
-// Reads an amount such as "2 cups", or "1/2 cup plus 2 tbsp", and moves `at` past it.
-fn read_sum(tokens: [Token], edit at: Int) -> Amount? {
-  first = try read_amount(tokens, edit at)
-  var next = at + 1
-  if word_at(tokens, at) is "plus" | "and"
-      and read_amount(tokens, edit next) is some(second)
-      and add(first, second) is some(sum) {
-    at = next
-    return sum
-  }
-
-  first
-}
-
-fn add(first: Amount, second: Amount) -> Amount? {
-  size = first.size() + second.size()
-  if first.unit.dimension != second.unit.dimension or size % second.unit.size != 0 { return none }
-  Amount { quantity: try Quantity.of(size / second.unit.size), unit: second.unit }
-}
-
-fn read_amount(tokens: [Token], edit at: Int) -> Amount? {
-  some(:number(quantity)) = tokens.get(at) else return none
-  unit_at = if describes_measure(word_at(tokens, at + 1)) { at + 2 } else { at + 1 }
-  unit = unit_named(word_at(tokens, unit_at))
-  at = if unit is none { at + 1 } else { unit_at + 1 }
-  Amount { quantity, unit: unit else :whole }
-}
-
-fn Parts.name(self) -> Text { name_in(@clauses.flatten()) }
-
-// The clauses are tried in both orders, for "sugar, brown".
-fn Parts.food(self) -> Food? {
-  if food_named(@name()) is some(food) { return food }
-  food_named(name_in(@clauses.reversed().flatten()))
-}
-
-// The line's first amount, with the size of what it counts, as in "3 ripe, large bananas".
-fn Parts.main_amount(self) -> Amount? {
-  first = try @amounts.first()
-  sizes = @clauses.flatten().filter_map(word => size_named(word))
-  if first.unit == :whole and sizes is [unit] { Amount { ..first, unit } } else { first }
 }
 
 fn interpret(parts: Parts) -> Reading {
