@@ -4,13 +4,31 @@ import ../rules/lines { Flag, Line, Problem, Reading, convert }
 import ../rules/pantry { Food }
 import ../rules/units { Amount, Unit, weigh }
 import ./parts { Parts, take_apart }
-import ./tokens { tokens_of }
+import ./tokens { tokens_of, words_in }
+import ./vocabulary { names_a_section }
 
-pub fn read_list(text: Str) -> List<Line> { text.lines().filter_map(row => read_line(row)) }
+pub fn read_list(text: Str) -> List<Line> {
+  // No row is lost, and none is counted twice.
+  claim every row in text.lines() {
+    if read_line(row) is some(line) { result.has(line) }
+  }
+
+  claim result.size == text.lines().count(row => read_line(row) is not none)
+
+  text.lines().filter_map(row => read_line(row))
+}
 
 // Returns none for a blank line or a heading. A cook can settle a line by saying what it counts as
 // after "=", as in "a handful of walnuts = 30 g walnuts".
 pub fn read_line(row: Str) -> Line? {
+  // A row that's passed over is blank, or else is a heading that has no number and isn't a food.
+  spec written = without_bullet(unicode.trim(row))
+  claim if result is none and not written.is_empty() and written.lower_ascii() != "ingredients" {
+    written.ends_with(":")
+      and take_apart(tokens_of(written)).food() is none
+      and every token in tokens_of(written) { token is not :number(_) | :unreadable }
+  }
+
   text = without_bullet(unicode.trim(row))
   if text.is_empty() or is_heading(text) { return none }
   Line { text, reading: interpret(take_apart(tokens_of(text.cut_last('=').1 else text))) }
@@ -30,11 +48,25 @@ fn without_bullet(row: Str) -> Str {
   row
 }
 
+// A heading has to name a part of the recipe, as "For the cinnamon swirl:" does. "Jaggery:"
+// doesn't, and could be an ingredient whose amount is on the next line.
 fn is_heading(text: Str) -> Bool {
   if text.lower_ascii() == "ingredients" { return true }
   if not text.ends_with(":") { return false }
-  parts = take_apart(tokens_of(text))
-  parts.amounts.is_empty() and not parts.is_garbled and parts.food() is none
+
+  tokens = tokens_of(text)
+  if tokens.any(token => token.is_numeric()) or take_apart(tokens).food() is not none {
+    return false
+  }
+
+  clauses = tokens
+    .split_where(token => token == :pause)
+    .map(clause => words_in(clause).filter(word => word != "optional"))
+  match clauses.filter(words => not words.is_empty()) {
+    [] => true
+    [words] => names_a_section(words)
+    else => false
+  }
 }
 
 fn interpret(parts: Parts) -> Reading {

@@ -47,7 +47,11 @@ pub fn tokens_of(line: Str) -> List<Token> {
   joined.filter(token => token != :word("-"))
 }
 
-pub fn words_of(line: Str) -> List<Text> { tokens_of(line).filter_map(token => token.as_word()) }
+pub fn words_of(line: Str) -> List<Text> { words_in(tokens_of(line)) }
+
+pub fn words_in(tokens: [Token]) -> List<Text> { tokens.filter_map(token => token.as_word()) }
+
+pub fn Token.is_numeric(self) -> Bool { self is :number(_) | :unreadable }
 
 pub fn Token.as_word(self) -> Text? {
   if self is :word(word) { word } else { none }

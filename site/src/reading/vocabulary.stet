@@ -103,9 +103,25 @@ const vague_words = word_list("""
   bit dollop drizzle few generous glug handful heaped heaping knob little scant some splash sprinkle
   """)
 
+// A heading ends in one of these.
+const section_words = word_list("""
+  batter bread cake crumble dry extras filling finish frosting garnish glaze icing ingredients
+  loaf mixture muffins need serve serving streusel swirl top topping wet
+  """)
+
 fn word_list(text: Str) -> List<Text> { text.words().list().map(word => singular(word)) }
 
 pub fn is_vague(word: Str) -> Bool { vague_words.has(word) }
+
+// "Jaggery for the topping" ends as a heading does, but begins with something else.
+pub fn names_a_section(words: [Text]) -> Bool {
+  if words is ["add" | "mix", "in"] { return true }
+  last = words.last() else return false
+  section_words.has(last)
+    and not words[1..].any(
+      word => word is "and" | "as" | "for" | "in" | "on" | "or" | "plus" | "to" | "with"
+    )
+}
 
 // Whether the word can stand between a number and its unit, as in "1 packed cup".
 pub fn describes_measure(word: Str) -> Bool { word is "level" | "packed" or is_vague(word) }

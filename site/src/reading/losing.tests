@@ -1,0 +1,43 @@
+// Tries to make the reader lose an ingredient in each of the things that it passes over.
+import ../rules/pantry { Food }
+import ./reader { read_list }
+
+// None stands for a food that isn't in the pantry.
+fn name_of(food: Food?) -> Text { food?.label else "jaggery" }
+
+fn pantry_and_more() -> List<Food?> { Food.all.map(food => some(food)) + [none] }
+
+test "a heading is passed over" {
+  row = each(
+    "INGREDIENTS",
+    "Wet ingredients:",
+    "For the cinnamon swirl:",
+    "Topping (optional):",
+    "Optional:",
+    "Mix-ins:",
+    "You will need:",
+    "To serve:",
+    "- For the banana bread:",
+  )
+  expect read_list(row) == []
+}
+
+test "an ingredient isn't taken for a heading because it ends in a colon" {
+  form = each(
+    "_:",
+    "Some _:",
+    "_ (optional):",
+    "_ for the topping:",
+    "_ to serve:",
+    "_ and icing:",
+    "For the topping, _:",
+    "Topping, or _:",
+    "Honey and _:",
+    "1 cup _ icing:",
+    "1/7 cup _ icing:",
+  )
+  for food in pantry_and_more() {
+    row = form.replace("_", name_of(food))
+    expect read_list(row).map(line => line.is_flagged()) == [true]
+  }
+}
