@@ -1,11 +1,16 @@
 // Tries to make the reader lose an ingredient in each of the things that it passes over.
 import ../rules/pantry { Food }
-import ./reader { read_list }
+import ./reader { read_line, read_list }
 
 // None stands for a food that isn't in the pantry.
 fn name_of(food: Food?) -> Text { food?.label else "jaggery" }
 
 fn pantry_and_more() -> List<Food?> { Food.all.map(food => some(food)) + [none] }
+
+// Whether the row is flagged in a way that leaves every ratio open.
+fn is_wide_open(row: Str) -> Bool {
+  read_line(row)?.reading is some(:flagged(flag)) and flag.food is none
+}
 
 test "a heading is passed over" {
   row = each(
@@ -39,5 +44,16 @@ test "an ingredient isn't taken for a heading because it ends in a colon" {
   for food in pantry_and_more() {
     row = form.replace("_", name_of(food))
     expect read_list(row).map(line => line.is_flagged()) == [true]
+  }
+}
+
+test "no two foods on a line pass for one" {
+  set_time_limit(120s)
+  form = each("1 cup _ and ?", "1 cup _, ?", "1 cup _ (200 g ?)", "1 cup _ with some ?")
+  for first in pantry_and_more() {
+    for second in pantry_and_more() {
+      row = form.replace("_", name_of(first)).replace("?", name_of(second))
+      expect is_wide_open(row)
+    }
   }
 }

@@ -2,7 +2,9 @@
 import ../rules/pantry { Food }
 import ../rules/units { Amount, Quantity }
 import ./tokens { Token }
-import ./vocabulary { describes_measure, food_named, is_vague, name_in, size_named, unit_named }
+import ./vocabulary {
+  describes_measure, food_named, is_link, is_vague, name_in, name_words, size_named, unit_named,
+}
 
 // A line's amounts, and the words around them, in clauses that were set off by commas or brackets.
 pub data Parts {
@@ -25,6 +27,9 @@ pub fn take_apart(tokens: [Token]) -> Parts {
     while at < clause.size {
       if read_sum(clause, edit at) is some(amount) {
         parts.amounts.push(amount)
+
+        // A name doesn't run on past an amount, as it would in "2 eggs, 2 whites".
+        words.push("and")
       } else {
         if clause[at].as_word() is some(word) { words.push(word) }
         at += 1
@@ -83,10 +88,12 @@ fn read_amount(tokens: [Token], edit at: Int) -> Amount? {
 
 pub fn Parts.name(self) -> Text { name_in(@clauses.flatten()) }
 
-// The clauses are tried in both orders, for "sugar, brown".
+// The clauses are tried in both orders, for "sugar, brown". But "oats, milk" is two foods.
 pub fn Parts.food(self) -> Food? {
+  if @clauses.count(words => food_named(name_in(words)) is not none) > 1 { return none }
   if food_named(@name()) is some(food) { return food }
-  food_named(name_in(@clauses.reversed().flatten()))
+  if name_words(@clauses.flatten()).any(word => is_link(word)) { return none }
+  food_named(name_in(@clauses.reversed().flatten().filter(word => not is_link(word))))
 }
 
 // The line's first amount, with the size of what it counts, as in "3 ripe, large bananas".

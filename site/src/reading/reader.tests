@@ -26,6 +26,10 @@ test "lines are read as cooks write them" {
     ("an extra-large egg", "56 g egg"),
     ("3 egg yolks", "51 g egg yolk"),
     ("4 fl. oz. 2% milk", "122 g milk"),
+    ("1 cup all-purpose (plain) flour", "125 g white flour"),
+    ("1 cup fresh or frozen blueberries", "148 g blueberries"),
+    ("1 cup walnuts or pecans, toasted and chopped", "120 g mixed nuts"),
+    ("1 cup (210 g) light or dark brown sugar", "210 g brown sugar"),
     ("0 g sugar", "0 g white sugar"),
     ("a handful of walnuts = 30 g walnuts", "30 g walnuts"),
   )
@@ -43,6 +47,12 @@ test "a food isn't mistaken for one that's named in it" {
     "1 cup flour, honey to taste",
     "2 cups flour, 1 cup sugar",
     "100 g 砂糖",
+    "1 cup oats and milk",
+    "1 cup coconut or oil",
+    "1 cup almonds, 200 g butter",
+    "3 eggs and a white",
+    "2 eggs, 2 whites",
+    "1 cup butter, and peanuts",
   )
   expect summary(row) == "unknown_food"
 }
@@ -63,7 +73,7 @@ test "an amount that's in doubt is flagged" {
     ("1/0 cup sugar", "unclear_amount"),
     ("3 cups (190 g) flour", "unclear_amount"),
     ("1/2 cup sugar and 1/2 cup for the top", "unclear_amount"),
-    ("2 large eggs and 2 yolks", "unclear_amount"),
+    ("2 large eggs and 2 yolks", "unknown_food"),
   )
   expect summary(row) == expected
 }

@@ -90,12 +90,12 @@ pub table size_named(word: Str) -> Unit? {
 
 // These say how a food is bought or prepared, and don't change what's in it.
 const asides = word_list("""
-  a about and approx approximately around at beaten boiling chilled chopped coarsely cold cooled
+  a about approx approximately around at beaten boiling chilled chopped coarsely cold cooled
   crushed cubed diced divided dusting fine finely firmly for fork fresh freshly frozen granulated
-  grated greasing hot level leveled lightly loosely mashed melted natural of optional or organic
+  grated greasing hot level leveled lightly loosely mashed melted natural of optional organic
   overripe packed pan peeled pitted plain pure raw ripe room roughly salted shredded sifted sized
   sliced slightly soft softened spooned spotty taste temp temperature thawed the to toasted top
-  topping total unbleached unsalted very warm well whisked with
+  topping total unbleached unsalted very warm well whisked
   """)
 
 // These make an amount a matter of opinion.
@@ -126,12 +126,25 @@ pub fn names_a_section(words: [Text]) -> Bool {
 // Whether the word can stand between a number and its unit, as in "1 packed cup".
 pub fn describes_measure(word: Str) -> Bool { word is "level" | "packed" or is_vague(word) }
 
-// Leaves just the words that say which food it is.
-pub fn name_in(words: [Text]) -> Text {
-  words
-    .filter(word => not asides.has(word) and not is_vague(word) and size_named(word) is none)
-    .join(" ")
+// Whether the word says nothing about which food it is.
+pub fn is_filler(word: Str) -> Bool {
+  asides.has(word) or is_vague(word) or size_named(word) is not none
 }
+
+pub fn is_link(word: Str) -> Bool { word is "and" | "or" | "with" }
+
+// Leaves just the words that say which food it is. A link between two of them stays, so that "oats
+// and milk" isn't oat milk.
+pub fn name_words(words: [Text]) -> List<Text> {
+  claim every word in words { is_filler(word) or is_link(word) or result.has(word) }
+
+  kept = words.filter(word => not is_filler(word))
+  first = kept.find_where(word => not is_link(word)) else return []
+  last = kept.find_last_where(word => not is_link(word)) else first
+  kept[first..=last]
+}
+
+pub fn name_in(words: [Text]) -> Text { name_words(words).join(" ") }
 
 pub fn names_of(food: Food) -> List<Text> {
   names = "{food.label}, {other_names(food)}"
