@@ -57,3 +57,59 @@ test "no two foods on a line pass for one" {
     }
   }
 }
+
+const remarks: List<Text> = [
+  "or oil",
+  "or 3/4 cup coconut oil melted and cooled",
+  "or more to taste",
+  "such as Kerrygold",
+  "preferably organic and unsalted",
+  "see note 2",
+  "see the tips below",
+  "plus extra for greasing",
+  "plus more to grease the loaf tin",
+]
+
+test "a remark that adds nothing is passed over" {
+  form = each("_, ?", "_ (?)", "_ [?].", "_; ?.")
+  for remark in remarks {
+    row = form.replace("_", "1 cup butter").replace("?", remark)
+    expect read_line(row)?.reading == read_line("1 cup butter")?.reading
+  }
+}
+
+test "all that follows an or in brackets is the other choice" {
+  expect read_line("1 cup buttermilk (or 1 cup milk + 1 tbsp vinegar)")?.reading
+    == read_line("1 cup buttermilk")?.reading
+}
+
+test "an ingredient can't be lost in a remark, or after one" {
+  set_time_limit(120s)
+  second = each(
+    " and _",
+    " & 2 _",
+    " + _",
+    " with _",
+    " 1 cup _",
+    " 1/7 cup _",
+    " some _",
+    ". _",
+    ", _",
+    " • 30 g _",
+  )
+  for remark in remarks {
+    for food in pantry_and_more() {
+      added = second.replace("_", name_of(food))
+      expect is_wide_open("1 cup butter, {remark}{added}")
+      expect is_wide_open("1 cup butter ({remark}){added}")
+      expect remark.starts_with("or") or is_wide_open("1 cup butter ({remark}{added})")
+    }
+  }
+}
+
+test "a food isn't lost because a pan is mentioned" {
+  form = each("a tin of _", "pan-toasted _", "_ for the pan", "_ for dusting", "a tin")
+  for food in pantry_and_more() {
+    expect is_wide_open("1 cup sugar, plus {form.replace("_", name_of(food))}")
+  }
+}

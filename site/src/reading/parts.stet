@@ -1,6 +1,7 @@
 // Sorts a line's tokens into its amounts and the words that name its food.
 import ../rules/pantry { Food }
 import ../rules/units { Amount, Quantity }
+import ./remarks { is_remark }
 import ./tokens { Token }
 import ./vocabulary {
   describes_measure, food_named, is_link, is_vague, name_in, name_words, size_named, unit_named,
@@ -43,17 +44,8 @@ pub fn take_apart(tokens: [Token]) -> Parts {
 }
 
 // In "2 (4 oz) bananas", the weight could be of each or of both.
-fn could_mean_each(tokens: [Token]) -> Bool { tokens is [:number(_), :pause, :number(_), ..] }
-
-// A remark offers another choice, or is about something that doesn't go in the batter.
-fn is_remark(clause: [Token]) -> Bool {
-  words = clause.filter_map(token => token.as_word())
-  match word_at(clause, 0) {
-    "or" | "such" | "see" | "preferably" => true
-    "plus" if words.size == clause.size =>
-      words.any(word => word is "greasing" | "dusting" | "pan" | "tin")
-    else => false
-  }
+fn could_mean_each(tokens: [Token]) -> Bool {
+  tokens.filter(token => token != :opening) is [:number(_), :pause, :number(_), ..]
 }
 
 fn word_at(tokens: [Token], at: Int) -> Text { tokens.get(at)?.as_word() else "" }

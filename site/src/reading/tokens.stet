@@ -1,10 +1,12 @@
 // Splits a line into words and numbers, however a cook has written them.
 import text_search
 import ../rules/units { Quantity, one }
+import ./vocabulary { unit_named }
 
-// Words are in lower case and singular. A pause is a comma, a bracket or the like, and a number is
-// `unreadable` if it can't be held exactly, as with 1/0 or 1/7.
-pub type Token = word(Text) | number(Quantity) | unreadable | pause
+// Words are in lower case and singular. A pause is a comma, a bracket or the like, and `opening`
+// follows the pause of a bracket that opens. A number is `unreadable` if it can't be held exactly,
+// as with 1/0 or 1/7.
+pub type Token = word(Text) | number(Quantity) | unreadable | pause | opening
 
 const respellings: List<(Text, Text)> = [
   ("½", " 1/2 "),
@@ -33,7 +35,7 @@ const phrases: List<(Text, Text)> = [
   ("fl. oz", "floz"), ("fl oz", "floz"),
 ]
 
-const openings: List<(Text, Text)> = [
+const first_words: List<(Text, Text)> = [
   ("half a ", "1/2 "), ("half an ", "1/2 "), ("a half ", "1/2 "), ("half ", "1/2 "), ("a ", "1 "),
   ("an ", "1 "), ("one ", "1 "), ("two ", "2 "), ("three ", "3 "), ("four ", "4 "), ("five ", "5 "),
   ("six ", "6 "), ("seven ", "7 "), ("eight ", "8 "), ("nine ", "9 "), ("ten ", "10 "),
@@ -59,7 +61,7 @@ pub fn Token.as_word(self) -> Text? {
 
 fn respell(line: Str) -> Text {
   plain = replace_each(text_search.fold(replace_each(line, respellings).trim()), phrases)
-  for (from, to) in openings {
+  for (from, to) in first_words {
     if plain.strip_prefix(from) is some(rest) { return "{to}{rest}" }
   }
 
@@ -89,10 +91,18 @@ fn scan(text: Str) -> List<Token> {
       tokens.push(:word("-"))
     } else if pauses.has(text[start]) {
       tokens.push(:pause)
+      if text[start] is '(' | '[' { tokens.push(:opening) }
+    } else if text[start] == '.' and not ends_in_unit(tokens) {
+      tokens.push(:pause)
     }
   }
 
   tokens
+}
+
+// The dot of "2 tbsp. plus 1 tsp." isn't a full stop.
+fn ends_in_unit(tokens: [Token]) -> Bool {
+  tokens.last() is some(:word(word)) and unit_named(word) is not none
 }
 
 fn is_letter(byte: u8) -> Bool { byte is 'a'..='z' or byte >= 128 }
