@@ -113,3 +113,21 @@ test "a food isn't lost because a pan is mentioned" {
     expect is_wide_open("1 cup sugar, plus {form.replace("_", name_of(food))}")
   }
 }
+
+test "a second lot of a food isn't taken for the first one said again" {
+  row = each(
+    "1 cup sugar and 200 g for the top",
+    "1 cup and 200 g sugar",
+    "100 g and 3 oz sugar",
+    "1 cup sugar, and about 14 tbsp",
+    "1 cup sugar, 200 g for dusting",
+    "1 cup sugar, 200 g to top",
+    "1 cup sugar (for the topping 200 g)",
+    "1 tbsp 2 tsp honey",
+    "1/4 cup 3 tbsp honey",
+    "1 lb, 15 oz flour",
+    "1 kg, 900 g flour",
+    "2 250 g bananas",
+  )
+  expect read_line(row)?.reading is some(:flagged(flag)) and flag.problem == :unclear_amount
+}

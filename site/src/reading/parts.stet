@@ -1,8 +1,8 @@
 // Sorts a line's tokens into its amounts and the words that name its food.
 import ../rules/pantry { Food }
-import ../rules/units { Amount, Quantity }
+import ../rules/units { Amount, Quantity, Unit, one }
 import ./remarks { is_remark }
-import ./tokens { Token }
+import ./tokens { Token, words_in }
 import ./vocabulary {
   describes_measure, food_named, is_link, is_vague, name_in, name_words, size_named, unit_named,
 }
@@ -26,7 +26,12 @@ pub fn take_apart(tokens: [Token]) -> Parts {
 
     var words = List<Text>(), at = 0
     while at < clause.size {
+      start = at
       if read_sum(clause, edit at) is some(amount) {
+        if not parts.amounts.is_empty() and is_another_lot(clause[..start], clause[at..]) {
+          parts.is_garbled = true
+        }
+
         parts.amounts.push(amount)
 
         // A name doesn't run on past an amount, as it would in "2 eggs, 2 whites".
@@ -43,19 +48,28 @@ pub fn take_apart(tokens: [Token]) -> Parts {
   parts
 }
 
-// In "2 (4 oz) bananas", the weight could be of each or of both.
+// In "2 (4 oz) bananas" or "2 250 g bananas", the weight could be of each or of both.
 fn could_mean_each(tokens: [Token]) -> Bool {
-  tokens.filter(token => token != :opening) is [:number(_), :pause, :number(_), ..]
+  tokens.filter(token => token is not :pause | :opening) is [:number(_), :number(_), ..]
+}
+
+// Whether a later amount is more of the food, as in "and 200 g" or "200 g for the top", and not the
+// first amount said again. The arguments are the rest of its clause.
+fn is_another_lot(before: [Token], after: [Token]) -> Bool {
+  (words_in(before) + [word_at(after, 0)]).any(
+    word => word is "and" | "with" | "for" | "top" | "topping"
+  ) or word_at(after, 0) == "to"
 }
 
 fn word_at(tokens: [Token], at: Int) -> Text { tokens.get(at)?.as_word() else "" }
 
-// Reads an amount such as "2 cups", or "1/2 cup plus 2 tbsp", and moves `at` past it.
+// Reads an amount such as "2 cups", "1/2 cup plus 2 tbsp" or "1 lb 2 oz", and moves `at` past it.
 fn read_sum(tokens: [Token], edit at: Int) -> Amount? {
   first = try read_amount(tokens, edit at)
-  var next = at + 1
-  if word_at(tokens, at) is "plus" | "and"
-      and read_amount(tokens, edit next) is some(second)
+  has_plus = word_at(tokens, at) is "plus" | "and"
+  var next = if has_plus { at + 1 } else { at }
+  if read_amount(tokens, edit next) is some(second)
+      and (has_plus or is_remainder(second, first))
       and add(first, second) is some(sum) {
     at = next
     return sum
@@ -64,10 +78,31 @@ fn read_sum(tokens: [Token], edit at: Int) -> Amount? {
   first
 }
 
+// Whether it's what is left over after some whole pounds or kilograms.
+fn is_remainder(rest: Amount, whole: Amount) -> Bool {
+  (whole.unit, rest.unit) is (:pound, :ounce) | (:kilogram, :gram)
+    and whole.quantity % one == 0
+    and rest.size() < one * Int(whole.unit.size)
+}
+
+// Whether two amounts can be added goes by their units, so that it's the same in a doubled recipe.
 fn add(first: Amount, second: Amount) -> Amount? {
-  size = first.size() + second.size()
-  if first.unit.dimension != second.unit.dimension or size % second.unit.size != 0 { return none }
-  Amount { quantity: try Quantity.of(size / second.unit.size), unit: second.unit }
+  claim if result is some(sum) {
+    sum.size() == first.size() + second.size()
+      and sum.unit.dimension == first.unit.dimension
+      and sum.unit.dimension == second.unit.dimension
+  }
+
+  unit = try [second.unit, first.unit, Unit.milliliter].first_where(
+    unit => goes_into(unit, first.unit) and goes_into(unit, second.unit)
+  )
+  quantity = first.quantity * (first.unit.size / unit.size)
+    + second.quantity * (second.unit.size / unit.size)
+  Amount { quantity: try Quantity.of(quantity), unit }
+}
+
+fn goes_into(small: Unit, large: Unit) -> Bool {
+  small.dimension == large.dimension and large.size % small.size == 0
 }
 
 fn read_amount(tokens: [Token], edit at: Int) -> Amount? {

@@ -94,8 +94,8 @@ fn most_exact(main: Amount, others: [Amount], food: Food) -> Amount? {
   var best = main
   for other in others {
     restated = try weigh(other, food)
-    if is_same_unit(other.unit, main.unit)
-        or 2 * max(weight, restated) > 3 * min(weight, restated) {
+    slack = try slack_between(main.unit, other.unit)
+    if 100 * (max(weight, restated) - min(weight, restated)) > slack * min(weight, restated) {
       return none
     }
 
@@ -105,8 +105,12 @@ fn most_exact(main: Amount, others: [Amount], food: Food) -> Amount? {
   best
 }
 
-fn is_same_unit(a: Unit, b: Unit) -> Bool {
-  a == b or (a.dimension == :count and b.dimension == :count)
+// By what percentage one amount can be over another that says the same in other units. Bananas and
+// cups of flour vary, but "1 tbsp 2 tsp" isn't said twice, and nor is "1 lb, 15 oz".
+fn slack_between(a: Unit, b: Unit) -> Int? {
+  if a.dimension != b.dimension { return 50 }
+  if a == b or a.dimension == :count { return none }
+  if (a, b) is (:pound, :ounce) | (:kilogram, :gram) { 0 } else { 25 }
 }
 
 table exactness(dimension: units.Dimension) -> Int {

@@ -30,6 +30,15 @@ test "lines are read as cooks write them" {
     ("1 cup fresh or frozen blueberries", "148 g blueberries"),
     ("1 cup walnuts or pecans, toasted and chopped", "120 g mixed nuts"),
     ("1 cup (210 g) light or dark brown sugar", "210 g brown sugar"),
+    ("1 lb 12 oz flour", "794 g white flour"),
+    ("800 g/1 lb 12 oz flour", "800 g white flour"),
+    ("1 lb (16 oz) flour", "454 g white flour"),
+    ("4 oz (100 g) butter", "113 g butter"),
+    ("1 cup 130 g flour", "130 g white flour"),
+    ("1 cup walnuts (100 g) for the top", "100 g walnuts"),
+    ("1 cup butter, melted and cooled (220 g)", "220 g butter"),
+    ("1/4 tsp plus 1 cup sugar", "201 g white sugar"),
+    ("1 dl plus 1 tbsp. water", "115 g water"),
     ("0 g sugar", "0 g white sugar"),
     ("a handful of walnuts = 30 g walnuts", "30 g walnuts"),
   )
@@ -69,11 +78,11 @@ test "an amount that's in doubt is flagged" {
     ("5000 kg sugar", "unsuitable_amount"),
     ("1 (4 oz) banana", "unclear_amount"),
     ("2 (4 oz) bananas", "unclear_amount"),
-    ("1 cup sugar, plus 1/4 cup for dusting", "unknown_food"),
+    ("1 cup sugar, plus 1/4 cup for dusting", "unclear_amount"),
     ("1/0 cup sugar", "unclear_amount"),
     ("3 cups (190 g) flour", "unclear_amount"),
     ("1/2 cup sugar and 1/2 cup for the top", "unclear_amount"),
-    ("2 large eggs and 2 yolks", "unknown_food"),
+    ("2 large eggs and 2 yolks", "unclear_amount"),
   )
   expect summary(row) == expected
 }
