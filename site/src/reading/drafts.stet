@@ -24,17 +24,19 @@ pub fn Draft.settle(edit self, place: Int, grams: Int, food: Food) {
   var rows = List<Text>(), seen = 0
   for row in @text.lines() {
     is_line = read_line(row) is not none
-    rows.push(
-      if is_line and seen == place {
-        "{row.cut('=').0.trim_end()} = {grams} g {food.label}"
-      } else {
-        row
-      }
-    )
+    rows.push(if is_line and seen == place { settled(row, grams, food) } else { row })
     if is_line { seen += 1 }
   }
 
   @text = rows.join("\n")
+}
+
+fn settled(row: Str, grams: Int, food: Food) -> Text {
+  short = "{row.trim_end()} = {grams} g {food.label}"
+  if read_line(short)?.reading == some(:weighed(food, grams * units.gram)) { return short }
+
+  // Straight after a second amount, "=" would be about that one alone.
+  "{row.trim_end()}, in all = {grams} g {food.label}"
 }
 
 test "a line can be settled as any food, and just that line changes" (food: Food) {
@@ -42,4 +44,22 @@ test "a line can be settled as any food, and just that line changes" (food: Food
   draft.settle(1, 30, food)
   expect draft.lines()[0].is_flagged()
   expect draft.lines()[1].reading == :weighed(food, 30 * units.gram)
+}
+
+test "any flagged line can be settled, and keeps all of the cook's words" (food: Food) {
+  row = each(
+    "2 cups flour (1 cup = 125 g flour)",
+    "3 bananas, 900 g",
+    "1 cup honey = 1 cup milk",
+    "1 cup jaggery = 200 g",
+    "1 cup (jaggery",
+    "- Jaggery:",
+    "2.",
+    "=",
+  )
+  var draft = Draft { id: "", text: row }
+  expect draft.lines().map(line => line.is_flagged()) == [true]
+  draft.settle(0, 30, food)
+  expect draft.text.starts_with(row)
+  expect draft.lines().map(line => line.reading) == [:weighed(food, 30 * units.gram)]
 }

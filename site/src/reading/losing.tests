@@ -131,3 +131,28 @@ test "a second lot of a food isn't taken for the first one said again" {
   )
   expect read_line(row)?.reading is some(:flagged(flag)) and flag.problem == :unclear_amount
 }
+
+test "an ingredient isn't lost to an equals sign that's about something else" {
+  form = each(
+    "2 cups _ (1 cup = 125 g _)",
+    "2 cups _ [cup = 125 g _]",
+    "2 cups _, 1/4 cup = 30 g _",
+    "2 cups _, each cup = 125 g _",
+    "2 cups _ and 2 eggs = 100 g egg",
+    "2 cups _ = some salt",
+    "2 cups _ = 1 cup panela",
+  )
+  for food in pantry_and_more() { expect is_wide_open(form.replace("_", name_of(food))) }
+}
+
+test "a food that can be weighed isn't swapped for the one after an equals sign" (
+  written: Food,
+  other: Food,
+) {
+  expect written == other or is_wide_open("1 cup {written.label} = 1 cup {other.label}")
+}
+
+test "a line that an equals sign doesn't settle keeps its own name" {
+  expect read_line("1 cup jaggery = 200 g")?.reading is some(:flagged(flag))
+    and flag.name == "jaggery"
+}

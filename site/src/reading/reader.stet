@@ -4,7 +4,7 @@ import ../rules/lines { Flag, Line, Problem, Reading, convert }
 import ../rules/pantry { Food }
 import ../rules/units { Amount, Unit, weigh }
 import ./parts { Parts, take_apart }
-import ./tokens { tokens_of, words_in }
+import ./tokens { Token, tokens_of, words_in }
 import ./vocabulary { names_a_section }
 
 pub fn read_list(text: Str) -> List<Line> {
@@ -18,8 +18,7 @@ pub fn read_list(text: Str) -> List<Line> {
   text.lines().filter_map(row => read_line(row))
 }
 
-// Returns none for a blank line or a heading. A cook can settle a line by saying what it counts as
-// after "=", as in "a handful of walnuts = 30 g walnuts".
+// Returns none for a blank line or a heading.
 pub fn read_line(row: Str) -> Line? {
   // A row that's passed over is blank, or else is a heading that has no number and isn't a food.
   spec written = without_bullet(unicode.trim(row))
@@ -31,7 +30,41 @@ pub fn read_line(row: Str) -> Line? {
 
   text = without_bullet(unicode.trim(row))
   if text.is_empty() or is_heading(text) { return none }
-  Line { text, reading: interpret(take_apart(tokens_of(text.cut_last('=').1 else text))) }
+  Line { text, reading: settled(text) else read_words(text) }
+}
+
+fn read_words(text: Str) -> Reading { interpret(take_apart(tokens_of(text))) }
+
+// A cook can settle a line by saying what it counts as, as in "a handful of walnuts = 30 g
+// walnuts". Any other "=" is read like a comma.
+fn settled(text: Str) -> Reading? {
+  // What stands before "=" is only passed over for a weight, and a food that can be weighed is
+  // never swapped for another.
+  claim if result is some(reading) {
+    reading is :weighed(food, _)
+      and (read_words(text.cut_last('=').0) is not :weighed(written, _) or written == food)
+  }
+
+  (before, some(after)) = text.cut_last('=') else return none
+  :weighed(food, weight) = read_words(after) else return none
+  if read_words(before) is :weighed(written, _) and written != food { return none }
+  if closes_a_bracket(after) or ends_in_a_portion(tokens_of(before)) { return none }
+  :weighed(food, weight)
+}
+
+fn closes_a_bracket(text: Str) -> Bool {
+  text.bytes.count(byte => byte is ')' | ']') > text.bytes.count(byte => byte is '(' | '[')
+}
+
+// In "3 bananas, 1 banana = 120 g banana", the "=" is about just one of them.
+fn ends_in_a_portion(tokens: [Token]) -> Bool {
+  at = tokens.find_last_where(
+    token => token.is_numeric() or token is :word("a" | "an" | "each" | "per")
+  ) else return false
+  earlier = take_apart(tokens[..at])
+  not tokens[at..].has(:pause)
+    and not earlier.amounts.is_empty()
+    and earlier.name() is not "" | "plus"
 }
 
 fn without_bullet(row: Str) -> Str {

@@ -41,6 +41,12 @@ test "lines are read as cooks write them" {
     ("1 dl plus 1 tbsp. water", "115 g water"),
     ("0 g sugar", "0 g white sugar"),
     ("a handful of walnuts = 30 g walnuts", "30 g walnuts"),
+    ("3 bananas = 500 g banana", "500 g banana"),
+    ("3 bananas = 350 g", "350 g banana"),
+    ("2 cups flour (= 260 g)", "260 g white flour"),
+    ("3 cups (190 g) flour = 190 g white flour", "190 g white flour"),
+    ("140g/5oz panela = 140 g honey", "140 g honey"),
+    ("1/2 cup plus 2 tbsp panela = 1/2 cup honey", "170 g honey"),
   )
   expect summary(row) == expected
 }

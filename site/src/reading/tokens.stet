@@ -42,7 +42,7 @@ const first_words: List<(Text, Text)> = [
   ("twelve ", "12 "), ("pinch ", "1 pinch "), ("dash ", "1 dash "),
 ]
 
-const pauses = ascii_set(",;:/()[]")
+const pauses = ascii_set(",;:/()[]=")
 
 pub fn tokens_of(line: Str) -> List<Token> {
   joined = join_ranges(join_fractions(scan(respell(line))))
