@@ -14,6 +14,8 @@ const respellings: List<(Text, Text)> = [
   ("⅔", " 2/3 "),
   ("¼", " 1/4 "),
   ("¾", " 3/4 "),
+  ("⅙", " 1/6 "),
+  ("⅚", " 5/6 "),
   ("⅛", " 1/8 "),
   ("⅜", " 3/8 "),
   ("⅝", " 5/8 "),
@@ -37,9 +39,12 @@ const phrases: List<(Text, Text)> = [
 
 const first_words: List<(Text, Text)> = [
   ("half a ", "1/2 "), ("half an ", "1/2 "), ("a half ", "1/2 "), ("half ", "1/2 "), ("a ", "1 "),
-  ("an ", "1 "), ("one ", "1 "), ("two ", "2 "), ("three ", "3 "), ("four ", "4 "), ("five ", "5 "),
-  ("six ", "6 "), ("seven ", "7 "), ("eight ", "8 "), ("nine ", "9 "), ("ten ", "10 "),
-  ("twelve ", "12 "), ("pinch ", "1 pinch "), ("dash ", "1 dash "),
+  ("an ", "1 "), ("pinch ", "1 pinch "), ("dash ", "1 dash "),
+]
+
+const number_words = [
+  "one", "two", "three", "four", "five", "six", "seven", "eight", "nine", "ten", "eleven", "twelve",
+  "thirteen", "fourteen", "fifteen", "sixteen", "seventeen", "eighteen", "nineteen", "twenty",
 ]
 
 const pauses = ascii_set(",;:/()[]=")
@@ -83,10 +88,10 @@ fn scan(text: Str) -> List<Token> {
       while is_in_numeral(text, at) { at += 1 }
 
       // The number in "2% milk" isn't an amount.
-      if text.get(at) != '%' { tokens.push(number_token(text[start..at])) }
+      if text.get(at) != '%' { tokens.push(number_token(text[start..at], text[at..])) }
     } else if is_letter(text[start]) {
       while at < text.size and is_letter(text[at]) { at += 1 }
-      tokens.push(:word(singular(text[start..at])))
+      tokens.push(word_token(text[start..at]))
     } else if text[start] == '-' {
       tokens.push(:word("-"))
     } else if pauses.has(text[start]) {
@@ -113,26 +118,65 @@ fn is_in_numeral(text: Str, at: Int) -> Bool {
   is_digit_at(text, at) or (is_digit_at(text, at + 1) and text[at] is '.' | ',' | '/')
 }
 
-// This needn't give real words, since the pantry's own names go through it too.
-pub fn singular(word: Str) -> Text {
-  if word.strip_suffix("ies") is some(stem) { return "{stem}y" }
-  if word.ends_with("ches") or word.ends_with("shes") { return word.trim_suffix("es") }
-  if word.size > 2 and word != "plus" { word.trim_suffix("s") } else { word }
+fn word_token(word: Str) -> Token {
+  if number_words.find(word) is some(at) { :number((at + 1) * one) } else { :word(singular(word)) }
 }
 
-fn number_token(numeral: Str) -> Token {
+// This needn't give real words, since the pantry's own names go through it too. But it has to give
+// the same for one and for two, or a flagged line wouldn't match its double.
+pub fn singular(word: Str) -> Text {
+  if word is "halves" | "leaves" | "loaves" { return "{word.trim_suffix("ves")}f" }
+  if word is "brownies" | "cookies" | "pies" { return word.trim_suffix("s") }
+  if word.strip_suffix("ies") is some(stem) { return "{stem}y" }
+  if ["ches", "shes", "sses", "xes", "oes"].any(ending => word.ends_with(ending)) {
+    return word.trim_suffix("es")
+  }
+
+  if word.size <= 2 or word == "plus" or word.ends_with("ss") {
+    word
+  } else {
+    word.trim_suffix("s")
+  }
+}
+
+fn number_token(numeral: Str, after: Str) -> Token {
+  if is_in_doubt(numeral, after) { return :unreadable }
   if read_numeral(numeral) is some(quantity) { :number(quantity) } else { :unreadable }
 }
 
-// Reads 2, 3/4, 1.5, 1,5 or 1,000.
+// In some countries, "1.250 g" is over a kilogram, and "1,125 cups" is just over one cup.
+fn is_in_doubt(numeral: Str, after: Str) -> Bool {
+  if not is_in_thousands(numeral, '.') and not is_in_thousands(numeral, ',') { return false }
+
+  words =
+    after.bytes.split_where(byte => not is_letter(byte)).map(word => singular(word.utf8_lossy()))
+  match words.filter_map(word => unit_named(word)).first() {
+    some(:gram | :milliliter) => is_in_thousands(numeral, '.')
+    some(:cup | :deciliter | :liter | :pound | :kilogram) => is_in_thousands(numeral, ',')
+    else => false
+  }
+}
+
+fn is_in_thousands(numeral: Str, mark: u8) -> Bool {
+  groups = numeral.split(mark).list()
+  groups.size > 1
+    and groups[0].size <= 3
+    and (groups[0].to_int() else 0) > 0
+    and groups[1..].all(group => group.size == 3 and group.to_int() is not none)
+}
+
+// Reads 2, 3/4, 1.5, 1,5, 1,000 or 1,000.5.
 fn read_numeral(numeral: Str) -> Quantity? {
   if numeral.size > 12 { return none }
   if numeral.cut('/') is (top, some(bottom)) { return fraction(top, try bottom.to_int()) }
-  if numeral.cut(',') is (thousands, some(rest)) and rest.size == 3 and thousands != "0" {
-    return fraction("{thousands}{rest}", 1)
+
+  plain: Text = if is_in_thousands(numeral.cut('.').0, ',') {
+    numeral.replace(",", "")
+  } else {
+    numeral
   }
 
-  (whole, rest) = numeral.cut_in(ascii_set(".,"))
+  (whole, rest) = plain.cut_in(ascii_set(".,"))
   decimals = rest else ""
   fraction("{whole}{decimals}", Int(10).pow(decimals.size))
 }
@@ -143,10 +187,11 @@ fn fraction(top: Str, bottom: Int) -> Quantity? {
   Quantity.of(scaled / bottom)
 }
 
-// "1 1/2", "1-1/2" and "1 and 1/2" are each one number.
+// "1 1/2", "1-1/2" and "1 and 1/2" are each one number, but "0-1/2" and "1 000" aren't mixed
+// numbers.
 fn join_fractions(tokens: [Token]) -> List<Token> {
   join_numbers(tokens, ["", "-", "and"], (whole, part) => {
-    if whole % one == 0 and part < one { Quantity.of(whole + part) } else { none }
+    if whole > 0 and whole % one == 0 and 0 < part < one { Quantity.of(whole + part) } else { none }
   })
 }
 

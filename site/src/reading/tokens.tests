@@ -35,3 +35,10 @@ test "words lose their case, their accents and their plurals" {
 }
 
 test "any text can be split" (line: Text) { _ = tokens_of(line) }
+
+test "three digits after a mark are read where their unit leaves no doubt" {
+  expect tokens_of("1.125 cups") == [:number(one * 9 / 8), :word("cup")]
+  expect tokens_of("0.125 g") == [:number(one / 8), :word("g")]
+  expect tokens_of("1,125-1,375 ml") == [:number(1250 * one), :word("ml")]
+  expect tokens_of("1,000,000 grams") == [:number(1_000_000 * one), :word("gram")]
+}

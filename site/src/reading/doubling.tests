@@ -1,0 +1,122 @@
+// The proof of doubling begins with lines as they were read. These tests begin with the text.
+import random
+import ../rules/folding { Shelf }
+import ../rules/lines { Reading }
+import ../rules/pantry { Food }
+import ../rules/recipes { Recipe }
+import ../rules/shapes
+import ../rules/units
+import ./cooks { Form, Hand, Item, Layout, Measure, Notation, Stranger }
+import ./reader { read_line, read_list }
+
+const foods: List<Food?> = [:banana, :butter, none]
+
+type Times = Int where 2 <= it <= 4
+
+fn read(item: Item, times: Int, hand: Hand) -> Reading {
+  read_line(item.written(times, hand))?.reading else panic("An ingredient is never passed over.")
+}
+
+// Works out the weight from what the line was meant to say, without any text.
+fn meant_weight(item: Item, times: Int) -> Int? {
+  if item.form is :heaped | :handfuls | :to_taste { return none }
+  if item.stated_grams(times) is some(grams) { return grams * units.gram }
+  units.weigh(item.amount(times), try item.food)
+}
+
+fn check_line(item: Item, times: Int, hand: Hand) {
+  row = item.written(times, hand)
+  found: (Food?, Int?) = match read(item, times, hand) {
+    :weighed(food, weight) => (some(food), some(Int(weight)))
+    :flagged(flag) => (flag.food, none)
+  }
+
+  expect (row, found) == (row, (item.food, meant_weight(item, times)))
+}
+
+test "a line weighs what it was meant to, however it's written" (
+  item: Item,
+  times: Times,
+  hand: Hand,
+) {
+  check_line(item, 1, hand)
+  check_line(item, times, hand)
+}
+
+fn recipe(rows: [Text]) -> Recipe {
+  Recipe.of("", "", "", read_list(rows.join("\n"))) else panic("It has flour.")
+}
+
+fn check_list(items: [(Item, Hand, Hand)], times: Int, seed: u32) {
+  var small: List<Text> = ["625 g flour"] + items.map(((item, hand, _)) => item.written(1, hand))
+  var large: List<Text> = ["{(625 * times).with_commas()} g flour", "", "For the batter:"]
+    + items.map(((item, _, hand)) => item.written(times, hand))
+  var rng = random.new(seed)
+  rng.shuffle(edit large)
+
+  (original, batch) = (recipe(small), recipe(large))
+  expect (small, large, Shelf().plus([original, batch]).groups) == (small, large, [0, 0])
+
+  // Folding forgives a few points, and nothing here should need that.
+  expect batch.shape == shapes.Shape { ..original.shape, gaps: batch.shape.gaps }
+}
+
+test "a list that's doubled by another cook, in another order, folds with its original" (
+  items: List<(Item, Hand, Hand)>,
+  times: Times,
+  seed: u32,
+) {
+  check_list(items, times, seed)
+}
+
+// The steps are those at which doubling crosses one, a pound, a kilogram, or a thousand and a half.
+test "every form and notation doubles, at the sizes where its writing changes" {
+  set_time_limit(120s)
+  (measure, form) = (Measure.all[each(0..Measure.all.size)], Form.all[each(0..Form.all.size)])
+  for steps in [3, 4, 12, 18, 24, 168, 200, 250, 336, 401] {
+    for at, notation in Notation.all {
+      hand = Hand {
+        notation,
+        layout: Layout.all[(at + steps) % Layout.all.size],
+        marks_thousands: true,
+        changes_unit: at % 2 == 0,
+      }
+
+      other = Hand { ..hand, changes_unit: not hand.changes_unit }
+      for food in foods {
+        item = Item { food, stranger: Stranger.all[at], measure, steps, form }
+        check_line(item, 1, hand)
+        check_line(item, 2, other)
+        check_list([(item, hand, other)], 2, 0)
+      }
+    }
+  }
+}
+
+test "amounts that once read differently from their doubles now fold" {
+  (small, large) = each(
+    ("seven eggs", "fourteen eggs"),
+    ("two or three bananas", "four or six bananas"),
+    ("14 oz sugar", "1 lb 12 oz sugar"),
+    ("500.25 g sugar", "1,000.5 g sugar"),
+    ("0-1/2 cup sugar", "0-1 cup sugar"),
+    ("1/4 tsp plus 1 cup sugar", "1/2 tsp plus 2 cups sugar"),
+    ("⅙ cup sugar", "⅓ cup sugar"),
+    ("1 mango", "2 mangoes"),
+    ("1 box raisins", "2 boxes raisins"),
+  )
+  (original, batch) = (recipe(["1 cup flour", small]), recipe([large, "2 cups flour"]))
+  expect batch.shape == original.shape
+}
+
+// The reader can't tell which was meant, so the doubled line waits to be given a weight.
+test "a double that could be out by a thousand times is flagged" {
+  row = each(
+    "1.250 g sugar",
+    "1.000-1.500 ml milk",
+    "1 000 g sugar",
+    "1 250 g sugar",
+    "1,125 cups sugar",
+  )
+  expect read_list(row).map(line => line.is_flagged()) == [true]
+}
