@@ -4,7 +4,8 @@ import ../rules/units { Amount, Quantity, Unit, one }
 import ./remarks { is_remark }
 import ./tokens { Token, words_in }
 import ./vocabulary {
-  describes_measure, food_named, is_link, is_vague, name_in, name_words, size_named, unit_named,
+  describes_measure, food_called, is_filler, is_link, is_vague, name_in, name_words, size_named,
+  unit_named,
 }
 
 // A line's amounts, and the words around them, in clauses that were set off by commas or brackets.
@@ -15,37 +16,79 @@ pub data Parts {
   is_vague: Bool,
 }
 
+pub fn clauses_of(tokens: [Token]) -> List<[Token]> { tokens.split_where(token => token == :pause) }
+
 pub fn take_apart(tokens: [Token]) -> Parts {
+  // Nothing is left out, except for remarks, and the first clause is never one.
+  claim every index, clause in clauses_of(tokens) {
+    (index > 0 and is_remark(clause)) or result.keeps(clause)
+  }
+
+  claim if tokens.has(:unreadable) { result.is_garbled }
+
   var parts = Parts {
     is_garbled: tokens.has(:unreadable) or could_mean_each(tokens),
     is_vague: tokens.any(token => token is :word(word) and is_vague(word)),
   }
 
-  for index, clause in tokens.split_where(token => token == :pause) {
-    if index > 0 and is_remark(clause) { continue }
-
-    var words = List<Text>(), at = 0
-    while at < clause.size {
-      start = at
-      if read_sum(clause, edit at) is some(amount) {
-        if not parts.amounts.is_empty() and is_another_lot(clause[..start], clause[at..]) {
-          parts.is_garbled = true
-        }
-
-        parts.amounts.push(amount)
-
-        // A name doesn't run on past an amount, as it would in "2 eggs, 2 whites".
-        words.push("and")
-      } else {
-        if clause[at].as_word() is some(word) { words.push(word) }
-        at += 1
-      }
+  clauses = clauses_of(tokens)
+  for index, clause in clauses {
+    invariant every done in 0..index {
+      (done > 0 and is_remark(clauses[done])) or parts.keeps(clauses[done])
     }
 
-    parts.clauses.push(words)
+    if index == 0 or not is_remark(clause) { parts.add_clause(clause) }
   }
 
   parts
+}
+
+pub spec fn Parts.keeps(self, clause: [Token]) -> Bool {
+  any words in @clauses { is_kept(clause, words, @amounts) }
+}
+
+// Each word is kept or is part of an amount, and each number has gone into an amount.
+pub spec fn is_kept(tokens: [Token], words: [Text], amounts: [Amount]) -> Bool {
+  every token in tokens {
+    match token {
+      :word(word) => is_measuring(word) or words.has(word)
+      :number(quantity) => amounts.any(amount => amount.quantity >= quantity)
+      else => true
+    }
+  }
+}
+
+pub spec fn is_measuring(word: Str) -> Bool {
+  unit_named(word) is not none or describes_measure(word) or word is "plus" | "and"
+}
+
+fn Parts.add_clause(edit self, clause: [Token]) {
+  claim @clauses.size == old @clauses.size + 1
+    and is_kept(clause, @clauses[@clauses.size - 1], @amounts)
+  claim (old @clauses).is_prefix_of(@clauses) and (old @amounts).is_prefix_of(@amounts)
+  claim if old @is_garbled { @is_garbled }
+
+  var words = List<Text>(), at = 0
+  while at < clause.size {
+    invariant 0 <= at <= clause.size and is_kept(clause[..at], words, @amounts)
+
+    start = at
+    if read_sum(clause, edit at) is some(amount) {
+      if not @amounts.is_empty() and is_another_lot(clause[..start], clause[at..]) {
+        @is_garbled = true
+      }
+
+      @amounts.push(amount)
+
+      // A name doesn't run on past an amount, as it would in "2 eggs, 2 whites".
+      words.push("and")
+    } else {
+      if clause[at].as_word() is some(word) { words.push(word) }
+      at += 1
+    }
+  }
+
+  @clauses.push(words)
 }
 
 // In "2 (4 oz) bananas" or "2 250 g bananas", the weight could be of each or of both.
@@ -65,6 +108,12 @@ fn word_at(tokens: [Token], at: Int) -> Text { tokens.get(at)?.as_word() else ""
 
 // Reads an amount such as "2 cups", "1/2 cup plus 2 tbsp" or "1 lb 2 oz", and moves `at` past it.
 fn read_sum(tokens: [Token], edit at: Int) -> Amount? {
+  require 0 <= at < tokens.size
+  claim match result {
+    some(amount) => old at < at <= tokens.size and is_kept(tokens[old at..at], [], [amount])
+    none => at == old at and tokens[at] is not :number(_)
+  }
+
   first = try read_amount(tokens, edit at)
   has_plus = word_at(tokens, at) is "plus" | "and"
   var next = if has_plus { at + 1 } else { at }
@@ -89,6 +138,7 @@ fn is_remainder(rest: Amount, whole: Amount) -> Bool {
 fn add(first: Amount, second: Amount) -> Amount? {
   claim if result is some(sum) {
     sum.size() == first.size() + second.size()
+      and sum.quantity >= max(first.quantity, second.quantity)
       and sum.unit.dimension == first.unit.dimension
       and sum.unit.dimension == second.unit.dimension
   }
@@ -115,12 +165,29 @@ fn read_amount(tokens: [Token], edit at: Int) -> Amount? {
 
 pub fn Parts.name(self) -> Text { name_in(@clauses.flatten()) }
 
-// The clauses are tried in both orders, for "sugar, brown". But "oats, milk" is two foods.
+// "Oats, milk" is two foods, though its words name a third.
 pub fn Parts.food(self) -> Food? {
-  if @clauses.count(words => food_named(name_in(words)) is not none) > 1 { return none }
-  if food_named(@name()) is some(food) { return food }
-  if name_words(@clauses.flatten()).any(word => is_link(word)) { return none }
-  food_named(name_in(@clauses.reversed().flatten().filter(word => not is_link(word))))
+  if @clauses.count(words => food_called(name_words(words)) is not none) > 1 { return none }
+  food_called(@food_words())
+}
+
+// The clauses are tried in both orders, for "sugar, brown".
+pub fn Parts.food_words(self) -> List<Text> {
+  claim every clause in @clauses {
+    every word in clause { is_filler(word) or is_link(word) or result.has(word) }
+  }
+
+  words = name_words(run_together(@clauses))
+  if food_called(words) is not none or words.any(word => is_link(word)) { return words }
+  name_words(run_together(@clauses.reversed()).filter(word => not is_link(word)))
+}
+
+fn run_together(clauses: [List<Text>]) -> List<Text> {
+  claim every clause in clauses {
+    every word in clause { result.has(word) }
+  }
+
+  clauses.flatten()
 }
 
 // The line's first amount, with the size of what it counts, as in "3 ripe, large bananas".

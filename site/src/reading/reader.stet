@@ -3,9 +3,10 @@ import unicode
 import ../rules/lines { Flag, Line, Problem, Reading, convert }
 import ../rules/pantry { Food }
 import ../rules/units { Amount, Unit, weigh }
-import ./parts { Parts, take_apart }
+import ./parts { Parts, clauses_of, is_measuring, take_apart }
+import ./remarks { is_remark }
 import ./tokens { Token, tokens_of, words_in }
-import ./vocabulary { names_a_section }
+import ./vocabulary { food_called, is_filler, is_link, names_a_section }
 
 pub fn read_list(text: Str) -> List<Line> {
   // No row is lost, and none is counted twice.
@@ -28,12 +29,37 @@ pub fn read_line(row: Str) -> Line? {
       and every token in tokens_of(written) { token is not :number(_) | :unreadable }
   }
 
+  // A line is only weighed if all of it is understood, or all that the cook put after "=".
+  claim if result is some(line) and line.reading is :weighed(food, _) {
+    is_all_about(written, food)
+      or (written.cut_last('=').1 is some(after) and is_all_about(after, food))
+  }
+
   text = without_bullet(unicode.trim(row))
   if text.is_empty() or is_heading(text) { return none }
   Line { text, reading: settled(text) else read_words(text) }
 }
 
-fn read_words(text: Str) -> Reading { interpret(take_apart(tokens_of(text))) }
+// Outside its remarks, each word is part of an amount, says nothing, or is in the food's name.
+spec fn is_all_about(text: Str, food: Food) -> Bool {
+  tokens = tokens_of(text)
+  name = take_apart(tokens).food_words()
+  food_called(name) == food
+    and not tokens.has(:unreadable)
+    and every index, clause in clauses_of(tokens) {
+      (index > 0 and is_remark(clause)) or every token in clause {
+        if token is :word(word) {
+          is_measuring(word) or is_filler(word) or is_link(word) or name.has(word)
+        }
+      }
+    }
+}
+
+fn read_words(text: Str) -> Reading {
+  claim if result is :weighed(food, _) { is_all_about(text, food) }
+
+  interpret(take_apart(tokens_of(text)))
+}
 
 // A cook can settle a line by saying what it counts as, as in "a handful of walnuts = 30 g
 // walnuts". Any other "=" is read like a comma.
@@ -92,9 +118,7 @@ fn is_heading(text: Str) -> Bool {
     return false
   }
 
-  clauses = tokens
-    .split_where(token => token == :pause)
-    .map(clause => words_in(clause).filter(word => word != "optional"))
+  clauses = clauses_of(tokens).map(clause => words_in(clause).filter(word => word != "optional"))
   match clauses.filter(words => not words.is_empty()) {
     [] => true
     [words] => names_a_section(words)
@@ -103,6 +127,21 @@ fn is_heading(text: Str) -> Bool {
 }
 
 fn interpret(parts: Parts) -> Reading {
+  claim if result is :weighed(food, _) {
+    parts.food() == food and not parts.is_garbled and not parts.is_vague
+  }
+
+  // The weight is that of one of the line's own amounts, and no other is far from the first.
+  claim if result is :weighed(food, weight) {
+    parts.main_amount() is some(main)
+      and (weigh(main, food) == weight
+        or parts.amounts[1..].any(other => weigh(other, food) == weight))
+      and every other in parts.amounts[1..] { are_near(main, other, food) }
+  }
+
+  // A flag keeps the food only if that's what the whole line names.
+  claim if result is :flagged(flag) { flag.food == parts.food() }
+
   (name, food, amount) = (parts.name(), parts.food(), parts.main_amount())
   if parts.is_vague { return vague(name, food, amount) }
 
@@ -114,6 +153,11 @@ fn interpret(parts: Parts) -> Reading {
   convert(name, food, best)
 }
 
+spec fn are_near(a: Amount, b: Amount, food: Food) -> Bool {
+  (some(first), some(second)) = (weigh(a, food), weigh(b, food)) else return false
+  2 * first <= 3 * second and 2 * second <= 3 * first
+}
+
 // The "a" of "a drizzle" counts nothing, but "2 heaped cups" is still twice "1 heaped cup".
 fn vague(name: Str, food: Food?, amount: Amount?) -> Reading {
   problem: Problem = if food is none { :unknown_food } else { :no_amount }
@@ -123,6 +167,10 @@ fn vague(name: Str, food: Food?, amount: Amount?) -> Reading {
 // A line may give its amount again in other units, as in "3 bananas (350 g)". Returns none if
 // they're too far apart to mean the same thing.
 fn most_exact(main: Amount, others: [Amount], food: Food) -> Amount? {
+  claim if result is some(best) {
+    (best == main or others.has(best)) and every other in others { are_near(main, other, food) }
+  }
+
   weight = try weigh(main, food)
   var best = main
   for other in others {

@@ -164,6 +164,8 @@ fn index_foods() -> Map<Text, Food> {
 
 pub fn food_named(name: Str) -> Food? { foods_by_name.get(name) }
 
+pub fn food_called(words: [Text]) -> Food? { food_named(words.join(" ")) }
+
 test "no two foods share a name" {
   for food in Food.all {
     expect not names_of(food).is_empty() and names_of(food).all(name => food_named(name) == food)
