@@ -22,6 +22,7 @@ test "a heading is passed over" {
     "Mix-ins:",
     "You will need:",
     "To serve:",
+    "Notes:",
     "- For the banana bread:",
   )
   expect read_list(row) == []
@@ -67,6 +68,7 @@ const remarks: List<Text> = [
   "see note 2",
   "see the tips below",
   "plus extra for greasing",
+  "plus more for buttering the pan",
   "plus more to grease the loaf tin",
 ]
 

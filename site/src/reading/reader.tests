@@ -51,6 +51,30 @@ test "lines are read as cooks write them" {
   expect summary(row) == expected
 }
 
+// The drawn tests share the table of units with the reader, so these weights are worked out by
+// hand.
+test "each word for a unit or a size has its own weight" {
+  (words, food, grams) = each(
+    ("pinches", "water", 31),
+    ("dashes", "water", 63),
+    ("tsp, teaspoons", "water", 500),
+    ("tbsp, tbs, tbl, tablespoons", "water", 1500),
+    ("fl oz, fluid ounces", "water", 3000),
+    ("c, cups", "water", 24_000),
+    ("ml, milliliters, millilitres, g, gr, grams", "water", 100),
+    ("dl", "water", 10_000),
+    ("l, liters, litres, kg, kilos, kilograms", "water", 100_000),
+    ("oz, ounces", "water", 2835),
+    ("lb, lbs, pounds", "water", 45_360),
+    ("sticks", "butter", 11_350),
+    ("small", "egg", 3758),
+    ("medium", "egg", 4400),
+    ("large, big", "egg", 5000),
+    ("extra large", "egg", 5615),
+  )
+  for word in words.split_text(", ") { expect summary("100 {word} {food}") == "{grams} g {food}" }
+}
+
 test "a food isn't mistaken for one that's named in it" {
   row = each(
     "1 cup apple butter",

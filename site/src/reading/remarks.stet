@@ -78,7 +78,9 @@ fn is_for_the_pan(tokens: [Token]) -> Bool {
     and tokens.all(token => token is :word(word) and (is_about_the_pan(word) or is_padding(word)))
 }
 
-fn is_about_the_pan(word: Str) -> Bool { word is "dusting" | "grease" | "greasing" | "pan" | "tin" }
+fn is_about_the_pan(word: Str) -> Bool {
+  word is "buttering" | "dusting" | "flouring" | "grease" | "greasing" | "pan" | "tin"
+}
 
 fn is_padding(word: Str) -> Bool {
   word is "additional" | "baking" | "extra" | "loaf" | "more" | "your"

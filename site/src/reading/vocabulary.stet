@@ -105,8 +105,9 @@ const vague_words = word_list("""
 
 // A heading ends in one of these.
 const section_words = word_list("""
-  batter bread cake crumble dry extras filling finish frosting garnish glaze icing ingredients
-  loaf mixture muffins need serve serving streusel swirl top topping wet
+  batter bread cake crumble directions dry extras filling finish frosting garnish glaze icing
+  ingredients instructions loaf method mixture muffins need notes serve serving streusel swirl top
+  topping wet
   """)
 
 fn word_list(text: Str) -> List<Text> { text.words().list().map(word => singular(word)) }
