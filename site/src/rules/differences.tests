@@ -25,4 +25,16 @@ test "a flagged ingredient is never reported as missing, or as a smaller amount"
   expect ratio_change(weighed, by_eye, :sugar) is none and ratio_change(weighed, by_eye, :fat) == 0
 }
 
+test "an increase, a swap of fats and an unknown food are each spelled out" {
+  mine = loaf("mine", [grams(30, :butter), grams(40, :egg)])
+  theirs = loaf("theirs", [grams(50, :oil), grams(60, :egg), grams(10, none, name: "miso")])
+  expect spell_out(mine, theirs) == [
+    "50 g vegetable oil in place of 30 g butter",
+    "60 g egg, up from 40 g",
+    "Has miso, which couldn't be converted",
+  ]
+  expect side_by_side(mine, theirs).map(pair => pair.theirs.label())
+    == ["100 g", "none", "60 g", "50 g", "not weighed"]
+}
+
 expect [0.0, 0.3, 1250.4].map(grams_label) == ["0 g", "under 1 g", "1,250 g"]

@@ -48,3 +48,7 @@ test "flagged lines match in any order, but not in any number" {
     loaf("more miso", [jaggery, miso, miso]),
   ]) == [0, 0, 1]
 }
+
+test "salt to taste doesn't make a new recipe" {
+  expect groups_of([loaf("plain", []), loaf("salted", [some_of(:salt)])]) == [0, 0]
+}

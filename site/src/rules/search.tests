@@ -57,3 +57,17 @@ test "from a start with a drizzle of honey, only less sweet is certain" {
   expect results(recipes, Wish { sugar: :less }) == ["40"]
   expect results(recipes, Wish { sugar: :more }) == []
 }
+
+test "a flagged line can't make a recipe leaner or drier, but a floor is enough for more" {
+  start = loaf("start", [grams(30, :oil), grams(50, :plain_water)])
+  recipes = [
+    start,
+    loaf("little", [grams(10, :oil), grams(20, :plain_water), some_of(:milk)]),
+    loaf("plenty", [grams(50, :oil), grams(80, :plain_water), some_of(:milk)]),
+    loaf("mystery", [grams(50, :oil), grams(80, :plain_water), some_of(none)]),
+  ]
+  expect results(recipes, Wish { fat: :less }) == []
+    and results(recipes, Wish { water: :less }) == []
+  expect results(recipes, Wish { fat: :more }) == ["plenty"]
+  expect results(recipes, Wish { water: :more }) == ["plenty"]
+}

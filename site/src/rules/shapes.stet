@@ -75,12 +75,14 @@ pub fn gap_of(line: Line, flour: Int) -> Gap? {
 pub fn are_same(a: Shape, b: Shape) -> Bool {
   claim never panics
   claim if a == b { result }
-  claim if result {
-    every measure: Measure { -4 <= a.points(measure) - b.points(measure) <= 4 }
-  }
 
-  // A flagged ingredient isn't taken for one that's absent.
-  claim if result { is_permutation(a.gaps, b.gaps) }
+  // No kind of ingredient is in just one of them, and a flagged one isn't taken for absent.
+  claim result
+    == (every measure: Measure { -4 <= a.points(measure) - b.points(measure) <= 4 }
+      and every at, share in a.kinds {
+        -8 <= share - b.kinds[at] <= 8 and (share == 0) == (b.kinds[at] == 0)
+      }
+      and is_permutation(a.gaps, b.gaps))
 
   Measure.all.all(measure => (a.points(measure) - b.points(measure)).abs() <= ratio_tolerance)
     and have_same_kinds(a.kinds, b.kinds)
