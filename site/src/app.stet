@@ -33,6 +33,14 @@ view Page() {
       </button>
     </header>
     <main class="stack">
+      for draft in library.unplaced key draft.id {
+        <p class="alert warning">
+          "The flour in a recipe that you saved needs a weight. "
+          <button class="link" on.click={editing.resume(draft)}>
+            "Edit {draft.shown_title()}"
+          </button>
+        </p>
+      }
       <tabs.Tabs
         id="screens"
         aria-label="Screens"

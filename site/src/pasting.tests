@@ -98,3 +98,23 @@ test "two tabs can each paste a recipe, and one can delete what the other has op
   second.click("Delete")
   expect first.has_text(css(".tally"), "201 banana breads") and first.count(css("dialog")) == 0
 }
+
+test "a saved list whose flour is now flagged can still be opened and settled" {
+  set_time_limit(120s)
+  tab = open_tab("/")
+  tab.click("Paste your recipe")
+  tab.type(ingredients, "1250 g flour")
+  tab.click(save)
+  expect not tab.is_visible("Edit My Banana Bread")
+  saved = tab.stored(:local, "pasted") else panic("It has been saved.")
+  tab.store(:local, "pasted", saved.replace("1250 g", "1.250 g"))
+  tab.reload()
+  expect tab.has_text(css(".tally"), "200 banana breads")
+  tab.click("Edit My Banana Bread")
+  tab.type("Grams in line 1", "1250")
+  tab.type("Food in line 1", "white flour")
+  tab.click("Count line 1")
+  tab.click(save)
+  expect tab.has_text(css(".tally"), "201 banana breads")
+    and not tab.is_visible("Edit My Banana Bread")
+}

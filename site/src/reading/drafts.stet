@@ -12,11 +12,15 @@ pub data Draft { id: Text, title: Text = "", text: Text = "" }
 
 pub fn Draft.lines(self) -> List<Line> { read_list(@text) }
 
+pub fn Draft.shown_title(self) -> Text {
+  if @title.is_blank() { "My Banana Bread" } else { @title.trim() }
+}
+
 // Returns none if it's too long, or has no flour.
 pub fn Draft.recipe(self) -> Recipe? {
   lines = @lines()
   if lines.size > max_lines { return none }
-  Recipe.of(@id, if @title.is_blank() { "My Banana Bread" } else { @title.trim() }, "you", lines)
+  Recipe.of(@id, @shown_title(), "you", lines)
 }
 
 // Writes what the line at `place` in `lines()` counts as after it, and keeps the cook's own words.

@@ -24,6 +24,8 @@ pub fn begin_from(recipe: Recipe) {
     else Draft { id: new_id(), title: "My {recipe.title}", text })
 }
 
+pub fn resume(saved: Draft) { open(saved.id, saved) }
+
 fn new_id() -> Text { "{uuid.v4(Random.bytes(16))}" }
 
 fn open(from: Str, take fresh: Draft) {

@@ -13,6 +13,9 @@ live exchange_shelf = exchange.shelf()
 
 pub live shelf = @exchange_shelf.plus(@pasted.value.drafts.filter_map(draft => draft.recipe()))
 
+// A list that was saved by an older page may have its only flour flagged by this one.
+pub live unplaced = @pasted.value.drafts.filter(draft => @shelf.find(draft.id) is none)
+
 pub fn own(id: Str) -> Draft? { @pasted.value.drafts.first_where(draft => draft.id == id) }
 
 pub fn save(draft: Draft) {
