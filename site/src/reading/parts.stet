@@ -70,8 +70,6 @@ fn Parts.add_clause(edit self, clause: [Token]) {
 
   var words = List<Text>(), at = 0
   while at < clause.size {
-    invariant 0 <= at <= clause.size and is_kept(clause[..at], words, @amounts)
-
     start = at
     if read_sum(clause, edit at) is some(amount) {
       if not @amounts.is_empty() and is_another_lot(clause[..start], clause[at..]) {

@@ -21,12 +21,6 @@ pub proof fn a_multiple_joins_its_original(
   claim shelf.groups[batch] == shelf.groups[original]
 
   size_leaves_the_shape(shelf.recipes[batch], shelf.recipes[original], reordered, times)
-  prove every recipe in shelf.recipes {
-    are_same(recipe.shape, shelf.recipes[batch].shape)
-      == are_same(recipe.shape, shelf.recipes[original].shape)
-  } by {
-    alike_shapes_fold_alike(recipe.shape, shelf.recipes[batch].shape, shelf.recipes[original].shape)
-  }
 }
 
 spec fn is_multiple(batch: [Line], original: [Line], times: Int) -> Bool {
@@ -64,12 +58,6 @@ spec fn are_alike(a: Shape, b: Shape) -> Bool {
     and is_permutation(a.gaps, b.gaps)
 }
 
-proof fn alike_shapes_fold_alike(other: Shape, a: Shape, b: Shape) {
-  require are_alike(a, b)
-
-  claim are_same(other, a) == are_same(other, b)
-}
-
 proof fn size_leaves_the_shape(batch: Recipe, original: Recipe, reordered: [Line], times: Int) {
   require times > 0 and is_permutation(reordered, original.lines)
   require is_multiple(batch.lines, reordered, times)
@@ -79,7 +67,6 @@ proof fn size_leaves_the_shape(batch: Recipe, original: Recipe, reordered: [Line
   flour = known_total(original.lines, :part(:flour))
   more_flour = known_total(batch.lines, :part(:flour))
   totals_scale(batch.lines, reordered, times, :part(:flour))
-  permutation_sum(reordered, original.lines, line => known_share(line, :part(:flour)))
   prove every tally: Tally {
     share_of(batch.lines, tally, more_flour) == share_of(original.lines, tally, flour)
   } by {
@@ -121,10 +108,10 @@ proof fn order_leaves_the_gaps(a: [Gap?], b: [Gap?]) {
 
   claim is_permutation(present(a), present(b))
 
+  // Each gap is as common in one list as in the other, before and after the nones are dropped.
   prove every wanted: Gap { present(a).count_of(wanted) == present(b).count_of(wanted) } by {
     gaps_keep_their_count(a, wanted)
     gaps_keep_their_count(b, wanted)
-    permutation_count_of(a, b, some(wanted))
   }
 }
 

@@ -126,6 +126,7 @@ proof fn folded_versions_hide_the_same(original: Recipe, version: Recipe, part: 
 
   claim hides(original, part) == hides(version, part)
 
+  // What each one hides can be told from its gaps, and they have the same gaps.
   gaps_show_what_is_hidden(original, part)
   gaps_show_what_is_hidden(version, part)
 }
@@ -214,6 +215,7 @@ proof fn shape_is_rounded(recipe: Recipe, measure: Measure) {
     <= 200 * total(recipe.lines, measure.part)
     < (2 * points + 1) * flour
 
+  // The code's two totals are the ones that the pantry's columns give.
   totals_agree(recipe.lines, :flour)
   totals_agree(recipe.lines, measure.part)
   prove points == percent(
