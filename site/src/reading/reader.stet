@@ -35,6 +35,11 @@ pub fn read_line(row: Str) -> Line? {
       or (written.cut_last('=').1 is some(after) and is_all_about(after, food))
   }
 
+  // There's no third way for a line to be read, so the claims of these two cover every line.
+  claim if result is some(line) {
+    line.reading == interpret(take_apart(tokens_of(written))) or line.reading == settled(written)
+  }
+
   text = without_bullet(unicode.trim(row))
   if text.is_empty() or is_heading(text) { return none }
   Line { text, reading: settled(text) else read_words(text) }
@@ -68,6 +73,8 @@ fn settled(text: Str) -> Reading? {
   // never swapped for another.
   claim if result is some(reading) {
     reading is :weighed(food, _)
+      and text.cut_last('=').1 is some(after)
+      and reading == interpret(take_apart(tokens_of(after)))
       and (read_words(text.cut_last('=').0) is not :weighed(written, _) or written == food)
   }
 
