@@ -37,6 +37,8 @@ pub proof fn a_result_meets_the_wish(
     prove wish.is_met_in(measure, mine, original)
     prove -4 <= theirs.shape.points(measure) - original.shape.points(measure) <= 4
     folded_versions_hide_the_same(original, theirs, measure.part)
+    ratio_follows_the_shape(mine, measure)
+    ratio_follows_the_shape(original, measure)
     if wish.lean(measure) == :less { stays_below(theirs, mine, true_version, true_start, measure) }
     if wish.lean(measure) == :more { stays_below(mine, theirs, true_start, true_version, measure) }
   }
@@ -120,6 +122,17 @@ spec fn settles_line(settled: Line, line: Line) -> Bool {
 }
 
 spec fn hides(recipe: Recipe, part: Part) -> Bool { recipe.lines.any(line => line.may_hide(part)) }
+
+// The search compares ratios, and folding compares shapes.
+proof fn ratio_follows_the_shape(recipe: Recipe, measure: Measure) {
+  claim match recipe.ratio(measure) {
+    :exactly(points) => points == recipe.shape.points(measure)
+      and not hides(recipe, :flour)
+      and not hides(recipe, measure.part)
+    :at_least(points) => points == recipe.shape.points(measure) and not hides(recipe, :flour)
+    :unknown => true
+  }
+}
 
 proof fn folded_versions_hide_the_same(original: Recipe, version: Recipe, part: Part) {
   require is_permutation(original.shape.gaps, version.shape.gaps)
