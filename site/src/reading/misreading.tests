@@ -13,3 +13,21 @@ test "a 1/2 cup is half a cup" {
   expect grams_in("a 1/2 cup of sugar") == 100
   expect grams_in("two 1/4 cups sugar") is none
 }
+
+// Each has its weight of water, for a cup.
+const parts_of_a_cup: List<(Text, Int)> = [
+  ("1/8", 30), ("¼", 60), ("1/3", 80), ("1/2", 120), ("½", 120), (".5", 120), ("0.25", 60),
+  ("0,75", 180),
+]
+
+test "a count before a measure is never added to it" {
+  (word, count) = each(("a", 1), ("An", 1), ("one", 1), ("two", 2), ("three", 3), ("2", 2))
+  for (part, grams) in parts_of_a_cup {
+    // Digits before a fraction are a mixed number.
+    if word == "2" and not part.has('.') and not part.has(',') { continue }
+    for form in ["_ ? cup water", "_ ?-cup water", "_-? cups water", "water: _ ? cups"] {
+      row = form.replace("_", word).replace("?", part)
+      expect (row, grams_in(row) else count * grams) == (row, count * grams)
+    }
+  }
+}
