@@ -33,13 +33,13 @@ const respellings: List<(Text, Text)> = [
 
 // Each of these has to end up as one token.
 const phrases: List<(Text, Text)> = [
-  (" and a half ", " 1/2 "), ("extra-large", "xl"), ("extra large", "xl"), ("fluid ounce", "floz"),
-  ("fl. oz", "floz"), ("fl oz", "floz"),
+  (" and a half ", " and 1/2 "), ("extra-large", "xl"), ("extra large", "xl"),
+  ("fluid ounce", "floz"), ("fl. oz", "floz"), ("fl oz", "floz"),
 ]
 
 const first_words: List<(Text, Text)> = [
-  ("half a ", "1/2 "), ("half an ", "1/2 "), ("a half ", "1/2 "), ("half ", "1/2 "), ("a ", "1 "),
-  ("an ", "1 "), ("pinch ", "1 pinch "), ("dash ", "1 dash "),
+  ("half a ", "1/2 "), ("half an ", "1/2 "), ("a half ", "1/2 "), ("half ", "1/2 "), ("a ", "one "),
+  ("an ", "one "), ("pinch ", "1 pinch "), ("dash ", "1 dash "),
 ]
 
 const number_words = [
@@ -50,7 +50,7 @@ const number_words = [
 const pauses = ascii_set(",;:/()[]=")
 
 pub fn tokens_of(line: Str) -> List<Token> {
-  joined = join_ranges(join_fractions(scan(respell(line))))
+  joined = join_ranges(scan(respell(line)))
   joined.filter(token => token != :word("-"))
 }
 
@@ -66,11 +66,18 @@ pub fn Token.as_word(self) -> Text? {
 
 fn respell(line: Str) -> Text {
   plain = replace_each(text_search.fold(replace_each(line, respellings).trim()), phrases)
+
+  // The "a" of "a 1/2 cup" counts nothing.
+  if plain.cut(' ') is ("a" | "an", some(rest)) and begins_with_a_fraction(rest) { return rest }
   for (from, to) in first_words {
     if plain.strip_prefix(from) is some(rest) { return "{to}{rest}" }
   }
 
   plain
+}
+
+fn begins_with_a_fraction(text: Str) -> Bool {
+  text.trim_start().cut('/') is (top, some(_)) and top.parse_digits(10) is not none
 }
 
 fn replace_each(text: Str, changes: [(Text, Text)]) -> Text {
@@ -88,7 +95,9 @@ fn scan(text: Str) -> List<Token> {
       while is_in_numeral(text, at) { at += 1 }
 
       // The number in "2% milk" isn't an amount.
-      if text.get(at) != '%' { tokens.push(number_token(text[start..at], text[at..])) }
+      if text.get(at) != '%' {
+        push_numeral(edit tokens, text[..start], text[start..at], text[at..])
+      }
     } else if is_letter(text[start]) {
       while at < text.size and is_letter(text[at]) { at += 1 }
       tokens.push(word_token(text[start..at]))
@@ -187,37 +196,43 @@ fn fraction(top: Str, bottom: Int) -> Quantity? {
   Quantity.of(scaled / bottom)
 }
 
-// "1 1/2", "1-1/2" and "1 and 1/2" are each one number, but "0-1/2" and "1 000" aren't mixed
-// numbers.
-fn join_fractions(tokens: [Token]) -> List<Token> {
-  join_numbers(tokens, ["", "-", "and"], (whole, part) => {
+// "1 1/2", "1-1/2" and "one and 1/2" are each one number. In "two 1/4 cups" and "2 0.5 l", the
+// first number counts the second.
+fn push_numeral(edit tokens: List<Token>, before: Str, numeral: Str, after: Str) {
+  follows_digits = before.trim_end_chars(ascii_set(" \t-")).bytes.last()?.is_digit() else false
+  links: List<Str> = if follows_digits and numeral.has('/') { ["", "-"] } else { ["and"] }
+  push_or_join(edit tokens, number_token(numeral, after), links, (whole, part) => {
     if whole > 0 and whole % one == 0 and 0 < part < one { Quantity.of(whole + part) } else { none }
   })
 }
 
 // "2-3", "2 to 3" and "2 or 3" are read as their middle.
 fn join_ranges(tokens: [Token]) -> List<Token> {
-  join_numbers(tokens, ["-", "to", "or"], (low, high) => {
-    if low < high and (low + high) % 2 == 0 { Quantity.of((low + high) / 2) } else { none }
-  })
+  var joined = List<Token>()
+  for token in tokens { push_or_join(edit joined, token, ["-", "to", "or"], middle) }
+  joined
+}
+
+fn middle(low: Int, high: Int) -> Quantity? {
+  if low < high and (low + high) % 2 == 0 { Quantity.of((low + high) / 2) } else { none }
 }
 
 // Joins two numbers that have one of the `links` between them, where "" stands for no word at all.
-fn join_numbers(tokens: [Token], links: [Str], join: fn(Int, Int) -> Quantity?) -> List<Token> {
-  var joined = List<Token>()
-  for token in tokens {
-    link = joined.last()?.as_word() else ""
-    first_at = joined.size - if link == "" { 1 } else { 2 }
-    if token is :number(second)
-        and links.has(link)
-        and joined.get(first_at) is some(:number(first))
-        and join(first, second) is some(both) {
-      joined.truncate(first_at)
-      joined.push(:number(both))
-    } else {
-      joined.push(token)
-    }
+fn push_or_join(
+  edit tokens: List<Token>,
+  token: Token,
+  links: [Str],
+  join: fn(Int, Int) -> Quantity?,
+) {
+  link = tokens.last()?.as_word() else ""
+  first_at = tokens.size - if link == "" { 1 } else { 2 }
+  if token is :number(second)
+      and links.has(link)
+      and tokens.get(first_at) is some(:number(first))
+      and join(first, second) is some(both) {
+    tokens.truncate(first_at)
+    tokens.push(:number(both))
+  } else {
+    tokens.push(token)
   }
-
-  joined
 }
