@@ -31,3 +31,7 @@ test "a count before a measure is never added to it" {
     }
   }
 }
+
+test "1-8 oz is one packet, and not four and a half ounces" {
+  expect grams_in("1-8 oz cream cheese") is none
+}
