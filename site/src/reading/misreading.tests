@@ -35,3 +35,17 @@ test "a count before a measure is never added to it" {
 test "1-8 oz is one packet, and not four and a half ounces" {
   expect grams_in("1-8 oz cream cheese") is none
 }
+
+const packet_sizes: List<Text> = ["7 oz", "8 oz", "14 oz", "15.5 oz", "250 g", "397 g", "400 ml"]
+
+// Bananas can be counted too, so there the size could pass for the count said again.
+test "a count of packets weighs them all, or is flagged" {
+  (count, food) = (each(1, 2), each("condensed milk", "bananas"))
+  for size in packet_sizes {
+    packet = grams_in("{size} {food}") else panic("A packet can be weighed.")
+    for form in ["#-? _", "# - ? _", "#–? _", "# ? _", "_ #-?", "_: # ?"] {
+      row = form.replace("#", "{count}").replace("?", size).replace("_", food)
+      expect (row, grams_in(row) else count * packet) == (row, count * packet)
+    }
+  }
+}
