@@ -89,8 +89,12 @@ fn Parts.add_clause(edit self, clause: [Token]) {
   @clauses.push(words)
 }
 
-// In "2 (4 oz) bananas" or "2 250 g bananas", the weight could be of each or of both.
+// In "2 (4 oz) bananas" or "bananas: 2-8 oz", the weight could be of each or of both.
 fn could_mean_each(tokens: [Token]) -> Bool {
+  for at in 1..tokens.size {
+    if tokens[at - 1].is_numeric() and tokens[at].is_numeric() { return true }
+  }
+
   tokens.filter(token => token is not :pause | :opening) is [:number(_), :number(_), ..]
 }
 

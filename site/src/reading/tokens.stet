@@ -209,9 +209,18 @@ fn push_numeral(edit tokens: List<Token>, before: Str, numeral: Str, after: Str)
 // "2-3", "2 to 3" and "2 or 3" are read as their middle.
 fn join_ranges(tokens: [Token]) -> List<Token> {
   var joined = List<Token>()
-  for token in tokens { push_or_join(edit joined, token, ["-", "to", "or"], middle) }
+  for token in tokens {
+    is_dashed = joined.last()?.as_word() == "-"
+    push_or_join(edit joined, token, ["-", "to", "or"], (low, high) => {
+      if is_dashed and could_be_packets(low, high) { none } else { middle(low, high) }
+    })
+  }
+
   joined
 }
+
+// "1-8 oz" is too wide for a range. This goes by proportion, so it's the same in a doubled recipe.
+fn could_be_packets(count: Int, size: Int) -> Bool { count > 0 and size > 3 * count }
 
 fn middle(low: Int, high: Int) -> Quantity? {
   if low < high and (low + high) % 2 == 0 { Quantity.of((low + high) / 2) } else { none }
