@@ -49,3 +49,9 @@ test "a count of packets weighs them all, or is flagged" {
     }
   }
 }
+
+// Text that's copied from a PDF can have a soft hyphen for each of its hyphens.
+test "a mark beside a number isn't dropped" {
+  expect grams_in("1\u{ad}1/2 cups sugar") == 300
+  expect grams_in("2# bananas") is none and grams_in("7\" banana") is none
+}
