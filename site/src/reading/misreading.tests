@@ -1,4 +1,5 @@
 // Tries to make the reader give a line a weight or a food that the cook didn't mean.
+import unicode
 import ../rules/units
 import ./reader { read_line }
 
@@ -54,4 +55,32 @@ test "a count of packets weighs them all, or is flagged" {
 test "a mark beside a number isn't dropped" {
   expect grams_in("1\u{ad}1/2 cups sugar") == 300
   expect grams_in("2# bananas") is none and grams_in("7\" banana") is none
+}
+
+// These are the marks of Latin-1, and Unicode's spaces, dashes and quotes. The marks that only set
+// the direction of text are left out, since nobody sees them.
+const mark_ranges = [
+  (0x21, 0x2f), (0x3a, 0x40), (0x5b, 0x60), (0x7b, 0xbb), (0x2000, 0x200d), (0x2010, 0x2027),
+  (0x202f, 0x205f),
+]
+
+fn marks() -> List<Text> {
+  var found = List<Text>()
+  for (first, last) in mark_ranges {
+    for code in first..=last {
+      found.push("{Char.of(u32(code)) else panic("It's a character.")}")
+    }
+  }
+
+  found
+}
+
+test "no mark runs two numbers together, except the apostrophe of Swiss thousands" {
+  expect marks().filter(mark => grams_in("2{mark}3 g sugar") == 23) == ["'", "’"]
+}
+
+test "only spaces and punctuation are passed over after a number" {
+  punctuation = "!&'’()*,.:;=?[]\{}_|/\u{2044}-\u{ad}\u{2010}\u{2011}\u{2012}–—"
+  passed = marks().filter(mark => grams_in("2{mark} bananas") is not none)
+  expect passed.filter(mark => not punctuation.contains(unicode.trim(mark))) == []
 }
