@@ -23,6 +23,7 @@ const respellings: List<(Text, Text)> = [
   ("\u{2044}", "/"),
   ("–", "-"),
   ("—", "-"),
+  ("\u{ad}", "-"),
   ("’", ""),
   ("'", ""),
   ("\u{a0}", " "),
@@ -48,6 +49,10 @@ const number_words = [
 ]
 
 const pauses = ascii_set(",;:/()[]=")
+
+// These can follow a number without changing what it counts, unlike the marks for pounds and
+// inches.
+const plain_marks = ascii_set("-.!?*_|\{}")
 
 pub fn tokens_of(line: Str) -> List<Token> {
   joined = join_ranges(scan(respell(line)))
@@ -149,8 +154,13 @@ pub fn singular(word: Str) -> Text {
 }
 
 fn number_token(numeral: Str, after: Str) -> Token {
-  if is_in_doubt(numeral, after) { return :unreadable }
+  if is_in_doubt(numeral, after) or begins_with_a_symbol(after) { return :unreadable }
   if read_numeral(numeral) is some(quantity) { :number(quantity) } else { :unreadable }
+}
+
+fn begins_with_a_symbol(text: Str) -> Bool {
+  byte = text.trim_start().get(0) else return false
+  not (is_letter(byte) or byte.is_digit() or pauses.has(byte) or plain_marks.has(byte))
 }
 
 // In some countries, "1.250 g" is over a kilogram, and "1,125 cups" is just over one cup.
