@@ -84,3 +84,8 @@ test "only spaces and punctuation are passed over after a number" {
   passed = marks().filter(mark => grams_in("2{mark} bananas") is not none)
   expect passed.filter(mark => not punctuation.contains(unicode.trim(mark))) == []
 }
+
+test "a stick of cinnamon isn't the size of a stick of butter, even in a sum" {
+  expect grams_in("1 stick plus 1 tsp cinnamon") is none
+  expect grams_in("1 stick plus 2 tbsp butter") == 141
+}
