@@ -1,6 +1,6 @@
 // Sorts a line's tokens into its amounts and the words that name its food.
 import ../rules/pantry { Food }
-import ../rules/units { Amount, Quantity, Unit, one }
+import ../rules/units { Amount, Quantity, Unit, one, unit_weight }
 import ./remarks { is_remark }
 import ./tokens { Token, words_in }
 import ./vocabulary {
@@ -145,6 +145,13 @@ fn add(first: Amount, second: Amount) -> Amount? {
       and sum.unit.dimension == second.unit.dimension
   }
 
+  // A sum suits just the foods that both of its amounts do.
+  claim if result is some(sum) {
+    every food: Food {
+      suits(sum, food) == (suits(first, food) and suits(second, food))
+    }
+  }
+
   unit = try [second.unit, first.unit, Unit.milliliter].first_where(
     unit => goes_into(unit, first.unit) and goes_into(unit, second.unit)
   )
@@ -152,6 +159,8 @@ fn add(first: Amount, second: Amount) -> Amount? {
     + second.quantity * (second.unit.size / unit.size)
   Amount { quantity: try Quantity.of(quantity), unit }
 }
+
+spec fn suits(amount: Amount, food: Food) -> Bool { unit_weight(amount.unit, food) is not none }
 
 fn goes_into(small: Unit, large: Unit) -> Bool {
   small.dimension == large.dimension and large.size % small.size == 0
