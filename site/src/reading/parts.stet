@@ -152,8 +152,11 @@ fn add(first: Amount, second: Amount) -> Amount? {
     }
   }
 
-  unit = try [second.unit, first.unit, Unit.milliliter].first_where(
-    unit => goes_into(unit, first.unit) and goes_into(unit, second.unit)
+  has_sticks = first.unit.is_for_sticks() or second.unit.is_for_sticks()
+  unit = try [second.unit, first.unit, Unit.milliliter, Unit.drop_of_a_stick].first_where(
+    unit => goes_into(unit, first.unit)
+      and goes_into(unit, second.unit)
+      and unit.is_for_sticks() == has_sticks
   )
   quantity = first.quantity * (first.unit.size / unit.size)
     + second.quantity * (second.unit.size / unit.size)

@@ -18,29 +18,33 @@ pub type Weight = Int where 0 <= it <= 1_000_000 * gram
 pub type Dimension = volume | mass | count | package
 
 // A volume's size is in drops, a mass's in 3,840ths of a gram, and a count's in 3,840ths of a
-// medium one. A package, such as a can or a jar, has no fixed size.
-pub table Unit | dimension: Dimension | size: u32 {
-  pinch        | :volume              | 5
-  dash         | :volume              | 10
-  teaspoon     | :volume              | 80
-  tablespoon   | :volume              | 240
-  fluid_ounce  | :volume              | 480
-  stick        | :volume              | 1920
-  cup          | :volume              | 3840
-  milliliter   | :volume              | 16
-  deciliter    | :volume              | 1600
-  liter        | :volume              | 16_000
-  gram         | :mass                | 3840
-  kilogram     | :mass                | 3_840_000
-  ounce        | :mass                | 108_864
-  pound        | :mass                | 1_741_824
-  small        | :count               | 3280
-  medium       | :count               | 3840
-  large        | :count               | 4364
-  extra_large  | :count               | 4900
-  whole        | :count               | 3840
-  package      | :package             | 3840
+// medium one. A package, such as a can or a jar, has no fixed size. Sticks and spoons are added
+// up in drops of a stick.
+pub table Unit    | dimension: Dimension | size: u32 {
+  pinch           | :volume              | 5
+  dash            | :volume              | 10
+  teaspoon        | :volume              | 80
+  tablespoon      | :volume              | 240
+  fluid_ounce     | :volume              | 480
+  stick           | :volume              | 1920
+  drop_of_a_stick | :volume              | 1
+  cup             | :volume              | 3840
+  milliliter      | :volume              | 16
+  deciliter       | :volume              | 1600
+  liter           | :volume              | 16_000
+  gram            | :mass                | 3840
+  kilogram        | :mass                | 3_840_000
+  ounce           | :mass                | 108_864
+  pound           | :mass                | 1_741_824
+  small           | :count               | 3280
+  medium          | :count               | 3840
+  large           | :count               | 4364
+  extra_large     | :count               | 4900
+  whole           | :count               | 3840
+  package         | :package             | 3840
 }
+
+pub fn Unit.is_for_sticks(self) -> Bool { self is :stick | :drop_of_a_stick }
 
 pub data Amount { quantity: Quantity, unit: Unit }
 
@@ -49,7 +53,7 @@ pub fn Amount.size(self) -> Int { @quantity * @unit.size }
 
 // Returns none if the unit doesn't suit the food, as with a can of milk or a stick of cinnamon.
 pub fn unit_weight(unit: Unit, food: Food) -> Int? {
-  if unit == :stick and food.kind != :hard_fat { return none }
+  if unit.is_for_sticks() and food.kind != :hard_fat { return none }
 
   // Recipes that say just "eggs" mean large ones.
   size = Int(if unit == :whole and food.kind == :egg { Unit.large.size } else { unit.size })
