@@ -89,3 +89,9 @@ test "a stick of cinnamon isn't the size of a stick of butter, even in a sum" {
   expect grams_in("1 stick plus 1 tsp cinnamon") is none
   expect grams_in("1 stick plus 2 tbsp butter") == 141
 }
+
+test "what's left over after a cup or a liter isn't taken for the same amount again" {
+  expect grams_in("1 cup 14 tbsp sugar") is none
+  expect grams_in("1 l 900 ml water") is none
+  expect grams_in("1 cup (14 tbsp) sugar") == 200
+}
