@@ -95,3 +95,26 @@ test "what's left over after a cup or a liter isn't taken for the same amount ag
   expect grams_in("1 l 900 ml water") is none
   expect grams_in("1 cup (14 tbsp) sugar") == 200
 }
+
+test "every remainder of a larger unit is counted, or is flagged" {
+  (large, small, per_large) = each(
+    ("lb", "oz", 16),
+    ("kg", "g", 1000),
+    ("l", "ml", 1000),
+    ("l", "dl", 10),
+    ("dl", "ml", 100),
+    ("cup", "tbsp", 16),
+    ("cup", "tsp", 48),
+    ("stick", "tbsp", 8),
+    ("stick", "tsp", 24),
+    ("tbsp", "tsp", 3),
+  )
+  for twelfths in 1..12 {
+    rest = "{per_large * twelfths}/12 {small}"
+    sum = grams_in("{per_large * (12 + twelfths)}/12 {small} butter") else panic("It's plain.")
+    for form in ["1 _ ? butter", "1 _, ? butter", "butter: 1 _ ?", "1 _ butter ?"] {
+      row = form.replace("_", large).replace("?", rest)
+      expect (row, grams_in(row) else sum) == (row, sum)
+    }
+  }
+}
