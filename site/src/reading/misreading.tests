@@ -112,7 +112,9 @@ test "every remainder of a larger unit is counted, or is flagged" {
   for twelfths in 1..12 {
     rest = "{per_large * twelfths}/12 {small}"
     sum = grams_in("{per_large * (12 + twelfths)}/12 {small} butter") else panic("It's plain.")
-    for form in ["1 _ ? butter", "1 _, ? butter", "butter: 1 _ ?", "1 _ butter ?"] {
+    for form in [
+      "1 _ ? butter", "1 _, ? butter", "butter: 1 _ ?", "1 _ butter ?", "butter (1 _ ?)",
+    ] {
       row = form.replace("_", large).replace("?", rest)
       expect (row, grams_in(row) else sum) == (row, sum)
     }

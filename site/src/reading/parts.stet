@@ -72,7 +72,9 @@ fn Parts.add_clause(edit self, clause: [Token]) {
   while at < clause.size {
     start = at
     if read_sum(clause, edit at) is some(amount) {
-      if not @amounts.is_empty() and is_another_lot(clause[..start], clause[at..]) {
+      if @amounts.last() is some(previous)
+          and (is_another_lot(clause[..start], clause[at..])
+            or (not opens_a_bracket(clause[..start]) and could_be_remainder(amount, previous))) {
         @is_garbled = true
       }
 
@@ -106,6 +108,11 @@ fn is_another_lot(before: [Token], after: [Token]) -> Bool {
   ) or word_at(after, 0) == "to"
 }
 
+// Whether the amount after these tokens is the first in its brackets, where it restates another.
+fn opens_a_bracket(before: [Token]) -> Bool {
+  before is [:opening, ..] and not before.any(token => token.is_numeric())
+}
+
 fn word_at(tokens: [Token], at: Int) -> Text { tokens.get(at)?.as_word() else "" }
 
 // Reads an amount such as "2 cups", "1/2 cup plus 2 tbsp" or "1 lb 2 oz", and moves `at` past it.
@@ -132,8 +139,22 @@ fn read_sum(tokens: [Token], edit at: Int) -> Amount? {
 // Whether it's what is left over after some whole pounds or kilograms.
 fn is_remainder(rest: Amount, whole: Amount) -> Bool {
   (whole.unit, rest.unit) is (:pound, :ounce) | (:kilogram, :gram)
+    and could_be_remainder(rest, whole)
+}
+
+// In "1 cup 14 tbsp", the second amount could be added to the first, or be a rough way to say it.
+fn could_be_remainder(rest: Amount, whole: Amount) -> Bool {
+  is_part_of(rest.unit, whole.unit)
     and whole.quantity % one == 0
     and rest.size() < one * Int(whole.unit.size)
+}
+
+table is_part_of(small: Unit, large: Unit) -> Bool {
+  :ounce                    | :pound                        => true
+  :gram                     | :kilogram                     => true
+  :milliliter or :deciliter | :deciliter or :liter          => true
+  :teaspoon or :tablespoon  | :tablespoon or :stick or :cup => true
+  _                         | _                             => false
 }
 
 // Whether two amounts can be added goes by their units, so that it's the same in a doubled recipe.
