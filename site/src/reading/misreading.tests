@@ -120,3 +120,19 @@ test "every remainder of a larger unit is counted, or is flagged" {
     }
   }
 }
+
+// Whether the row is flagged in a way that leaves every ratio open.
+fn is_unknown(row: Str) -> Bool {
+  read_line(row)?.reading is some(:flagged(flag)) and flag.food is none
+}
+
+test "a word that usually says nothing can make another food" {
+  row = each(
+    "1 cup hot chocolate",
+    "1 cup frozen yogurt",
+    "1 cup freshly grated coconut",
+    "1/2 cup cinnamon topping",
+    "1/4 cup sprinkles and 1 tsp salt",
+  )
+  expect is_unknown(row)
+}
