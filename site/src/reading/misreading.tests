@@ -1,5 +1,6 @@
 // Tries to make the reader give a line a weight or a food that the cook didn't mean.
 import unicode
+import ../rules/pantry { Food }
 import ../rules/units
 import ./reader { read_line }
 
@@ -135,4 +136,51 @@ test "a word that usually says nothing can make another food" {
     "1/4 cup sprinkles and 1 tsp salt",
   )
   expect is_unknown(row)
+}
+
+test "a topping isn't the food that it's named for, but a food can be for a topping" {
+  for food in Food.all {
+    for form in [
+      "_ topping", "_ toppings", "_ dusting", "_ drizzle", "_ sprinkles", "sprinkles, _",
+    ] {
+      row = "100 g {form.replace("_", food.label)}"
+      expect is_unknown(row)
+    }
+
+    for form in [
+      "100 g _ for topping",
+      "100 g _ (topping)",
+      "Topping: 100 g _",
+      "100 g _, for dusting",
+    ] {
+      row = form.replace("_", food.label)
+      expect grams_in(row) == 100
+    }
+
+    for form in ["a drizzle of _", "_, to sprinkle", "_, a generous sprinkle"] {
+      row = form.replace("_", food.label)
+      expect read_line(row)?.reading is some(:flagged(flag)) and flag.food == food
+    }
+  }
+}
+
+test "a food is only still itself when it's hot, frozen or fresh if cooks use it that way" {
+  (word, same, other) = each(
+    (
+      "hot",
+      "butter, vegetable oil, honey, milk, water, brewed coffee, heavy cream",
+      "cocoa, dark chocolate",
+    ),
+    (
+      "frozen",
+      "banana, blueberries, butter, egg white, pecans",
+      "yogurt, Greek yogurt, orange juice",
+    ),
+    ("fresh", "banana, dates, egg, lemon juice, sour cream, nutmeg", "coconut"),
+  )
+  for form in ["100 g ? _", "100 g _, ?", "100 g _ (?)", "100 g ? plain _"] {
+    (before, some(after)) = form.replace("?", word).cut('_') else panic("It has a blank.")
+    for name in same.split_text(", ") { expect grams_in("{before}{name}{after}") == 100 }
+    for name in other.split_text(", ") { expect is_unknown("{before}{name}{after}") }
+  }
 }
