@@ -4,8 +4,8 @@ import ../rules/units { Amount, Quantity, Unit, one, unit_weight }
 import ./remarks { is_remark }
 import ./tokens { Token, words_in }
 import ./vocabulary {
-  describes_measure, food_called, is_filler, is_link, is_vague, name_in, name_words, size_named,
-  unit_named,
+  describes_measure, food_called, is_filler, is_link, is_vague, name_words, size_named,
+  telling_words, unit_named,
 }
 
 // A line's amounts, and the words around them, in clauses that were set off by commas or brackets.
@@ -198,12 +198,19 @@ fn read_amount(tokens: [Token], edit at: Int) -> Amount? {
   Amount { quantity, unit: unit else :whole }
 }
 
-pub fn Parts.name(self) -> Text { name_in(@clauses.flatten()) }
+pub fn Parts.name(self) -> Text {
+  (name_words(@clauses.flatten()) + @telling_words()).join(" ")
+}
 
 // "Oats, milk" is two foods, though its words name a third.
 pub fn Parts.food(self) -> Food? {
   if @clauses.count(words => food_called(name_words(words)) is not none) > 1 { return none }
-  food_called(@food_words())
+  if @telling_words().is_empty() { food_called(@food_words()) } else { none }
+}
+
+fn Parts.telling_words(self) -> List<Text> {
+  food = food_called(@food_words())
+  @clauses.flat_map(words => telling_words(words, food))
 }
 
 // The clauses are tried in both orders, for "sugar, brown".

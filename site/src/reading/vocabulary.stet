@@ -132,6 +132,34 @@ pub fn is_filler(word: Str) -> Bool {
   asides.has(word) or is_vague(word) or size_named(word) is not none
 }
 
+// The words of a clause that usually say nothing, but here make it something other than `food`.
+pub fn telling_words(words: [Text], food: Food?) -> List<Text> {
+  var telling = List<Text>()
+  for at, word in words {
+    if names_a_topping(words, at) or (food is some(known) and makes_another_food(word, known)) {
+      telling.push(word)
+    }
+  }
+
+  telling
+}
+
+// "Cinnamon topping" does, but "cinnamon for topping" and "a sprinkle of cinnamon" don't.
+fn names_a_topping(words: [Text], at: Int) -> Bool {
+  if words[at] is not "drizzle" | "dusting" | "sprinkle" | "topping" { return false }
+  if words.get(at + 1) == "of" { return false }
+  if at == 0 { is_vague(words[at]) } else { not is_filler(words[at - 1]) }
+}
+
+fn makes_another_food(word: Str, food: Food) -> Bool {
+  match word {
+    "hot" => food.kind is :chocolate | :cocoa
+    "frozen" => food.kind is :cream | :liquid
+    "fresh" | "freshly" => food == :coconut
+    else => false
+  }
+}
+
 pub fn is_link(word: Str) -> Bool { word is "and" | "or" | "with" }
 
 // Leaves just the words that say which food it is. A link between two of them stays, so that "oats
@@ -145,7 +173,7 @@ pub fn name_words(words: [Text]) -> List<Text> {
   kept[first..=last]
 }
 
-pub fn name_in(words: [Text]) -> Text { name_words(words).join(" ") }
+fn name_in(words: [Text]) -> Text { name_words(words).join(" ") }
 
 pub fn names_of(food: Food) -> List<Text> {
   names = "{food.label}, {other_names(food)}"
