@@ -158,3 +158,7 @@ test "a line that an equals sign doesn't settle keeps its own name" {
   expect read_line("1 cup jaggery = 200 g")?.reading is some(:flagged(flag))
     and flag.name == "jaggery"
 }
+
+test "a note after a portion doesn't make it stand for the whole line" {
+  expect is_wide_open("3 bananas, 1 banana (peeled) = 120 g banana")
+}
