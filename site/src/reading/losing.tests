@@ -1,5 +1,6 @@
 // Tries to make the reader lose an ingredient in each of the things that it passes over.
 import ../rules/pantry { Food }
+import ../rules/units
 import ./reader { read_line, read_list }
 
 // None stands for a food that isn't in the pantry.
@@ -161,4 +162,14 @@ test "a line that an equals sign doesn't settle keeps its own name" {
 
 test "a note after a portion doesn't make it stand for the whole line" {
   expect is_wide_open("3 bananas, 1 banana (peeled) = 120 g banana")
+}
+
+test "an equals sign about a portion settles nothing, whatever is noted about the portion" (
+  food: Food,
+) {
+  portion = each(", 1 cup", "; each cup", " - 1/4 cup", " (1 cup", ". A cup", " (sifted), 1 cup")
+  for note in ["", " (packed)", ", level", " [chopped], well packed", ":"] {
+    row = "3 cups {food.label}{portion}{note} = 125 g {food.label}"
+    expect read_line(row)?.reading != some(:weighed(food, 125 * units.gram))
+  }
 }
