@@ -2,7 +2,7 @@
 import ../rules/lines { Line }
 import ../rules/pantry { Food }
 import ../rules/recipes { Recipe }
-import ./reader { read_line, read_list }
+import ./reader { read_line, read_list, whole_line }
 import ../rules/units
 
 // This keeps the totals from overflowing.
@@ -39,8 +39,8 @@ fn settled(row: Str, grams: Int, food: Food) -> Text {
   short = "{row.trim_end()} = {grams} g {food.label}"
   if read_line(short)?.reading == some(:weighed(food, grams * units.gram)) { return short }
 
-  // Straight after a second amount, "=" would be about that one alone.
-  "{row.trim_end()}, in all = {grams} g {food.label}"
+  // After a second amount, "=" would be about that one alone.
+  "{row.trim_end()}{whole_line} = {grams} g {food.label}"
 }
 
 test "a line can be settled as any food, and just that line changes" (food: Food) {
@@ -66,4 +66,26 @@ test "any flagged line can be settled, and keeps all of the cook's words" (food:
   draft.settle(0, 30, food)
   expect draft.text.starts_with(row)
   expect draft.lines().map(line => line.reading) == [:weighed(food, 30 * units.gram)]
+}
+
+const pieces: List<Text> = [
+  "1", "2", "1/2", "a", "each", "cup", "g", "plus", "or", "-", "(", ")", ",", "=", ":", ".", "egg",
+  "flour", "jaggery", "topping",
+]
+
+test "any jumble that's flagged can be settled" (picks: List<u8>, food: Food) {
+  var draft = Draft { id: "", text: picks.map(pick => pieces[Int(pick) % pieces.size]).join(" ") }
+  if not draft.lines().any(line => line.is_flagged()) { return }
+  draft.settle(0, 30, food)
+  expect draft.lines().map(line => line.reading) == [:weighed(food, 30 * units.gram)]
+}
+
+// A list is read afresh each time, so these have to keep their meaning.
+test "a line that was settled and saved stays settled" {
+  row = each(
+    "1 can condensed milk (14 oz) = 30 g honey",
+    "1 can pumpkin (15 oz), drained = 30 g honey",
+    "3 bananas, 900 g, in all = 30 g honey",
+  )
+  expect read_line(row)?.reading == some(:weighed(:honey, 30 * units.gram))
 }

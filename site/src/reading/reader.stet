@@ -5,8 +5,11 @@ import ../rules/pantry { Food }
 import ../rules/units { Amount, Unit, weigh }
 import ./parts { Parts, clauses_of, is_measuring, take_apart }
 import ./remarks { is_remark }
-import ./tokens { Token, tokens_of, words_in }
+import ./tokens { tokens_of, words_in }
 import ./vocabulary { food_called, is_filler, is_link, names_a_section }
+
+// Straight before "=", these words make it speak for all of the line.
+pub const whole_line = ", in all"
 
 pub fn read_list(text: Str) -> List<Line> {
   // No row is lost, and none is counted twice.
@@ -81,7 +84,7 @@ fn settled(text: Str) -> Reading? {
   (before, some(after)) = text.cut_last('=') else return none
   :weighed(food, weight) = read_words(after) else return none
   if read_words(before) is :weighed(written, _) and written != food { return none }
-  if closes_a_bracket(after) or ends_in_a_portion(tokens_of(before)) { return none }
+  if closes_a_bracket(after) or ends_in_a_portion(before) { return none }
   :weighed(food, weight)
 }
 
@@ -90,14 +93,30 @@ fn closes_a_bracket(text: Str) -> Bool {
 }
 
 // In "3 bananas, 1 banana = 120 g banana", the "=" is about just one of them.
-fn ends_in_a_portion(tokens: [Token]) -> Bool {
+fn ends_in_a_portion(text: Str) -> Bool {
+  if text.trim_end().ends_with(whole_line) { return false }
+
+  tokens = tokens_of(without_brackets(text))
   at = tokens.find_last_where(
     token => token.is_numeric() or token is :word("a" | "an" | "each" | "per")
   ) else return false
   earlier = take_apart(tokens[..at])
-  not tokens[at..].has(:pause)
-    and not earlier.amounts.is_empty()
-    and earlier.name() is not "" | "plus"
+  not earlier.amounts.is_empty() and earlier.name() is not "" | "plus"
+}
+
+// Leaves out each pair of brackets, with all that's in it.
+fn without_brackets(text: Str) -> Text {
+  var kept = List<u8>(), openings = List<Int>()
+  for byte in text.bytes {
+    if byte is '(' | '[' { openings.push(kept.size) }
+    kept.push(byte)
+    if byte is ')' | ']' and openings.pop() is some(opening) {
+      kept.truncate(opening)
+      kept.push(' ')
+    }
+  }
+
+  kept.utf8_lossy()
 }
 
 fn without_bullet(row: Str) -> Str {
