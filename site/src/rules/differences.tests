@@ -38,3 +38,9 @@ test "an increase, a swap of fats and an unknown food are each spelled out" {
 }
 
 expect [0.0, 0.3, 1250.4].map(grams_label) == ["0 g", "under 1 g", "1,250 g"]
+
+test "flagged flour isn't taken for none when the amounts are scaled" {
+  mine = loaf("mine", [some_of(:white_flour), grams(100, :white_sugar)])
+  theirs = loaf("theirs", [grams(100, :white_sugar)], flour: 200)
+  expect not spell_out(mine, theirs).has("50 g white sugar, down from 100 g")
+}
