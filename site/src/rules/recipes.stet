@@ -1,6 +1,7 @@
 // One cook's version of a recipe.
 import ./lines { Line }
-import ./ratios { Measure, Ratio, Tally, known_total }
+import ./pantry { Part }
+import ./ratios { Measure, Ratio, known_total }
 import ./shapes { Shape, shape_of }
 import ./units
 
@@ -27,8 +28,10 @@ pub fn Recipe.ratio(self, measure: Measure) -> Ratio { ratios.ratio(@lines, meas
 
 pub fn Recipe.flag_count(self) -> Int { @lines.count(line => line.is_flagged()) }
 
-pub fn Recipe.known_grams(self, tally: Tally) -> F64 {
-  units.in_grams(known_total(@lines, tally)) / 100.0
-}
+// Returns none if a flagged line could hold more of it.
+pub fn Recipe.grams(self, part: Part) -> F64? {
+  claim (result is none) == @lines.any(line => line.may_hide(part))
 
-pub fn Recipe.flour_grams(self) -> F64 { @known_grams(:part(:flour)) }
+  if @lines.any(line => line.may_hide(part)) { return none }
+  units.in_grams(known_total(@lines, :part(part))) / 100.0
+}
