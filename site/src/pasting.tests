@@ -118,3 +118,20 @@ test "a saved list whose flour is now flagged can still be opened and settled" {
   expect tab.has_text(css(".tally"), "201 banana breads")
     and not tab.is_visible("Edit My Banana Bread")
 }
+
+test "nothing is scaled to a weight of flour that leaves out a flagged line" {
+  set_time_limit(120s)
+  tab = open_tab("/")
+  tab.click("Paste your recipe")
+  tab.type(ingredients, "1 cup flour\n1 heaped cup flour\n1 cup sugar")
+  tab.click(save)
+  tab.click("Any sugar")
+  expect tab.has_text(css(".results"), "leaves your own ratios open")
+  expect tab.texts(css(".result li"))
+    == List.filled(3, "The amounts can't be compared until “1 heaped cup flour” has a weight.")
+  tab.click("Show all 26")
+  tab.click("Compare Classic Banana Bread")
+  expect tab.is_visible("Each is at its own size, since a flagged line could be flour.")
+  cells = tab.texts(css("dialog td")).filter(text => text != "")
+  expect cells[..6] == ["white flour", "not weighed", "250 g", "white sugar", "200 g", "200 g"]
+}

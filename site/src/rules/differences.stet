@@ -31,9 +31,13 @@ pub fn grams_label(grams: F64) -> Text {
 
 pub data Pair { name: Text, kind: Kind?, mine: Portion, theirs: Portion }
 
-// Every ingredient of either recipe, with theirs scaled to the flour in mine.
-pub fn side_by_side(mine: Recipe, theirs: Recipe) -> List<Pair> {
-  scale = mine.flour_grams() / theirs.flour_grams()
+// What brings theirs to the flour in mine, or none if a flagged line in either could be flour.
+pub fn scale_between(mine: Recipe, theirs: Recipe) -> F64? {
+  (try mine.grams(:flour)) / (try theirs.grams(:flour))
+}
+
+// Every ingredient of either recipe, with theirs multiplied by `scale`.
+pub fn side_by_side(mine: Recipe, theirs: Recipe, scale: F64) -> List<Pair> {
   var pairs = List<Pair>()
   for line in mine.lines + theirs.lines {
     name = name_of(line)
@@ -74,8 +78,12 @@ fn portion(recipe: Recipe, name: Str, scale: F64) -> Portion {
 
 // The differences that a baker would notice, largest first.
 pub fn spell_out(mine: Recipe, theirs: Recipe) -> List<Text> {
-  flour = mine.flour_grams()
-  var changes = side_by_side(mine, theirs)
+  (some(flour), some(scale)) = (mine.grams(:flour), scale_between(mine, theirs)) else {
+    open = (mine.lines + theirs.lines).filter(line => line.may_hide(:flour))
+    return ["The amounts can't be compared until “{open[0].text}” has a weight."]
+  }
+
+  var changes = side_by_side(mine, theirs, scale)
   changes.retain(
     pair => pair.kind != :seasoning and (pair.change() else flour) >= least_change * flour
   )

@@ -25,15 +25,15 @@ test "a flagged ingredient is never reported as missing, or as a smaller amount"
   expect ratio_change(weighed, by_eye, :sugar) is none and ratio_change(weighed, by_eye, :fat) == 0
 }
 
-test "an increase, a swap of fats and an unknown food are each spelled out" {
+test "an increase and a swap of fats are spelled out, unless an unknown food could be flour" {
   mine = loaf("mine", [grams(30, :butter), grams(40, :egg)])
-  theirs = loaf("theirs", [grams(50, :oil), grams(60, :egg), grams(10, none, name: "miso")])
-  expect spell_out(mine, theirs) == [
-    "50 g vegetable oil in place of 30 g butter",
-    "60 g egg, up from 40 g",
-    "Has miso, which couldn't be converted",
-  ]
-  expect side_by_side(mine, theirs).map(pair => pair.theirs.label())
+  theirs = loaf("theirs", [grams(50, :oil), grams(60, :egg)])
+  expect spell_out(mine, theirs)
+    == ["50 g vegetable oil in place of 30 g butter", "60 g egg, up from 40 g"]
+
+  with_miso = loaf("miso", theirs.lines[1..] + [grams(10, none, name: "miso")])
+  expect spell_out(mine, with_miso) == ["The amounts can't be compared until “miso” has a weight."]
+  expect side_by_side(mine, with_miso, 1.0).map(pair => pair.theirs.label())
     == ["100 g", "none", "60 g", "50 g", "not weighed"]
 }
 
@@ -42,5 +42,7 @@ expect [0.0, 0.3, 1250.4].map(grams_label) == ["0 g", "under 1 g", "1,250 g"]
 test "flagged flour isn't taken for none when the amounts are scaled" {
   mine = loaf("mine", [some_of(:white_flour), grams(100, :white_sugar)])
   theirs = loaf("theirs", [grams(100, :white_sugar)], flour: 200)
-  expect not spell_out(mine, theirs).has("50 g white sugar, down from 100 g")
+  for sentences in [spell_out(mine, theirs), spell_out(theirs, mine)] {
+    expect sentences == ["The amounts can't be compared until “some white flour” has a weight."]
+  }
 }

@@ -1,4 +1,5 @@
 // Folds together the versions that are really the same recipe.
+import ./ratios { known_total }
 import ./recipes { Recipe }
 import ./shapes { Shape, are_same }
 
@@ -57,6 +58,15 @@ pub fn Shelf.versions(self, group: Int) -> List<Int> {
   }
 
   places
+}
+
+// How many times as large one version is as another in its group. Their flagged lines match, so the
+// flour that could be weighed is enough to go by.
+pub fn Shelf.size_against(self, version: Int, other: Int) -> F64 {
+  require @groups[version] == @groups[other]
+
+  F64(known_total(@recipes[version].lines, :part(:flour)))
+    / F64(known_total(@recipes[other].lines, :part(:flour)))
 }
 
 pub fn Shelf.find(self, id: Str) -> Int? { @recipes.find_where(recipe => recipe.id == id) }

@@ -59,7 +59,7 @@ pub fn plot(shelf: Shelf, measure: Measure, scale: Scale) -> Plot {
 
 fn value(recipe: Recipe, measure: Measure, scale: Scale) -> F64 {
   match scale {
-    :grams => recipe.known_grams(:part(measure.part))
+    :grams => recipe.grams(measure.part) else panic("Only exact ratios are plotted.")
     :ratios => F64(recipe.shape.points(measure))
   }
 }

@@ -1,7 +1,7 @@
 // The tables in a recipe's dialog.
 import fields
 import extra/data_table { Column }
-import ../rules/differences { grams_label, side_by_side }
+import ../rules/differences { grams_label, scale_between, side_by_side }
 import ../rules/lines { Line }
 import ../rules/pantry { Part }
 import ../rules/recipes { Recipe }
@@ -72,7 +72,8 @@ pub data PairRow { name: Text, mine: Text, theirs: Text }
 pub PairRow is fields.Fields
 
 pub view ComparedTable(mine: Recipe, theirs: Recipe) {
-  live rows = side_by_side(mine, theirs)
+  live scale = scale_between(mine, theirs)
+  live rows = side_by_side(mine, theirs, @scale else 1.0)
     .map(pair => PairRow { name: pair.name, mine: pair.mine.label(), theirs: pair.theirs.label() })
   live columns = [
     words("name", "Ingredient"), figures("mine", "Yours"), figures("theirs", "This one"),
@@ -80,7 +81,11 @@ pub view ComparedTable(mine: Recipe, theirs: Recipe) {
   live table = data_table.table(@rows, row => row.name, @columns, is_paged: false)
 
   <p class="muted">
-    "Scaled to the {grams_label(mine.flour_grams())} of flour that's weighed in {mine.title}."
+    if @scale is not none and mine.grams(:flour) is some(flour) {
+      "Scaled to the {grams_label(flour)} of flour in {mine.title}."
+    } else {
+      "Each is at its own size, since a flagged line could be flour."
+    }
   </p>
   <data_table.Table table={@table} label="Side by side" cards={false}>
     view cell(row, field) {
@@ -93,16 +98,13 @@ pub view ComparedTable(mine: Recipe, theirs: Recipe) {
 pub data VersionRow { id: Text, title: Text, size: Text, sugar: Text, fat: Text, water: Text }
 pub VersionRow is fields.Fields
 
-fn version_row(version: Recipe, open: Recipe) -> VersionRow {
-  times = version.flour_grams() / open.flour_grams()
+fn version_row(place: Int, open: Int) -> VersionRow {
+  version = library.shelf.recipes[place]
+  times = library.shelf.size_against(place, open)
   VersionRow {
     id: version.id,
     title: version.title,
-    size: if version.id == open.id {
-      "this one"
-    } else {
-      "× {times.to_fixed(2).without_trailing_zeros()}"
-    },
+    size: if place == open { "this one" } else { "× {times.to_fixed(2).without_trailing_zeros()}" },
     sugar: version.ratio(:sugar).label(),
     fat: version.ratio(:fat).label(),
     water: version.ratio(:water).label(),
@@ -110,8 +112,7 @@ fn version_row(version: Recipe, open: Recipe) -> VersionRow {
 }
 
 pub view VersionsTable(place: Int) {
-  live rows = library.shelf.versions(library.shelf.groups[place])
-    .map(at => version_row(library.shelf.recipes[at], library.shelf.recipes[place]))
+  live rows = library.shelf.versions(library.shelf.groups[place]).map(at => version_row(at, place))
   live columns = with_measures([words("title", "Version"), figures("size", "Size")])
   live table = data_table.table(@rows, row => row.id, @columns, is_paged: false)
 

@@ -47,10 +47,10 @@ pub view Results() {
 
 fn explanation() -> Text {
   is_open = asking.wish.asked().any(measure => asking.start.ratio(measure) is not :exactly(_))
-  if not asking.results.is_empty() {
-    flour = differences.grams_label(asking.start.flour_grams())
-    "Amounts are scaled to your {flour} of flour, and each tick marks your ratio."
-  } else if is_open {
+  flour = asking.start.grams(:flour)
+  if not asking.results.is_empty() and flour is some(grams) {
+    "Amounts are scaled to your {differences.grams_label(grams)} of flour, and each tick marks your ratio."
+  } else if is_open or flour is none {
     "A flagged line leaves your own ratios open. Open your recipe to give it a weight."
   } else {
     "None differs by {search.least_step} points in all that you asked. Try setting one back to Any."
