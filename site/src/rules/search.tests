@@ -71,3 +71,8 @@ test "a flagged line can't make a recipe leaner or drier, but a floor is enough 
   expect results(recipes, Wish { fat: :more }) == ["plenty"]
   expect results(recipes, Wish { water: :more }) == ["plenty"]
 }
+
+test "a recipe isn't nearest because its flagged sugar was counted as none" {
+  recipes = [sweet(0), loaf("jaggery", [grams(90, none, name: "jaggery")]), sweet(20)]
+  expect results(recipes, Wish {}) == ["20", "jaggery"]
+}
