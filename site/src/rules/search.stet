@@ -85,6 +85,14 @@ pub fn search(shelf: Shelf, start: Size, wish: Wish) -> List<Int> {
 
   claim not result.has(shelf.groups[start])
 
+  // Nobody knows how much a flagged line changes, so such a recipe is never ahead of one without.
+  claim every later in 0..result.size {
+    every earlier in 0..later {
+      shelf.original(result[earlier]).shape.gaps.is_empty()
+        or not shelf.original(result[later]).shape.gaps.is_empty()
+    }
+  }
+
   mine = shelf.recipes[start]
   var found = matches(shelf, start, wish)
   found.sort_by(group => drift(mine.shape, shelf.original(group).shape, wish))

@@ -1,4 +1,5 @@
 import ./kitchen { grams, loaf, some_of }
+import ./pantry { Food }
 
 fn sweet(count: Int) -> Recipe { loaf("{count}", [grams(count, :white_sugar)]) }
 
@@ -75,4 +76,18 @@ test "a flagged line can't make a recipe leaner or drier, but a floor is enough 
 test "a recipe isn't nearest because its flagged sugar was counted as none" {
   recipes = [sweet(0), loaf("jaggery", [grams(90, none, name: "jaggery")]), sweet(20)]
   expect results(recipes, Wish {}) == ["20", "jaggery"]
+}
+
+test "having less of what's flagged in the start doesn't move a recipe up" (
+  food: Food?,
+  other: Food,
+) {
+  if food?.kind == :seasoning { return }
+  used = food else other
+  recipes = [
+    loaf("start", [some_of(food)]),
+    loaf("much", [grams(90, used)]),
+    loaf("little", [grams(10, used)]),
+  ]
+  expect results(recipes, Wish {}) != ["little", "much"]
 }
