@@ -126,6 +126,7 @@ test "nothing is scaled to a weight of flour that leaves out a flagged line" {
   tab.type(ingredients, "1 cup flour\n1 heaped cup flour\n1 cup sugar")
   tab.click(save)
   tab.click("Any sugar")
+  expect tab.texts(css(".results h2")) == ["Other recipes"]
   expect tab.has_text(css(".results"), "leaves your own ratios open")
   expect tab.texts(css(".result li"))
     == List.filled(3, "The amounts can't be compared until “1 heaped cup flour” has a weight.")

@@ -95,17 +95,28 @@ pub fn search(shelf: Shelf, start: Size, wish: Wish) -> List<Int> {
 
   mine = shelf.recipes[start]
   var found = matches(shelf, start, wish)
-  found.sort_by(group => drift(mine.shape, shelf.original(group).shape, wish))
+  found.sort_by(group => (has_gaps(shelf, group), drift(mine, shelf.original(group).shape, wish)))
   varied = unlike_each_other(shelf, found, wish)
-  found.sort_by(group => not varied.has(group))
+  found.sort_by(group => (has_gaps(shelf, group), not varied.has(group)))
   found
 }
 
-// How much would change that the baker didn't ask to change.
-fn drift(start: Shape, other: Shape, wish: Wish) -> Int {
-  unasked = Measure.all.filter(measure => wish.lean(measure) == :either)
+fn has_gaps(shelf: Shelf, group: Int) -> Bool { not shelf.original(group).shape.gaps.is_empty() }
+
+// How much would change that the baker didn't ask to change. Whatever her own flagged lines leave
+// open is left out.
+fn drift(mine: Recipe, other: Shape, wish: Wish) -> Int {
+  if mine.grams(:flour) is none { return 0 }
+
+  start = mine.shape
+  unasked = Measure.all.filter(
+    measure => wish.lean(measure) == :either and mine.ratio(measure) is :exactly(_)
+  )
   var swapped = 0
-  for at, share in start.kinds { swapped += (share - other.kinds[at]).abs() }
+  for at, kind in shapes.main_kinds {
+    if start.gaps.any(gap => gap.food?.kind == kind) { continue }
+    swapped += (start.kinds[at] - other.kinds[at]).abs()
+  }
 
   // A point of a ratio is noticed more than a point of the ingredient that it comes from.
   4 * distance(start, other, unasked) + swapped

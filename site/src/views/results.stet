@@ -23,10 +23,12 @@ pub view Results() {
   <section class="results" aria-label="Results" tabindex="-1">
     <hgroup>
       <h2 aria-live="polite">
-        if asking.wish.asked().is_empty() {
-          "The nearest recipes to yours"
-        } else {
+        if not asking.wish.asked().is_empty() {
           "{@count.with_noun("recipe is", "recipes are")} {wish_phrase(asking.wish)}"
+        } else if asking.start.grams(:flour) is none {
+          "Other recipes"
+        } else {
+          "The nearest recipes to yours"
         }
       </h2>
       <p class="muted">{explanation()}</p>
