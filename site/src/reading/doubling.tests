@@ -1,5 +1,6 @@
 // The proof of doubling begins with lines as they were read. These tests begin with the text.
 import random
+import ../rules/differences { side_by_side }
 import ../rules/folding { Shelf }
 import ../rules/lines { Reading }
 import ../rules/pantry { Food }
@@ -119,4 +120,14 @@ test "a double that could be out by a thousand times is flagged" {
     "1,125 cups sugar",
   )
   expect read_list(row).map(line => line.is_flagged()) == [true]
+}
+
+test "one chili doubles to two chilies" {
+  (original, batch) = (recipe(["1 cup flour", "1 chili"]), recipe(["2 cups flour", "2 chilies"]))
+  expect Shelf().plus([original, batch]).groups == [0, 0]
+}
+
+test "an unknown food is shown as the cook spelled it" {
+  (plain, odd) = (recipe(["1 cup flour"]), recipe(["1 cup flour", "1 cup hummus"]))
+  expect side_by_side(plain, odd, 1.0)[1].name.contains("hummus")
 }
