@@ -131,3 +131,34 @@ test "an unknown food is shown as the cook spelled it" {
   (plain, odd) = (recipe(["1 cup flour"]), recipe(["1 cup flour", "1 cup hummus"]))
   expect side_by_side(plain, odd, 1.0)[1].name.contains("hummus")
 }
+
+// These are all the regular ways to make a plural, and the nouns that look like one of them.
+test "an unknown food folds with its double, however its plural is made" {
+  (single, plural) = each(
+    ("k", "ks"),
+    ("a", "as"),
+    ("e", "es"),
+    ("ry", "ries"),
+    ("ey", "eys"),
+    ("i", "is"),
+    ("i", "ies"),
+    ("ie", "ies"),
+    ("o", "os"),
+    ("o", "oes"),
+    ("oe", "oes"),
+    ("ch", "ches"),
+    ("che", "ches"),
+    ("sh", "shes"),
+    ("x", "xes"),
+    ("ss", "sses"),
+    ("sse", "sses"),
+    ("se", "ses"),
+    ("us", "uses"),
+    ("f", "ves"),
+    ("fe", "ves"),
+    ("ve", "ves"),
+  )
+  start = each("qual", "br", "zimb")
+  original = recipe(["1 cup flour", "1 {start}{single}"])
+  expect recipe(["2 cups flour", "2 {start}{plural}"]).shape == original.shape
+}
