@@ -2,7 +2,7 @@
 import ../rules/pantry { Food }
 import ../rules/units { Amount, Quantity, Unit, one, unit_weight }
 import ./remarks { is_remark }
-import ./tokens { Token, words_in }
+import ./tokens { Token, stem, words_in }
 import ./vocabulary {
   describes_measure, food_called, is_filler, is_link, is_vague, name_words, size_named,
   telling_words, unit_named,
@@ -199,7 +199,7 @@ fn read_amount(tokens: [Token], edit at: Int) -> Amount? {
 }
 
 pub fn Parts.name(self) -> Text {
-  (name_words(@clauses.flatten()) + @telling_words()).join(" ")
+  (name_words(@clauses.flatten()) + @telling_words()).map(word => stem(word)).join(" ")
 }
 
 // "Oats, milk" is two foods, though its words name a third.

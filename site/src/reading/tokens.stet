@@ -136,11 +136,9 @@ fn word_token(word: Str) -> Token {
   if number_words.find(word) is some(at) { :number((at + 1) * one) } else { :word(singular(word)) }
 }
 
-// This needn't give real words, since the pantry's own names go through it too. But it has to give
-// the same for one and for two, or a flagged line wouldn't match its double.
+// This needn't give real words, since the pantry's own names go through it too.
 pub fn singular(word: Str) -> Text {
   if word is "halves" | "leaves" | "loaves" { return "{word.trim_suffix("ves")}f" }
-  if word is "brownies" | "cookies" | "pies" { return word.trim_suffix("s") }
   if word.strip_suffix("ies") is some(stem) { return "{stem}y" }
   if ["ches", "shes", "sses", "xes", "oes"].any(ending => word.ends_with(ending)) {
     return word.trim_suffix("es")
@@ -151,6 +149,15 @@ pub fn singular(word: Str) -> Text {
   } else {
     word.trim_suffix("s")
   }
+}
+
+// `singular` can't tell "chilies" from "cherries" or "brioches" from "peaches". This takes off the
+// letters that it may have got wrong, so that a flagged line matches its double.
+pub fn stem(word: Str) -> Text {
+  var start = word.trim_suffix("e")
+  if word.ends_with("se") and not word.ends_with("sse") { start = start.trim_suffix("s") }
+  if start.strip_suffix("i") is some(rest) { return "{rest}y" }
+  if start.strip_suffix("v") is some(rest) { "{rest}f" } else { start }
 }
 
 fn number_token(numeral: Str, after: Str) -> Token {

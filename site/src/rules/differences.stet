@@ -38,12 +38,13 @@ pub fn scale_between(mine: Recipe, theirs: Recipe) -> F64? {
 
 // Every ingredient of either recipe, with theirs multiplied by `scale`.
 pub fn side_by_side(mine: Recipe, theirs: Recipe, scale: F64) -> List<Pair> {
-  var pairs = List<Pair>()
+  var pairs = List<Pair>(), seen = Set<Text>()
   for line in mine.lines + theirs.lines {
     name = name_of(line)
-    if pairs.any(pair => pair.name == name) { continue }
+    if seen.has(name) { continue }
+    seen.add(name)
     pairs.push(Pair {
-      name,
+      name: food_of(line)?.label else "“{line.text}”",
       kind: food_of(line)?.kind,
       mine: portion(mine, name, 1.0),
       theirs: portion(theirs, name, scale),

@@ -10,8 +10,8 @@ pub table Problem   | explanation: Str {
   unsuitable_amount | "There's no telling what that much of it weighs."
 }
 
-// Whatever could be made out of a line that couldn't be converted. `name` is its words without the
-// amount, so it's the same in a batch of any size.
+// Whatever could be made out of a line that couldn't be converted. `name` is the stems of its words
+// without the amount, so it's the same in a batch of any size. It's for matching, and isn't shown.
 pub data Flag { problem: Problem, name: Text, food: Food? = none, amount: Amount? = none }
 
 pub type Reading = weighed(food: Food, weight: Weight) | flagged(Flag)
