@@ -23,6 +23,23 @@ pub fn Draft.recipe(self) -> Recipe? {
   Recipe.of(@id, @shown_title(), "you", lines)
 }
 
+// Adds a draft to those that are saved, or puts it in place of `seen`, which it was edited from.
+// Returns the id that it's saved under.
+pub fn save_among(edit saved: List<Draft>, draft: Draft, seen: Draft?) -> Text {
+  claim saved.has(Draft { ..draft, id: result })
+
+  // Nothing is replaced that the baker didn't have in front of her.
+  claim every earlier in old saved { earlier == seen or saved.has(earlier) }
+
+  if saved.find_where(other => other.id == draft.id) is some(at) {
+    saved[at] = draft
+  } else {
+    saved.push(draft)
+  }
+
+  draft.id
+}
+
 // Writes what the line at `place` in `lines()` counts as after it, and keeps the cook's own words.
 pub fn Draft.settle(edit self, place: Int, grams: Int, food: Food) {
   var rows = List<Text>(), seen = 0

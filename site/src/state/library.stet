@@ -3,7 +3,7 @@ import json { Json }
 import storage
 import widgets/toasts
 import ../exchange/exchange
-import ../reading/drafts { Draft }
+import ../reading/drafts { Draft, save_among }
 
 data Pasted { drafts: List<Draft> = [] }
 Pasted is Json
@@ -19,13 +19,7 @@ pub live unplaced = @pasted.value.drafts.filter(draft => @shelf.find(draft.id) i
 pub fn own(id: Str) -> Draft? { @pasted.value.drafts.first_where(draft => draft.id == id) }
 
 pub fn save(draft: Draft) {
-  @pasted.change(it => {
-    if it.drafts.find_where(other => other.id == draft.id) is some(at) {
-      it.drafts[at] = draft
-    } else {
-      it.drafts.push(draft)
-    }
-  })
+  _ = @pasted.change(it => save_among(edit it.drafts, draft, none))
 }
 
 pub action delete(id: Text) {
