@@ -23,4 +23,6 @@ test "saving in one tab doesn't erase what another has saved since" {
   first.click(save)
   expect stored(first, "pasted").contains("77 g honey")
   expect first.texts(css(".start h2")) == ["Gran's"]
+  expect first.has_text(css(".tally"), "202 banana breads")
+  expect first.is_visible("That recipe had been changed meanwhile, so both versions are kept.")
 }

@@ -24,20 +24,26 @@ pub fn Draft.recipe(self) -> Recipe? {
 }
 
 // Adds a draft to those that are saved, or puts it in place of `seen`, which it was edited from.
-// Returns the id that it's saved under.
-pub fn save_among(edit saved: List<Draft>, draft: Draft, seen: Draft?) -> Text {
+// If that has changed meanwhile, the draft is saved beside it. Returns the id that it's saved
+// under.
+pub fn save_among(edit saved: List<Draft>, draft: Draft, seen: Draft?, spare_id: Str) -> Text {
   claim saved.has(Draft { ..draft, id: result })
 
   // Nothing is replaced that the baker didn't have in front of her.
   claim every earlier in old saved { earlier == seen or saved.has(earlier) }
 
-  if saved.find_where(other => other.id == draft.id) is some(at) {
-    saved[at] = draft
-  } else {
+  at = saved.find_where(other => other.id == draft.id) else {
     saved.push(draft)
+    return draft.id
   }
 
-  draft.id
+  if saved[at] == seen or saved[at] == draft {
+    saved[at] = draft
+    draft.id
+  } else {
+    saved.push(Draft { ..draft, id: spare_id })
+    spare_id
+  }
 }
 
 // Writes what the line at `place` in `lines()` counts as after it, and keeps the cook's own words.

@@ -1,6 +1,7 @@
 // All the recipes that the page knows: the exchange's, and then the baker's own.
 import json { Json }
 import storage
+import uuid
 import widgets/toasts
 import ../exchange/exchange
 import ../reading/drafts { Draft, save_among }
@@ -18,8 +19,17 @@ pub live unplaced = @pasted.value.drafts.filter(draft => @shelf.find(draft.id) i
 
 pub fn own(id: Str) -> Draft? { @pasted.value.drafts.first_where(draft => draft.id == id) }
 
-pub fn save(draft: Draft) {
-  _ = @pasted.change(it => save_among(edit it.drafts, draft, none))
+pub fn new_id() -> Text { "{uuid.v4(Random.bytes(16))}" }
+
+// `seen` is the saved recipe that the draft was edited from. Returns the id that it's saved under.
+pub fn save(draft: Draft, seen: Draft?) -> Text {
+  spare_id = new_id()
+  id = @pasted.change(it => save_among(edit it.drafts, draft, seen, spare_id))
+  if id != draft.id {
+    toasts.show("That recipe had been changed meanwhile, so both versions are kept.")
+  }
+
+  id
 }
 
 pub action delete(id: Text) {
@@ -27,5 +37,5 @@ pub action delete(id: Text) {
 
   draft = own(id) else return
   @pasted.change(it => it.drafts.retain(other => other.id != id))
-  if await toasts.show_with_button("Recipe deleted.", "Undo") { save(draft) }
+  if await toasts.show_with_button("Recipe deleted.", "Undo") { _ = save(draft, none) }
 }
