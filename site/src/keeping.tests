@@ -26,3 +26,13 @@ test "saving in one tab doesn't erase what another has saved since" {
   expect first.has_text(css(".tally"), "202 banana breads")
   expect first.is_visible("That recipe had been changed meanwhile, so both versions are kept.")
 }
+
+test "a list that's being typed outlasts a reload" {
+  set_time_limit(120s)
+  tab = open_tab("/")
+  tab.click("Paste your recipe")
+  tab.type(ingredients, "2 cups flour\n3 ban")
+  tab.reload()
+  tab.click("Paste your recipe")
+  expect tab.value(ingredients) == "2 cups flour\n3 ban"
+}
