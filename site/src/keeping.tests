@@ -36,3 +36,69 @@ test "a list that's being typed outlasts a reload" {
   tab.click("Paste your recipe")
   expect tab.value(ingredients) == "2 cups flour\n3 ban"
 }
+
+type Beginning = blank | copied | own
+type Mishap = reload | escape_and_reload | closed_tab | full_device | other_tab_types
+
+fn open_editor(tab: BrowserTab, beginning: Beginning) {
+  match beginning {
+    :blank => tab.click("Paste your recipe")
+    :copied => click_each(tab, ["Open the recipe", "Make my own copy"])
+    :own => click_each(tab, ["Open the recipe", "Edit"])
+  }
+}
+
+// Returns the tab that she carries on in.
+fn suffer(tab: BrowserTab, mishap: Mishap, beginning: Beginning) -> BrowserTab {
+  match mishap {
+    :reload => {}
+    :escape_and_reload => tab.press("escape")
+    :closed_tab => {
+      tab.close()
+      return open_tab("/")
+    }
+    :full_device => {
+      tab.set_storage_full(true)
+      tab.click(save)
+      tab.set_storage_full(false)
+    }
+    :other_tab_types => {
+      other = open_tab("/")
+      open_editor(other, beginning)
+      other.type(ingredients, "1 egg")
+      tab.press("escape")
+    }
+  }
+
+  tab.reload()
+  tab
+}
+
+test "a title, a list and a settled line come back after any mishap" {
+  set_time_limit(120s)
+  beginning = Beginning.all[each(0..Beginning.all.size)]
+  mishap = Mishap.all[each(0..Mishap.all.size)]
+  first = open_tab("/")
+  if beginning == :own {
+    click_each(first, ["Paste your recipe", "Try an example", save])
+  }
+
+  open_editor(first, beginning)
+  first.type("Title", "Jo")
+  first.type(ingredients, "9 g oats\nhoney")
+  first.type("Grams in line 2", "5")
+  first.click("Count line 2")
+
+  tab = suffer(first, mishap, beginning)
+  open_editor(tab, beginning)
+  expect (tab.value("Title"), tab.value(ingredients)) == ("Jo", "9 g oats\nhoney = 5 g honey")
+}
+
+test "a draft doesn't come back once it's saved or discarded" {
+  set_time_limit(120s)
+  tab = open_tab("/")
+  click_each(tab, ["Paste your recipe", "Try an example", each(save, "Discard")])
+  tab.reload()
+  tab.click("Paste your recipe")
+  expect tab.value(ingredients) == ""
+}
