@@ -1,4 +1,6 @@
 // The recipe that's being pasted or changed.
+import json { Json }
+import storage
 import ../reading/drafts { Draft }
 import ../rules/pantry { Food }
 import ../rules/recipes { Recipe }
@@ -9,12 +11,18 @@ import ./library { new_id }
 // own, `seen` is how it was saved then.
 data Work { origin: Text, draft: Draft, seen: Draft? = none }
 
+// Each change is kept here until it's saved or discarded, with the latest last.
+data Unsaved { works: List<Work> = [] }
+Unsaved is Json
+
+live unsaved = storage.slot("unsaved", Unsaved {})
+
 pub var is_open = false
 var work = Work { origin: "", draft: Draft { id: "" } }
 pub live draft = @work.draft
 
-// Closing the editor by mistake loses nothing, since each draft waits here under its origin.
-var set_aside = Map<Text, Work>()
+// This tab's entry in `unsaved`. It's found by its value, so two tabs never overwrite each other.
+var kept: Work? = none
 
 pub fn begin_blank() { open(Work { origin: "", draft: Draft { id: new_id() } }) }
 
@@ -29,24 +37,48 @@ pub fn begin_from(recipe: Recipe) {
 pub fn resume(saved: Draft) { open(Work { origin: saved.id, draft: saved, seen: saved }) }
 
 fn open(take fresh: Work) {
-  @work = @set_aside.swap_remove(fresh.origin) else fresh
+  @kept = @unsaved.value.works.last_where(other => other.origin == fresh.origin)
+  @work = @kept else fresh
   @is_open = true
 }
 
-pub fn set_title(title: Str) { @work.draft.title = title }
+pub fn set_title(title: Str) {
+  @work.draft.title = title
+  keep(@work)
+}
 
-pub fn set_text(text: Str) { @work.draft.text = text }
+pub fn set_text(text: Str) {
+  @work.draft.text = text
+  keep(@work)
+}
 
-pub fn settle(place: Int, grams: Int, food: Food) { @work.draft.settle(place, grams, food) }
+pub fn settle(place: Int, grams: Int, food: Food) {
+  @work.draft.settle(place, grams, food)
+  keep(@work)
+}
+
+// Puts `latest` in place of this tab's entry.
+fn keep(take latest: Work?) {
+  earlier = replace(edit @kept, latest)
+  @unsaved.change(it => {
+    it.works.retain(other => other != earlier)
+    if latest is some(added) { it.works.push(added) }
+  })
+}
 
 pub fn close() {
-  @set_aside[@work.origin] = @work
+  // Another tab may have taken up the same draft and changed it.
+  if @kept is not none { keep(@work) }
   @is_open = false
 }
 
-pub fn discard() { @is_open = false }
+pub fn discard() {
+  keep(none)
+  @is_open = false
+}
 
 pub fn save() {
   asking.start_from(library.save(@work.draft, @work.seen))
+  if not library.has_failed { keep(none) }
   @is_open = false
 }

@@ -17,6 +17,9 @@ pub live shelf = @exchange_shelf.plus(@pasted.value.drafts.filter_map(draft => d
 // A list that was saved by an older page may have its only flour flagged by this one.
 pub live unplaced = @pasted.value.drafts.filter(draft => @shelf.find(draft.id) is none)
 
+// Whether the latest save has only been kept in memory.
+pub live has_failed = @pasted.has_failed
+
 pub fn own(id: Str) -> Draft? { @pasted.value.drafts.first_where(draft => draft.id == id) }
 
 pub fn new_id() -> Text { "{uuid.v4(Random.bytes(16))}" }
