@@ -136,3 +136,12 @@ test "nothing is scaled to a weight of flour that leaves out a flagged line" {
   cells = tab.texts(css("dialog td")).filter(text => text != "")
   expect cells[..6] == ["white flour", "not weighed", "250 g", "white sugar", "200 g", "200 g"]
 }
+
+test "the keyboard reaches the weights of a long list" {
+  set_time_limit(120s)
+  tab = open_tab("/")
+  tab.click("Paste your recipe")
+  tab.paste(ingredients, "1 g flour\n".repeat(40))
+  tab.press("tab")
+  expect tab.is_focused(css(".readings"))
+}
