@@ -1,4 +1,4 @@
-import test_tabs { css, open_tab }
+import test_tabs { css, open_tab, wait }
 
 with test_tabs
 
@@ -144,4 +144,28 @@ test "the keyboard reaches the weights of a long list" {
   tab.paste(ingredients, "1 g flour\n".repeat(40))
   tab.press("tab")
   expect tab.is_focused(css(".readings"))
+}
+
+test "Tab and Page Down bring the last line of each long list into view" {
+  set_time_limit(120s)
+  (is_saved, last_line) =
+    each((false, css(".readings li:last-child")), (true, css("dialog td", text: "7 g salt")))
+  tab = open_tab("/")
+  tab.click("Paste your recipe")
+  tab.paste(ingredients, "1 g flour\n".repeat(39) + "7 grams salt")
+  if is_saved {
+    tab.click(save)
+    tab.click("Open the recipe")
+  }
+
+  var is_seen = false
+  for _ in 0..6 {
+    tab.press("tab")
+    for _ in 0..4 { tab.press("pagedown") }
+    wait(1s)
+    (line, dialog) = (tab.bounding_box(last_line), tab.bounding_box(css("dialog")))
+    if line.y < dialog.y + dialog.height { is_seen = true }
+  }
+
+  expect is_seen
 }
