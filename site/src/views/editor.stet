@@ -64,7 +64,7 @@ pub view Editor() {
           <button on.click={editing.set_text(example)}>"Try an example"</button>
         </div>
       } else {
-        <ul class="readings" tabindex="-1">
+        <ul class="readings" tabindex="0" aria-label="How each line is counted">
           for place, line in @lines.first_items(max_lines) key place {
             <Reading place={place} line={line}/>
           }
