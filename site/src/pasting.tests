@@ -169,3 +169,19 @@ test "Tab and Page Down bring the last line of each long list into view" {
 
   expect is_seen
 }
+
+fn verdict_after_editing(text: Str) -> List<Text> {
+  tab = open_tab("/")
+  tab.click("Paste your recipe")
+  tab.paste(ingredients, "100 g flour\n50 g sugar")
+  for label in [save, "Open the recipe", "Edit"] { tab.click(label) }
+  tab.type(ingredients, text)
+  tab.texts(css(".verdict"))
+}
+
+const as_saved = "The proportions are as you saved them."
+
+test "a little less sugar isn't called the proportions that were saved" {
+  set_time_limit(120s)
+  expect verdict_after_editing("100 g flour\n46 g sugar") != [as_saved]
+}
