@@ -185,3 +185,13 @@ test "a little less sugar isn't called the proportions that were saved" {
   set_time_limit(120s)
   expect verdict_after_editing("100 g flour\n46 g sugar") != [as_saved]
 }
+
+test "an edit is said to keep the proportions just when it does" {
+  set_time_limit(120s)
+  (text, is_same) = each(
+    ("200 g flour\n1/2 cup sugar", true),
+    ("100 g flour\n51 g sugar", false),
+    ("100 g flour\n50 g sugar\n20 g oil", false),
+  )
+  expect (verdict_after_editing(text) == [as_saved]) == is_same
+}
