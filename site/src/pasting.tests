@@ -183,7 +183,8 @@ const as_saved = "The proportions are as you saved them."
 
 test "a little less sugar isn't called the proportions that were saved" {
   set_time_limit(120s)
-  expect verdict_after_editing("100 g flour\n46 g sugar") != [as_saved]
+  expect verdict_after_editing("100 g flour\n46 g sugar")
+    == ["The proportions are close to those that you saved."]
 }
 
 test "an edit is said to keep the proportions just when it does" {

@@ -95,10 +95,12 @@ fn verdict(lines: [Line], recipe: Recipe?) -> Text {
   pasted = recipe else return "There's no flour that can be weighed, and every ratio needs it."
   group = library.shelf.group_for(pasted.shape) else return "No other recipe has these proportions."
   original = library.shelf.original(group)
-  if original.id == pasted.id {
+  if original.id != pasted.id {
+    "This is really {original.title}."
+  } else if original.shape == pasted.shape {
     "The proportions are as you saved them."
   } else {
-    "This is really {original.title}."
+    "The proportions are close to those that you saved."
   }
 }
 
