@@ -36,8 +36,15 @@ pub fn Shelf.add(edit self, take recipe: Recipe) {
 }
 
 pub fn Shelf.plus(self, added: [Recipe]) -> Shelf {
+  claim result.recipes == @recipes + added
+
   var shelf = copy self
-  for recipe in added { shelf.add(recipe) }
+  for at, recipe in added {
+    invariant shelf.recipes == @recipes + added[..at]
+
+    shelf.add(recipe)
+  }
+
   shelf
 }
 
