@@ -169,7 +169,9 @@ test "an equals sign about a portion settles nothing, whatever is noted about th
 ) {
   portion = each(", 1 cup", "; each cup", " - 1/4 cup", " (1 cup", ". A cup", " (sifted), 1 cup")
   for note in ["", " (packed)", ", level", " [chopped], well packed", ":"] {
-    row = "3 cups {food.label}{portion}{note} = 125 g {food.label}"
-    expect read_line(row)?.reading != some(:weighed(food, 125 * units.gram))
+    for start in ["3 cups {food.label}", "{food.label} (3 cups)"] {
+      row = "{start}{portion}{note} = 125 g {food.label}"
+      expect read_line(row)?.reading != some(:weighed(food, 125 * units.gram))
+    }
   }
 }

@@ -5,7 +5,7 @@ import ../rules/pantry { Food }
 import ../rules/units { Amount, Unit, weigh }
 import ./parts { Parts, clauses_of, is_measuring, take_apart }
 import ./remarks { is_remark }
-import ./tokens { tokens_of, words_in }
+import ./tokens { Token, tokens_of, words_in }
 import ./vocabulary { food_called, is_filler, is_link, names_a_section }
 
 // Straight before "=", these words make it speak for all of the line.
@@ -96,27 +96,25 @@ fn closes_a_bracket(text: Str) -> Bool {
 fn ends_in_a_portion(text: Str) -> Bool {
   if text.trim_end().ends_with(whole_line) { return false }
 
-  tokens = tokens_of(without_brackets(text))
-  at = tokens.find_last_where(
-    token => token.is_numeric() or token is :word("a" | "an" | "each" | "per")
-  ) else return false
+  tokens = tokens_of(without_last_brackets(text.replace("[", "(").replace("]", ")")))
+  at = tokens.find_last_where(token => begins_a_portion(token)) else return false
   earlier = take_apart(tokens[..at])
   not earlier.amounts.is_empty() and earlier.name() is not "" | "plus"
 }
 
-// Leaves out each pair of brackets, with all that's in it.
-fn without_brackets(text: Str) -> Text {
-  var kept = List<u8>(), openings = List<Int>()
-  for byte in text.bytes {
-    if byte is '(' | '[' { openings.push(kept.size) }
-    kept.push(byte)
-    if byte is ')' | ']' and openings.pop() is some(opening) {
-      kept.truncate(opening)
-      kept.push(' ')
-    }
+fn begins_a_portion(token: Token) -> Bool {
+  token.is_numeric() or token is :word("a" | "an" | "each" | "per")
+}
+
+// Brackets after the last amount are only a note about it, as in "1 can pumpkin (15 oz), drained".
+fn without_last_brackets(text: Str) -> Str {
+  var rest = text
+  while rest.cut_last(')') is (before, some(after))
+      and not tokens_of(after).any(token => begins_a_portion(token)) {
+    rest = before.cut_last('(').0
   }
 
-  kept.utf8_lossy()
+  rest
 }
 
 fn without_bullet(row: Str) -> Str {

@@ -139,7 +139,7 @@ fn word_token(word: Str) -> Token {
 // This needn't give real words, since the pantry's own names go through it too.
 pub fn singular(word: Str) -> Text {
   if word is "halves" | "leaves" | "loaves" { return "{word.trim_suffix("ves")}f" }
-  if word.strip_suffix("ies") is some(stem) { return "{stem}y" }
+  if word.strip_suffix("ies") is some(start) { return "{start}y" }
   if ["ches", "shes", "sses", "xes", "oes"].any(ending => word.ends_with(ending)) {
     return word.trim_suffix("es")
   }
