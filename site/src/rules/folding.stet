@@ -39,12 +39,7 @@ pub fn Shelf.plus(self, added: [Recipe]) -> Shelf {
   claim result.recipes == @recipes + added
 
   var shelf = copy self
-  for at, recipe in added {
-    invariant shelf.recipes == @recipes + added[..at]
-
-    shelf.add(recipe)
-  }
-
+  for recipe in added { shelf.add(recipe) }
   shelf
 }
 
