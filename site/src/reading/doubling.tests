@@ -1,13 +1,12 @@
 // The proof of doubling begins with lines as they were read. These tests begin with the text.
 import random
 import ../rules/differences { side_by_side }
-import ../rules/folding { Shelf }
 import ../rules/lines { Reading }
 import ../rules/pantry { Food }
-import ../rules/recipes { Recipe }
 import ../rules/shapes
 import ../rules/units
 import ./cooks { Form, Hand, Item, Layout, Measure, Notation, Stranger }
+import ./readback { groups_of, recipe }
 import ./reader { read_line, read_list }
 
 const foods: List<Food?> = [:banana, :butter, none]
@@ -44,10 +43,6 @@ test "a line weighs what it was meant to, however it's written" (
   check_line(item, times, hand)
 }
 
-fn recipe(rows: [Text]) -> Recipe {
-  Recipe.of("", "", "", read_list(rows.join("\n"))) else panic("It has flour.")
-}
-
 fn check_list(items: [(Item, Hand, Hand)], times: Int, seed: u32) {
   var small: List<Text> = ["625 g flour"] + items.map(((item, hand, _)) => item.written(1, hand))
   var large: List<Text> = ["{(625 * times).with_commas()} g flour", "", "For the batter:"]
@@ -56,7 +51,7 @@ fn check_list(items: [(Item, Hand, Hand)], times: Int, seed: u32) {
   rng.shuffle(edit large)
 
   (original, batch) = (recipe(small), recipe(large))
-  expect (small, large, Shelf().plus([original, batch]).groups) == (small, large, [0, 0])
+  expect (small, large, groups_of([original, batch])) == (small, large, [0, 0])
 
   // Folding forgives a few points, and nothing here should need that.
   expect batch.shape == shapes.Shape { ..original.shape, gaps: batch.shape.gaps }
@@ -124,7 +119,7 @@ test "a double that could be out by a thousand times is flagged" {
 
 test "one chili doubles to two chilies" {
   (original, batch) = (recipe(["1 cup flour", "1 chili"]), recipe(["2 cups flour", "2 chilies"]))
-  expect Shelf().plus([original, batch]).groups == [0, 0]
+  expect groups_of([original, batch]) == [0, 0]
 }
 
 test "an unknown food is shown as the cook spelled it" {

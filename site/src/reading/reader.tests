@@ -1,12 +1,5 @@
 import ../rules/shapes { shape_of }
-
-fn summary(row: Str) -> Text {
-  line = read_line(row) else return "skipped"
-  match line.reading {
-    :weighed(food, weight) => "{units.in_grams(weight).to_fixed(0)} g {food.label}"
-    :flagged(flag) => flag.problem.name
-  }
-}
+import ./readback { summary }
 
 test "lines are read as cooks write them" {
   (row, expected) = each(

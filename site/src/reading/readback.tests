@@ -1,0 +1,25 @@
+// Reads lines and lists, and says what came of them as a baker would see it.
+import ../rules/folding { Shelf }
+import ../rules/ratios { Measure }
+import ../rules/recipes { Recipe }
+import ../rules/units
+import ./reader { read_line, read_list }
+
+pub fn summary(row: Str) -> Text {
+  line = read_line(row) else return "skipped"
+  match line.reading {
+    :weighed(food, weight) => "{units.in_grams(weight).to_fixed(0)} g {food.label}"
+    :flagged(flag) => flag.problem.name
+  }
+}
+
+pub fn recipe(rows: [Text]) -> Recipe {
+  Recipe.of("", "", "", read_list(rows.join("\n"))) else panic("It has flour.")
+}
+
+// Sugar, fat and water.
+pub fn ratios_of(recipe: Recipe) -> Text {
+  Measure.all.map(measure => recipe.ratio(measure).label()).join(", ")
+}
+
+pub fn groups_of(recipes: [Recipe]) -> List<Size> { Shelf().plus(recipes).groups }
