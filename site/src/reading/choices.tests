@@ -1,5 +1,7 @@
+import ../rules/pantry { Food }
 import ../rules/search { Wish }
 import ./readback { ratios_of, recipe, summary }
+import ./vocabulary { food_named, names_of }
 
 test "milk that's preferably condensed isn't less sweet than half a cup of sugar" {
   milky = recipe(["2 cups flour", "1 cup milk, preferably condensed"])
@@ -15,6 +17,80 @@ test "a preference names the food if it can, and is otherwise passed over" {
     ("1 cup milk, preferably condensed milk", "306 g condensed milk"),
     ("1/2 cup butter, such as Kerrygold", "114 g butter"),
     ("1 cup yogurt, preferably vanilla", "245 g yogurt"),
+  )
+  expect summary(row) == expected
+}
+
+// Each has a blank for the line's food, and one for what's preferred.
+const preferring: List<Text> = [
+  "100 g _, preferably ?",
+  "100 g _ (such as ?)",
+  "100 g _, sifted; preferably organic ? or any other",
+  "100 g _ (or jaggery), preferably ?",
+  "100 g (or 4 oz) _, such as ?",
+  "100 g _, or more to taste, preferably ?",
+  "_ [preferably ?]: 100 g",
+]
+
+// Here the preference is about another choice.
+const offering: List<Text> = [
+  "100 g _ (or jaggery, preferably ?)",
+  "100 g _ (or jaggery (chopped), such as ?)",
+  "100 g _, or jaggery (preferably ?)",
+  "100 g _, such as Acme or ?",
+]
+
+fn filled(form: Str, name: Str, preferred: Str) -> Text {
+  form.replace("_", name).replace("?", preferred)
+}
+
+test "any name can be split between a line and its preference, but not a choice's" {
+  set_time_limit(120s)
+  for food in Food.all {
+    for name in names_of(food).filter(name => not name.contains(" or ")) {
+      words = name.split(' ').list().map(word => "{word}")
+      for at in 1..words.size {
+        (start, end) = (words[..at].join(" "), words[at..].join(" "))
+        for preferred in [start, name] {
+          for row in preferring.map(form => filled(form, end, preferred)) {
+            expect (row, summary(row)) == (row, "100 g {food.label}")
+          }
+
+          for row in offering.map(form => filled(form, end, preferred)) {
+            expect (row, summary(row)) == (row, summary("100 g {end}"))
+          }
+        }
+      }
+    }
+  }
+}
+
+test "a preference never swaps a food for an unrelated one" (food: Food, other: Food) {
+  (name, preferred) = (names_of(food)[0], names_of(other)[0])
+  if preferred.ends_with(" {name}") or food_named("{preferred} {name}") is not none { return }
+  expect summary("100 g {name}, preferably {preferred}") == "100 g {food.label}"
+}
+
+test "a preference doesn't hide what would flag a line" {
+  row = each(
+    "1 cup oats, milk, preferably oat milk",
+    "1 cup milk, preferably condensed and honey",
+    "1 cup frozen yogurt, preferably Greek",
+    "1 cup, preferably honey",
+  )
+  expect summary(row) == "unknown_food"
+}
+
+test "a preference for what isn't in the pantry is passed over" {
+  expect summary("1 cup yogurt, preferably frozen Greek") == "245 g yogurt"
+}
+
+test "a weight that the baker gave stands, whether or not it's of the preferred food" {
+  (row, expected) = each(
+    ("1 cup milk, preferably condensed = 250 g milk", "250 g milk"),
+    ("1 cup milk, preferably condensed = 300 g condensed milk", "300 g condensed milk"),
+    ("1/4 cup syrup, preferably maple = 80 g honey", "80 g honey"),
+    ("1 cup milk, preferably condensed = 300 g honey", "unknown_food"),
   )
   expect summary(row) == expected
 }
