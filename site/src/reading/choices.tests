@@ -48,7 +48,8 @@ test "any name can be split between a line and its preference, but not a choice'
   set_time_limit(120s)
   for food in Food.all {
     for name in names_of(food).filter(name => not name.contains(" or ")) {
-      words = name.split(' ').list().map(word => "{word}")
+      // A line that begins with "half" begins with a number.
+      words = name.replace("half", "halves").split(' ').list().map(word => "{word}")
       for at in 1..words.size {
         (start, end) = (words[..at].join(" "), words[at..].join(" "))
         for preferred in [start, name] {

@@ -12,6 +12,7 @@ import ./vocabulary {
 pub data Parts {
   amounts: List<Amount> = [],
   clauses: List<List<Text>> = [],
+  preferences: List<List<Text>> = [],
   is_garbled: Bool,
   is_vague: Bool,
 }
@@ -213,8 +214,27 @@ fn Parts.telling_words(self) -> List<Text> {
   @clauses.flat_map(words => telling_words(words, food))
 }
 
-// The clauses are tried in both orders, for "sugar, brown".
 pub fn Parts.food_words(self) -> List<Text> {
+  // A preference only ever adds to the name.
+  claim every word in @written_name() { result.has(word) }
+
+  var name = @written_name()
+  for words in @preferences { name = preferred_name(name, words) else name }
+  name
+}
+
+// "Milk" that's "condensed", or that's "condensed milk", is condensed milk.
+fn preferred_name(name: [Text], preference: [Text]) -> List<Text>? {
+  claim if result is some(longer) { longer.ends_with(name) and food_called(longer) is not none }
+
+  words = name_words(preference)
+  longer = if words.ends_with(name) { words } else { words + name }
+  food = try food_called(longer)
+  if name.is_empty() or not telling_words(preference, food).is_empty() { none } else { longer }
+}
+
+// The clauses are tried in both orders, for "sugar, brown".
+fn Parts.written_name(self) -> List<Text> {
   claim every clause in @clauses {
     every word in clause { is_filler(word) or is_link(word) or result.has(word) }
   }

@@ -3,9 +3,10 @@ import unicode
 import ../rules/lines { Flag, Line, Problem, Reading, convert }
 import ../rules/pantry { Food }
 import ../rules/units { Amount, Unit, weigh }
+import ./choices { preferences_in }
 import ./parts { Parts, clauses_of, is_measuring, take_apart }
 import ./remarks { is_remark }
-import ./tokens { Token, tokens_of, words_in }
+import ./tokens { Token, marked_tokens_of, tokens_of, unmarked, words_in }
 import ./vocabulary { food_called, is_filler, is_link, names_a_section }
 
 // Straight before "=", these words make it speak for all of the line.
@@ -40,7 +41,7 @@ pub fn read_line(row: Str) -> Line? {
 
   // There's no third way for a line to be read, so the claims of these two cover every line.
   claim if result is some(line) {
-    line.reading == interpret(take_apart(tokens_of(written))) or line.reading == settled(written)
+    line.reading == interpret(parts_of(written)) or line.reading == settled(written)
   }
 
   text = without_bullet(unicode.trim(row))
@@ -51,7 +52,7 @@ pub fn read_line(row: Str) -> Line? {
 // Outside its remarks, each word is part of an amount, says nothing, or is in the food's name.
 spec fn is_all_about(text: Str, food: Food) -> Bool {
   tokens = tokens_of(text)
-  name = take_apart(tokens).food_words()
+  name = parts_of(text).food_words()
   food_called(name) == food
     and not tokens.has(:unreadable)
     and every index, clause in clauses_of(tokens) {
@@ -66,26 +67,41 @@ spec fn is_all_about(text: Str, food: Food) -> Bool {
 fn read_words(text: Str) -> Reading {
   claim if result is :weighed(food, _) { is_all_about(text, food) }
 
-  interpret(take_apart(tokens_of(text)))
+  interpret(parts_of(text))
+}
+
+fn parts_of(text: Str) -> Parts {
+  marked = marked_tokens_of(text)
+  Parts { ..take_apart(unmarked(marked)), preferences: preferences_in(marked) }
 }
 
 // A cook can settle a line by saying what it counts as, as in "a handful of walnuts = 30 g
 // walnuts". Any other "=" is read like a comma.
 fn settled(text: Str) -> Reading? {
-  // What stands before "=" is only passed over for a weight, and a food that can be weighed is
+  // What stands before "=" is only passed over for a weight, and a food that's plainly given is
   // never swapped for another.
   claim if result is some(reading) {
     reading is :weighed(food, _)
       and text.cut_last('=').1 is some(after)
-      and reading == interpret(take_apart(tokens_of(after)))
-      and (read_words(text.cut_last('=').0) is not :weighed(written, _) or written == food)
+      and reading == interpret(parts_of(after))
+      and not is_plainly_another(text.cut_last('=').0, food)
   }
 
   (before, some(after)) = text.cut_last('=') else return none
   :weighed(food, weight) = read_words(after) else return none
-  if read_words(before) is :weighed(written, _) and written != food { return none }
+  if is_plainly_another(before, food) { return none }
   if closes_a_bracket(after) or ends_in_a_portion(before) { return none }
   :weighed(food, weight)
+}
+
+// Whether the text is weighed as some other food, both with and without what `parts_of` works out.
+// Saved lists have lines that were settled without it, and those weights have to stand.
+fn is_plainly_another(text: Str, food: Food) -> Bool {
+  is_another(read_words(text), food) and is_another(interpret(take_apart(tokens_of(text))), food)
+}
+
+fn is_another(reading: Reading, food: Food) -> Bool {
+  reading is :weighed(written, _) and written != food
 }
 
 fn closes_a_bracket(text: Str) -> Bool {

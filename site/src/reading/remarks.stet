@@ -82,7 +82,7 @@ fn is_about_the_pan(word: Str) -> Bool {
   word is "buttering" | "dusting" | "flouring" | "grease" | "greasing" | "pan" | "tin"
 }
 
-fn is_padding(word: Str) -> Bool {
+pub fn is_padding(word: Str) -> Bool {
   word is "additional" | "baking" | "extra" | "loaf" | "more" | "your"
     or is_filler(word)
     or is_link(word)

@@ -6,7 +6,14 @@ import ./vocabulary { unit_named }
 // Words are in lower case and singular. A pause is a comma, a bracket or the like, and `opening`
 // follows the pause of a bracket that opens. A number is `unreadable` if it can't be held exactly,
 // as with 1/0 or 1/7.
-pub type Token = word(Text) | number(Quantity) | unreadable | pause | opening
+pub type Token =
+  | word(Text)
+  | number(Quantity)
+  | unreadable
+  | pause
+  | opening
+  // The rest are marks, which only `marked_tokens_of` gives.
+  | closing  // It follows the pause of a bracket that closes.
 
 const respellings: List<(Text, Text)> = [
   ("½", " 1/2 "),
@@ -54,10 +61,14 @@ const pauses = ascii_set(",;:/()[]=")
 // inches.
 const plain_marks = ascii_set("-.!?*_|\{}")
 
-pub fn tokens_of(line: Str) -> List<Token> {
+pub fn tokens_of(line: Str) -> List<Token> { unmarked(marked_tokens_of(line)) }
+
+pub fn marked_tokens_of(line: Str) -> List<Token> {
   joined = join_ranges(scan(respell(line)))
   joined.filter(token => token != :word("-"))
 }
+
+pub fn unmarked(tokens: [Token]) -> List<Token> { tokens.filter(token => token is not :closing) }
 
 pub fn words_of(line: Str) -> List<Text> { words_in(tokens_of(line)) }
 
@@ -111,6 +122,7 @@ fn scan(text: Str) -> List<Token> {
     } else if pauses.has(text[start]) {
       tokens.push(:pause)
       if text[start] is '(' | '[' { tokens.push(:opening) }
+      if text[start] is ')' | ']' { tokens.push(:closing) }
     } else if text[start] == '.' and not ends_in_unit(tokens) {
       tokens.push(:pause)
     }

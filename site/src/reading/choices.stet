@@ -1,0 +1,46 @@
+// Tells what a line says about its own food from what it says about another choice.
+import ./parts { clauses_of }
+import ./remarks { is_padding, is_remark }
+import ./tokens { Token, unmarked, words_in }
+import ./vocabulary { unit_named }
+
+// A line's clauses, without any other choice that it offers. A choice runs from a remark's "or" to
+// the end of its brackets, or of the line, so in "butter (or oil, such as peanut)" it's the oil
+// that's peanut.
+pub fn own_clauses(marked: [Token]) -> List<[Token]> {
+  var own = List<[Token]>(), depth = 0
+  var choice_depth: Int? = none
+  for index, clause in clauses_of(marked) {
+    if clause is [:opening, ..] { depth += 1 }
+    if clause is [:closing, ..] { depth -= 1 }
+    if choice_depth is some(least) and depth >= least { continue }
+
+    choice_depth = none
+    if index > 0 and clause.find(:word("or")) is some(at) and is_remark(unmarked(clause)) {
+      own.push(clause[..at])
+      if names_a_food(clause[at..]) { choice_depth = depth }
+    } else {
+      own.push(clause)
+    }
+  }
+
+  own
+}
+
+// "Or more to taste" and "or 240 ml" don't.
+fn names_a_food(choice: [Token]) -> Bool {
+  words_in(choice).any(word => not is_padding(word) and unit_named(word) is none)
+}
+
+// The words after each "preferably" or "such as".
+pub fn preferences_in(marked: [Token]) -> List<List<Text>> {
+  own_clauses(marked).filter_map(clause => preference_in(words_in(clause)))
+}
+
+fn preference_in(words: [Text]) -> List<Text>? {
+  match words {
+    ["preferably", ..] => words[1..].list()
+    ["such", "as", ..] => words[2..].list()
+    else => none
+  }
+}
