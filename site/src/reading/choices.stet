@@ -10,7 +10,8 @@ import ./vocabulary { unit_named }
 pub fn own_clauses(marked: [Token]) -> List<[Token]> {
   var own = List<[Token]>(), depth = 0
   var choice_depth: Int? = none
-  for index, clause in clauses_of(marked) {
+  clauses = clauses_of(marked)
+  for index, clause in clauses {
     if clause is [:opening, ..] { depth += 1 }
     if clause is [:closing, ..] { depth -= 1 }
     if choice_depth is some(least) and depth >= least { continue }
@@ -18,7 +19,10 @@ pub fn own_clauses(marked: [Token]) -> List<[Token]> {
     choice_depth = none
     if index > 0 and clause.find(:word("or")) is some(at) and is_remark(unmarked(clause)) {
       own.push(clause[..at])
-      if names_a_food(clause[at..]) { choice_depth = depth }
+
+      // The food of "or 2 cups (490 g) squash" is still to come.
+      is_cut_short = clauses.get(index + 1) is some([:opening, :number(_), ..])
+      if is_cut_short or names_a_food(clause[at..]) { choice_depth = depth }
     } else {
       own.push(clause)
     }

@@ -13,6 +13,7 @@ pub data Parts {
   amounts: List<Amount> = [],
   clauses: List<List<Text>> = [],
   preferences: List<List<Text>> = [],
+  plurals: List<Text> = [],
   is_garbled: Bool,
   is_vague: Bool,
 }
@@ -114,7 +115,12 @@ fn opens_a_bracket(before: [Token]) -> Bool {
   before is [:opening, ..] and not before.any(token => token.is_numeric())
 }
 
-fn word_at(tokens: [Token], at: Int) -> Text { tokens.get(at)?.as_word() else "" }
+pub fn word_at(tokens: [Token], at: Int) -> Text { tokens.get(at)?.as_word() else "" }
+
+pub fn amount_at(tokens: [Token], at: Int) -> Amount? {
+  var next = at
+  read_sum(tokens, edit next)
+}
 
 // Reads an amount such as "2 cups", "1/2 cup plus 2 tbsp" or "1 lb 2 oz", and moves `at` past it.
 fn read_sum(tokens: [Token], edit at: Int) -> Amount? {
@@ -197,6 +203,10 @@ fn read_amount(tokens: [Token], edit at: Int) -> Amount? {
   unit = unit_named(word_at(tokens, unit_at))
   at = if unit is none { at + 1 } else { unit_at + 1 }
   Amount { quantity, unit: unit else :whole }
+}
+
+pub fn Parts.without(self, spent: [Text]) -> Parts {
+  Parts { ..self, clauses: @clauses.map(words => words.filter(word => not spent.has(word))) }
 }
 
 pub fn Parts.name(self) -> Text {

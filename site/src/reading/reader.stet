@@ -4,10 +4,11 @@ import ../rules/lines { Flag, Line, Problem, Reading, convert }
 import ../rules/pantry { Food }
 import ../rules/units { Amount, Unit, weigh }
 import ./choices { preferences_in }
+import ./containers { unpacked }
 import ./parts { Parts, clauses_of, is_measuring, take_apart }
 import ./remarks { is_remark }
-import ./tokens { Token, marked_tokens_of, tokens_of, unmarked, words_in }
-import ./vocabulary { food_called, is_filler, is_link, names_a_section }
+import ./tokens { Token, marked_tokens_of, plurals_in, tokens_of, unmarked, words_in }
+import ./vocabulary { food_called, is_container, is_filler, is_link, names_a_section }
 
 // Straight before "=", these words make it speak for all of the line.
 pub const whole_line = ", in all"
@@ -58,7 +59,11 @@ spec fn is_all_about(text: Str, food: Food) -> Bool {
     and every index, clause in clauses_of(tokens) {
       (index > 0 and is_remark(clause)) or every token in clause {
         if token is :word(word) {
-          is_measuring(word) or is_filler(word) or is_link(word) or name.has(word)
+          is_measuring(word)
+            or is_filler(word)
+            or is_link(word)
+            or name.has(word)
+            or (word is "x" | "×" | "each" | "in" and words_in(tokens).any(it => is_container(it)))
         }
       }
     }
@@ -72,7 +77,13 @@ fn read_words(text: Str) -> Reading {
 
 fn parts_of(text: Str) -> Parts {
   marked = marked_tokens_of(text)
-  Parts { ..take_apart(unmarked(marked)), preferences: preferences_in(marked) }
+  parts = Parts {
+    ..take_apart(unmarked(marked)),
+    preferences: preferences_in(marked),
+    plurals: plurals_in(marked),
+  }
+
+  unpacked(parts, marked) else parts
 }
 
 // A cook can settle a line by saying what it counts as, as in "a handful of walnuts = 30 g

@@ -13,7 +13,10 @@ pub type Token =
   | pause
   | opening
   // The rest are marks, which only `marked_tokens_of` gives.
-  | closing  // It follows the pause of a bracket that closes.
+  | closing       // It follows the pause of a bracket that closes.
+  | equals        // It follows the pause of "=".
+  | plural        // It stands before a word that was written as a plural.
+  | dashed_range  // It stands before the middle of a range such as "2-3".
 
 const respellings: List<(Text, Text)> = [
   ("½", " 1/2 "),
@@ -68,7 +71,19 @@ pub fn marked_tokens_of(line: Str) -> List<Token> {
   joined.filter(token => token != :word("-"))
 }
 
-pub fn unmarked(tokens: [Token]) -> List<Token> { tokens.filter(token => token is not :closing) }
+pub fn unmarked(tokens: [Token]) -> List<Token> {
+  tokens.filter(token => token is :word(_) | :number(_) | :unreadable | :pause | :opening)
+}
+
+// The words that were written as plurals, in the singular.
+pub fn plurals_in(marked: [Token]) -> List<Text> {
+  var plurals = List<Text>()
+  for at in 1..marked.size {
+    if (marked[at - 1], marked[at]) is (:plural, :word(word)) { plurals.push(word) }
+  }
+
+  plurals
+}
 
 pub fn words_of(line: Str) -> List<Text> { words_in(tokens_of(line)) }
 
@@ -116,13 +131,16 @@ fn scan(text: Str) -> List<Token> {
       }
     } else if is_letter(text[start]) {
       while at < text.size and is_letter(text[at]) { at += 1 }
-      tokens.push(word_token(text[start..at]))
+      token = word_token(text[start..at])
+      if token is :word(word) and word != text[start..at] { tokens.push(:plural) }
+      tokens.push(token)
     } else if text[start] == '-' {
       tokens.push(:word("-"))
     } else if pauses.has(text[start]) {
       tokens.push(:pause)
       if text[start] is '(' | '[' { tokens.push(:opening) }
       if text[start] is ')' | ']' { tokens.push(:closing) }
+      if text[start] == '=' { tokens.push(:equals) }
     } else if text[start] == '.' and not ends_in_unit(tokens) {
       tokens.push(:pause)
     }
@@ -239,10 +257,12 @@ fn push_numeral(edit tokens: List<Token>, before: Str, numeral: Str, after: Str)
 fn join_ranges(tokens: [Token]) -> List<Token> {
   var joined = List<Token>()
   for token in tokens {
-    is_dashed = joined.last()?.as_word() == "-"
+    (size, is_dashed) = (joined.size, joined.last()?.as_word() == "-")
     push_or_join(edit joined, token, ["-", "to", "or"], (low, high) => {
       if is_dashed and could_be_packets(low, high) { none } else { middle(low, high) }
     })
+
+    if is_dashed and joined.size < size { joined.insert(joined.size - 1, :dashed_range) }
   }
 
   joined

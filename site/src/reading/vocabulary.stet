@@ -77,8 +77,12 @@ pub table unit_named(word: Str) -> Unit? {
   "lb" or "pound"                           => :pound
   "can" or "tin" or "jar" or "tub" or "bag" => :package
   "bar" or "box" or "packet" or "package"   => :package
+  "bottle" or "carton" or "container"       => :package
+  "block" or "pack" or "pkg" or "pouch"     => :package
   else                                      => none
 }
+
+pub fn is_container(word: Str) -> Bool { unit_named(word) == :package }
 
 pub table size_named(word: Str) -> Unit? {
   "small"          => :small
