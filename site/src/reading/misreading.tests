@@ -2,6 +2,7 @@
 import unicode
 import ../rules/pantry { Food }
 import ../rules/units
+import ./readback { summary }
 import ./reader { read_line }
 
 // Returns none if the row is flagged.
@@ -183,4 +184,15 @@ test "a food is only still itself when it's hot, frozen or fresh if cooks use it
     for name in same.split_text(", ") { expect grams_in("{before}{name}{after}") == 100 }
     for name in other.split_text(", ") { expect is_unknown("{before}{name}{after}") }
   }
+}
+
+test "a mixed number that has lost its space is flagged" {
+  (row, expected) = each(
+    ("11/2 cups flour", "unclear_amount"),
+    ("21/4 cups flour", "unclear_amount"),
+    ("12/3 cups sugar", "unclear_amount"),
+    ("3/2 cups flour", "188 g white flour"),
+    ("11/16 cup sugar", "138 g white sugar"),
+  )
+  expect summary(row) == expected
 }
