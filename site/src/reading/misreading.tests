@@ -196,3 +196,46 @@ test "a mixed number that has lost its space is flagged" {
   )
   expect summary(row) == expected
 }
+
+test "any mixed number without its space keeps its value, or is flagged as its food" {
+  (form, bottom) = (
+    each(
+      "# cups water",
+      "water: #c",
+      "#-40 cups water",
+      "1 cup plus # cups water",
+      "# (1 cup) jars water",
+    ),
+    each(2, 3, 4, 8, 16),
+  )
+  for whole in 1..=30 {
+    for top in 1..bottom {
+      spaced = form.replace("#", "{whole} {top}/{bottom}")
+      for slash in ["/", "\u{2044}"] {
+        row = form.replace("#", "{whole}{top}{slash}{bottom}")
+        is_flagged = read_line(row)?.reading is some(:flagged(flag)) and flag.food == :plain_water
+
+        // Eleven sixteenths is a fraction in its own right.
+        is_proper = bottom == 16 and whole == 1 and top <= 6
+        expect (row, is_flagged or is_proper or grams_in(row) == grams_in(spaced)) == (row, true)
+      }
+    }
+  }
+}
+
+test "a fraction is weighed if its top is one digit, or is no more than its bottom" {
+  for bottom in [2, 3, 4, 8, 10, 12, 16] {
+    for top in 1..=max(9, bottom) {
+      expect grams_in("{top}/{bottom} cups water") == 240 * top / bottom
+    }
+  }
+}
+
+test "a lost space doesn't let an equals sign about a portion settle the line" {
+  expect grams_in("11/2 cups flour, 1 cup = 125 g flour") is none
+  expect grams_in("11/2 cups flour = 190 g flour") == 190
+}
+
+test "a lost space in another choice is passed over with it" {
+  expect grams_in(each("1 cup butter (or 11/2 cups oil)", "1 cup butter, or 11/2 cups oil")) == 227
+}
