@@ -128,7 +128,8 @@ fn number(quantity: Int, hand: Hand) -> Text {
   hundredths = "{(rest * 100 / one).zero_pad(2)}".trim_suffix("0")
   is_decimal = rest * 100 % one == 0
   match hand.notation {
-    :fraction => lowest_terms(quantity)
+    // With a longer top, as in 11/2, it could be a mixed number that has lost its space.
+    :fraction if lowest_terms(quantity).find('/') == 1 => lowest_terms(quantity)
     :decimal if is_decimal => "{whole}.{hundredths}"
     :decimal_comma if is_decimal => "{units},{hundredths}"
     :glyphs if glyphs.first_where(pair => pair.0 == lowest_terms(rest)) is some(pair) => if units

@@ -98,6 +98,16 @@ test "what's left over after a cup or a liter isn't taken for the same amount ag
   expect grams_in("1 cup (14 tbsp) sugar") == 200
 }
 
+fn in_twelfths(count: Int) -> Text {
+  if count < 12 {
+    "{count}/12"
+  } else if count % 12 == 0 {
+    "{count / 12}"
+  } else {
+    "{count / 12} {count % 12}/12"
+  }
+}
+
 test "every remainder of a larger unit is counted, or is flagged" {
   (large, small, per_large) = each(
     ("lb", "oz", 16),
@@ -112,8 +122,9 @@ test "every remainder of a larger unit is counted, or is flagged" {
     ("tbsp", "tsp", 3),
   )
   for twelfths in 1..12 {
-    rest = "{per_large * twelfths}/12 {small}"
-    sum = grams_in("{per_large * (12 + twelfths)}/12 {small} butter") else panic("It's plain.")
+    rest = "{in_twelfths(per_large * twelfths)} {small}"
+    sum = grams_in("{in_twelfths(per_large * (12 + twelfths))} {small} butter")
+      else panic("It's plain.")
     for form in [
       "1 _ ? butter", "1 _, ? butter", "butter: 1 _ ?", "1 _ butter ?", "butter (1 _ ?)",
     ] {

@@ -3,7 +3,7 @@ import unicode
 import ../rules/lines { Flag, Line, Problem, Reading, convert }
 import ../rules/pantry { Food }
 import ../rules/units { Amount, Unit, weigh }
-import ./choices { preferences_in }
+import ./choices { own_clauses, preferences_in }
 import ./containers { unpacked }
 import ./parts { Parts, clauses_of, is_measuring, take_apart }
 import ./remarks { is_remark }
@@ -77,13 +77,15 @@ fn read_words(text: Str) -> Reading {
 
 fn parts_of(text: Str) -> Parts {
   marked = marked_tokens_of(text)
-  parts = Parts {
+  var parts = Parts {
     ..take_apart(unmarked(marked)),
     preferences: preferences_in(marked),
     plurals: plurals_in(marked),
   }
 
-  unpacked(parts, marked) else parts
+  parts = unpacked(parts, marked) else parts
+  if own_clauses(marked).any(clause => clause.has(:lost_space)) { parts.is_garbled = true }
+  parts
 }
 
 // A cook can settle a line by saying what it counts as, as in "a handful of walnuts = 30 g

@@ -129,10 +129,20 @@ const unit_words: List<Text> = [
   "", "large", "cups", "tbsp", "tsp", "g", "oz", "ml", "sticks", "cans", "heaped cups", "handfuls",
 ]
 
+fn in_eighths(count: Int) -> Text {
+  if count <= 9 {
+    "{count}/8"
+  } else if count % 8 == 0 {
+    "{count / 8}"
+  } else {
+    "{count / 8} {count % 8}/8"
+  }
+}
+
 // Each item is some eighths, a unit, and a food that may not be in the pantry.
 fn written(items: [(u8, u8, Food?)], times: Int) -> Text {
   rows = items.map(((eighths, unit, food)) => {
-    "{times * eighths}/8 {unit_words[Int(unit) % unit_words.size]} {food?.label else "panela"}"
+    "{in_eighths(times * eighths)} {unit_words[Int(unit) % unit_words.size]} {food?.label else "panela"}"
   })
 
   "{times} cups flour\n{rows.join("\n")}"

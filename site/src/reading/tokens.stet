@@ -17,6 +17,7 @@ pub type Token =
   | equals        // It follows the pause of "=".
   | plural        // It stands before a word that was written as a plural.
   | dashed_range  // It stands before the middle of a range such as "2-3".
+  | lost_space    // It follows a fraction such as 11/2, which could be 1 1/2.
 
 const respellings: List<(Text, Text)> = [
   ("½", " 1/2 "),
@@ -128,6 +129,7 @@ fn scan(text: Str) -> List<Token> {
       // The number in "2% milk" isn't an amount.
       if text.get(at) != '%' {
         push_numeral(edit tokens, text[..start], text[start..at], text[at..])
+        if may_have_lost_a_space(text[start..at]) { tokens.push(:lost_space) }
       }
     } else if is_letter(text[start]) {
       while at < text.size and is_letter(text[at]) { at += 1 }
@@ -211,6 +213,11 @@ fn is_in_doubt(numeral: Str, after: Str) -> Bool {
     some(:cup | :deciliter | :liter | :pound | :kilogram) => is_in_thousands(numeral, ',')
     else => false
   }
+}
+
+fn may_have_lost_a_space(numeral: Str) -> Bool {
+  (top, some(bottom)) = numeral.cut('/') else return false
+  top.size >= 2 and (top.to_int(), bottom.to_int()) is (some(over), some(under)) and over > under
 }
 
 fn is_in_thousands(numeral: Str, mark: u8) -> Bool {
