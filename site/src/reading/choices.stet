@@ -1,4 +1,5 @@
 // Tells what a line says about its own food from what it says about another choice.
+import ../rules/units { Quantity }
 import ./parts { clauses_of }
 import ./remarks { is_padding, is_remark }
 import ./tokens { Token, unmarked, words_in }
@@ -34,6 +35,17 @@ pub fn own_clauses(marked: [Token]) -> List<[Token]> {
 // "Or more to taste" and "or 240 ml" don't.
 fn names_a_food(choice: [Token]) -> Bool {
   words_in(choice).any(word => not is_padding(word) and unit_named(word) is none)
+}
+
+pub fn percentages_in(marked: [Token]) -> List<Quantity?> {
+  var percentages = List<Quantity?>()
+  for clause in own_clauses(marked) {
+    for token in clause {
+      if token is :percent(percentage) { percentages.push(percentage) }
+    }
+  }
+
+  percentages
 }
 
 // The words after each "preferably" or "such as".

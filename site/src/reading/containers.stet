@@ -156,9 +156,10 @@ fn Label.could_count_otherwise(self, packing: Packing, rest: Parts, marked: [Tok
   count_at = @count_at
     else return marked.has(:dashed_range) or (are_several and packing.size.quantity % one != 0)
 
-  // In "3 bananas (1 lb bag)" and "00 flour bag (1 kg)", it isn't bags that are counted.
+  // No bags are counted in "3 bananas (1 lb bag)", "00 flour bag (1 kg)" or "30-40% cream bags".
   name_at = @tokens[count_at..@container_at].find_where(token => is_in_a_name(token))
   packing.count == 0
+    or marked.has(:percent(none))
     or (name_at is some(at) and not are_in_one_clause(@tokens, count_at + at, @container_at))
     or (packing.count > one
       and not are_several

@@ -1,6 +1,7 @@
 // Sorts a line's tokens into its amounts and the words that name its food.
 import ../rules/pantry { Food }
 import ../rules/units { Amount, Quantity, Unit, one, unit_weight }
+import ./chocolate { graded }
 import ./remarks { is_remark }
 import ./tokens { Token, stem, words_in }
 import ./vocabulary {
@@ -14,6 +15,7 @@ pub data Parts {
   clauses: List<List<Text>> = [],
   preferences: List<List<Text>> = [],
   plurals: List<Text> = [],
+  percentages: List<Quantity?> = [],
   is_garbled: Bool,
   is_vague: Bool,
 }
@@ -210,11 +212,20 @@ pub fn Parts.without(self, spent: [Text]) -> Parts {
 }
 
 pub fn Parts.name(self) -> Text {
-  (name_words(@clauses.flatten()) + @telling_words()).map(word => stem(word)).join(" ")
+  var words = (name_words(@clauses.flatten()) + @telling_words()).map(word => stem(word))
+
+  // 95% chocolate isn't 100% chocolate, though neither is in the pantry.
+  if not @percentages.is_empty() and @named_food() is not none and @food() is none {
+    for percentage in @percentages { words.push("{percentage else 0}%") }
+  }
+
+  words.join(" ")
 }
 
+pub fn Parts.food(self) -> Food? { graded(try @named_food(), @percentages) }
+
 // "Oats, milk" is two foods, though its words name a third.
-pub fn Parts.food(self) -> Food? {
+pub fn Parts.named_food(self) -> Food? {
   if @clauses.count(words => food_called(name_words(words)) is not none) > 1 { return none }
   if @telling_words().is_empty() { food_called(@food_words()) } else { none }
 }
@@ -251,6 +262,9 @@ fn Parts.written_name(self) -> List<Text> {
 
   words = name_words(run_together(@clauses))
   if food_called(words) is not none or words.any(word => is_link(word)) { return words }
+
+  // "Dark chocolate, extra" is more of it.
+  if @clauses.any(clause => name_words(clause) is ["extra"]) { return words }
   name_words(run_together(@clauses.reversed()).filter(word => not is_link(word)))
 }
 

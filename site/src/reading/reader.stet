@@ -3,7 +3,8 @@ import unicode
 import ../rules/lines { Flag, Line, Problem, Reading, convert }
 import ../rules/pantry { Food }
 import ../rules/units { Amount, Unit, weigh }
-import ./choices { own_clauses, preferences_in }
+import ./chocolate { graded, is_graded, without_cocoa }
+import ./choices { own_clauses, percentages_in, preferences_in }
 import ./containers { unpacked }
 import ./parts { Parts, clauses_of, is_measuring, take_apart }
 import ./remarks { is_remark }
@@ -54,7 +55,8 @@ pub fn read_line(row: Str) -> Line? {
 spec fn is_all_about(text: Str, food: Food) -> Bool {
   tokens = tokens_of(text)
   name = parts_of(text).food_words()
-  food_called(name) == food
+  food_called(name) is some(named)
+    and graded(named, parts_of(text).percentages) == food
     and not tokens.has(:unreadable)
     and every index, clause in clauses_of(tokens) {
       (index > 0 and is_remark(clause)) or every token in clause {
@@ -63,6 +65,7 @@ spec fn is_all_about(text: Str, food: Food) -> Bool {
             or is_filler(word)
             or is_link(word)
             or name.has(word)
+            or (word == "cocoa" and is_graded(food))
             or (word is "x" | "×" | "each" | "in" and words_in(tokens).any(it => is_container(it)))
         }
       }
@@ -81,9 +84,11 @@ fn parts_of(text: Str) -> Parts {
     ..take_apart(unmarked(marked)),
     preferences: preferences_in(marked),
     plurals: plurals_in(marked),
+    percentages: percentages_in(marked),
   }
 
   parts = unpacked(parts, marked) else parts
+  parts = without_cocoa(parts, marked) else parts
   if own_clauses(marked).any(clause => clause.has(:lost_space)) { parts.is_garbled = true }
   parts
 }
@@ -97,20 +102,24 @@ fn settled(text: Str) -> Reading? {
     reading is :weighed(food, _)
       and text.cut_last('=').1 is some(after)
       and reading == interpret(parts_of(after))
-      and not is_plainly_another(text.cut_last('=').0, food)
+      and not is_plainly_another(text.cut_last('=').0, after, food)
   }
 
   (before, some(after)) = text.cut_last('=') else return none
   :weighed(food, weight) = read_words(after) else return none
-  if is_plainly_another(before, food) { return none }
+  if is_plainly_another(before, after, food) { return none }
   if closes_a_bracket(after) or ends_in_a_portion(before) { return none }
   :weighed(food, weight)
 }
 
-// Whether the text is weighed as some other food, both with and without what `parts_of` works out.
-// Saved lists have lines that were settled without it, and those weights have to stand.
-fn is_plainly_another(text: Str, food: Food) -> Bool {
-  is_another(read_words(text), food) and is_another(interpret(take_apart(tokens_of(text))), food)
+// Whether `before` is weighed as some other food, both with and without what `parts_of` works out.
+// Saved lists have lines that were settled without that, and those weights have to stand.
+fn is_plainly_another(before: Str, after: Str, food: Food) -> Bool {
+  bare = interpret(take_apart(tokens_of(before)))
+
+  // They also have extra-dark chocolate that was settled, in grams, before the pantry had it.
+  if bare is :weighed(:extra_dark_chocolate, _) and amount_in(after)?.unit == :gram { return false }
+  is_another(bare, food) and is_another(read_words(before), food)
 }
 
 fn is_another(reading: Reading, food: Food) -> Bool {

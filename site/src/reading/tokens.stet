@@ -13,11 +13,12 @@ pub type Token =
   | pause
   | opening
   // The rest are marks, which only `marked_tokens_of` gives.
-  | closing       // It follows the pause of a bracket that closes.
-  | equals        // It follows the pause of "=".
-  | plural        // It stands before a word that was written as a plural.
-  | dashed_range  // It stands before the middle of a range such as "2-3".
-  | lost_space    // It follows a fraction such as 11/2, which could be 1 1/2.
+  | closing             // It follows the pause of a bracket that closes.
+  | equals              // It follows the pause of "=".
+  | plural              // It stands before a word that was written as a plural.
+  | dashed_range        // It stands before the middle of a range such as "2-3".
+  | lost_space          // It follows a fraction such as 11/2, which could be 1 1/2.
+  | percent(Quantity?)  // It has none if it can't be read, or is the top of a range.
 
 const respellings: List<(Text, Text)> = [
   ("½", " 1/2 "),
@@ -127,7 +128,10 @@ fn scan(text: Str) -> List<Token> {
       while is_in_numeral(text, at) { at += 1 }
 
       // The number in "2% milk" isn't an amount.
-      if text.get(at) != '%' {
+      if text.get(at) == '%' {
+        ends_a_range = tokens is [.., :number(_), :word("-" | "to" | "or")]
+        tokens.push(:percent(if ends_a_range { none } else { read_numeral(text[start..at]) }))
+      } else {
         push_numeral(edit tokens, text[..start], text[start..at], text[at..])
         if may_have_lost_a_space(text[start..at]) { tokens.push(:lost_space) }
       }

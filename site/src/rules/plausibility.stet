@@ -57,28 +57,29 @@ spec fn is_within(figure: Int, span: Span) -> Bool { span.0 <= figure <= span.1 
 
 // The least and the most fat, sugar and water.
 table usual(kind: Kind, food: Food) -> (Span, Span, Span) {
-  :white_flour | _                    => ((0, 2), (0, 1), (10, 14))
-  :whole_grain | _                    => ((1, 8), (0, 3), (8, 13))
-  :other_flour | :almond_flour        => ((45, 55), (3, 7), (3, 6))
-  :other_flour | :coconut_flour       => ((10, 16), (15, 22), (3, 7))
-  :other_flour | _                    => ((0, 3), (0, 2), (7, 13))
-  :hard_fat    | _                    => ((78, 100), (0, 1), (0, 18))
-  :oil         | _                    => ((70, 100), (0, 2), (0, 25))
-  :sugar       | _                    => ((0, 0), (90, 100), (0, 3))
-  :syrup       | _                    => ((0, 10), (50, 85), (15, 35))
-  :banana      | _                    => ((0, 1), (10, 18), (72, 78))
-  :fresh_fruit | _                    => ((0, 1), (2, 15), (80, 96))
-  :dried_fruit | _                    => ((0, 2), (50, 75), (14, 33))
-  :egg         | _                    => ((0, 30), (0, 1), (50, 90))
-  :liquid      | _                    => ((0, 4), (0, 10), (60, 100))
-  :cream       | _                    => ((2, 40), (1, 6), (50, 90))
-  :nuts        | _                    => ((40, 75), (1, 8), (2, 8))
-  :nut_butter  | _                    => ((48, 60), (0, 11), (1, 4))
-  :chocolate   | _                    => ((28, 45), (30, 60), (0, 2))
-  :cocoa       | _                    => ((10, 24), (1, 3), (2, 5))
-  :seasoning   | :vanilla or :vinegar => ((0, 0), (0, 15), (50, 96))
-  :seasoning   | :nutmeg              => ((30, 40), (1, 4), (5, 8))
-  :seasoning   | _                    => ((0, 9), (0, 4), (0, 12))
+  :white_flour | _                     => ((0, 2), (0, 1), (10, 14))
+  :whole_grain | _                     => ((1, 8), (0, 3), (8, 13))
+  :other_flour | :almond_flour         => ((45, 55), (3, 7), (3, 6))
+  :other_flour | :coconut_flour        => ((10, 16), (15, 22), (3, 7))
+  :other_flour | _                     => ((0, 3), (0, 2), (7, 13))
+  :hard_fat    | _                     => ((78, 100), (0, 1), (0, 18))
+  :oil         | _                     => ((70, 100), (0, 2), (0, 25))
+  :sugar       | _                     => ((0, 0), (90, 100), (0, 3))
+  :syrup       | _                     => ((0, 10), (50, 85), (15, 35))
+  :banana      | _                     => ((0, 1), (10, 18), (72, 78))
+  :fresh_fruit | _                     => ((0, 1), (2, 15), (80, 96))
+  :dried_fruit | _                     => ((0, 2), (50, 75), (14, 33))
+  :egg         | _                     => ((0, 30), (0, 1), (50, 90))
+  :liquid      | _                     => ((0, 4), (0, 10), (60, 100))
+  :cream       | _                     => ((2, 40), (1, 6), (50, 90))
+  :nuts        | _                     => ((40, 75), (1, 8), (2, 8))
+  :nut_butter  | _                     => ((48, 60), (0, 11), (1, 4))
+  :chocolate   | :extra_dark_chocolate => ((42, 52), (8, 25), (0, 2))
+  :chocolate   | _                     => ((28, 45), (30, 60), (0, 2))
+  :cocoa       | _                     => ((10, 24), (1, 3), (2, 5))
+  :seasoning   | :vanilla or :vinegar  => ((0, 0), (0, 15), (50, 96))
+  :seasoning   | :nutmeg               => ((30, 40), (1, 4), (5, 8))
+  :seasoning   | _                     => ((0, 9), (0, 4), (0, 12))
 }
 
 // The grams in a medium one, without its peel or shell.
@@ -170,6 +171,7 @@ table figures(food: Food) -> (Int, Int, Int) {
   :tahini                            => (17, 26, 60)
   :chocolate_chips                   => (4, 10, 42)
   :dark_chocolate                    => (6, 18, 42)
+  :extra_dark_chocolate              => (11, 27, 42)
   :milk_chocolate                    => (8, 9, 42)
   :white_chocolate                   => (6, 2, 42)
   :cocoa                             => (20, 62, 21)
