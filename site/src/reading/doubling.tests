@@ -6,7 +6,7 @@ import ../rules/pantry { Food }
 import ../rules/shapes
 import ../rules/units
 import ./cooks { Form, Hand, Item, Layout, Measure, Notation, Stranger }
-import ./readback { groups_of, recipe }
+import ./readback { groups_of, recipe, summary }
 import ./reader { read_line, read_list }
 
 const foods: List<Food?> = [:banana, :butter, none]
@@ -156,4 +156,10 @@ test "an unknown food folds with its double, however its plural is made" {
   start = each("qual", "br", "zimb")
   original = recipe(["1 cup flour", "1 {start}{single}"])
   expect recipe(["2 cups flour", "2 {start}{plural}"]).shape == original.shape
+}
+
+test "six eggs double to a dozen" {
+  original = recipe(["2 cups flour", "1 cup sugar", "6 eggs"])
+  expect groups_of([original, recipe(["4 cups flour", "2 cups sugar", "a dozen eggs"])]) == [0, 0]
+  expect summary("a dozen eggs") == "600 g egg" and summary("Half a dozen eggs") == "300 g egg"
 }
