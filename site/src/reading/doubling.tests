@@ -163,3 +163,33 @@ test "six eggs double to a dozen" {
   expect groups_of([original, recipe(["4 cups flour", "2 cups sugar", "a dozen eggs"])]) == [0, 0]
   expect summary("a dozen eggs") == "600 g egg" and summary("Half a dozen eggs") == "300 g egg"
 }
+
+const dozens: List<(Text, Int)> = [
+  ("a dozen", 12), ("One dozen", 12), ("1 dozen", 12), ("2 dozen", 24), ("two dozens", 24),
+  ("half a dozen", 6), ("half dozen", 6), ("a half-dozen", 6), ("½ dozen", 6), ("1/2 a dozen", 6),
+  ("1 1/2 dozen", 18), ("one and a half dozen", 18), ("1-2 dozen", 18), ("about a dozen", 12),
+]
+
+test "dozens of any food are read just as the number that they come to" (food: Food?) {
+  for form in ["# _", "- # large _, chopped", "_: #", "_ (#)", "# (4 oz) tubs of _", "# tbsp _"] {
+    line = form.replace("_", food?.label else "plantains")
+    for (words, count) in dozens {
+      (row, plain) = (line.replace("#", words), line.replace("#", "{count}"))
+      expect (row, read_line(row)?.reading) == (row, read_line(plain)?.reading)
+    }
+  }
+}
+
+test "a dozen with more to it is counted in full, or is flagged" {
+  (row, expected) = each(
+    ("Dozen eggs", "600 g egg"),
+    ("a dozen and a half eggs", "unknown_food"),
+    ("a baker's dozen eggs", "unknown_food"),
+    ("a few dozen eggs", "unknown_food"),
+    ("dozens of eggs", "unknown_food"),
+    ("999999 dozen eggs", "unknown_food"),
+    ("a dozen apples = 900 g applesauce", "900 g applesauce"),
+    ("For a dozen muffins:", "skipped"),
+  )
+  expect summary(row) == expected
+}
