@@ -183,7 +183,7 @@ test "dozens of any food are read just as the number that they come to" (food: F
 test "a dozen with more to it is counted in full, or is flagged" {
   (row, expected) = each(
     ("Dozen eggs", "600 g egg"),
-    ("a dozen and a half eggs", "unknown_food"),
+    ("a dozen and a half eggs", "unclear_amount"),
     ("a baker's dozen eggs", "unknown_food"),
     ("a few dozen eggs", "unknown_food"),
     ("dozens of eggs", "unknown_food"),

@@ -8,7 +8,9 @@ import ./choices { own_clauses, percentages_in, preferences_in }
 import ./containers { unpacked }
 import ./parts { Parts, clauses_of, is_measuring, take_apart }
 import ./remarks { is_remark }
-import ./tokens { Token, marked_tokens_of, plurals_in, tokens_of, unmarked, words_in }
+import ./tokens {
+  Token, marked_tokens_of, plurals_in, tokens_of, unmarked, with_dozens_counted, words_in,
+}
 import ./vocabulary { food_called, is_container, is_filler, is_link, names_a_section }
 
 // Straight before "=", these words make it speak for all of the line.
@@ -53,7 +55,7 @@ pub fn read_line(row: Str) -> Line? {
 
 // Outside its remarks, each word is part of an amount, says nothing, or is in the food's name.
 spec fn is_all_about(text: Str, food: Food) -> Bool {
-  tokens = tokens_of(text)
+  tokens = unmarked(with_dozens_counted(marked_tokens_of(text)))
   name = parts_of(text).food_words()
   food_called(name) is some(named)
     and graded(named, parts_of(text).percentages) == food
@@ -79,7 +81,7 @@ fn read_words(text: Str) -> Reading {
 }
 
 fn parts_of(text: Str) -> Parts {
-  marked = marked_tokens_of(text)
+  marked = with_dozens_counted(marked_tokens_of(text))
   var parts = Parts {
     ..take_apart(unmarked(marked)),
     preferences: preferences_in(marked),

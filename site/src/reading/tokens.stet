@@ -77,6 +77,39 @@ pub fn unmarked(tokens: [Token]) -> List<Token> {
   tokens.filter(token => token is :word(_) | :number(_) | :unreadable | :pause | :opening)
 }
 
+// This isn't part of `tokens_of`, since "For a dozen muffins:" is a heading.
+pub fn with_dozens_counted(marked: [Token]) -> List<Token> {
+  var counted = List<Token>()
+  for at, token in marked {
+    // "A dozen and a half" isn't 12½.
+    if token == :word("dozen")
+        and marked.get(at + 1) != some(:word("and"))
+        and dozens_before(counted) is some((length, dozens))
+        and Quantity.of(12 * dozens) is some(quantity) {
+      counted.truncate(counted.size - length)
+      counted.push(:number(quantity))
+    } else {
+      counted.push(token)
+    }
+  }
+
+  counted
+}
+
+// How many of the last tokens say how many dozens there are, and what they say.
+fn dozens_before(tokens: [Token]) -> (Int, Int)? {
+  match tokens {
+    [] => (0, one)
+    [.., :number(count)] => (1, count)
+    [.., :number(count), :plural | :word("a")] => (2, count)
+    [.., :number(count), :word("half")] if count % one == 0 => (2, count / 2)
+    [.., :word("half"), :word("a")] => (2, one / 2)
+    [.., :word("half")] => (1, one / 2)
+    [.., :word("a")] => (1, one)
+    else => none
+  }
+}
+
 // The words that were written as plurals, in the singular.
 pub fn plurals_in(marked: [Token]) -> List<Text> {
   var plurals = List<Text>()
