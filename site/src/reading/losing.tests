@@ -1,6 +1,7 @@
 // Tries to make the reader lose an ingredient in each of the things that it passes over.
 import ../rules/pantry { Food }
 import ../rules/units
+import ./readback { summary }
 import ./reader { read_line, read_list }
 
 // None stands for a food that isn't in the pantry.
@@ -174,4 +175,10 @@ test "an equals sign about a portion settles nothing, whatever is noted about th
       expect read_line(row)?.reading != some(:weighed(food, 125 * units.gram))
     }
   }
+}
+
+test "butter and peanuts aren't peanut butter" {
+  expect is_wide_open("1/2 cup butter, peanuts")
+  expect summary("1/2 cup sugar, brown") == "107 g brown sugar"
+  expect summary("1 cup walnuts, halves") == "117 g walnuts"
 }
