@@ -3,6 +3,7 @@ import ../rules/pantry { Food }
 import ../rules/units
 import ./readback { summary }
 import ./reader { read_line, read_list }
+import ./vocabulary { food_named, names_of }
 
 // None stands for a food that isn't in the pantry.
 fn name_of(food: Food?) -> Text { food?.label else "jaggery" }
@@ -181,4 +182,38 @@ test "butter and peanuts aren't peanut butter" {
   expect is_wide_open("1/2 cup butter, peanuts")
   expect summary("1/2 cup sugar, brown") == "107 g brown sugar"
   expect summary("1 cup walnuts, halves") == "117 g walnuts"
+}
+
+test "the start of any name can follow its end, unless it's written as a plural" {
+  for food in Food.all {
+    for name in names_of(food).filter(name => not name.contains(" or ")) {
+      words = name.split(' ').list()
+      for at in 1..words.size {
+        start = words[..at].map(word => "{word}").join(" ")
+        end = words[at..].map(word => "{word}").join(" ")
+
+        // "Confectioners" isn't a plural, and a word such as "oat" is a second food as it is.
+        if start == "confectioner" or start.ends_with("s") { continue }
+        is_two_foods = food_named(start) is not none and food_named(end) is not none
+        for form in ["100 g _, ?", "100 g _ (?)", "100 g _, chopped; toasted ?"] {
+          (single, plural) = (form.replace("?", start), form.replace("?", "{start}s"))
+          expect (name, is_wide_open(plural.replace("_", end))) == (name, true)
+          expect is_two_foods or summary(single.replace("_", end)) == "100 g {food.label}"
+        }
+
+        expect summary("100 g {end}, such as {start}s") == summary("100 g {end}")
+      }
+    }
+  }
+}
+
+test "a plural that isn't moved in front can be in a name" {
+  (row, expected) = each(
+    ("100 g cranberries, dried", "100 g dried cranberries"),
+    ("Topping: 100 g, oats, rolled", "100 g oats"),
+    ("100 g cranberries, preferably dried cranberries", "100 g dried cranberries"),
+    ("100 g sugar, confectioners’", "100 g powdered sugar"),
+    ("100 g sugar, brown, for the pans", "100 g brown sugar"),
+  )
+  expect summary(row) == expected
 }
