@@ -5,6 +5,15 @@ import ./parts { Parts, clauses_of }
 import ./remarks { is_remark }
 import ./tokens { Token, unmarked }
 
+pub fn percentages_in(marked: [Token]) -> List<Quantity?> {
+  var percentages = List<Quantity?>()
+  for token in marked {
+    if token is :percent(percentage) { percentages.push(percentage) }
+  }
+
+  percentages
+}
+
 pub fn is_graded(food: Food) -> Bool {
   food is :chocolate_chips | :dark_chocolate | :extra_dark_chocolate
 }

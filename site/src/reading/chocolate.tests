@@ -77,6 +77,7 @@ test "chocolate is flagged if its percentage is in doubt, or there's cocoa besid
     "30-40% milk chocolate bars (100 g)",
     "100 g 85% hot chocolate",
     "50 g dark chocolate, extra",
+    "Extras: dark chocolate, 50 g",
   )
   expect summary(row) is "unknown_food" | "unclear_amount"
 }

@@ -1,5 +1,4 @@
 // Tells what a line says about its own food from what it says about another choice.
-import ../rules/units { Quantity }
 import ./parts { clauses_of }
 import ./remarks { is_padding, is_remark }
 import ./tokens { Token, unmarked, words_in }
@@ -37,23 +36,9 @@ fn names_a_food(choice: [Token]) -> Bool {
   words_in(choice).any(word => not is_padding(word) and unit_named(word) is none)
 }
 
-pub fn percentages_in(marked: [Token]) -> List<Quantity?> {
-  var percentages = List<Quantity?>()
-  for clause in own_clauses(marked) {
-    for token in clause {
-      if token is :percent(percentage) { percentages.push(percentage) }
-    }
-  }
-
-  percentages
-}
-
-// The words after each "preferably" or "such as".
-pub fn preferences_in(marked: [Token]) -> List<List<Text>> {
-  own_clauses(marked).filter_map(clause => preference_in(words_in(clause)))
-}
-
-fn preference_in(words: [Text]) -> List<Text>? {
+// The words after a clause's "preferably" or "such as".
+pub fn preference_in(clause: [Token]) -> List<Text>? {
+  words = words_in(clause)
   match words {
     ["preferably", ..] => words[1..].list()
     ["such", "as", ..] => words[2..].list()

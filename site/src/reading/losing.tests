@@ -192,9 +192,12 @@ test "the start of any name can follow its end, unless it's written as a plural"
         start = words[..at].map(word => "{word}").join(" ")
         end = words[at..].map(word => "{word}").join(" ")
 
-        // "Confectioners" isn't a plural, and a word such as "oat" is a second food as it is.
-        if start == "confectioner" or start.ends_with("s") { continue }
-        is_two_foods = food_named(start) is not none and food_named(end) is not none
+        // "Confectioners" isn't a plural.
+        if start == "confectioner" { continue }
+
+        // "Milk, oat" and "dark chocolate, extra" are two lots even in the singular.
+        is_two_foods = (food_named(start) is not none and food_named(end) is not none)
+          or (end, start) == ("dark chocolate", "extra")
         for form in ["100 g _, ?", "100 g _ (?)", "100 g _, chopped; toasted ?"] {
           (single, plural) = (form.replace("?", start), form.replace("?", "{start}s"))
           expect (name, is_wide_open(plural.replace("_", end))) == (name, true)
@@ -212,6 +215,7 @@ test "a plural that isn't moved in front can be in a name" {
     ("100 g cranberries, dried", "100 g dried cranberries"),
     ("Topping: 100 g, oats, rolled", "100 g oats"),
     ("100 g cranberries, preferably dried cranberries", "100 g dried cranberries"),
+    ("100 g milk, preferably oat (or blended oats)", "100 g oat milk"),
     ("100 g sugar, confectioners’", "100 g powdered sugar"),
     ("100 g sugar, brown, for the pans", "100 g brown sugar"),
   )

@@ -227,7 +227,14 @@ pub fn Parts.food(self) -> Food? { graded(try @named_food(), @percentages) }
 // "Oats, milk" is two foods, though its words name a third.
 pub fn Parts.named_food(self) -> Food? {
   if @clauses.count(words => food_called(name_words(words)) is not none) > 1 { return none }
-  if @telling_words().is_empty() { food_called(@food_words()) } else { none }
+  food = try food_called(@food_words())
+
+  // "Dark chocolate, extra" is just more of it.
+  if food == :extra_dark_chocolate and @clauses.any(words => name_words(words) is ["extra"]) {
+    return none
+  }
+
+  if @telling_words().is_empty() { food } else { none }
 }
 
 fn Parts.telling_words(self) -> List<Text> {
@@ -240,15 +247,16 @@ pub fn Parts.food_words(self) -> List<Text> {
   claim every word in @written_name() { result.has(word) }
 
   var name = @written_name()
-  for words in @preferences { name = preferred_name(name, words) else name }
+  for words in @preferences { name = @preferred_name(name, words) else name }
   name
 }
 
 // "Milk" that's "condensed", or that's "condensed milk", is condensed milk.
-fn preferred_name(name: [Text], preference: [Text]) -> List<Text>? {
+fn Parts.preferred_name(self, name: [Text], preference: [Text]) -> List<Text>? {
   claim if result is some(longer) { longer.ends_with(name) and food_called(longer) is not none }
 
   words = name_words(preference)
+  if not words.ends_with(name) and not @can_lead(words) { return none }
   longer = if words.ends_with(name) { words } else { words + name }
   food = try food_called(longer)
   if name.is_empty() or not telling_words(preference, food).is_empty() { none } else { longer }
@@ -262,10 +270,15 @@ fn Parts.written_name(self) -> List<Text> {
 
   words = name_words(run_together(@clauses))
   if food_called(words) is not none or words.any(word => is_link(word)) { return words }
-
-  // "Dark chocolate, extra" is more of it.
-  if @clauses.any(clause => name_words(clause) is ["extra"]) { return words }
+  named = @clauses.map(clause => name_words(clause)).filter(name => not name.is_empty())
+  if named.size > 1 and not named[1..].all(name => @can_lead(name)) { return words }
   name_words(run_together(@clauses.reversed()).filter(word => not is_link(word)))
+}
+
+// Whether these words can be moved in front of a name. "Butter, peanuts" is two foods, but
+// "confectioners" only looks like a plural.
+fn Parts.can_lead(self, words: [Text]) -> Bool {
+  words.all(word => word == "confectioner" or not @plurals.has(word))
 }
 
 fn run_together(clauses: [List<Text>]) -> List<Text> {

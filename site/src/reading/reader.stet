@@ -3,8 +3,8 @@ import unicode
 import ../rules/lines { Flag, Line, Problem, Reading, convert }
 import ../rules/pantry { Food }
 import ../rules/units { Amount, Unit, weigh }
-import ./chocolate { graded, is_graded, without_cocoa }
-import ./choices { own_clauses, percentages_in, preferences_in }
+import ./chocolate { graded, is_graded, percentages_in, without_cocoa }
+import ./choices { own_clauses, preference_in }
 import ./containers { unpacked }
 import ./parts { Parts, clauses_of, is_measuring, take_apart }
 import ./remarks { is_remark }
@@ -82,16 +82,17 @@ fn read_words(text: Str) -> Reading {
 
 fn parts_of(text: Str) -> Parts {
   marked = with_dozens_counted(marked_tokens_of(text))
+  own = own_clauses(marked)
   var parts = Parts {
     ..take_apart(unmarked(marked)),
-    preferences: preferences_in(marked),
-    plurals: plurals_in(marked),
-    percentages: percentages_in(marked),
+    preferences: own.filter_map(clause => preference_in(clause)),
+    plurals: own.flat_map(clause => plurals_in(clause)),
+    percentages: own.flat_map(clause => percentages_in(clause)),
   }
 
   parts = unpacked(parts, marked) else parts
   parts = without_cocoa(parts, marked) else parts
-  if own_clauses(marked).any(clause => clause.has(:lost_space)) { parts.is_garbled = true }
+  if own.any(clause => clause.has(:lost_space)) { parts.is_garbled = true }
   parts
 }
 
