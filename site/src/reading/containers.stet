@@ -70,7 +70,9 @@ fn Label.packing(self, amounts: [Amount], has_equals: Bool) -> Packing? {
   var others = amounts.filter(amount => is_a_size(amount))
   _ = others.remove(try others.find(size))
   basis: Basis = if not has_equals and not @tokens.has(:word("total")) {
-    :each
+    // A size before the count, as in "30 oz (2 x 15 oz cans)", is of them all.
+    is_count_first = @tokens[..@count_at else 0].all(token => not token.is_numeric())
+    if is_count_first { :each } else { :each_then_total }
   } else if @is_followed_by_total() {
     :total
   } else if not others.is_empty() {
@@ -81,8 +83,11 @@ fn Label.packing(self, amounts: [Amount], has_equals: Bool) -> Packing? {
     return none
   }
 
-  count = if @count_at is some(at) { (try amount_at(@tokens, at)).quantity } else { one }
-  Packing { count, size, others, basis }
+  Packing { count: try @count(), size, others, basis }
+}
+
+fn Label.count(self) -> Quantity? {
+  if @count_at is some(at) { amount_at(@tokens, at)?.quantity } else { one }
 }
 
 // It is in "30 oz/850 g total", but not in "(15 oz), total 30 oz".

@@ -117,6 +117,7 @@ const loose_forms: List<Text> = [
   "# - ? % _",
   "#-? _ %",
   "@ (# %) _",
+  "@ (# %) _, about @",
   "? % _ x #",
   "# % (@, ? each) _",
   "# % (total @, ? each) _",
