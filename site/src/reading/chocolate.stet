@@ -51,6 +51,12 @@ fn grade(food: Food, marked: Quantity?) -> Food? {
 
 // The cocoa of "chocolate (85% cocoa)" isn't a second food.
 pub fn without_cocoa(parts: Parts, marked: [Token]) -> Parts? {
+  claim if result is some(rest) {
+    identical(rest, parts.without(["cocoa"]))
+      and rest.named_food() is some(food)
+      and is_graded(food)
+  }
+
   if not parts.percentages.any(percentage => (percentage else 0) >= 60 * one) { return none }
 
   for clause in clauses_of(marked).filter(clause => not is_remark(unmarked(clause))) {

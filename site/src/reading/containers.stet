@@ -18,6 +18,25 @@ type Basis = each | total | each_then_total
 
 // Returns none unless the line has one container, with a size and a count that aren't in doubt.
 pub fn unpacked(parts: Parts, marked: [Token]) -> Parts? {
+  // Its amount is exactly the size times the count, or just the size if it speaks of a total.
+  claim if result is some(cans) {
+    label_of(marked) is some(found)
+      and (amount_at(found.tokens, found.size_at), found.count()) is (some(size), some(count))
+      and cans.amounts.first() is some(all)
+      and all.unit == size.unit
+      and (all.quantity * one == size.quantity * count
+        or (all == size and (found.tokens.has(:word("total")) or marked.has(:equals))))
+  }
+
+  // It loses only words about its cans, and a number that can't be read still flags it.
+  claim if result is some(cans) {
+    words_in(marked).any(word => is_container(word))
+      and every word: Text {
+        if parts.has_word(word) and not is_about_packing(word) { cans.has_word(word) }
+      }
+      and if marked.has(:unreadable) { cans.is_garbled }
+  }
+
   label = try label_of(marked)
   rest = parts.without(label.packing_words())
   packing = try label.packing(parts.amounts, has_late_equals(marked))
@@ -28,6 +47,10 @@ pub fn unpacked(parts: Parts, marked: [Token]) -> Parts? {
     amounts: try packing.amounts(rest.food() else :plain_water),
     is_garbled: marked.has(:unreadable),
   }
+}
+
+pub spec fn is_about_packing(word: Str) -> Bool {
+  is_container(word) or word is "x" | "×" | "each" | "in"
 }
 
 fn label_of(marked: [Token]) -> Label? {
@@ -182,6 +205,10 @@ fn is_counting(word: Str) -> Bool { word is "x" | "×" | "each" }
 
 // The line's words that are about its cans, and not about what's in them.
 fn Label.packing_words(self) -> List<Text> {
+  claim every word in result {
+    is_about_packing(word) or word == word_at(@tokens, @container_at)
+  }
+
   var words = words_in(@tokens).filter(word => is_counting(word))
 
   // A coconut bar isn't coconut.

@@ -120,6 +120,7 @@ fn opens_a_bracket(before: [Token]) -> Bool {
 pub fn word_at(tokens: [Token], at: Int) -> Text { tokens.get(at)?.as_word() else "" }
 
 pub fn amount_at(tokens: [Token], at: Int) -> Amount? {
+  if tokens.get(at) is none { return none }
   var next = at
   read_sum(tokens, edit next)
 }
@@ -207,7 +208,16 @@ fn read_amount(tokens: [Token], edit at: Int) -> Amount? {
   Amount { quantity, unit: unit else :whole }
 }
 
+pub spec fn Parts.has_word(self, word: Text) -> Bool {
+  any words in @clauses { words.has(word) }
+}
+
 pub fn Parts.without(self, spent: [Text]) -> Parts {
+  claim identical(result, Parts { ..self, clauses: result.clauses })
+  claim every word: Text {
+    if @has_word(word) and not spent.has(word) { result.has_word(word) }
+  }
+
   Parts { ..self, clauses: @clauses.map(words => words.filter(word => not spent.has(word))) }
 }
 
@@ -226,6 +236,8 @@ pub fn Parts.food(self) -> Food? { graded(try @named_food(), @percentages) }
 
 // "Oats, milk" is two foods, though its words name a third.
 pub fn Parts.named_food(self) -> Food? {
+  claim result is none or result == food_called(@food_words())
+
   if @clauses.count(words => food_called(name_words(words)) is not none) > 1 { return none }
   food = try food_called(@food_words())
 
@@ -244,7 +256,9 @@ fn Parts.telling_words(self) -> List<Text> {
 
 pub fn Parts.food_words(self) -> List<Text> {
   // A preference only ever adds to the name.
-  claim every word in @written_name() { result.has(word) }
+  claim every clause in @clauses {
+    every word in clause { is_filler(word) or is_link(word) or result.has(word) }
+  }
 
   var name = @written_name()
   for words in @preferences { name = @preferred_name(name, words) else name }

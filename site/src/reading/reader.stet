@@ -5,7 +5,7 @@ import ../rules/pantry { Food }
 import ../rules/units { Amount, Unit, weigh }
 import ./chocolate { graded, is_graded, percentages_in, without_cocoa }
 import ./choices { own_clauses, preference_in }
-import ./containers { unpacked }
+import ./containers { is_about_packing, unpacked }
 import ./parts { Parts, clauses_of, is_measuring, take_apart }
 import ./remarks { is_remark }
 import ./tokens {
@@ -55,23 +55,28 @@ pub fn read_line(row: Str) -> Line? {
 
 // Outside its remarks, each word is part of an amount, says nothing, or is in the food's name.
 spec fn is_all_about(text: Str, food: Food) -> Bool {
-  tokens = unmarked(with_dozens_counted(marked_tokens_of(text)))
-  name = parts_of(text).food_words()
+  (marked, parts) = (counted_tokens_of(text), parts_of(text))
+  name = parts.food_words()
   food_called(name) is some(named)
-    and graded(named, parts_of(text).percentages) == food
-    and not tokens.has(:unreadable)
-    and every index, clause in clauses_of(tokens) {
+    and graded(named, parts.percentages) == food
+    and not marked.has(:unreadable)
+    and every index, clause in clauses_of(unmarked(marked)) {
       (index > 0 and is_remark(clause)) or every token in clause {
         if token is :word(word) {
           is_measuring(word)
             or is_filler(word)
             or is_link(word)
             or name.has(word)
-            or (word == "cocoa" and is_graded(food))
-            or (word is "x" | "×" | "each" | "in" and words_in(tokens).any(it => is_container(it)))
+            or is_spent(word, marked, named)
         }
       }
     }
+}
+
+// Whether the word is about the line's cans, or about its chocolate's percentage.
+spec fn is_spent(word: Str, marked: [Token], named: Food?) -> Bool {
+  (is_about_packing(word) and words_in(marked).any(other => is_container(other)))
+    or (word == "cocoa" and named is some(food) and is_graded(food))
 }
 
 fn read_words(text: Str) -> Reading {
@@ -80,8 +85,19 @@ fn read_words(text: Str) -> Reading {
   interpret(parts_of(text))
 }
 
+// A line's parts, with its dozens, cans, preferences and percentages worked out.
 fn parts_of(text: Str) -> Parts {
-  marked = with_dozens_counted(marked_tokens_of(text))
+  spec tokens = counted_tokens_of(text)
+  claim if tokens.has(:unreadable) { result.is_garbled }
+  claim every index, clause in clauses_of(unmarked(tokens)) {
+    (index > 0 and is_remark(clause)) or every token in clause {
+      if token is :word(word) {
+        is_measuring(word) or result.has_word(word) or is_spent(word, tokens, result.named_food())
+      }
+    }
+  }
+
+  marked = counted_tokens_of(text)
   own = own_clauses(marked)
   var parts = Parts {
     ..take_apart(unmarked(marked)),
@@ -91,10 +107,11 @@ fn parts_of(text: Str) -> Parts {
   }
 
   parts = unpacked(parts, marked) else parts
-  parts = without_cocoa(parts, marked) else parts
   if own.any(clause => clause.has(:lost_space)) { parts.is_garbled = true }
-  parts
+  without_cocoa(parts, marked) else parts
 }
+
+fn counted_tokens_of(text: Str) -> List<Token> { with_dozens_counted(marked_tokens_of(text)) }
 
 // A cook can settle a line by saying what it counts as, as in "a handful of walnuts = 30 g
 // walnuts". Any other "=" is read like a comma.
@@ -194,6 +211,14 @@ fn is_heading(text: Str) -> Bool {
 fn interpret(parts: Parts) -> Reading {
   claim if result is :weighed(food, _) {
     parts.food() == food and not parts.is_garbled and not parts.is_vague
+  }
+
+  claim if result is :weighed(_, _) {
+    parts.named_food() == food_called(parts.food_words()) and every word: Text {
+      if parts.has_word(word) {
+        is_filler(word) or is_link(word) or parts.food_words().has(word)
+      }
+    }
   }
 
   // The weight is that of one of the line's own amounts, and no other is far from the first.
