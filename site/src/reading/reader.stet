@@ -116,13 +116,21 @@ fn counted_tokens_of(text: Str) -> List<Token> { with_dozens_counted(marked_toke
 // A cook can settle a line by saying what it counts as, as in "a handful of walnuts = 30 g
 // walnuts". Any other "=" is read like a comma.
 fn settled(text: Str) -> Reading? {
-  // What stands before "=" is only passed over for a weight, and a food that's plainly given is
-  // never swapped for another.
+  // What stands before "=" is only passed over for a weight.
   claim if result is some(reading) {
-    reading is :weighed(food, _)
+    reading is :weighed(_, _)
       and text.cut_last('=').1 is some(after)
       and reading == interpret(parts_of(after))
-      and not is_plainly_another(text.cut_last('=').0, after, food)
+  }
+
+  // A food that can be weighed is only swapped for another if it, or its amount, had to be worked
+  // out, or if it's extra-dark chocolate.
+  spec start = text.cut_last('=').0
+  claim if result is some(:weighed(chosen, _)) and read_words(start) is :weighed(written, _) {
+    written == chosen or match interpret(take_apart(tokens_of(start))) {
+      :weighed(bare, _) => bare == chosen or bare == :extra_dark_chocolate
+      :flagged(_) => true
+    }
   }
 
   (before, some(after)) = text.cut_last('=') else return none
