@@ -32,6 +32,33 @@ test "a flagged line can be given a weight" {
   expect tab.texts(css("dialog .figure b")) == ["41%", "1%", "21%"]
 }
 
+test "the editor shows what cans, dozens, preferences and percentages come to" {
+  set_time_limit(120s)
+  tab = open_tab("/")
+  tab.click("Paste your recipe")
+  tab.paste(ingredients, """
+    8 cups flour
+    2 (15 oz) cans pumpkin
+    a dozen eggs
+    1 cup milk, preferably condensed
+    200 g dark chocolate (85% cocoa)
+    12/3 cups sugar
+    """)
+  expect tab.texts(css(".readings b")) == [
+    "1,000 g white flour",
+    "851 g pumpkin purée",
+    "600 g egg",
+    "306 g condensed milk",
+    "200 g extra-dark chocolate",
+  ]
+  expect tab.texts(css("dialog .figure b")) == ["at least 22%", "19%", "143%"]
+  tab.type("Grams in line 6", "333")
+  tab.click("Count line 6")
+  tab.click(save)
+  tab.reload()
+  expect tab.texts(css(".start .figure b")) == ["55%", "19%", "143%"]
+}
+
 test "a list can't be saved if it's empty, flourless or endless" {
   set_time_limit(120s)
   tab = open_tab("/")

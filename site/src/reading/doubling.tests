@@ -193,3 +193,19 @@ test "a dozen with more to it is counted in full, or is flagged" {
   )
   expect summary(row) == expected
 }
+
+test "flagged amounts match only in exact proportion, and vague ones aren't compared" {
+  (small, large, is_folded) = each(
+    ("8 oz jackfruit", "1 lb jackfruit", true),
+    ("1/2 cup jackfruit", "240 ml jackfruit", true),
+    ("200 g jackfruit", "401 g jackfruit", false),
+    ("1 cup jackfruit", "481 ml jackfruit", false),
+    ("15 oz jackfruit", "850 g jackfruit", false),
+    ("100 g jackfruit", "200 ml jackfruit", false),
+    ("1 handful walnuts", "5 handfuls walnuts", true),
+    ("1 can jackfruit", "2 cans jackfruit", true),
+    ("1 pint milk", "1 quart milk", false),
+  )
+  groups = groups_of([recipe(["1 cup flour", small]), recipe(["2 cups flour", large])])
+  expect (groups == [0, 0]) == is_folded
+}
