@@ -184,14 +184,19 @@ fn Label.could_count_otherwise(self, packing: Packing, rest: Parts, marked: [Tok
   count_at = @count_at
     else return marked.has(:dashed_range) or (are_several and packing.size.quantity % one != 0)
 
-  // No bags are counted in "3 bananas (1 lb bag)", "00 flour bag (1 kg)" or "30-40% cream bags".
+  // No bags are counted in "00 flour bag", "30-40% cream bags" or "3 bananas (1 lb bag)".
+  if packing.count == 0 or marked.has(:percent(none)) { return true }
   name_at = @tokens[count_at..@container_at].find_where(token => is_in_a_name(token))
-  packing.count == 0
-    or marked.has(:percent(none))
-    or (name_at is some(at) and not are_in_one_clause(@tokens, count_at + at, @container_at))
-    or (packing.count > one
-      and not are_several
-      and (name_at is not none or rest.food()?.each is not none))
+  if name_at is some(at) and not are_in_one_clause(@tokens, count_at + at, @container_at) {
+    return true
+  }
+
+  // Nor in "405 flour bag" or "12 (600 g bag) eggs", which each speak of just one.
+  is_an_aside = are_in_one_clause(@tokens, @size_at, @container_at)
+    and not are_in_one_clause(@tokens, count_at, @container_at)
+  packing.count > one
+    and not are_several
+    and (name_at is not none or (is_an_aside and rest.food()?.each is not none))
 }
 
 fn is_in_a_name(token: Token) -> Bool {

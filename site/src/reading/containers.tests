@@ -185,6 +185,8 @@ test "a size or a count can be any amount" {
     ("2-8 oz packages cream cheese", 454),
     ("2 chocolate bars (100 g each)", 200),
     ("1 bag (1 lb) bananas", 454),
+    ("2 (1 lb) bag bananas", 907),
+    ("2 x 400g tin apples", 800),
   )
   expect summary(row).starts_with("{grams} g ")
 }
