@@ -1,5 +1,5 @@
 // Tells plain and dark chocolates apart by their percentage of cocoa.
-import ../rules/pantry { Food }
+import ../rules/pantry { Staple }
 import ../rules/units { Quantity, one }
 import ./parts { Parts, clauses_of }
 import ./remarks { is_remark }
@@ -14,13 +14,13 @@ pub fn percentages_in(marked: [Token]) -> List<Quantity?> {
   percentages
 }
 
-pub fn is_graded(food: Food) -> Bool {
+pub fn is_graded(food: Staple) -> Bool {
   food is :chocolate_chips | :dark_chocolate | :extra_dark_chocolate
 }
 
 // What a food is, given the percentages on its line. Returns none if that isn't in the pantry, or
 // if they disagree or can't be read.
-pub fn graded(food: Food, percentages: [Quantity?]) -> Food? {
+pub fn graded(food: Staple, percentages: [Quantity?]) -> Staple? {
   claim if not is_graded(food) or percentages.is_empty() { result == food }
   claim if is_graded(food) and percentages is [some(percentage)] {
     if percentage < 60 * one { result == food }
@@ -42,7 +42,7 @@ pub fn graded(food: Food, percentages: [Quantity?]) -> Food? {
   if percentages.all(percentage => grade(food, percentage) == found) { found } else { none }
 }
 
-fn grade(food: Food, marked: Quantity?) -> Food? {
+fn grade(food: Staple, marked: Quantity?) -> Staple? {
   percentage = try marked
   if percentage < 60 * one { return food }
   if percentage <= 75 * one { return :dark_chocolate }

@@ -1,4 +1,4 @@
-import ../rules/pantry { Food }
+import ../rules/pantry { Staple }
 import ./readback { groups_of, ratios_of, recipe, summary }
 
 test "85% chocolate has little sugar" {
@@ -58,7 +58,7 @@ test "plain or dark chocolate goes by its percentage from 60 up, wherever that s
 
 type Tenths = Int where 0 <= it <= 1000
 
-test "any other percentage changes nothing" (food: Food, tenths: Tenths) {
+test "any other percentage changes nothing" (food: Staple, tenths: Tenths) {
   is_graded = food.kind == :chocolate and food is not :milk_chocolate | :white_chocolate
   for form in forms {
     row = marked(form, if is_graded { tenths % 600 } else { tenths }, food.label)
@@ -91,7 +91,7 @@ test "flagged chocolates of different percentages are different recipes" {
   expect groups_of(loaves) == [0, 0, 1]
 }
 
-test "a weight that the baker gave to chocolate stands" (food: Food) {
+test "a weight that the baker gave to chocolate stands" (food: Staple) {
   start = each(
     "200 g dark chocolate (85% cocoa)",
     "200 g 100% cocoa chocolate",

@@ -1,4 +1,4 @@
-import ../rules/pantry { Food }
+import ../rules/pantry { Staple }
 import ../rules/search { Wish }
 import ./readback { ratios_of, recipe, summary }
 import ./vocabulary { food_named, names_of }
@@ -46,7 +46,7 @@ fn filled(form: Str, name: Str, preferred: Str) -> Text {
 
 test "any name can be split between a line and its preference, but not a choice's" {
   set_time_limit(120s)
-  for food in Food.all {
+  for food in Staple.all {
     for name in names_of(food).filter(name => not name.contains(" or ")) {
       // A line that begins with "half" begins with a number.
       words = name.replace("half", "halves").split(' ').list().map(word => "{word}")
@@ -66,7 +66,7 @@ test "any name can be split between a line and its preference, but not a choice'
   }
 }
 
-test "a preference never swaps a food for an unrelated one" (food: Food, other: Food) {
+test "a preference never swaps a food for an unrelated one" (food: Staple, other: Staple) {
   (name, preferred) = (names_of(food)[0], names_of(other)[0])
   if preferred.ends_with(" {name}") or food_named("{preferred} {name}") is not none { return }
   expect summary("100 g {name}, preferably {preferred}") == "100 g {food.label}"

@@ -1,5 +1,5 @@
 // Works out the amount of a line that says how big its cans, tins or packets are.
-import ../rules/pantry { Food }
+import ../rules/pantry { Food, Staple }
 import ../rules/units { Amount, Quantity, one, weigh }
 import ./choices { own_clauses }
 import ./parts { Parts, amount_at, take_apart, word_at }
@@ -44,7 +44,7 @@ pub fn unpacked(parts: Parts, marked: [Token]) -> Parts? {
 
   Parts {
     ..rest,
-    amounts: try packing.amounts(rest.food() else :plain_water),
+    amounts: try packing.amounts(rest.food() else Staple.plain_water.food()),
     is_garbled: marked.has(:unreadable),
   }
 }

@@ -1,4 +1,4 @@
-import ../rules/pantry { Food }
+import ../rules/pantry { Food, Staple }
 import ../rules/recipes { Recipe }
 import ../rules/units { Amount, Unit, one }
 import ./reader { read_line }
@@ -63,7 +63,7 @@ type Halves = Int where 1 <= it <= 24
 type Quarters = Int where 1 <= it <= 700
 
 // What a line says. A food of none isn't in the pantry.
-data Cans { count: Halves, container: Container, size: Quarters, scale: Scale, food: Food? }
+data Cans { count: Halves, container: Container, size: Quarters, scale: Scale, food: Staple? }
 
 fn Cans.in_all(self) -> Amount {
   Amount { quantity: @count * @size * one / 8, unit: @scale.unit }
@@ -132,7 +132,7 @@ fn weighed(row: Str) -> (Food, Int)? {
 }
 
 fn meant(cans: Cans) -> (Food, Int)? {
-  food = try cans.food
+  food = try cans.food?.food()
   (food, Int(try units.weigh(cans.in_all(), food)))
 }
 
@@ -228,7 +228,7 @@ test "a size with no container, or a container in a remark, is read as any other
 
 test "a weight that the baker gave to cans stands, whatever food she chose" (
   cans: Cans,
-  food: Food,
+  food: Staple,
 ) {
   for form in ["# (?) % _", "# % _ (?)", "# x ? % _, in all", "_ (# x ? %)"] {
     row = "{cans.written(form)} = 30 g {food.label}"

@@ -1,5 +1,5 @@
 // Writes ingredients out in the many ways that cooks do, for the reader's drawn tests.
-import ../rules/pantry { Food }
+import ../rules/pantry { Staple }
 import ../rules/units { Amount, Unit, one }
 
 // Each measure has a larger one that a cook may change to, and a smaller one for what's left over.
@@ -32,7 +32,7 @@ pub type Form = plain | range | sum | bracketed | slashed | heaped | handfuls | 
 pub type Steps = Int where 1 <= it <= 2400
 
 // What a line says. A step is 2½ g or ml, and a 24th of any other measure.
-pub data Item { food: Food?, stranger: Stranger, measure: Measure, steps: Steps, form: Form }
+pub data Item { food: Staple?, stranger: Stranger, measure: Measure, steps: Steps, form: Form }
 
 pub type Notation = fraction | mixed | hyphenated | glyphs | decimal | decimal_comma | words
 pub type Layout = amount_first | name_first | bulleted | numbered | remarked
@@ -50,7 +50,7 @@ pub fn Item.amount(self, times: Int) -> Amount {
 // The cook's own figure for its weight, if the line gives one. She doubles it as she rounded it.
 pub fn Item.stated_grams(self, times: Int) -> Int? {
   if @form is not :bracketed | :slashed or @measure.unit.dimension == :mass { return none }
-  weight = try units.weigh(@amount(1), try @food)
+  weight = try units.weigh(@amount(1), try @food?.food())
   if weight < 5 * units.gram { none } else { times * (weight / units.gram) }
 }
 

@@ -2,14 +2,14 @@
 import random
 import ../rules/differences { side_by_side }
 import ../rules/lines { Reading }
-import ../rules/pantry { Food }
+import ../rules/pantry { Food, Staple }
 import ../rules/shapes
 import ../rules/units
 import ./cooks { Form, Hand, Item, Layout, Measure, Notation, Stranger }
 import ./readback { groups_of, recipe, summary }
 import ./reader { read_line, read_list }
 
-const foods: List<Food?> = [:banana, :butter, none]
+const foods: List<Staple?> = [:banana, :butter, none]
 
 type Times = Int where 2 <= it <= 4
 
@@ -21,7 +21,7 @@ fn read(item: Item, times: Int, hand: Hand) -> Reading {
 fn meant_weight(item: Item, times: Int) -> Int? {
   if item.form is :heaped | :handfuls | :to_taste { return none }
   if item.stated_grams(times) is some(grams) { return grams * units.gram }
-  units.weigh(item.amount(times), try item.food)
+  units.weigh(item.amount(times), try item.food?.food())
 }
 
 fn check_line(item: Item, times: Int, hand: Hand) {
@@ -31,7 +31,7 @@ fn check_line(item: Item, times: Int, hand: Hand) {
     :flagged(flag) => (flag.food, none)
   }
 
-  expect (row, found) == (row, (item.food, meant_weight(item, times)))
+  expect (row, found) == (row, (item.food?.food(), meant_weight(item, times)))
 }
 
 test "a line weighs what it was meant to, however it's written" (
@@ -170,7 +170,7 @@ const dozens: List<(Text, Int)> = [
   ("1 1/2 dozen", 18), ("one and a half dozen", 18), ("1-2 dozen", 18), ("about a dozen", 12),
 ]
 
-test "dozens of any food are read just as the number that they come to" (food: Food?) {
+test "dozens of any food are read just as the number that they come to" (food: Staple?) {
   for form in ["# _", "- # large _, chopped", "_: #", "_ (#)", "# (4 oz) tubs of _", "# tbsp _"] {
     line = form.replace("_", food?.label else "plantains")
     for (words, count) in dozens {

@@ -1,6 +1,6 @@
 // A recipe that the baker has pasted. Only her text is saved, and it's read afresh each time.
 import ../rules/lines { Line }
-import ../rules/pantry { Food }
+import ../rules/pantry { Food, Staple }
 import ../rules/recipes { Recipe }
 import ./reader { read_line, read_list, whole_line }
 import ../rules/units
@@ -66,14 +66,14 @@ fn settled(row: Str, grams: Int, food: Food) -> Text {
   "{row.trim_end()}{whole_line} = {grams} g {food.label}"
 }
 
-test "a line can be settled as any food, and just that line changes" (food: Food) {
+test "a line can be settled as any food, and just that line changes" (staple: Staple) {
   var draft = Draft { id: "", text: "Batter:\n\nsomething\nsomething" }
-  draft.settle(1, 30, food)
+  draft.settle(1, 30, staple.food())
   expect draft.lines()[0].is_flagged()
-  expect draft.lines()[1].reading == :weighed(food, 30 * units.gram)
+  expect draft.lines()[1].reading == :weighed(staple.food(), 30 * units.gram)
 }
 
-test "any flagged line can be settled, and keeps all of the cook's words" (food: Food) {
+test "any flagged line can be settled, and keeps all of the cook's words" (staple: Staple) {
   row = each(
     "2 cups flour (1 cup = 125 g flour)",
     "3 bananas, 900 g",
@@ -86,9 +86,9 @@ test "any flagged line can be settled, and keeps all of the cook's words" (food:
   )
   var draft = Draft { id: "", text: row }
   expect draft.lines().map(line => line.is_flagged()) == [true]
-  draft.settle(0, 30, food)
+  draft.settle(0, 30, staple.food())
   expect draft.text.starts_with(row)
-  expect draft.lines().map(line => line.reading) == [:weighed(food, 30 * units.gram)]
+  expect draft.lines().map(line => line.reading) == [:weighed(staple.food(), 30 * units.gram)]
 }
 
 const pieces: List<Text> = [
@@ -96,11 +96,11 @@ const pieces: List<Text> = [
   "flour", "jaggery", "topping",
 ]
 
-test "any jumble that's flagged can be settled" (picks: List<u8>, food: Food) {
+test "any jumble that's flagged can be settled" (picks: List<u8>, staple: Staple) {
   var draft = Draft { id: "", text: picks.map(pick => pieces[Int(pick) % pieces.size]).join(" ") }
   if not draft.lines().any(line => line.is_flagged()) { return }
-  draft.settle(0, 30, food)
-  expect draft.lines().map(line => line.reading) == [:weighed(food, 30 * units.gram)]
+  draft.settle(0, 30, staple.food())
+  expect draft.lines().map(line => line.reading) == [:weighed(staple.food(), 30 * units.gram)]
 }
 
 // A list is read afresh each time, so these have to keep their meaning.
@@ -110,5 +110,5 @@ test "a line that was settled and saved stays settled" {
     "1 can pumpkin (15 oz), drained = 30 g honey",
     "3 bananas, 900 g, in all = 30 g honey",
   )
-  expect read_line(row)?.reading == some(:weighed(:honey, 30 * units.gram))
+  expect read_line(row)?.reading == some(:weighed(Staple.honey.food(), 30 * units.gram))
 }

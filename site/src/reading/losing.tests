@@ -1,14 +1,14 @@
 // Tries to make the reader lose an ingredient in each of the things that it passes over.
-import ../rules/pantry { Food }
+import ../rules/pantry { Staple }
 import ../rules/units
 import ./readback { summary }
 import ./reader { read_line, read_list }
 import ./vocabulary { food_named, names_of }
 
 // None stands for a food that isn't in the pantry.
-fn name_of(food: Food?) -> Text { food?.label else "jaggery" }
+fn name_of(food: Staple?) -> Text { food?.label else "jaggery" }
 
-fn pantry_and_more() -> List<Food?> { Food.all.map(food => some(food)) + [none] }
+fn pantry_and_more() -> List<Staple?> { Staple.all.map(food => some(food)) + [none] }
 
 // Whether the row is flagged in a way that leaves every ratio open.
 fn is_wide_open(row: Str) -> Bool {
@@ -151,8 +151,8 @@ test "an ingredient isn't lost to an equals sign that's about something else" {
 }
 
 test "a food that can be weighed isn't swapped for the one after an equals sign" (
-  written: Food,
-  other: Food,
+  written: Staple,
+  other: Staple,
 ) {
   expect written == other or is_wide_open("1 cup {written.label} = 1 cup {other.label}")
 }
@@ -167,13 +167,13 @@ test "a note after a portion doesn't make it stand for the whole line" {
 }
 
 test "an equals sign about a portion settles nothing, whatever is noted about the portion" (
-  food: Food,
+  food: Staple,
 ) {
   portion = each(", 1 cup", "; each cup", " - 1/4 cup", " (1 cup", ". A cup", " (sifted), 1 cup")
   for note in ["", " (packed)", ", level", " [chopped], well packed", ":"] {
     for start in ["3 cups {food.label}", "{food.label} (3 cups)"] {
       row = "{start}{portion}{note} = 125 g {food.label}"
-      expect read_line(row)?.reading != some(:weighed(food, 125 * units.gram))
+      expect read_line(row)?.reading != some(:weighed(food.food(), 125 * units.gram))
     }
   }
 }
@@ -185,7 +185,7 @@ test "butter and peanuts aren't peanut butter" {
 }
 
 test "the start of any name can follow its end, unless it's written as a plural" {
-  for food in Food.all {
+  for food in Staple.all {
     for name in names_of(food).filter(name => not name.contains(" or ")) {
       words = name.split(' ').list()
       for at in 1..words.size {

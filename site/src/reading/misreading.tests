@@ -1,6 +1,6 @@
 // Tries to make the reader give a line a weight or a food that the cook didn't mean.
 import unicode
-import ../rules/pantry { Food }
+import ../rules/pantry { Staple }
 import ../rules/units
 import ./readback { summary }
 import ./reader { read_line }
@@ -151,7 +151,7 @@ test "a word that usually says nothing can make another food" {
 }
 
 test "a topping isn't the food that it's named for, but a food can be for a topping" {
-  for food in Food.all {
+  for food in Staple.all {
     for form in [
       "_ topping", "_ toppings", "_ dusting", "_ drizzle", "_ sprinkles", "sprinkles, _",
     ] {
@@ -171,7 +171,7 @@ test "a topping isn't the food that it's named for, but a food can be for a topp
 
     for form in ["a drizzle of _", "_, to sprinkle", "_, a generous sprinkle"] {
       row = form.replace("_", food.label)
-      expect read_line(row)?.reading is some(:flagged(flag)) and flag.food == food
+      expect read_line(row)?.reading is some(:flagged(flag)) and flag.food == food.food()
     }
   }
 }
@@ -224,7 +224,8 @@ test "any mixed number without its space keeps its value, or is flagged as its f
       spaced = form.replace("#", "{whole} {top}/{bottom}")
       for slash in ["/", "\u{2044}"] {
         row = form.replace("#", "{whole}{top}{slash}{bottom}")
-        is_flagged = read_line(row)?.reading is some(:flagged(flag)) and flag.food == :plain_water
+        is_flagged =
+          read_line(row)?.reading is some(:flagged(flag)) and flag.food == Staple.plain_water.food()
 
         // Eleven sixteenths is a fraction in its own right.
         is_proper = bottom == 16 and whole == 1 and top <= 6

@@ -1,5 +1,5 @@
 // Sorts a line's tokens into its amounts and the words that name its food.
-import ../rules/pantry { Food }
+import ../rules/pantry { Food, Staple }
 import ../rules/units { Amount, Quantity, Unit, one, unit_weight }
 import ./chocolate { graded }
 import ./remarks { is_remark }
@@ -232,10 +232,10 @@ pub fn Parts.name(self) -> Text {
   words.join(" ")
 }
 
-pub fn Parts.food(self) -> Food? { graded(try @named_food(), @percentages) }
+pub fn Parts.food(self) -> Food? { graded(try @named_food(), @percentages)?.food() }
 
 // "Oats, milk" is two foods, though its words name a third.
-pub fn Parts.named_food(self) -> Food? {
+pub fn Parts.named_food(self) -> Staple? {
   claim result is none or result == food_called(@food_words())
 
   if @clauses.count(words => food_called(name_words(words)) is not none) > 1 { return none }
@@ -250,7 +250,7 @@ pub fn Parts.named_food(self) -> Food? {
 }
 
 fn Parts.telling_words(self) -> List<Text> {
-  food = food_called(@food_words())
+  food = food_called(@food_words())?.food()
   @clauses.flat_map(words => telling_words(words, food))
 }
 
@@ -273,7 +273,11 @@ fn Parts.preferred_name(self, name: [Text], preference: [Text]) -> List<Text>? {
   if not words.ends_with(name) and not @can_lead(words) { return none }
   longer = if words.ends_with(name) { words } else { words + name }
   food = try food_called(longer)
-  if name.is_empty() or not telling_words(preference, food).is_empty() { none } else { longer }
+  if name.is_empty() or not telling_words(preference, food.food()).is_empty() {
+    none
+  } else {
+    longer
+  }
 }
 
 // The clauses are tried in both orders, for "sugar, brown".

@@ -1,7 +1,7 @@
 // Reads an ingredient list as a cook would write it. Whatever isn't understood is flagged.
 import unicode
 import ../rules/lines { Flag, Line, Problem, Reading, convert }
-import ../rules/pantry { Food }
+import ../rules/pantry { Food, Staple }
 import ../rules/units { Amount, Unit, weigh }
 import ./chocolate { graded, is_graded, percentages_in, without_cocoa }
 import ./choices { own_clauses, preference_in }
@@ -58,7 +58,7 @@ spec fn is_all_about(text: Str, food: Food) -> Bool {
   (marked, parts) = (counted_tokens_of(text), parts_of(text))
   name = parts.food_words()
   food_called(name) is some(named)
-    and graded(named, parts.percentages) == food
+    and graded(named, parts.percentages)?.food() == food
     and not marked.has(:unreadable)
     and every index, clause in clauses_of(unmarked(marked)) {
       (index > 0 and is_remark(clause)) or every token in clause {
@@ -74,7 +74,7 @@ spec fn is_all_about(text: Str, food: Food) -> Bool {
 }
 
 // Whether the word is about the line's cans, or about its chocolate's percentage.
-spec fn is_spent(word: Str, marked: [Token], named: Food?) -> Bool {
+spec fn is_spent(word: Str, marked: [Token], named: Staple?) -> Bool {
   (is_about_packing(word) and words_in(marked).any(other => is_container(other)))
     or (word == "cocoa" and named is some(food) and is_graded(food))
 }
@@ -128,7 +128,7 @@ fn settled(text: Str) -> Reading? {
   spec start = text.cut_last('=').0
   claim if result is some(:weighed(chosen, _)) and read_words(start) is :weighed(written, _) {
     written == chosen or match interpret(take_apart(tokens_of(start))) {
-      :weighed(bare, _) => bare == chosen or bare == :extra_dark_chocolate
+      :weighed(bare, _) => bare == chosen or bare.staple == :extra_dark_chocolate
       :flagged(_) => true
     }
   }
@@ -146,7 +146,8 @@ fn is_plainly_another(before: Str, after: Str, food: Food) -> Bool {
   bare = interpret(take_apart(tokens_of(before)))
 
   // They also have extra-dark chocolate that was settled, in grams, before the pantry had it.
-  if bare is :weighed(:extra_dark_chocolate, _) and amount_in(after)?.unit == :gram { return false }
+  is_extra_dark = bare is :weighed(written, _) and written.staple == :extra_dark_chocolate
+  if is_extra_dark and amount_in(after)?.unit == :gram { return false }
   is_another(bare, food) and is_another(read_words(before), food)
 }
 

@@ -140,7 +140,7 @@ fn in_eighths(count: Int) -> Text {
 }
 
 // Each item is some eighths, a unit, and a food that may not be in the pantry.
-fn written(items: [(u8, u8, Food?)], times: Int) -> Text {
+fn written(items: [(u8, u8, Staple?)], times: Int) -> Text {
   rows = items.map(((eighths, unit, food)) => {
     "{in_eighths(times * eighths)} {unit_words[Int(unit) % unit_words.size]} {food?.label else "panela"}"
   })
@@ -148,7 +148,7 @@ fn written(items: [(u8, u8, Food?)], times: Int) -> Text {
   "{times} cups flour\n{rows.join("\n")}"
 }
 
-test "any list has the same shape when it's written out doubled" (items: List<(u8, u8, Food?)>) {
+test "any list has the same shape when it's written out doubled" (items: List<(u8, u8, Staple?)>) {
   shape = shape_of(read_list(written(items, 1)))
   expect shape is not none and shape_of(read_list(written(items, 2))) == shape
 }

@@ -1,11 +1,11 @@
 // The words that the reader knows. A name has to match as a whole, so that "apple butter" is
 // flagged and isn't quietly counted as butter.
-import ../rules/pantry { Food }
+import ../rules/pantry { Food, Staple }
 import ../rules/units { Unit }
 import ./tokens { singular, words_of }
 
 // A food also goes by its label.
-table other_names(food: Food) -> Str {
+table other_names(food: Staple) -> Str {
   :white_flour       => "flour, all-purpose flour, ap flour, bread flour, cake flour, wheat flour"
   :self_rising_flour => "self-raising flour"
   :gluten_free_flour => "gluten-free flour blend, gluten-free all-purpose flour"
@@ -159,7 +159,7 @@ fn makes_another_food(word: Str, food: Food) -> Bool {
   match word {
     "hot" => food.kind is :chocolate | :cocoa
     "frozen" => food.kind is :cream | :liquid
-    "fresh" | "freshly" => food == :coconut
+    "fresh" | "freshly" => food.staple == :coconut
     else => false
   }
 }
@@ -179,28 +179,28 @@ pub fn name_words(words: [Text]) -> List<Text> {
 
 fn name_in(words: [Text]) -> Text { name_words(words).join(" ") }
 
-pub fn names_of(food: Food) -> List<Text> {
+pub fn names_of(food: Staple) -> List<Text> {
   names = "{food.label}, {other_names(food)}"
   names.split_text(", ").map(name => name_in(words_of(name))).filter(name => name != "")
 }
 
 const foods_by_name = index_foods()
 
-fn index_foods() -> Map<Text, Food> {
-  var foods = Map<Text, Food>()
-  for food in Food.all {
+fn index_foods() -> Map<Text, Staple> {
+  var foods = Map<Text, Staple>()
+  for food in Staple.all {
     for name in names_of(food) { foods[name] = food }
   }
 
   foods
 }
 
-pub fn food_named(name: Str) -> Food? { foods_by_name.get(name) }
+pub fn food_named(name: Str) -> Staple? { foods_by_name.get(name) }
 
-pub fn food_called(words: [Text]) -> Food? { food_named(words.join(" ")) }
+pub fn food_called(words: [Text]) -> Staple? { food_named(words.join(" ")) }
 
 test "no two foods share a name" {
-  for food in Food.all {
+  for food in Staple.all {
     expect not names_of(food).is_empty() and names_of(food).all(name => food_named(name) == food)
   }
 }

@@ -1,12 +1,12 @@
 import ./kitchen { grams, loaf, some_of }
-import ./pantry { Food }
+import ./pantry { Staple }
 
 fn groups_of(recipes: [Recipe]) -> List<Size> { Shelf().plus(recipes).groups }
 
 fn with_sugar(count: Int) -> Recipe { loaf("{count}", [grams(count, :white_sugar)]) }
 
 test "a batch of any size joins its original, flagged lines and all" (
-  items: List<(u8, Food?)>,
+  items: List<(u8, Staple?)>,
   extra: u8,
 ) {
   times = Int(extra) + 2
@@ -24,7 +24,7 @@ test "small differences fold, but a chain of them doesn't" {
 }
 
 test "the same ratios from another kind of ingredient are another recipe" {
-  fats: List<Food> = [:oil, :olive_oil, :shortening]
+  fats: List<Staple> = [:oil, :olive_oil, :shortening]
   expect groups_of(fats.map(fat => loaf("", [grams(40, fat)]))) == [0, 0, 1]
   expect groups_of([loaf("", []), loaf("", [grams(6, :cocoa)]), loaf("", [grams(2, :salt)])])
     == [0, 1, 0]

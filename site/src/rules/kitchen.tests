@@ -1,19 +1,19 @@
 // Builds lines and recipes for the rules' tests, without going through the reader.
 import ./lines { Line, convert }
-import ./pantry { Food }
+import ./pantry { Staple }
 import ./recipes { Recipe }
 import ./units { Amount }
 
-pub fn grams(count: Int, food: Food?, name: Str = "") -> Line {
+pub fn grams(count: Int, food: Staple?, name: Str = "") -> Line {
   Line {
     text: name,
-    reading: convert(name, food, Amount { quantity: count * units.one, unit: :gram }),
+    reading: convert(name, food?.food(), Amount { quantity: count * units.one, unit: :gram }),
   }
 }
 
-pub fn some_of(food: Food?) -> Line {
+pub fn some_of(food: Staple?) -> Line {
   name = food?.label else "mystery"
-  Line { text: "some {name}", reading: convert(name, food, none) }
+  Line { text: "some {name}", reading: convert(name, food?.food(), none) }
 }
 
 // With 100 g of flour, each gram of anything else is one point.

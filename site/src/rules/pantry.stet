@@ -29,8 +29,8 @@ pub type Kind =
 
 // These are typical figures, rounded. `cup` is the weight of a level cup, and `each` is the weight
 // of a medium one without its peel or shell, for the foods that can be counted.
-pub table Food | label: Str | kind: Kind | cup: Grams | each: Grams? | fat: Percent | sugar: Percent
-    | water: Percent {
+pub table Staple | label: Str | kind: Kind | cup: Grams | each: Grams? | fat: Percent
+    | sugar: Percent | water: Percent {
   white_flour          | "white flour"          | :white_flour | 125 | none | 1   | 0   | 12
   self_rising_flour    | "self-rising flour"    | :white_flour | 125 | none | 1   | 0   | 11
   gluten_free_flour    | "gluten-free flour"    | :other_flour | 150 | none | 1   | 0   | 11
@@ -118,6 +118,36 @@ pub table Food | label: Str | kind: Kind | cup: Grams | each: Grams? | fat: Perc
   cinnamon             | "cinnamon"             | :seasoning   | 125 | none | 1   | 2   | 11
   nutmeg               | "nutmeg"               | :seasoning   | 106 | none | 36  | 3   | 6
   spice                | "ground spice"         | :seasoning   | 96  | none | 7   | 2   | 9
+}
+
+// A food of the pantry's, or one that the baker has added, which is no `staple`. No two have the
+// same label.
+pub data Food {
+  label: Text,
+  kind: Kind,
+  cup: Grams? = none,
+  each: Grams? = none,
+  fat: Percent,
+  sugar: Percent,
+  water: Percent,
+  staple: Staple? = none,
+} where fat + sugar + water <= 100 and (sugar > 0 or not kind.is_sweet())
+
+pub fn Kind.is_sweet(self) -> Bool {
+  self is :sugar | :syrup | :banana | :fresh_fruit | :dried_fruit
+}
+
+pub fn Staple.food(self) -> Food {
+  Food {
+    label: @label,
+    kind: @kind,
+    cup: @cup,
+    each: @each,
+    fat: @fat,
+    sugar: @sugar,
+    water: @water,
+    staple: self,
+  }
 }
 
 // A flour counts as flour with its whole weight, and its own fat and moisture are counted too.

@@ -1,19 +1,19 @@
 // Checks the pantry's figures against what's usual for each kind of food, and against a second
 // account of each food. A figure that's changed on purpose has to be changed in both.
-import ./pantry { Food, Kind }
+import ./pantry { Staple, Kind }
 
 // Nothing is more than all of itself.
-claim every food: Food { food.fat + food.sugar + food.water <= 100 }
+claim every food: Staple { food.fat + food.sugar + food.water <= 100 }
 
-claim every food: Food { is_plausible(food, food.fat, food.sugar, food.water) }
+claim every food: Staple { is_plausible(food, food.fat, food.sugar, food.water) }
 
 // A cup is within a twentieth of four quarter cups.
-claim every food: Food {
+claim every food: Staple {
   20 * (food.cup - 4 * account(food).quarter_cup).abs() <= food.cup
 }
 
 // Just the foods that come in pieces can be counted, and an egg is its yolk and its white.
-claim every food: Food {
+claim every food: Staple {
   match (food.each, usual_piece(food)) {
     (some(each), some(usual)) => is_within(each, usual)
     (none, none) => true
@@ -21,10 +21,10 @@ claim every food: Food {
   }
 }
 
-claim Food.egg.each == (Food.egg_yolk.each else 0) + (Food.egg_white.each else 0)
+claim Staple.egg.each == (Staple.egg_yolk.each else 0) + (Staple.egg_white.each else 0)
 
 // The checks are tight enough to matter. They refuse any one figure that's off by over four points.
-pub proof fn a_slipped_digit_is_caught(food: Food, slip: Int) {
+pub proof fn a_slipped_digit_is_caught(food: Staple, slip: Int) {
   require slip < -4 or slip > 4
 
   claim not is_plausible(food, food.fat + slip, food.sugar, food.water)
@@ -33,7 +33,7 @@ pub proof fn a_slipped_digit_is_caught(food: Food, slip: Int) {
 }
 
 // They also refuse two figures that have changed places, if those are over ten points apart.
-pub proof fn swapped_columns_are_caught(food: Food) {
+pub proof fn swapped_columns_are_caught(food: Staple) {
   spec fat = food.fat
   spec sugar = food.sugar
   spec water = food.water
@@ -43,7 +43,7 @@ pub proof fn swapped_columns_are_caught(food: Food) {
 }
 
 // The parts of a food come to all of it, give or take their rounding.
-spec fn is_plausible(food: Food, fat: Int, sugar: Int, water: Int) -> Bool {
+spec fn is_plausible(food: Staple, fat: Int, sugar: Int, water: Int) -> Bool {
   (usual_fat, usual_sugar, usual_water) = usual(food.kind, food)
   is_within(fat, usual_fat)
     and is_within(sugar, usual_sugar)
@@ -56,7 +56,7 @@ type Span = (Int, Int)
 spec fn is_within(figure: Int, span: Span) -> Bool { span.0 <= figure <= span.1 }
 
 // The least and the most fat, sugar and water.
-table usual(kind: Kind, food: Food) -> (Span, Span, Span) {
+table usual(kind: Kind, food: Staple) -> (Span, Span, Span) {
   :white_flour | _                     => ((0, 2), (0, 1), (10, 14))
   :whole_grain | _                     => ((1, 8), (0, 3), (8, 13))
   :other_flour | :almond_flour         => ((45, 55), (3, 7), (3, 6))
@@ -83,7 +83,7 @@ table usual(kind: Kind, food: Food) -> (Span, Span, Span) {
 }
 
 // The grams in a medium one, without its peel or shell.
-table usual_piece(food: Food) -> Span? {
+table usual_piece(food: Staple) -> Span? {
   :banana    => (110, 125)
   :apple     => (150, 175)
   :carrot    => (55, 65)
@@ -97,12 +97,12 @@ table usual_piece(food: Food) -> Span? {
 // `rest` is the percentage of starch, fiber, minerals and alcohol, and `quarter_cup` is in grams.
 data Account { protein: Int, rest: Int, quarter_cup: Int }
 
-spec fn account(food: Food) -> Account {
+spec fn account(food: Staple) -> Account {
   (protein, rest, quarter_cup) = figures(food)
   Account { protein, rest, quarter_cup }
 }
 
-table figures(food: Food) -> (Int, Int, Int) {
+table figures(food: Staple) -> (Int, Int, Int) {
   :white_flour                       => (10, 77, 31)
   :self_rising_flour                 => (10, 78, 31)
   :gluten_free_flour                 => (6, 82, 38)

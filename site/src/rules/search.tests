@@ -1,5 +1,5 @@
 import ./kitchen { grams, loaf, some_of }
-import ./pantry { Food }
+import ./pantry { Staple }
 
 fn sweet(count: Int) -> Recipe { loaf("{count}", [grams(count, :white_sugar)]) }
 
@@ -79,8 +79,8 @@ test "a recipe isn't nearest because its flagged sugar was counted as none" {
 }
 
 test "having less of what's flagged in the start doesn't move a recipe up" (
-  food: Food?,
-  other: Food,
+  food: Staple?,
+  other: Staple,
 ) {
   if food?.kind == :seasoning { return }
   used = food else other

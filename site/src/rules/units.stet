@@ -55,11 +55,12 @@ pub fn Amount.size(self) -> Int { @quantity * @unit.size }
 pub fn unit_weight(unit: Unit, food: Food) -> Int? {
   if unit.is_for_sticks() and food.kind != :hard_fat { return none }
 
-  // Recipes that say just "eggs" mean large ones.
-  size = Int(if unit == :whole and food.kind == :egg { Unit.large.size } else { unit.size })
+  // Recipes that say just "eggs" mean large ones. A piece of the baker's own weighs what she said.
+  is_large = unit == :whole and food.kind == :egg and food.staple is not none
+  size = Int(if is_large { Unit.large.size } else { unit.size })
   match unit.dimension {
     :mass => size
-    :volume => size * food.cup
+    :volume => size * (try food.cup)
     :count => size * (try food.each)
     :package => none
   }

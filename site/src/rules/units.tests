@@ -1,5 +1,7 @@
-fn weight(count: Int, unit: Unit, food: Food) -> Weight? {
-  weigh(Amount { quantity: count * one, unit }, food)
+import ./pantry { Staple }
+
+fn weight(count: Int, unit: Unit, staple: Staple) -> Weight? {
+  weigh(Amount { quantity: count * one, unit }, staple.food())
 }
 
 test "cups and counts become weights" {
@@ -10,7 +12,7 @@ test "cups and counts become weights" {
   expect weight(1, :pound, :butter).map(it => in_grams(it).to_fixed(1)) == "453.6"
 }
 
-test "the same amount weighs exactly the same in any unit" (food: Food) {
+test "the same amount weighs exactly the same in any unit" (food: Staple) {
   expect weight(3, :teaspoon, food) == weight(1, :tablespoon, food)
   expect weight(16, :tablespoon, food) == weight(1, :cup, food)
   expect weight(8, :fluid_ounce, food) == weight(240, :milliliter, food)
@@ -26,4 +28,11 @@ test "a unit that doesn't suit the food gives no weight" {
   expect weight(2, :whole, :white_flour) is none
   expect weight(1, :package, :pumpkin) is none
   expect weight(1001, :kilogram, :white_flour) is none
+}
+
+test "a food of the baker's own has just the weights that she gave it" {
+  duck_egg = Food { label: "duck egg", kind: :egg, each: 70, fat: 14, sugar: 1, water: 71 }
+  expect weigh(Amount { quantity: 2 * one, unit: :whole }, duck_egg) == 140 * gram
+  expect weigh(Amount { quantity: 2 * one, unit: :gram }, duck_egg) == 2 * gram
+  expect weigh(Amount { quantity: 2 * one, unit: :cup }, duck_egg) is none
 }

@@ -4,7 +4,7 @@ import widgets/dialog
 import ../reading/drafts { max_lines }
 import ../rules/differences { grams_label }
 import ../rules/lines { Flag, Line }
-import ../rules/pantry { Food }
+import ../rules/pantry { Food, Staple }
 import ../rules/ratios { Measure }
 import ../rules/recipes { Recipe }
 import ../rules/units { in_grams }
@@ -23,7 +23,7 @@ const example = """
   1 tsp baking soda
   """
 
-const foods_by_label: List<Food> = Food.all.sorted_by(food => food.label.lower_ascii())
+const foods_by_label: List<Staple> = Staple.all.sorted_by(food => food.label.lower_ascii())
 
 type SettledGrams = Int where 1 <= it <= 1_000_000, "Give a whole number of grams, from 1 up."
 
@@ -116,11 +116,11 @@ view Reading(place: Int, line: Line) {
 
 view Settle(place: Int, flag: Flag) {
   var grams: SettledGrams? = none
-  var food = flag.food
+  var food = flag.food?.staple
 
   fn settle() {
     (some(weight), some(chosen)) = (@grams, @food) else return
-    editing.settle(place, weight, chosen)
+    editing.settle(place, weight, chosen.food())
   }
 
   <form class="settle" on.submit={settle()}>

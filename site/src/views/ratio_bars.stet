@@ -22,7 +22,7 @@ pub view SourceBar(recipe: Recipe, measure: Measure) {
   <div class="ratio large measure-{measure.name}">
     <p class="figure"><span>"{measure.label} "</span><b>{@ratio.label()}</b></p>
     <div class="bar" class.open={@ratio is not :exactly(_)} aria-hidden="true">
-      for part in @parts { <i style.width="{width(part.points, @most)}%"></i> }
+      for part in @parts key part.food.label { <i style.width="{width(part.points, @most)}%"></i> }
     </div>
     <small class="sources">
       {@parts.map(part => "{part.food.label}\u{a0}{part.points}").join(" · ")}
