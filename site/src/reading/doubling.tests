@@ -29,6 +29,7 @@ fn check_line(item: Item, times: Int, hand: Hand) {
   found: (Food?, Int?) = match read(item, times, hand) {
     :weighed(food, weight) => (some(food), some(Int(weight)))
     :flagged(flag) => (flag.food, none)
+    :left_out => panic("The reader leaves nothing out.")
   }
 
   expect (row, found) == (row, (item.food?.food(), meant_weight(item, times)))

@@ -10,7 +10,18 @@ pub const max_lines = 200
 
 pub data Draft { id: Text, title: Text = "", text: Text = "" }
 
-pub fn Draft.lines(self) -> List<Line> { read_list(@text) }
+// At the end of a line, these words leave it out.
+const not_in_the_batter = "= not in the batter"
+
+pub fn Draft.lines(self) -> List<Line> { read_list(@text).map(line => heeded(line)) }
+
+fn heeded(line: Line) -> Line {
+  // No line counts for nothing unless it says so.
+  claim result == line or (result.is_left_out() and line.text.ends_with(not_in_the_batter))
+
+  text = line.text.strip_suffix(not_in_the_batter) else return line
+  Line { text: text.trim_end(), reading: :left_out }
+}
 
 pub fn Draft.shown_title(self) -> Text {
   if @title.is_blank() { "My Banana Bread" } else { @title.trim() }
@@ -48,10 +59,25 @@ pub fn save_among(edit saved: List<Draft>, draft: Draft, seen: Draft?, spare_id:
 
 // Writes what the line at `place` in `lines()` counts as after it, and keeps the cook's own words.
 pub fn Draft.settle(edit self, place: Int, grams: Int, food: Food) {
+  @rewrite(place, row => settled(row, grams, food))
+}
+
+pub fn Draft.leave_out(edit self, place: Int) {
+  @rewrite(place, row => "{row} {not_in_the_batter}")
+}
+
+pub fn Draft.put_back(edit self, place: Int) {
+  @rewrite(place, row => {
+    (before, after) = row.cut_last_text(not_in_the_batter)
+    before.trim_suffix(" ") + (after else "")
+  })
+}
+
+fn Draft.rewrite(edit self, place: Int, change: fn(Str) -> Text) {
   var rows = List<Text>(), seen = 0
   for row in @text.lines() {
     is_line = read_line(row) is not none
-    rows.push(if is_line and seen == place { settled(row, grams, food) } else { row })
+    rows.push(if is_line and seen == place { change(row) } else { row })
     if is_line { seen += 1 }
   }
 
@@ -111,4 +137,24 @@ test "a line that was settled and saved stays settled" {
     "3 bananas, 900 g, in all = 30 g honey",
   )
   expect read_line(row)?.reading == some(:weighed(Staple.honey.food(), 30 * units.gram))
+}
+
+test "any flagged jumble can be left out and put back, and its twin stays flagged" (
+  picks: List<u8>,
+) {
+  row = picks.map(pick => pieces[Int(pick) % pieces.size]).join(" ")
+  written = Draft { id: "", text: "Batter:\n{row}\n{row}" }
+  if not written.lines().any(line => line.is_flagged()) { return }
+  var draft = copy written
+  draft.leave_out(1)
+  expect draft.lines().map(line => line.is_left_out()) == [false, true]
+  expect draft.lines()[0] == written.lines()[0]
+  draft.put_back(1)
+  expect draft == written
+}
+
+test "a row that could pass for a bullet can be left out" {
+  var draft = Draft { id: "", text: "2." }
+  draft.leave_out(0)
+  expect draft.lines().map(line => line.is_left_out()) == [true]
 }

@@ -10,6 +10,7 @@ pub fn summary(row: Str) -> Text {
   match line.reading {
     :weighed(food, weight) => "{units.in_grams(weight).to_fixed(0)} g {food.label}"
     :flagged(flag) => flag.problem.name
+    :left_out => "left out"
   }
 }
 

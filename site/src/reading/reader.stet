@@ -129,7 +129,7 @@ fn settled(text: Str) -> Reading? {
   claim if result is some(:weighed(chosen, _)) and read_words(start) is :weighed(written, _) {
     written == chosen or match interpret(take_apart(tokens_of(start))) {
       :weighed(bare, _) => bare == chosen or bare.staple == :extra_dark_chocolate
-      :flagged(_) => true
+      else => true
     }
   }
 

@@ -14,13 +14,14 @@ pub fn ratio_change(mine: Recipe, theirs: Recipe, measure: Measure) -> Int? {
   to - from
 }
 
-pub type Portion = absent | grams(F64) | flagged
+pub type Portion = absent | grams(F64) | flagged | left_out
 
 pub fn Portion.label(self) -> Text {
   match self {
     :absent => "none"
     :grams(grams) => grams_label(grams)
     :flagged => "not weighed"
+    :left_out => "left out"
   }
 }
 
@@ -58,11 +59,13 @@ fn food_of(line: Line) -> Food? {
   match line.reading {
     :weighed(food, _) => food
     :flagged(flag) => flag.food
+    :left_out => none
   }
 }
 
 fn name_of(line: Line) -> Text {
   if food_of(line) is some(food) { return food.label }
+  if line.is_left_out() { return "“{line.text}”, left out" }
   if line.reading is :flagged(flag) and flag.name != "" { flag.name } else { line.text }
 }
 
@@ -70,6 +73,7 @@ fn portion(recipe: Recipe, name: Str, scale: F64) -> Portion {
   var grams = 0.0
   for line in recipe.lines {
     if name_of(line) != name { continue }
+    if line.is_left_out() { return :left_out }
     :weighed(_, weight) = line.reading else return :flagged
     grams += units.in_grams(weight) * scale
   }
@@ -109,7 +113,7 @@ fn Pair.change(self) -> F64? {
     (:flagged, _) | (_, :flagged) => none
     (:grams(from), :grams(to)) => (to - from).abs()
     (:grams(grams), :absent) | (:absent, :grams(grams)) => grams
-    (:absent, :absent) => 0.0
+    else => 0.0
   }
 }
 
@@ -123,6 +127,7 @@ fn Pair.sentence(self) -> Text {
       direction = if to > from { "up" } else { "down" }
       "{@theirs.label()} {@name}, {direction} from {@mine.label()}"
     }
+    else => panic("A line that's left out is no change.")
   }
 }
 

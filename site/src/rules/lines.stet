@@ -1,5 +1,5 @@
-// One line of an ingredient list, once it has been read. It either has a weight or is flagged. A
-// flagged line has no weight at all, so there's no zero for other code to add up by mistake.
+// One line of an ingredient list, once it has been read. It has a weight, is flagged or is left
+// out. A flagged line has no weight at all, so there's no zero for other code to add up by mistake.
 import ./pantry { Food, Part }
 import ./units { Amount, Weight }
 
@@ -14,7 +14,8 @@ pub table Problem   | explanation: Str {
 // without the amount, so it's the same in a batch of any size. It's for matching, and isn't shown.
 pub data Flag { problem: Problem, name: Text, food: Food? = none, amount: Amount? = none }
 
-pub type Reading = weighed(food: Food, weight: Weight) | flagged(Flag)
+// Only the baker can say that a line is `left_out` of the batter.
+pub type Reading = weighed(food: Food, weight: Weight) | flagged(Flag) | left_out
 
 pub data Line { text: Text, reading: Reading }
 
@@ -24,6 +25,7 @@ pub fn convert(name: Str, food: Food?, amount: Amount?) -> Reading {
     :weighed(found, weight) =>
       food == found and amount is some(given) and units.weigh(given, found) == weight
     :flagged(flag) => flag.food == food and flag.amount == amount
+    :left_out => false
   }
 
   claim if food is some(known) and amount is some(given) and units.weigh(given, known) is not none {
@@ -42,6 +44,8 @@ pub fn convert(name: Str, food: Food?, amount: Amount?) -> Reading {
 }
 
 pub fn Line.is_flagged(self) -> Bool { @reading is :flagged(_) }
+
+pub fn Line.is_left_out(self) -> Bool { @reading == :left_out }
 
 // Whether the line could hold some of this part that hasn't been counted. A drizzle of oil can't
 // hide any sugar, but a food that isn't known could be anything, even flour.

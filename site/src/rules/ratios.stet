@@ -26,7 +26,7 @@ pub fn Tally.percent_of(self, food: Food) -> Percent {
 pub fn known_share(line: Line, tally: Tally) -> Int {
   match line.reading {
     :weighed(food, weight) => weight * tally.percent_of(food)
-    :flagged(_) => 0
+    :flagged(_) | :left_out => 0
   }
 }
 

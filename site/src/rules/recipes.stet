@@ -28,6 +28,8 @@ pub fn Recipe.ratio(self, measure: Measure) -> Ratio { ratios.ratio(@lines, meas
 
 pub fn Recipe.flag_count(self) -> Int { @lines.count(line => line.is_flagged()) }
 
+pub fn Recipe.left_out(self) -> List<Line> { @lines.filter(line => line.is_left_out()) }
+
 // Returns none if a flagged line could hold more of it.
 pub fn Recipe.grams(self, part: Part) -> F64? {
   claim (result is none) == @lines.any(line => line.may_hide(part))

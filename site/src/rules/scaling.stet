@@ -33,6 +33,7 @@ spec fn is_line_multiple(batch: Line, original: Line, times: Int) -> Bool {
     (:weighed(food, more), :weighed(same_food, weight)) =>
       food == same_food and more == times * weight
     (:flagged(more), :flagged(flag)) => is_flag_multiple(more, flag, times)
+    (:left_out, :left_out) => true
     else => false
   }
 }

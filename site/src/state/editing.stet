@@ -57,6 +57,16 @@ pub fn settle(place: Int, grams: Int, food: Food) {
   keep(@work)
 }
 
+pub fn leave_out(place: Int) {
+  @work.draft.leave_out(place)
+  keep(@work)
+}
+
+pub fn put_back(place: Int) {
+  @work.draft.put_back(place)
+  keep(@work)
+}
+
 // Puts `latest` in place of this tab's entry.
 fn keep(take latest: Work?) {
   earlier = replace(edit @kept, latest)

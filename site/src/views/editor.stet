@@ -110,6 +110,13 @@ view Reading(place: Int, line: Line) {
     match line.reading {
       :weighed(food, weight) => <b>"{grams_label(in_grams(weight))} {food.label}"</b>
       :flagged(flag) => <Settle key={line.text} place={place} flag={flag}/>
+      :left_out => <span>
+        <b>"Left out"</b>
+        " "
+        <button class="link" aria-label="Put back line {place + 1}" on.click={editing.put_back(place)}>
+          "Undo"
+        </button>
+      </span>
     }
   </li>
 }
@@ -138,5 +145,15 @@ view Settle(place: Int, flag: Flag) {
     <button aria-label="Count line {place + 1}" disabled={@grams is none or @food is none}>
       "Count"
     </button>
+    <p class="row">
+      <button
+        type="button"
+        class="link"
+        aria-label="Line {place + 1} is not in the batter"
+        on.click={editing.leave_out(place)}
+      >
+        "Not in the batter"
+      </button>
+    </p>
   </form>
 }

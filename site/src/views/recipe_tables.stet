@@ -1,7 +1,7 @@
 // The tables in a recipe's dialog.
 import fields
 import extra/data_table { Column }
-import ../rules/differences { grams_label, scale_between, side_by_side }
+import ../rules/differences { Pair, grams_label, scale_between, side_by_side }
 import ../rules/lines { Line }
 import ../rules/pantry { Part }
 import ../rules/recipes { Recipe }
@@ -38,6 +38,7 @@ fn line_row(at: Int, line: Line) -> LineRow {
   counted = match line.reading {
     :weighed(food, weight) => "{grams_label(in_grams(weight))} {food.label}"
     :flagged(flag) => "Flagged. {flag.problem.explanation}"
+    :left_out => "Left out, as not in the batter."
   }
 
   LineRow {
@@ -52,6 +53,7 @@ fn line_row(at: Int, line: Line) -> LineRow {
 }
 
 fn part_label(line: Line, part: Part) -> Text {
+  if line.is_left_out() { return "–" }
   :weighed(food, weight) = line.reading else return "?"
   grams_label(in_grams(weight * food.percent(part)) / 100.0)
 }
@@ -68,17 +70,21 @@ pub view WrittenTable(recipe: Recipe) {
   </data_table.Table>
 }
 
-pub data PairRow { name: Text, mine: Text, theirs: Text }
+pub data PairRow { at: Int, name: Text, mine: Text, theirs: Text }
 pub PairRow is fields.Fields
+
+fn pair_row(at: Int, pair: Pair) -> PairRow {
+  PairRow { at, name: pair.name, mine: pair.mine.label(), theirs: pair.theirs.label() }
+}
 
 pub view ComparedTable(mine: Recipe, theirs: Recipe) {
   live scale = scale_between(mine, theirs)
-  live rows = side_by_side(mine, theirs, @scale else 1.0)
-    .map(pair => PairRow { name: pair.name, mine: pair.mine.label(), theirs: pair.theirs.label() })
+  live pairs = side_by_side(mine, theirs, @scale else 1.0)
+  live rows = List.filled_by(@pairs.size, at => pair_row(at, @pairs[at]))
   live columns = [
     words("name", "Ingredient"), figures("mine", "Yours"), figures("theirs", "This one"),
   ]
-  live table = data_table.table(@rows, row => row.name, @columns, is_paged: false)
+  live table = data_table.table(@rows, row => "{row.at}", @columns, is_paged: false)
 
   <p class="muted">
     if @scale is not none and mine.grams(:flour) is some(flour) {

@@ -7,3 +7,4 @@ ul { flex: 1; margin: 0.4rem 0 0; padding-left: 1.1rem; overflow-wrap: anywhere 
 li + li { margin-top: 0.2rem }
 li::marker { color: var(--primary-text) }
 .undecided { text-align: center }
+.left-out { overflow-wrap: anywhere }

@@ -5,7 +5,7 @@ import ../state/asking
 import ../state/library
 import ../state/opened
 import ./ratio_bars { ChangeBar }
-import ./wording { wish_phrase }
+import ./wording { left_out_note, wish_phrase }
 import ../rules/search
 
 pub const few = 3
@@ -74,6 +74,7 @@ view ResultCard(group: Int) {
     <ul>
       for at, sentence in spell_out(asking.start, @recipe) key at { <li>{sentence}</li> }
     </ul>
+    if left_out_note(@recipe) is some(note) { <p class="left-out muted">{note}</p> }
     <div class="row">
       <button
         class="small"

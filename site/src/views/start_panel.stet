@@ -7,7 +7,7 @@ import ../state/asking
 import ../state/library
 import ../state/opened
 import ./ratio_bars { SourceBar }
-import ./wording { lean_label }
+import ./wording { lean_label, left_out_note }
 
 pub view StartPanel() {
   live version_count = library.shelf.versions(library.shelf.groups[asking.start_at]).size
@@ -27,6 +27,7 @@ pub view StartPanel() {
     for at, line in asking.start.lines if line.is_flagged() key at {
       <p class="alert warning">"Couldn't convert “{line.text}”."</p>
     }
+    if left_out_note(asking.start) is some(note) { <p class="left-out muted">{note}</p> }
     for measure in Measure.all {
       <div class="wish measure-{measure.name}">
         <SourceBar recipe={asking.start} measure={measure}/>
