@@ -223,3 +223,34 @@ test "an edit is said to keep the proportions just when it does" {
   )
   expect (verdict_after_editing(text) == [as_saved]) == is_same
 }
+
+test "while a ratio is unknown, the editor counts the lines that keep it so" {
+  set_time_limit(120s)
+  (text, expected) = each(
+    ("2 cups flour\n1 cup panela\n1 heaped cup oats\nsome honey", "2 lines need an answer."),
+    ("2 cups flour\nsome honey", "No other recipe has these proportions."),
+    (
+      "200 g teff flour",
+      "1 line needs an answer. There's no flour that can be weighed, and every ratio needs it.",
+    ),
+  )
+  tab = open_tab("/")
+  tab.click("Paste your recipe")
+  tab.paste(ingredients, text)
+  expect tab.texts(css(".verdict")) == [expected]
+}
+
+test "five flags make one notice, which leaves the buttons on the screen and opens the editor" {
+  set_time_limit(120s)
+  text = "2 cups flour" + "\n1 cup honey or maple syrup".repeat(5)
+  tab = open_tab("/")
+  tab.resize(1280, 800)
+  tab.click("Paste your recipe")
+  tab.paste(ingredients, text)
+  tab.click(save)
+  expect tab.texts(css(".start .alert")) == ["Couldn't convert 5 lines. Open the editor"]
+  last = tab.bounding_box("More moist")
+  expect last.y + last.height <= 800.0
+  tab.click(css(".start .alert"))
+  expect tab.value(ingredients) == text
+}

@@ -92,8 +92,17 @@ fn verdict(lines: [Line], recipe: Recipe?) -> Text {
     return "That's over {max_lines} lines. Paste just the ingredients."
   }
 
+  // These are the lines that leave every ratio unknown.
+  open = lines.count(line => line.may_hide(:flour))
+  found = finding(recipe)
+  if open == 0 { return found else "No other recipe has these proportions." }
+  "{open.with_noun("line needs", "lines need")} an answer. {found else ""}".trim_end()
+}
+
+// Returns none if it's a new recipe.
+fn finding(recipe: Recipe?) -> Text? {
   pasted = recipe else return "There's no flour that can be weighed, and every ratio needs it."
-  group = library.shelf.group_for(pasted.shape) else return "No other recipe has these proportions."
+  group = try library.shelf.group_for(pasted.shape)
   original = library.shelf.original(group)
   if original.id != pasted.id {
     "This is really {original.title}."

@@ -1,6 +1,8 @@
 .start { display: grid; gap: 1.05rem }
 h2 { font-size: 1.6rem }
-.start > p { overflow-wrap: anywhere }
+.flags, .left-out { overflow-wrap: anywhere }
+.flags { display: block; text-align: start }
+.flags u { white-space: nowrap }
 .wish { display: grid; gap: 0.45rem }
 .leans { display: grid; grid-template-columns: 1fr auto 1fr; gap: 0.3rem }
 .leans button { border-radius: 99px; min-height: 2.1rem }

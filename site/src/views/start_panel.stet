@@ -4,6 +4,7 @@ import widgets/combobox
 import ../rules/ratios { Measure }
 import ../rules/search { Lean }
 import ../state/asking
+import ../state/editing
 import ../state/library
 import ../state/opened
 import ./ratio_bars { SourceBar }
@@ -24,9 +25,7 @@ pub view StartPanel() {
       </p>
       <p class="muted">"Each ratio is against the weight of its flour."</p>
     </hgroup>
-    for at, line in asking.start.lines if line.is_flagged() key at {
-      <p class="alert warning">"Couldn't convert “{line.text}”."</p>
-    }
+    if asking.start.flag_count() > 0 { <FlagNotice/> }
     if left_out_note(asking.start) is some(note) { <p class="left-out muted">{note}</p> }
     for measure in Measure.all {
       <div class="wish measure-{measure.name}">
@@ -46,6 +45,17 @@ pub view StartPanel() {
       </div>
     }
   </section>
+}
+
+view FlagNotice() {
+  <button class="plain alert warning flags" on.click={editing.begin_from(asking.start)}>
+    match asking.start.lines.filter(line => line.is_flagged()) {
+      [line] => <span>"Couldn't convert “{line.text}”."</span>
+      lines => <span>"Couldn't convert {lines.size} lines."</span>
+    }
+    " "
+    <u>"Open the editor"</u>
+  </button>
 }
 
 view Picker() {
