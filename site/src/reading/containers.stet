@@ -17,7 +17,8 @@ type Packing { count: Quantity, size: Amount, others: List<Amount>, basis: Basis
 type Basis = each | total | each_then_total
 
 // Returns none unless the line has one container, with a size and a count that aren't in doubt.
-pub fn unpacked(parts: Parts, marked: [Token]) -> Parts? {
+// `given` is what the baker says is in it, if she has.
+pub fn unpacked(parts: Parts, marked: [Token], given: Food?) -> Parts? {
   // Its amount is exactly the size times the count, or just the size if it speaks of a total.
   claim if result is some(cans) {
     label_of(marked) is some(found)
@@ -40,12 +41,14 @@ pub fn unpacked(parts: Parts, marked: [Token]) -> Parts? {
   label = try label_of(marked)
   rest = parts.without(label.packing_words())
   packing = try label.packing(parts.amounts, has_late_equals(marked))
-  if label.is_garbled() or label.could_count_otherwise(packing, rest, marked) { return none }
+  food = if given is none { rest.food() } else { given }
+  if label.is_garbled() or label.could_count_otherwise(packing, rest, food, marked) { return none }
 
   Parts {
     ..rest,
-    amounts: try packing.amounts(rest.food() else Staple.plain_water.food()),
+    amounts: try packing.amounts(food else Staple.plain_water.food()),
     is_garbled: marked.has(:unreadable),
+    is_unpacked: true,
   }
 }
 
@@ -172,11 +175,17 @@ fn Label.is_garbled(self) -> Bool {
   take_apart(moved).is_garbled
 }
 
-fn Label.could_count_otherwise(self, packing: Packing, rest: Parts, marked: [Token]) -> Bool {
+fn Label.could_count_otherwise(
+  self,
+  packing: Packing,
+  rest: Parts,
+  food: Food?,
+  marked: [Token],
+) -> Bool {
   are_several = rest.plurals.has(word_at(@tokens, @container_at))
 
   // "Walnuts, half a bag" would pass for a bag of walnut halves.
-  if @tokens.has(:word("half")) and not rest.plurals.has("half") and rest.food() is not none {
+  if @tokens.has(:word("half")) and not rest.plurals.has("half") and food is not none {
     return true
   }
 
@@ -196,7 +205,7 @@ fn Label.could_count_otherwise(self, packing: Packing, rest: Parts, marked: [Tok
     and not are_in_one_clause(@tokens, count_at, @container_at)
   packing.count > one
     and not are_several
-    and (name_at is not none or (is_an_aside and rest.food()?.each is not none))
+    and (name_at is not none or (is_an_aside and food?.each is not none))
 }
 
 fn is_in_a_name(token: Token) -> Bool {
@@ -206,7 +215,7 @@ fn is_in_a_name(token: Token) -> Bool {
     and not is_counting(word)
 }
 
-fn is_counting(word: Str) -> Bool { word is "x" | "×" | "each" }
+pub fn is_counting(word: Str) -> Bool { word is "x" | "×" | "each" }
 
 // The line's words that are about its cans, and not about what's in them.
 fn Label.packing_words(self) -> List<Text> {

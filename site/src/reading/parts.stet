@@ -18,6 +18,7 @@ pub data Parts {
   percentages: List<Quantity?> = [],
   is_garbled: Bool,
   is_vague: Bool,
+  is_unpacked: Bool = false,
 }
 
 pub fn clauses_of(tokens: [Token]) -> List<[Token]> { tokens.split_where(token => token == :pause) }

@@ -1,5 +1,6 @@
 // Reads lines and lists, and says what came of them as a baker would see it.
 import ../rules/folding { Shelf }
+import ../rules/lines { Reading }
 import ../rules/ratios { Measure }
 import ../rules/recipes { Recipe }
 import ../rules/units
@@ -7,7 +8,11 @@ import ./reader { read_line, read_list }
 
 pub fn summary(row: Str) -> Text {
   line = read_line(row) else return "skipped"
-  match line.reading {
+  label(line.reading)
+}
+
+pub fn label(reading: Reading) -> Text {
+  match reading {
     :weighed(food, weight) => "{units.in_grams(weight).to_fixed(0)} g {food.label}"
     :flagged(flag) => flag.problem.name
     :left_out => "left out"

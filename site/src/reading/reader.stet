@@ -85,19 +85,20 @@ fn read_words(text: Str) -> Reading {
   interpret(parts_of(text))
 }
 
-// A line's parts, with its dozens, cans, preferences and percentages worked out.
-fn parts_of(text: Str) -> Parts {
-  spec tokens = counted_tokens_of(text)
-  claim if tokens.has(:unreadable) { result.is_garbled }
-  claim every index, clause in clauses_of(unmarked(tokens)) {
+pub fn parts_of(text: Str) -> Parts { parts_in(counted_tokens_of(text), none) }
+
+// A line's parts, with its cans, preferences and percentages worked out. `given` is the food that
+// the baker says it is, if she has.
+pub fn parts_in(marked: [Token], given: Food?) -> Parts {
+  claim if marked.has(:unreadable) { result.is_garbled }
+  claim every index, clause in clauses_of(unmarked(marked)) {
     (index > 0 and is_remark(clause)) or every token in clause {
       if token is :word(word) {
-        is_measuring(word) or result.has_word(word) or is_spent(word, tokens, result.named_food())
+        is_measuring(word) or result.has_word(word) or is_spent(word, marked, result.named_food())
       }
     }
   }
 
-  marked = counted_tokens_of(text)
   own = own_clauses(marked)
   var parts = Parts {
     ..take_apart(unmarked(marked)),
@@ -106,12 +107,12 @@ fn parts_of(text: Str) -> Parts {
     percentages: own.flat_map(clause => percentages_in(clause)),
   }
 
-  parts = unpacked(parts, marked) else parts
+  parts = unpacked(parts, marked, given) else parts
   if own.any(clause => clause.has(:lost_space)) { parts.is_garbled = true }
   without_cocoa(parts, marked) else parts
 }
 
-fn counted_tokens_of(text: Str) -> List<Token> { with_dozens_counted(marked_tokens_of(text)) }
+pub fn counted_tokens_of(text: Str) -> List<Token> { with_dozens_counted(marked_tokens_of(text)) }
 
 // A cook can settle a line by saying what it counts as, as in "a handful of walnuts = 30 g
 // walnuts". Any other "=" is read like a comma.
@@ -230,18 +231,29 @@ fn interpret(parts: Parts) -> Reading {
     }
   }
 
-  // The weight is that of one of the line's own amounts, and no other is far from the first.
-  claim if result is :weighed(food, weight) {
-    parts.main_amount() is some(main)
-      and (weigh(main, food) == weight
-        or parts.amounts[1..].any(other => weigh(other, food) == weight))
-      and every other in parts.amounts[1..] { are_near(main, other, food) }
-  }
-
   // A flag keeps the food only if that's what the whole line names.
   claim if result is :flagged(flag) { flag.food == parts.food() }
 
-  (name, food, amount) = (parts.name(), parts.food(), parts.main_amount())
+  measured(parts, parts.name(), parts.food())
+}
+
+// What the line's amounts come to, of this food.
+pub fn measured(parts: Parts, name: Str, food: Food?) -> Reading {
+  claim match result {
+    :weighed(found, _) => food == found and not parts.is_garbled and not parts.is_vague
+    :flagged(flag) => flag.food == food
+    :left_out => false
+  }
+
+  // The weight is that of one of the line's own amounts, and no other is far from the first.
+  claim if result is :weighed(found, weight) {
+    parts.main_amount() is some(main)
+      and (weigh(main, found) == weight
+        or parts.amounts[1..].any(other => weigh(other, found) == weight))
+      and every other in parts.amounts[1..] { are_near(main, other, found) }
+  }
+
+  amount = parts.main_amount()
   if parts.is_vague { return vague(name, food, amount) }
 
   reading = convert(name, food, amount)

@@ -107,6 +107,12 @@ const vague_words = word_list("""
   bit dollop drizzle few generous glug handful heaped heaping knob little scant some splash sprinkle
   """)
 
+// These can be counted, but aren't whole ones of a food, and have no size that the page knows.
+const odd_measures = word_list("""
+  bowl bunch chunk dozen gallon glass half mug pint pt punnet qt quart quarter scoop slice spoon
+  spoonful wedge
+  """)
+
 // A heading ends in one of these.
 const section_words = word_list("""
   batter bread cake crumble directions dry extras filling finish frosting garnish glaze icing
@@ -117,6 +123,8 @@ const section_words = word_list("""
 fn word_list(text: Str) -> List<Text> { text.words().list().map(word => singular(word)) }
 
 pub fn is_vague(word: Str) -> Bool { vague_words.has(word) }
+
+pub fn is_odd_measure(word: Str) -> Bool { odd_measures.has(word) }
 
 // "Jaggery for the topping" ends as a heading does, but begins with something else.
 pub fn names_a_section(words: [Text]) -> Bool {

@@ -1,0 +1,42 @@
+// Weighs a line as the food that the baker says it is, whatever its own words name.
+import ../rules/lines { Reading }
+import ../rules/pantry { Food }
+import ./containers { is_counting }
+import ./parts { Parts }
+import ./reader { measured, parts_in, parts_of }
+import ./tokens { Token, words_in, words_of }
+import ./vocabulary { is_container, is_odd_measure, is_vague, telling_words, unit_named }
+
+pub fn read_as(marked: [Token], food: Food) -> Reading {
+  claim match result {
+    :weighed(found, _) => found == food and not marked.has(:unreadable)
+    :flagged(flag) => flag.food == food
+    :left_out => false
+  }
+
+  var parts = parts_in(marked, food)
+  if has_a_stray_measure(parts.without(words_of(food.label))) { parts.is_garbled = true }
+  if is_a_measured_topping(parts, marked) { parts.is_vague = false }
+
+  // A flagged line then matches one that names just that food.
+  measured(parts, parts_of(food.label).name(), food)
+}
+
+// "3-8 oz packets yogurt" and "1 quart apples" are flagged for a word that isn't understood. It's
+// about the amount, so knowing the food doesn't settle it.
+fn has_a_stray_measure(parts: Parts) -> Bool {
+  if is_counted(parts) and parts.clauses[0].any(word => is_odd_measure(word)) { return true }
+
+  parts.clauses.flatten().any(word => {
+    if is_container(word) { return not parts.is_unpacked }
+    unit_named(word) is not none or is_counting(word) or word == "per"
+  })
+}
+
+// There's nothing vague about "100 g chocolate sprinkles".
+fn is_a_measured_topping(parts: Parts, marked: [Token]) -> Bool {
+  toppings = parts.clauses.flat_map(words => telling_words(words, none))
+  not is_counted(parts) and words_in(marked).all(word => not is_vague(word) or toppings.has(word))
+}
+
+fn is_counted(parts: Parts) -> Bool { parts.main_amount()?.unit.dimension == :count }
