@@ -208,7 +208,7 @@ fn Label.could_count_otherwise(
     and (name_at is not none or (is_an_aside and food?.each is not none))
 }
 
-fn is_in_a_name(token: Token) -> Bool {
+pub fn is_in_a_name(token: Token) -> Bool {
   token is :word(word)
     and not is_filler(word)
     and unit_named(word) is none
