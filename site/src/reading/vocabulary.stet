@@ -203,6 +203,8 @@ fn index_foods() -> Map<Text, Staple> {
   foods
 }
 
+pub const longest_name = foods_by_name.keys().map(name => name.words().list().size).max() else 0
+
 pub fn food_named(name: Str) -> Staple? { foods_by_name.get(name) }
 
 pub fn food_called(words: [Text]) -> Staple? { food_named(words.join(" ")) }

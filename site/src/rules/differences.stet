@@ -1,6 +1,6 @@
 // Spells out how two recipes differ, once they're brought to the same weight of flour.
 import ./lines { Line }
-import ./pantry { Food, Kind }
+import ./pantry { Kind }
 import ./ratios { Measure }
 import ./recipes { Recipe }
 import ./units
@@ -45,8 +45,8 @@ pub fn side_by_side(mine: Recipe, theirs: Recipe, scale: F64) -> List<Pair> {
     if seen.has(name) { continue }
     seen.add(name)
     pairs.push(Pair {
-      name: food_of(line)?.label else "“{line.text}”",
-      kind: food_of(line)?.kind,
+      name: line.reading.food()?.label else "“{line.text}”",
+      kind: line.reading.food()?.kind,
       mine: portion(mine, name, 1.0),
       theirs: portion(theirs, name, scale),
     })
@@ -55,16 +55,8 @@ pub fn side_by_side(mine: Recipe, theirs: Recipe, scale: F64) -> List<Pair> {
   pairs
 }
 
-fn food_of(line: Line) -> Food? {
-  match line.reading {
-    :weighed(food, _) => food
-    :flagged(flag) => flag.food
-    :left_out => none
-  }
-}
-
 fn name_of(line: Line) -> Text {
-  if food_of(line) is some(food) { return food.label }
+  if line.reading.food() is some(food) { return food.label }
   if line.is_left_out() { return "“{line.text}”, left out" }
   if line.reading is :flagged(flag) and flag.name != "" { flag.name } else { line.text }
 }

@@ -43,6 +43,14 @@ pub fn convert(name: Str, food: Food?, amount: Amount?) -> Reading {
   :weighed(known, weight)
 }
 
+pub fn Reading.food(self) -> Food? {
+  match self {
+    :weighed(food, _) => food
+    :flagged(flag) => flag.food
+    :left_out => none
+  }
+}
+
 pub fn Line.is_flagged(self) -> Bool { @reading is :flagged(_) }
 
 pub fn Line.is_left_out(self) -> Bool { @reading == :left_out }

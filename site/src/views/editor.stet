@@ -122,7 +122,11 @@ view Reading(place: Int, line: Line) {
       :left_out => <span>
         <b>"Left out"</b>
         " "
-        <button class="link" aria-label="Put back line {place + 1}" on.click={editing.put_back(place)}>
+        <button
+          class="link"
+          aria-label="Put back line {place + 1}"
+          on.click={editing.put_back(place)}
+        >
           "Undo"
         </button>
       </span>

@@ -1,0 +1,36 @@
+// What a line that's flagged as an unknown food comes to, once the baker says what it is.
+import ../rules/lines { Reading }
+import ../rules/pantry { Food }
+import ./given { read_as }
+import ./lots { choices_in, lot_in, with_articles_counted }
+import ./mentions { mentions_in }
+import ./reader { counted_tokens_of }
+
+pub data Offer { food: Food, reading: Reading }
+
+// The foods that the line names, once each and in order, with what it would come to as each.
+pub fn offers(text: Str) -> List<Offer> {
+  claim every offer in result { offer.reading == answered(text, offer.food) }
+  claim every later in 0..result.size {
+    every earlier in 0..later { result[earlier].food != result[later].food }
+  }
+
+  var found = List<Offer>()
+  marked = with_articles_counted(counted_tokens_of(text), true)
+  for mention in mentions_in(marked, choices_in(marked)) {
+    if found.any(offer => offer.food == mention.food) { continue }
+    found.push(Offer { food: mention.food, reading: answered(text, mention.food) })
+  }
+
+  found
+}
+
+// A food that the line doesn't name takes the place of its first choice.
+pub fn answered(text: Str, food: Food) -> Reading {
+  claim result.food() == food
+
+  marked = with_articles_counted(counted_tokens_of(text), food.each is not none)
+  choices = choices_in(marked)
+  lot = mentions_in(marked, choices).first_where(mention => mention.food == food)?.lot else 0
+  read_as(lot_in(marked, choices, lot), food)
+}
