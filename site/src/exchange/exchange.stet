@@ -1,7 +1,6 @@
 // The made-up exchange: a few originals, and the many versions that they became as they were passed
 // around. Each is written out as text, and is read and folded just as a pasted list is.
 import ../reading/reader { read_list }
-import ../rules/folding { Shelf }
 import ../rules/recipes { Recipe }
 import ./retelling { Retelling }
 
@@ -16,7 +15,7 @@ const cooks_text = """
   Kai Lior Mina Nico Otto
   """
 
-pub fn shelf() -> Shelf { Shelf().plus(versions().map(version => version.recipe)) }
+pub fn recipes() -> List<Recipe> { versions().map(version => version.recipe) }
 
 // `source` is the place of the original that it was made from.
 type Version { recipe: Recipe, source: Int }

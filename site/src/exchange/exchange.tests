@@ -1,5 +1,7 @@
+import ../rules/folding { Shelf }
+
 test "folding finds exactly the originals that the versions were made from" {
-  folded = shelf()
+  folded = Shelf().plus(recipes())
   expect folded.recipes.size == 200 and folded.originals.size == 26
   for at, version in versions() { expect folded.groups[at] == version.source }
 }

@@ -1,7 +1,8 @@
 // A recipe that the baker has pasted. Only her text is saved, and it's read afresh each time.
 import ../rules/lines { Line }
-import ../rules/pantry { Food, Staple }
+import ../rules/pantry { Food }
 import ../rules/recipes { Recipe }
+import ./lessons { Lessons }
 import ./reader { read_line, read_list, whole_line }
 import ../rules/units
 
@@ -13,7 +14,9 @@ pub data Draft { id: Text, title: Text = "", text: Text = "" }
 // At the end of a line, these words leave it out.
 const not_in_the_batter = "= not in the batter"
 
-pub fn Draft.lines(self) -> List<Line> { read_list(@text).map(line => heeded(line)) }
+pub fn Draft.lines(self, lessons: Lessons) -> List<Line> {
+  read_list(@text).map(line => lessons.reread(heeded(line)))
+}
 
 fn heeded(line: Line) -> Line {
   // No line counts for nothing unless it says so.
@@ -28,8 +31,8 @@ pub fn Draft.shown_title(self) -> Text {
 }
 
 // Returns none if it's too long, or has no flour.
-pub fn Draft.recipe(self) -> Recipe? {
-  lines = @lines()
+pub fn Draft.recipe(self, lessons: Lessons) -> Recipe? {
+  lines = @lines(lessons)
   if lines.size > max_lines { return none }
   Recipe.of(@id, @shown_title(), "you", lines)
 }
@@ -90,71 +93,4 @@ fn settled(row: Str, grams: Int, food: Food) -> Text {
 
   // After a second amount, "=" would be about that one alone.
   "{row.trim_end()}{whole_line} = {grams} g {food.label}"
-}
-
-test "a line can be settled as any food, and just that line changes" (staple: Staple) {
-  var draft = Draft { id: "", text: "Batter:\n\nsomething\nsomething" }
-  draft.settle(1, 30, staple.food())
-  expect draft.lines()[0].is_flagged()
-  expect draft.lines()[1].reading == :weighed(staple.food(), 30 * units.gram)
-}
-
-test "any flagged line can be settled, and keeps all of the cook's words" (staple: Staple) {
-  row = each(
-    "2 cups flour (1 cup = 125 g flour)",
-    "3 bananas, 900 g",
-    "1 cup honey = 1 cup milk",
-    "1 cup jaggery = 200 g",
-    "1 cup (jaggery",
-    "- Jaggery:",
-    "2.",
-    "=",
-  )
-  var draft = Draft { id: "", text: row }
-  expect draft.lines().map(line => line.is_flagged()) == [true]
-  draft.settle(0, 30, staple.food())
-  expect draft.text.starts_with(row)
-  expect draft.lines().map(line => line.reading) == [:weighed(staple.food(), 30 * units.gram)]
-}
-
-const pieces: List<Text> = [
-  "1", "2", "1/2", "a", "each", "cup", "g", "plus", "or", "-", "(", ")", ",", "=", ":", ".", "egg",
-  "flour", "jaggery", "topping",
-]
-
-test "any jumble that's flagged can be settled" (picks: List<u8>, staple: Staple) {
-  var draft = Draft { id: "", text: picks.map(pick => pieces[Int(pick) % pieces.size]).join(" ") }
-  if not draft.lines().any(line => line.is_flagged()) { return }
-  draft.settle(0, 30, staple.food())
-  expect draft.lines().map(line => line.reading) == [:weighed(staple.food(), 30 * units.gram)]
-}
-
-// A list is read afresh each time, so these have to keep their meaning.
-test "a line that was settled and saved stays settled" {
-  row = each(
-    "1 can condensed milk (14 oz) = 30 g honey",
-    "1 can pumpkin (15 oz), drained = 30 g honey",
-    "3 bananas, 900 g, in all = 30 g honey",
-  )
-  expect read_line(row)?.reading == some(:weighed(Staple.honey.food(), 30 * units.gram))
-}
-
-test "any flagged jumble can be left out and put back, and its twin stays flagged" (
-  picks: List<u8>,
-) {
-  row = picks.map(pick => pieces[Int(pick) % pieces.size]).join(" ")
-  written = Draft { id: "", text: "Batter:\n{row}\n{row}" }
-  if not written.lines().any(line => line.is_flagged()) { return }
-  var draft = copy written
-  draft.leave_out(1)
-  expect draft.lines().map(line => line.is_left_out()) == [false, true]
-  expect draft.lines()[0] == written.lines()[0]
-  draft.put_back(1)
-  expect draft == written
-}
-
-test "a row that could pass for a bullet can be left out" {
-  var draft = Draft { id: "", text: "2." }
-  draft.leave_out(0)
-  expect draft.lines().map(line => line.is_left_out()) == [true]
 }

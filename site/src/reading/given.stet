@@ -4,7 +4,7 @@ import ../rules/pantry { Food }
 import ./containers { is_counting }
 import ./parts { Parts }
 import ./reader { measured, parts_in, parts_of }
-import ./tokens { Token, words_in, words_of }
+import ./tokens { Token, stem, words_in, words_of }
 import ./vocabulary { is_container, is_odd_measure, is_vague, telling_words, unit_named }
 
 pub fn read_as(marked: [Token], food: Food) -> Reading {
@@ -15,19 +15,20 @@ pub fn read_as(marked: [Token], food: Food) -> Reading {
   }
 
   var parts = parts_in(marked, food)
-  if has_a_stray_measure(parts.without(words_of(food.label))) { parts.is_garbled = true }
+  strays = stray_measures(parts.without(words_of(food.label)))
+  if not strays.is_empty() { parts.is_garbled = true }
   if is_a_measured_topping(parts, marked) { parts.is_vague = false }
 
-  // A flagged line then matches one that names just that food.
-  measured(parts, parts_of(food.label).name(), food)
+  // A flagged line then matches one that names just that food, though a pint isn't a quart.
+  name = (strays.map(word => stem(word)) + [parts_of(food.label).name()]).join(" ")
+  measured(parts, name, food)
 }
 
 // "3-8 oz packets yogurt" and "1 quart apples" are flagged for a word that isn't understood. It's
 // about the amount, so knowing the food doesn't settle it.
-fn has_a_stray_measure(parts: Parts) -> Bool {
-  if is_counted(parts) and parts.clauses[0].any(word => is_odd_measure(word)) { return true }
-
-  parts.clauses.flatten().any(word => {
+fn stray_measures(parts: Parts) -> List<Text> {
+  odd = parts.clauses[0].filter(word => is_odd_measure(word) and is_counted(parts))
+  odd + parts.clauses.flatten().filter(word => {
     if is_container(word) { return not parts.is_unpacked }
     unit_named(word) is not none or is_counting(word) or word == "per"
   })

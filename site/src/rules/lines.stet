@@ -17,7 +17,8 @@ pub data Flag { problem: Problem, name: Text, food: Food? = none, amount: Amount
 // Only the baker can say that a line is `left_out` of the batter.
 pub type Reading = weighed(food: Food, weight: Weight) | flagged(Flag) | left_out
 
-pub data Line { text: Text, reading: Reading }
+// If it `is_answered`, its food is the one that the baker said, and not one that was read.
+pub data Line { text: Text, reading: Reading, is_answered: Bool = false }
 
 // This is the only way that a line gets its weight.
 pub fn convert(name: Str, food: Food?, amount: Amount?) -> Reading {
@@ -52,6 +53,8 @@ pub fn Reading.food(self) -> Food? {
 }
 
 pub fn Line.is_flagged(self) -> Bool { @reading is :flagged(_) }
+
+pub fn Line.is_unknown(self) -> Bool { @reading is :flagged(flag) and flag.food is none }
 
 pub fn Line.is_left_out(self) -> Bool { @reading == :left_out }
 

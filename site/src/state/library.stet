@@ -5,16 +5,20 @@ import uuid
 import widgets/toasts
 import ../exchange/exchange
 import ../reading/drafts { Draft, save_among }
+import ../rules/folding { Shelf }
+import ./teaching
 
 data Pasted { drafts: List<Draft> = [] }
 Pasted is Json
 
 live pasted = storage.slot("pasted", Pasted {})
-live exchange_shelf = exchange.shelf()
+live exchanged = exchange.recipes()
+live exchange_shelf = Shelf().plus(@exchanged.map(recipe => teaching.lessons.applied_to(recipe)))
 
-pub live shelf = @exchange_shelf.plus(@pasted.value.drafts.filter_map(draft => draft.recipe()))
+pub live shelf =
+  @exchange_shelf.plus(@pasted.value.drafts.filter_map(draft => draft.recipe(teaching.lessons)))
 
-// A list that was saved by an older page may have its only flour flagged by this one.
+// A list's only flour may come to be flagged, by a newer page or by something that she has removed.
 pub live unplaced = @pasted.value.drafts.filter(draft => @shelf.find(draft.id) is none)
 
 // Whether the latest save has only been kept in memory.

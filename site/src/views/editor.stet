@@ -10,6 +10,7 @@ import ../rules/recipes { Recipe }
 import ../rules/units { in_grams }
 import ../state/editing
 import ../state/library
+import ../state/teaching
 import ./ratio_bars { SourceBar }
 
 const example = """
@@ -28,8 +29,8 @@ const foods_by_label: List<Staple> = Staple.all.sorted_by(food => food.label.low
 type SettledGrams = Int where 1 <= it <= 1_000_000, "Give a whole number of grams, from 1 up."
 
 pub view Editor() {
-  live lines = editing.draft.lines()
-  live recipe = editing.draft.recipe()
+  live lines = editing.draft.lines(teaching.lessons)
+  live recipe = editing.draft.recipe(teaching.lessons)
 
   <dialog.AlertDialog class="roomy" aria-label="Your recipe" on.close={editing.close()}>
     <header>
