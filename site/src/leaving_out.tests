@@ -1,14 +1,7 @@
-import test_tabs { BrowserTab, css, open_tab }
+import test_tabs { css, open_tab }
+import ./baker { ingredients, paste, save, start_from }
 
 with test_tabs
-
-const ingredients = "Ingredients, one on each line"
-const save = "Save and start from it"
-
-fn paste(tab: BrowserTab, text: Str) {
-  tab.click("Paste your recipe")
-  tab.paste(ingredients, text)
-}
 
 test "the classic is itself once three lines are left out, in that list alone" {
   set_time_limit(120s)
@@ -53,8 +46,7 @@ test "a card, a comparison and an opened recipe each say what's left out" {
   paste(tab, "2 cups flour\n3 bananas\n170 g sugar\n1/2 cup butter\n2 eggs\nCooking spray")
   tab.click("Line 6 is not in the batter")
   tab.click(save)
-  tab.type("Start from a version you know", "margit")
-  tab.press("enter")
+  start_from(tab, "margit")
   expect tab.count(css(".start .left-out")) == 0
   expect tab.texts(css(".result:nth-child(1) li")) == ["170 g white sugar, down from 200 g"]
   expect tab.texts(css(".result .left-out"))

@@ -2,16 +2,14 @@
 import icons { Icon }
 import widgets/dialog
 import ../reading/drafts { max_lines }
-import ../rules/differences { grams_label }
-import ../rules/lines { Flag, Line }
-import ../rules/pantry { Food, Staple }
+import ../rules/lines { Line }
 import ../rules/ratios { Measure }
 import ../rules/recipes { Recipe }
-import ../rules/units { in_grams }
 import ../state/editing
 import ../state/library
 import ../state/teaching
 import ./ratio_bars { SourceBar }
+import ./readings { Readings }
 
 const example = """
   1½ cups (190 g) all-purpose flour
@@ -23,10 +21,6 @@ const example = """
   a handful of walnuts
   1 tsp baking soda
   """
-
-const foods_by_label: List<Staple> = Staple.all.sorted_by(food => food.label.lower_ascii())
-
-type SettledGrams = Int where 1 <= it <= 1_000_000, "Give a whole number of grams, from 1 up."
 
 pub view Editor() {
   live lines = editing.draft.lines(teaching.lessons)
@@ -65,11 +59,7 @@ pub view Editor() {
           <button on.click={editing.set_text(example)}>"Try an example"</button>
         </div>
       } else {
-        <ul class="readings" tabindex="0" aria-label="How each line is counted">
-          for place, line in @lines.first_items(max_lines) key place {
-            <Reading place={place} line={line}/>
-          }
-        </ul>
+        <Readings lines={@lines.first_items(max_lines)}/>
       }
     </div>
     if @recipe is some(recipe) {
@@ -112,62 +102,4 @@ fn finding(recipe: Recipe?) -> Text? {
   } else {
     "The proportions are close to those that you saved."
   }
-}
-
-view Reading(place: Int, line: Line) {
-  <li class.flagged={line.is_flagged()}>
-    <span class="written">"{line.text} "</span>
-    match line.reading {
-      :weighed(food, weight) => <b>"{grams_label(in_grams(weight))} {food.label}"</b>
-      :flagged(flag) => <Settle key={line.text} place={place} flag={flag}/>
-      :left_out => <span>
-        <b>"Left out"</b>
-        " "
-        <button
-          class="link"
-          aria-label="Put back line {place + 1}"
-          on.click={editing.put_back(place)}
-        >
-          "Undo"
-        </button>
-      </span>
-    }
-  </li>
-}
-
-view Settle(place: Int, flag: Flag) {
-  var grams: SettledGrams? = none
-  var food = flag.food?.staple
-
-  fn settle() {
-    (some(weight), some(chosen)) = (@grams, @food) else return
-    editing.settle(place, weight, chosen.food())
-  }
-
-  <form class="settle" on.submit={settle()}>
-    <p class="warning"><Icon name={icons.flag}/>" {flag.problem.explanation}"</p>
-    <input
-      inputmode="numeric"
-      placeholder="grams"
-      aria-label="Grams in line {place + 1}"
-      value={edit @grams}
-    />
-    <select aria-label="Food in line {place + 1}" value={edit @food}>
-      <option value="">"It's most like…"</option>
-      for choice in foods_by_label { <option value={choice.name}>{choice.label}</option> }
-    </select>
-    <button aria-label="Count line {place + 1}" disabled={@grams is none or @food is none}>
-      "Count"
-    </button>
-    <p class="row">
-      <button
-        type="button"
-        class="link"
-        aria-label="Line {place + 1} is not in the batter"
-        on.click={editing.leave_out(place)}
-      >
-        "Not in the batter"
-      </button>
-    </p>
-  </form>
 }

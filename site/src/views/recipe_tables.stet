@@ -9,6 +9,7 @@ import ../rules/shapes { ratio_tolerance }
 import ../rules/units { in_grams }
 import ../state/library
 import ../state/opened
+import ./wording { her_word, weight_label }
 
 fn words(field: Str, label: Str) -> Column {
   data_table.column(field, label, sortable: false, cell_class: "wrap")
@@ -27,6 +28,7 @@ pub data LineRow {
   written: Text,
   counted: Text,
   is_flagged: Bool = false,
+  mark: Text?,
   sugar: Text,
   fat: Text,
   water: Text,
@@ -36,7 +38,7 @@ pub LineRow is fields.Fields
 
 fn line_row(at: Int, line: Line) -> LineRow {
   counted = match line.reading {
-    :weighed(food, weight) => "{grams_label(in_grams(weight))} {food.label}"
+    :weighed(food, weight) => weight_label(food, weight)
     :flagged(flag) => "Flagged. {flag.problem.explanation}"
     :left_out => "Left out, as not in the batter."
   }
@@ -46,6 +48,7 @@ fn line_row(at: Int, line: Line) -> LineRow {
     written: line.text,
     counted,
     is_flagged: line.is_flagged(),
+    mark: her_word(line),
     sugar: part_label(line, :sugar),
     fat: part_label(line, :fat),
     water: part_label(line, :water),
@@ -66,6 +69,7 @@ pub view WrittenTable(recipe: Recipe) {
   <data_table.Table table={@table} label="Ingredients">
     view cell(row, field) {
       <span class.warning={row.is_flagged}>{@table.cell_text(row, field)}</span>
+      if field == "counted" and row.mark is some(mark) { " " <span class="badge">{mark}</span> }
     }
   </data_table.Table>
 }

@@ -1,0 +1,124 @@
+// How each line in the editor is counted, and the ways to settle one that's flagged.
+import icons { Icon }
+import ../reading/answers { Offer, offers }
+import ../rules/lines { Flag, Line }
+import ../state/editing
+import ../state/teaching
+import ./food_options { FoodOptions }
+import ./wording { her_word, weight_label }
+
+type SettledGrams = Int where 1 <= it <= 1_000_000, "Give a whole number of grams, from 1 up."
+
+pub view Readings(lines: [Line]) {
+  <ul class="readings" tabindex="0" aria-label="How each line is counted">
+    for place, line in lines key place { <Reading place={place} line={line}/> }
+  </ul>
+}
+
+view Reading(place: Int, line: Line) {
+  <li class.flagged={line.is_flagged()}>
+    <span class="written">"{line.text} "</span>
+    match line.reading {
+      :weighed(food, weight) => <b>{weight_label(food, weight)}</b>
+      :flagged(flag) => <Settle
+        key={(line.text, flag.food?.label)}
+        place={place}
+        line={line}
+        flag={flag}
+      />
+      :left_out => <span>
+        <b>"Left out"</b>
+        " "
+        <button
+          class="link"
+          aria-label="Put back line {place + 1}"
+          on.click={editing.put_back(place)}
+        >
+          "Undo"
+        </button>
+      </span>
+    }
+    if her_word(line) is some(mark) {
+      <span class="word">
+        <span class="badge">{mark}</span>
+        if line.is_answered {
+          <button
+            class="link"
+            aria-label="Forget the answer for line {place + 1}"
+            on.click={teaching.forget(line.text)}
+          >
+            "Forget it"
+          </button>
+        }
+      </span>
+    }
+  </li>
+}
+
+view Settle(place: Int, line: Line, flag: Flag) {
+  var grams: SettledGrams? = none
+  var label = flag.food?.label else ""
+  live food = teaching.taught.food_labeled(@label)
+  live offered: List<Offer> = if line.is_unknown() { offers(line.text) } else { [] }
+
+  // A food with no grams is an answer.
+  fn settle() {
+    chosen = @food else return
+    if @grams is some(weight) {
+      editing.settle(place, weight, chosen)
+    } else if line.is_unknown() {
+      teaching.answer(line.text, chosen.label)
+    }
+  }
+
+  <form class="settle" on.submit={settle()}>
+    <p class="warning"><Icon name={icons.flag}/>" {flag.problem.explanation}"</p>
+    if not @offered.is_empty() {
+      <p class="row offers" role="group" aria-label="Answers for line {place + 1}">
+        for offer in @offered key offer.food.label {
+          <button
+            type="button"
+            class="small"
+            on.click={teaching.answer(line.text, offer.food.label)}
+          >
+            {offer_label(offer)}
+          </button>
+        }
+      </p>
+    }
+    <input
+      inputmode="numeric"
+      placeholder="grams"
+      aria-label="Grams in line {place + 1}"
+      value={edit @grams}
+    />
+    <select aria-label="Food in line {place + 1}" value={edit @label}>
+      <option value="">"It's most like…"</option>
+      <FoodOptions/>
+    </select>
+    <button
+      aria-label="Count line {place + 1}"
+      disabled={@food is none or (@grams is none and not line.is_unknown())}
+    >
+      "Count"
+    </button>
+    if line.is_unknown() and @food is not none {
+      <p class="muted">"Leave the grams blank, and the page weighs it and remembers."</p>
+    }
+    <p class="row">
+      <button
+        type="button"
+        class="link"
+        aria-label="Line {place + 1} is not in the batter"
+        on.click={editing.leave_out(place)}
+      >
+        "Not in the batter"
+      </button>
+    </p>
+  </form>
+}
+
+fn offer_label(offer: Offer) -> Text {
+  :weighed(food, weight) = offer.reading else return "{offer.food.label}, not weighed"
+  weight_label(food, weight)
+}
