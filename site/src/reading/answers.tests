@@ -2,7 +2,11 @@ import ../rules/pantry { Staple }
 import ./readback { label, summary }
 import ./vocabulary { names_of }
 
-fn offered(row: Str) -> Text { offers(row).map(offer => label(offer.reading)).join("; ") }
+const none_of_hers = OwnNames.of([])
+
+fn offered(row: Str) -> Text {
+  offers(row, none_of_hers).map(offer => label(offer.reading)).join("; ")
+}
 
 test "each food that a line names is offered, with what the line would weigh" {
   (row, expected) = each(
@@ -38,7 +42,7 @@ test "a name's end can be shared, and a name inside a longer one isn't offered" 
     ("almond or honey and milk", "almonds, honey, milk"),
     ("peanut butter and honey", "peanut butter, honey"),
   )
-  expect offers("1 cup {words}").map(offer => offer.food.label).join(", ") == expected
+  expect offers("1 cup {words}", none_of_hers).map(offer => offer.food.label).join(", ") == expected
 }
 
 test "any name is offered as its own food alone, and weighs as it does by itself" {
@@ -55,5 +59,6 @@ test "any name is offered as its own food alone, and weighs as it does by itself
 }
 
 test "a food that the line doesn't name goes by its first amount" {
-  expect label(answered("1/2 cup butter or 1/3 cup oil", Staple.ghee.food())) == "103 g ghee"
+  expect label(answered("1/2 cup butter or 1/3 cup oil", Staple.ghee.food(), none_of_hers))
+    == "103 g ghee"
 }

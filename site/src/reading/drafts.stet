@@ -61,8 +61,8 @@ pub fn save_among(edit saved: List<Draft>, draft: Draft, seen: Draft?, spare_id:
 }
 
 // Writes what the line at `place` in `lines()` counts as after it, and keeps the cook's own words.
-pub fn Draft.settle(edit self, place: Int, grams: Int, food: Food) {
-  @rewrite(place, row => settled(row, grams, food))
+pub fn Draft.settle(edit self, place: Int, grams: Int, food: Food, lessons: Lessons) {
+  @rewrite(place, row => settled(row, grams, food, lessons))
 }
 
 pub fn Draft.leave_out(edit self, place: Int) {
@@ -87,9 +87,10 @@ fn Draft.rewrite(edit self, place: Int, change: fn(Str) -> Text) {
   @text = rows.join("\n")
 }
 
-fn settled(row: Str, grams: Int, food: Food) -> Text {
+fn settled(row: Str, grams: Int, food: Food, lessons: Lessons) -> Text {
   short = "{row.trim_end()} = {grams} g {food.label}"
-  if read_line(short)?.reading == some(:weighed(food, grams * units.gram)) { return short }
+  reading = read_line(short).map(line => lessons.reread(line).reading)
+  if reading == some(:weighed(food, grams * units.gram)) { return short }
 
   // After a second amount, "=" would be about that one alone.
   "{row.trim_end()}{whole_line} = {grams} g {food.label}"

@@ -5,7 +5,7 @@ const untaught = Lessons.of(Taught {})
 
 test "a line can be settled as any food, and just that line changes" (staple: Staple) {
   var draft = Draft { id: "", text: "Batter:\n\nsomething\nsomething" }
-  draft.settle(1, 30, staple.food())
+  draft.settle(1, 30, staple.food(), untaught)
   expect draft.lines(untaught)[0].is_flagged()
   expect draft.lines(untaught)[1].reading == :weighed(staple.food(), 30 * units.gram)
 }
@@ -23,7 +23,7 @@ test "any flagged line can be settled, and keeps all of the cook's words" (stapl
   )
   var draft = Draft { id: "", text: row }
   expect draft.lines(untaught).map(line => line.is_flagged()) == [true]
-  draft.settle(0, 30, staple.food())
+  draft.settle(0, 30, staple.food(), untaught)
   expect draft.text.starts_with(row)
   expect draft.lines(untaught).map(line => line.reading)
     == [:weighed(staple.food(), 30 * units.gram)]
@@ -37,7 +37,7 @@ const pieces: List<Text> = [
 test "any jumble that's flagged can be settled" (picks: List<u8>, staple: Staple) {
   var draft = Draft { id: "", text: picks.map(pick => pieces[Int(pick) % pieces.size]).join(" ") }
   if not draft.lines(untaught).any(line => line.is_flagged()) { return }
-  draft.settle(0, 30, staple.food())
+  draft.settle(0, 30, staple.food(), untaught)
   expect draft.lines(untaught).map(line => line.reading)
     == [:weighed(staple.food(), 30 * units.gram)]
 }

@@ -1,17 +1,20 @@
 // Reads a flagged line again, with what the baker has taught the page. A list is always read
 // without that first, so nothing that she teaches can change any other line.
-import ../rules/lines { Line }
+import ../rules/lines { Line, Reading }
 import ../rules/pantry { Food }
 import ../rules/recipes { Recipe }
 import ./answers { answered }
+import ./given { read_as }
+import ./own_names { OwnNames }
+import ./reader { can_settle, parts_in }
 import ./taught { Taught }
 import ./wording { wording }
 
 // What she has taught, in a form that's quick to look up. The answers are by their wording.
-pub type Lessons { answers: Map<Text, Food> = Map() }
+pub type Lessons { pub readonly own: OwnNames, answers: Map<Text, Food> = Map() }
 
 pub fn Lessons.of(taught: Taught) -> Lessons {
-  var lessons = Lessons {}
+  var lessons = Lessons { own: OwnNames.of(taught.foods) }
   for answer in taught.answers {
     if taught.food_labeled(answer.food) is some(food) {
       lessons.answers[wording(answer.line)] = food
@@ -23,14 +26,29 @@ pub fn Lessons.of(taught: Taught) -> Lessons {
 
 pub fn Lessons.reread(self, line: Line) -> Line {
   claim result.text == line.text
-  claim if not line.is_unknown() or @answers.is_empty() { result == line }
+  claim if not line.is_unknown() or (@own.is_empty() and @answers.is_empty()) { result == line }
 
   // A line that's changed has a food, and so is never left out.
   claim result == line or result.reading.food() is not none
 
-  if not line.is_unknown() or @answers.is_empty() { return line }
+  if not line.is_unknown() or (@own.is_empty() and @answers.is_empty()) { return line }
+  if @settled(line.text) is some(reading) { return Line { text: line.text, reading } }
+  if @by_name(line.text) is some(reading) { return Line { text: line.text, reading } }
   food = @answers.get(wording(line.text)) else return line
-  Line { text: line.text, reading: answered(line.text, food), is_answered: true }
+  Line { text: line.text, reading: answered(line.text, food, @own), is_answered: true }
+}
+
+// Returns none unless the whole line names one of her foods.
+pub fn Lessons.by_name(self, text: Str) -> Reading? {
+  marked = @own.tokens_of(text)
+  read_as(marked, try @own.food_in(parts_in(marked, none)))
+}
+
+// Returns none unless a weight of one of her foods follows "=".
+fn Lessons.settled(self, text: Str) -> Reading? {
+  (before, some(after)) = text.cut_last('=') else return none
+  some(:weighed(food, weight)) = @by_name(after) else return none
+  if can_settle(before, after, food) { :weighed(food, weight) } else { none }
 }
 
 pub fn Lessons.applied_to(self, recipe: Recipe) -> Recipe {

@@ -1,19 +1,10 @@
 import ../rules/pantry { Staple }
-import ./drafts { Draft }
-import ./readback { groups_of, label, ratios_of }
+import ./readback { groups_of, ratios_of, recipe_with, summaries }
 
 fn answering(answers: [(Text, Text)]) -> Taught {
   var taught = Taught {}
   for (line, food) in answers { taught.answer(line, food) }
   taught
-}
-
-pub fn summaries(taught: Taught, text: Str) -> List<Text> {
-  Draft { id: "", text }.lines(Lessons.of(taught)).map(line => label(line.reading))
-}
-
-pub fn recipe_with(taught: Taught, text: Str) -> Recipe {
-  Draft { id: "", text }.recipe(Lessons.of(taught)) else panic("It has flour.")
 }
 
 test "an answer holds for the same words with any amount, and for no others" {

@@ -1,8 +1,10 @@
 // Finds the foods that are named anywhere in a line that the reader couldn't make one food of.
 import ../rules/pantry { Food }
+import ../rules/units { Quantity }
 import ./chocolate { graded, percentages_in }
 import ./lots { Choice, food_word_at }
-import ./tokens { Token }
+import ./own_names { OwnNames }
+import ./tokens { Token, words_in }
 import ./vocabulary { food_called, is_link, longest_name }
 
 // `lot` is the choice whose amount it goes by.
@@ -13,34 +15,46 @@ pub data Mention { food: Food, lot: Int }
 data Phrase { at: Int, choice: Int, words: List<Text>, ends_in_a_plural: Bool, is_aside: Bool }
 
 // They're in the order of the line, and a food may be there twice.
-pub fn mentions_in(marked: [Token], choices: [Choice]) -> List<Mention> {
+pub fn mentions_in(marked: [Token], choices: [Choice], own: OwnNames) -> List<Mention> {
   var mentions = List<Mention>()
   phrases = phrases_in(marked, choices)
+  longest = max(longest_name, own.longest())
   for index, phrase in phrases {
     choice = choices[phrase.choice]
-    percentages = percentages_in(choice.places.map(place => marked[place]))
-    endings = endings_for(phrases, index)
+    tokens = choice.places.map(place => marked[place])
+    around = Surroundings { clauses: [words_in(tokens)], percentages: percentages_in(tokens) }
+    endings = endings_for(phrases, index, longest)
     var at = 0
     while at < phrase.words.size {
-      rest = phrase.words[at..]
-      completed =
-        endings.filter_map(ending => name_at_start(rest.first_items(longest_name) + ending))
-      found = completed.first_where(name => name.size > rest.size) else name_at_start(rest) else []
-      if food_called(found) is some(staple) and graded(staple, percentages) is some(named) {
-        mentions.push(Mention { food: named.food(), lot: choice.lot })
-      }
-
-      at += max(1, found.size)
+      rest = phrase.words[at..].first_items(longest)
+      completed = endings.filter_map(ending => around.name_at_start(rest + ending, own))
+      found = completed.first_where(name => name.size > rest.size)
+        else around.name_at_start(rest, own)
+        else Name { size: 1, food: none }
+      if found.food is some(food) { mentions.push(Mention { food, lot: choice.lot }) }
+      at += found.size
     }
   }
 
   mentions
 }
 
+// The rest of a choice, which can say which chocolate it is, or that its yogurt is frozen.
+type Surroundings { clauses: List<List<Text>>, percentages: List<Quantity?> }
+
+// 95% chocolate has a name, but is no food that the page knows.
+type Name { size: Int, food: Food? }
+
 // The longest, so that the milk of "oat milk" isn't another food.
-fn name_at_start(words: [Text]) -> List<Text>? {
-  for size in reverse 1..=min(words.size, longest_name) {
-    if food_called(words[..size]) is not none { return words[..size].list() }
+fn Surroundings.name_at_start(self, words: [Text], own: OwnNames) -> Name? {
+  for size in reverse 1..=words.size {
+    if own.called(words[..size], @clauses, @percentages) is some(food) {
+      return Name { size, food }
+    }
+
+    if food_called(words[..size]) is some(staple) {
+      return Name { size, food: graded(staple, @percentages)?.food() }
+    }
   }
 
   none
@@ -48,22 +62,20 @@ fn name_at_start(words: [Text]) -> List<Text>? {
 
 // The words that a phrase may have left unsaid, as "almond" does in "almond or oat milk" and in
 // "milk (almond or oat)". "Almonds or oat milk" leaves none, and nor does "egg or egg white".
-fn endings_for(phrases: [Phrase], index: Int) -> List<List<Text>> {
+fn endings_for(phrases: [Phrase], index: Int, longest: Int) -> List<List<Text>> {
   phrase = phrases[index]
   if phrase.ends_in_a_plural { return [] }
 
   var endings = List<List<Text>>()
   if phrases[index + 1..].first_where(later => later.words.size > 1) is some(next)
       and next.choice != phrase.choice {
-    for start in 1..min(next.words.size, longest_name) {
+    for start in 1..min(next.words.size, longest) {
       if is_link(next.words[start - 1]) or next.words[start - 1] == phrase.words.last() { break }
-      endings.push(next.words[start..].first_items(longest_name).list())
+      endings.push(next.words[start..].first_items(longest).list())
     }
   }
 
-  if index > 0 and phrase.is_aside {
-    endings.push(phrases[0].words.first_items(longest_name).list())
-  }
+  if index > 0 and phrase.is_aside { endings.push(phrases[0].words.first_items(longest).list()) }
 
   endings
 }

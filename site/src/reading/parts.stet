@@ -270,19 +270,22 @@ pub fn Parts.food_words(self) -> List<Text> {
 fn Parts.preferred_name(self, name: [Text], preference: [Text]) -> List<Text>? {
   claim if result is some(longer) { longer.ends_with(name) and food_called(longer) is not none }
 
-  words = name_words(preference)
-  if not words.ends_with(name) and not @can_lead(words) { return none }
-  longer = if words.ends_with(name) { words } else { words + name }
+  longer = try @with_preference(name, preference)
   food = try food_called(longer)
-  if name.is_empty() or not telling_words(preference, food.food()).is_empty() {
-    none
-  } else {
-    longer
-  }
+  if telling_words(preference, food.food()).is_empty() { longer } else { none }
+}
+
+pub fn Parts.with_preference(self, name: [Text], preference: [Text]) -> List<Text>? {
+  claim if result is some(longer) { longer.ends_with(name) }
+
+  words = name_words(preference)
+  if name.is_empty() { return none }
+  if words.ends_with(name) { return words }
+  if @can_lead(words) { words + name } else { none }
 }
 
 // The clauses are tried in both orders, for "sugar, brown".
-fn Parts.written_name(self) -> List<Text> {
+pub fn Parts.written_name(self) -> List<Text> {
   claim every clause in @clauses {
     every word in clause { is_filler(word) or is_link(word) or result.has(word) }
   }

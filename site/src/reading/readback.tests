@@ -4,7 +4,10 @@ import ../rules/lines { Reading }
 import ../rules/ratios { Measure }
 import ../rules/recipes { Recipe }
 import ../rules/units
+import ./drafts { Draft }
+import ./lessons { Lessons }
 import ./reader { read_line, read_list }
+import ./taught { Taught }
 
 pub fn summary(row: Str) -> Text {
   line = read_line(row) else return "skipped"
@@ -29,3 +32,11 @@ pub fn ratios_of(recipe: Recipe) -> Text {
 }
 
 pub fn groups_of(recipes: [Recipe]) -> List<Size> { Shelf().plus(recipes).groups }
+
+pub fn summaries(taught: Taught, text: Str) -> List<Text> {
+  Draft { id: "", text }.lines(Lessons.of(taught)).map(line => label(line.reading))
+}
+
+pub fn recipe_with(taught: Taught, text: Str) -> Recipe {
+  Draft { id: "", text }.recipe(Lessons.of(taught)) else panic("It has flour.")
+}

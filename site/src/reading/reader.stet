@@ -136,9 +136,14 @@ fn settled(text: Str) -> Reading? {
 
   (before, some(after)) = text.cut_last('=') else return none
   :weighed(food, weight) = read_words(after) else return none
-  if is_plainly_another(before, after, food) { return none }
-  if closes_a_bracket(after) or ends_in_a_portion(before) { return none }
-  :weighed(food, weight)
+  if can_settle(before, after, food) { :weighed(food, weight) } else { none }
+}
+
+// Whether a weight of this food, after "=", speaks for all that's before it.
+pub fn can_settle(before: Str, after: Str, food: Food) -> Bool {
+  not (is_plainly_another(before, after, food)
+    or closes_a_bracket(after)
+    or ends_in_a_portion(before))
 }
 
 // Whether `before` is weighed as some other food, both with and without what `parts_of` works out.

@@ -6,11 +6,15 @@ import ./wording { wording }
 // `line` is one that she answered, as it was written, and `food` is a label.
 pub data Answer { line: Text, food: Text }
 
-pub data Taught { answers: List<Answer> = [] }
+pub data Taught { foods: List<Food> = [], answers: List<Answer> = [] }
 Taught is Json
 
 pub fn Taught.food_labeled(self, label: Str) -> Food? {
-  Staple.all.first_where(staple => staple.label == label)?.food()
+  if Staple.all.first_where(staple => staple.label == label) is some(staple) {
+    return staple.food()
+  }
+
+  @foods.first_where(food => food.label == label)
 }
 
 // It takes the place of any answer for the same words.

@@ -1,4 +1,5 @@
 // What each ingredient weighs, and what it's made of.
+import json { Json }
 
 pub type Percent = Int where 0 <= it <= 100
 pub type Grams = Int where 1 <= it <= 1000
@@ -132,6 +133,9 @@ pub data Food {
   water: Percent,
   staple: Staple? = none,
 } where fat + sugar + water <= 100 and (sugar > 0 or not kind.is_sweet())
+
+// Only her own are saved.
+pub Food is Json { skip staple }
 
 pub fn Kind.is_sweet(self) -> Bool {
   self is :sugar | :syrup | :banana | :fresh_fruit | :dried_fruit

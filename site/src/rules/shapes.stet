@@ -64,7 +64,7 @@ pub fn gap_of(line: Line, flour: Int) -> Gap? {
   :flagged(flag) = line.reading else return none
 
   // "Salt to taste" can't change any ratio, however much it is.
-  if not Part.all.any(part => line.may_hide(part)) { return none }
+  if flag.food?.kind == :seasoning and not Part.all.any(part => line.may_hide(part)) { return none }
   amount = flag.amount else return Gap { name: flag.name, food: flag.food }
 
   // The factor is large enough to tell one teaspoon from two in a loaf.

@@ -6,6 +6,7 @@ import ../rules/pantry { Food }
 import ../rules/recipes { Recipe }
 import ./asking
 import ./library { new_id }
+import ./teaching
 
 // `origin` is the id of the recipe that the draft began from, or "" for a blank one. If that's her
 // own, `seen` is how it was saved then.
@@ -53,7 +54,7 @@ pub fn set_text(text: Str) {
 }
 
 pub fn settle(place: Int, grams: Int, food: Food) {
-  @work.draft.settle(place, grams, food)
+  @work.draft.settle(place, grams, food, teaching.lessons)
   keep(@work)
 }
 

@@ -59,7 +59,11 @@ view Settle(place: Int, line: Line, flag: Flag) {
   var grams: SettledGrams? = none
   var label = flag.food?.label else ""
   live food = teaching.taught.food_labeled(@label)
-  live offered: List<Offer> = if line.is_unknown() { offers(line.text) } else { [] }
+  live offered: List<Offer> = if line.is_unknown() {
+    offers(line.text, teaching.lessons.own)
+  } else {
+    []
+  }
 
   // A food with no grams is an answer.
   fn settle() {

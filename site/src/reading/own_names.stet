@@ -1,0 +1,104 @@
+// Knows the baker's own foods by their names, much as the reader knows the pantry's.
+import ../rules/pantry { Food }
+import ../rules/units { Quantity }
+import ./parts { Parts }
+import ./reader { counted_tokens_of, parts_in }
+import ./tokens { Token, stem }
+import ./vocabulary { food_called, name_words, telling_words }
+
+// `telling` tells "frozen yogurt" from yogurt, and `percentages` tell "95% chocolate" from
+// chocolate.
+type OwnName { food: Food, stems: List<Text>, telling: List<Text>, percentages: List<Quantity?> }
+
+// `numbered` has each number in a name, with the token after it.
+pub type OwnNames { names: List<OwnName> = [], numbered: List<(Token, Token)> = [] }
+
+pub fn OwnNames.of(foods: [Food]) -> OwnNames {
+  claim result.is_empty() == foods.is_empty()
+
+  var own = OwnNames {}
+  for food in foods {
+    line = "1 g {food.label}"
+    marked = counted_tokens_of(line)
+    for at in 1..marked.size {
+      if marked[at].is_numeric() and token_after(marked, at) is some(next) {
+        own.numbered.push((marked[at], next))
+      }
+    }
+
+    parts = parts_in(own.tokens_of(line), none)
+    name = name_words(parts.clauses.flatten())
+    own.names.push(OwnName {
+      food,
+      stems: name.map(word => stem(word)),
+      telling: telling_for(name, parts.clauses, food),
+      percentages: parts.percentages,
+    })
+  }
+
+  own
+}
+
+pub fn OwnNames.is_empty(self) -> Bool { @names.is_empty() }
+
+// How many words the longest name has.
+pub fn OwnNames.longest(self) -> Int { @names.map(name => name.stems.size).max() else 0 }
+
+// The five of "1 tsp five spice" isn't an amount if she has a food of that name.
+pub fn OwnNames.tokens_of(self, text: Str) -> List<Token> {
+  marked = counted_tokens_of(text)
+  var named = marked.list()
+  first = marked.find_where(token => token.is_numeric()) else return named
+  for at in first + 1..marked.size {
+    if marked[at] is :number(quantity)
+        and token_after(marked, at) is some(next)
+        and @numbered.has((marked[at], next)) {
+      named[at] = :word("#{quantity}")
+    }
+  }
+
+  named
+}
+
+fn token_after(marked: [Token], at: Int) -> Token? {
+  marked[at + 1..].first_where(token => token != :plural)
+}
+
+// `clauses` and `percentages` are all that stands with the name.
+pub fn OwnNames.called(
+  self,
+  name: [Text],
+  clauses: [List<Text>],
+  percentages: [Quantity?],
+) -> Food? {
+  stems = name.map(word => stem(word))
+  @names.first_where(own => {
+    own.stems == stems
+      and not (stems.is_empty() and own.telling.is_empty())
+      and own.telling == telling_for(name, clauses, own.food)
+      and (own.percentages.is_empty() or own.percentages == percentages)
+  })?.food
+}
+
+fn telling_for(name: [Text], clauses: [List<Text>], own: Food) -> List<Text> {
+  food = food_called(name)?.food() else own
+  clauses.flat_map(words => telling_words(words, food))
+}
+
+// The food that the whole line names, if it's one of hers. "Jam, apricot" and "jam, preferably
+// apricot" are both apricot jam, but "yogurt, vanilla" is two foods.
+pub fn OwnNames.food_in(self, parts: Parts) -> Food? {
+  if parts.clauses.count(words => @is_a_name(words)) > 1 { return none }
+
+  written = [name_words(parts.clauses.flatten()), parts.written_name()]
+  preferred = parts.preferences.flat_map(
+    words => written.filter_map(name => parts.with_preference(name, words))
+  )
+
+  (preferred + written).filter_map(name => @called(name, parts.clauses, parts.percentages)).first()
+}
+
+fn OwnNames.is_a_name(self, words: List<Text>) -> Bool {
+  name = name_words(words)
+  food_called(name) is not none or (not name.is_empty() and @called(name, [words], []) is not none)
+}
