@@ -46,7 +46,7 @@ test "five lines from a recipe site are answered with a click each" {
   expect tab.texts(css("dialog td .badge")) == List.filled(5, "Your answer")
 }
 
-test "answers outlast a reload, and hold for the double" {
+test "answers outlast a reload, hold for the double, and can be changed and removed" {
   set_time_limit(120s)
   tab = open_tab("/")
   paste(tab, site_list)
@@ -56,13 +56,34 @@ test "answers outlast a reload, and hold for the double" {
   tab.reload()
   paste(tab, site_double)
   expect tab.count(css(".flagged")) == 0 and tab.is_visible("This is really Single.")
+  tab.type("Title", "Double")
+  tab.click(save)
+
+  tab.click("My pantry")
+  tab.type("Answer for ½ cup honey or maple syrup", "maple syrup")
+  tab.click("Find a recipe")
+  for title in ["single you", "double you"] {
+    start_from(tab, title)
+    expect ratios_in(tab, ".start") == "59%, 42%, 177%" and tab.is_visible("2 versions")
+  }
+
+  tab.click("My pantry")
+  tab.click("Remove the answer for ½ cup honey or maple syrup")
+  tab.click("Find a recipe")
+  for (title, line) in [
+    ("single you", "½ cup honey or maple syrup"),
+    ("double you", "1 cup Honey or Maple Syrup"),
+  ] {
+    start_from(tab, title)
+    expect tab.is_visible("Couldn't convert “{line}”.") and tab.is_visible("2 versions")
+  }
 }
 
 test "any food can be picked without grams, and the answer holds in the exchange" {
   set_time_limit(120s)
   tab = open_tab("/")
   start_from(tab, "jaggery loaf")
-  tab.click(css(".start .alert"))
+  tab.click(css(".start .flags"))
   expect tab.texts(css(".verdict")) == ["1 line needs an answer. This is really Jaggery Loaf."]
   tab.type("Food in line 3", "brown sugar")
   expect ratios_in(tab, "dialog") == "unknown, unknown, unknown"

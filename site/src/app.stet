@@ -8,11 +8,14 @@ import ./state/asking { Screen }
 import ./views/recipe_map { RecipeMap }
 import ./state/editing
 import ./views/editor { Editor }
+import ./views/food_dialog { FoodDialog }
 import ./state/library
+import ./views/my_pantry { MyPantry }
 import ./state/opened
 import ./views/recipe_dialog { RecipeDialog }
 import ./views/results { Results }
 import ./views/start_panel { StartPanel }
+import ./state/teaching
 
 const config = site.Config { base: "./" }
 
@@ -54,11 +57,13 @@ view Page() {
         match asking.screen {
           :finder => <Finder/>
           :catalog => <Catalog/>
+          :pantry => <MyPantry/>
         }
       </tabs.Panel>
     </main>
     if opened.place is some(place) { <RecipeDialog place={place}/> }
     if editing.is_open { <Editor/> }
+    if teaching.food_work is some(work) { <FoodDialog work={work}/> }
     <toasts.ToastList/>
     <tooltips.Tooltips/>
   </div>

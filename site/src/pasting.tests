@@ -248,9 +248,9 @@ test "five flags make one notice, which leaves the buttons on the screen and ope
   tab.click("Paste your recipe")
   tab.paste(ingredients, text)
   tab.click(save)
-  expect tab.texts(css(".start .alert")) == ["Couldn't convert 5 lines. Open the editor"]
+  expect tab.texts(css(".start .flags")) == ["Couldn't convert 5 lines. Open the editor"]
   last = tab.bounding_box("More moist")
   expect last.y + last.height <= 800.0
-  tab.click(css(".start .alert"))
+  tab.click(css(".start .flags"))
   expect tab.value(ingredients) == text
 }

@@ -2,6 +2,8 @@
 import unicode
 import ../rules/pantry { Food, Grams, Kind, Percent }
 import ../rules/units
+import ./tokens { words_of }
+import ./vocabulary { is_vague, size_named, unit_named }
 
 pub table Refusal | reason: Str {
   blank_name      | "Give it a name."
@@ -37,6 +39,33 @@ pub fn FoodForm.like(food: Food, name: Str) -> FoodForm {
     cup: food.cup.map(grams => "{grams}") else "",
     each: piece.map(weight => units.in_grams(weight).to_fixed(0)) else "",
   }
+}
+
+// A first guess at the name of a line's food, as she wrote it.
+pub fn name_on(line: Str) -> Text {
+  pieces = line.words().list().map(piece => "{piece}")
+  start = pieces.find_where(piece => not is_about_an_amount(piece)) else return ""
+  pieces[start..].join(" ").cut_text(" or ").0.cut_in(ascii_set(",;:([=")).0.trim()
+}
+
+fn is_about_an_amount(piece: Str) -> Bool {
+  not piece.has('%') and words_of(piece).all(word => {
+    word is "a" | "an" | "of" | "plus" | "x"
+      or is_vague(word)
+      or unit_named(word) is not none
+      or size_named(word) is not none
+  })
+}
+
+test "a name is guessed from what follows the amount" {
+  (line, name) = each(
+    ("2 (12 oz) large jars of apricot jam, warmed", "apricot jam"),
+    ("a dollop of hummus or tahini", "hummus"),
+    ("100g 95% chocolate", "95% chocolate"),
+    ("Jaggery: 1 cup", "Jaggery"),
+    ("1 cup", ""),
+  )
+  expect name_on(line) == name
 }
 
 // Whether its name can be used is for `Taught.keep_food` to say.

@@ -8,25 +8,26 @@ pub type Grams = Int where 1 <= it <= 1000
 pub type Part = flour | fat | sugar | water
 
 // Foods of one kind do the same job, so swapping pecans for walnuts doesn't make a new recipe.
-pub type Kind =
-  | white_flour
-  | whole_grain
-  | other_flour
-  | hard_fat
-  | oil
-  | sugar
-  | syrup
-  | banana
-  | fresh_fruit
-  | dried_fruit
-  | egg
-  | liquid
-  | cream
-  | nuts
-  | nut_butter
-  | chocolate
-  | cocoa
-  | seasoning
+pub table Kind | label: Str {
+  white_flour  | "white flour"
+  whole_grain  | "whole grain"
+  other_flour  | "other flour"
+  hard_fat     | "hard fat"
+  oil          | "oil"
+  sugar        | "sugar"
+  syrup        | "syrup"
+  banana       | "banana"
+  fresh_fruit  | "fresh fruit"
+  dried_fruit  | "dried fruit"
+  egg          | "egg"
+  liquid       | "liquid"
+  cream        | "cream"
+  nuts         | "nuts"
+  nut_butter   | "nut butter"
+  chocolate    | "chocolate"
+  cocoa        | "cocoa"
+  seasoning    | "seasoning"
+}
 
 // These are typical figures, rounded. `cup` is the weight of a level cup, and `each` is the weight
 // of a medium one without its peel or shell, for the foods that can be counted.

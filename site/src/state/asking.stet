@@ -11,6 +11,7 @@ Question is Json
 pub table Screen | label: Str {
   finder         | "Find a recipe"
   catalog        | "Browse them all"
+  pantry         | "My pantry"
 }
 
 pub var screen = Screen.finder

@@ -5,9 +5,9 @@
 .written { color: var(--muted-foreground); overflow-wrap: anywhere }
 
 .settle { display: grid; grid-template-columns: 5rem minmax(0, 1fr) auto; gap: 0.3rem; width: 100%; margin: 0.2rem 0 }
-.settle p { grid-column: 1 / -1 }
+.settle p { grid-column: 1 / -1; margin: 0 }
 .settle .row { --gap: 0.3rem 0.9rem }
 .settle .offers { --gap: 0.3rem }
-.offers button { white-space: normal; overflow-wrap: anywhere }
+.offers button { border-color: var(--primary); background: var(--card); white-space: normal; overflow-wrap: anywhere }
 .word { display: flex; flex-wrap: wrap; align-items: baseline; justify-content: end; gap: 0 0.5rem; width: 100% }
 b { overflow-wrap: anywhere }

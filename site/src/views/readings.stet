@@ -1,6 +1,7 @@
 // How each line in the editor is counted, and the ways to settle one that's flagged.
 import icons { Icon }
 import ../reading/answers { Offer, offers }
+import ../reading/food_form { name_on }
 import ../rules/lines { Flag, Line }
 import ../state/editing
 import ../state/teaching
@@ -110,6 +111,25 @@ view Settle(place: Int, line: Line, flag: Flag) {
       <p class="muted">"Leave the grams blank, and the page weighs it and remembers."</p>
     }
     <p class="row">
+      if line.is_unknown() {
+        <button
+          type="button"
+          class="link"
+          aria-label="Add a food for line {place + 1}"
+          on.click={teaching.begin_food(name_on(line.text))}
+        >
+          "Add a food"
+        </button>
+      } else if flag.food is some(own) and own.staple is none {
+        <button
+          type="button"
+          class="link"
+          aria-label="Change the food in line {place + 1}"
+          on.click={teaching.change_food(own)}
+        >
+          "Change {own.label}"
+        </button>
+      }
       <button
         type="button"
         class="link"

@@ -11,11 +11,11 @@ import ../state/library
 import ../state/opened
 import ./wording { her_word, weight_label }
 
-fn words(field: Str, label: Str) -> Column {
+pub fn words(field: Str, label: Str) -> Column {
   data_table.column(field, label, sortable: false, cell_class: "wrap")
 }
 
-fn figures(field: Str, label: Str) -> Column {
+pub fn figures(field: Str, label: Str) -> Column {
   data_table.column(field, label, sortable: false, width: 110, numeric: true)
 }
 

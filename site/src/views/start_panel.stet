@@ -48,7 +48,7 @@ pub view StartPanel() {
 }
 
 view FlagNotice() {
-  <button class="plain alert warning flags" on.click={editing.begin_from(asking.start)}>
+  <button class="plain flags" on.click={editing.begin_from(asking.start)}>
     match asking.start.lines.filter(line => line.is_flagged()) {
       [line] => <span>"Couldn't convert “{line.text}”."</span>
       lines => <span>"Couldn't convert {lines.size} lines."</span>

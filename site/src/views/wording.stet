@@ -38,6 +38,9 @@ pub fn weight_label(food: Food, weight: Weight) -> Text {
 // Returns none unless the line is counted on the baker's word.
 pub fn her_word(line: Line) -> Text? {
   food = try line.reading.food()
-  if not line.is_answered { return none }
+  if not line.is_answered {
+    return if food.staple is none { "Your food" } else { none }
+  }
+
   if line.is_flagged() { "Your answer: {food.label}" } else { "Your answer" }
 }

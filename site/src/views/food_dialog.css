@@ -1,0 +1,1 @@
+.fields { display: grid; grid-template-columns: repeat(auto-fit, minmax(5.5rem, 1fr)); gap: 0.75rem; align-items: end }
