@@ -1,14 +1,15 @@
-.map { margin: 0; padding-block: 0.7rem }
+.map { margin: 0; padding-block: 0.7rem; overflow: clip }
 figcaption { display: flex; flex-wrap: wrap; align-items: center; gap: 0.3rem 1rem; margin: 0 }
 .note { flex: 1 1 12rem }
 
 .is-yours { --dot: var(--foreground) }
 .is-result { --dot: light-dark(#d9820b, #f3b23e) }
 .is-other { --dot: light-dark(#c9c2b5, #5f584e) }
+.key { min-width: 0; overflow-wrap: anywhere }
 .key::before { content: "● "; color: var(--dot) }
 
 .field { position: relative; height: 16rem; margin: 0.9rem 1rem 1.4rem 2.6rem }
-.field > *, .field small, .name { position: absolute; white-space: nowrap }
+.field > *, .field small { position: absolute; white-space: nowrap }
 .field small { color: var(--muted-foreground); font-size: 0.72rem }
 .tick-across { top: 0; bottom: 0; border-left: 1px solid var(--secondary) }
 .tick-across small { top: 100%; translate: -50% 0.3rem }
@@ -22,20 +23,22 @@ figcaption { display: flex; flex-wrap: wrap; align-items: center; gap: 0.3rem 1r
 .dot:has(.name) { z-index: 1 }
 
 .name {
-  bottom: 19px;
-  left: 50%;
-  translate: -50%;
+  position: absolute;
+  margin: 3px;
+  width: max-content;
+  max-width: 11rem;
   padding: 0 0.25rem;
   border-radius: 4px;
   background: color-mix(in srgb, var(--card) 80%, transparent);
   font-size: 0.75rem;
   line-height: 1.2;
-  max-width: 11rem;
-  overflow: hidden;
-  text-overflow: ellipsis;
+  text-align: center;
+  white-space: normal;
+  overflow-wrap: anywhere;
   pointer-events: none;
 }
-.is-yours .name { bottom: auto; top: 24px }
+.name.unplaced { visibility: hidden }
+.leader { position: absolute; left: 3px; top: 3px; border-top: 1px solid var(--muted-foreground); transform-origin: 0 0; pointer-events: none }
 
 @media (prefers-reduced-motion: no-preference) {
   .dot { transition: left 0.9s, bottom 0.9s, translate 0.9s, background-color 0.3s }
@@ -43,5 +46,5 @@ figcaption { display: flex; flex-wrap: wrap; align-items: center; gap: 0.3rem 1r
 
 @media (max-width: 40rem) {
   .is-result .name { display: none }
-  .name { max-width: 5.5rem }
+  .name { max-width: 6.5rem }
 }
