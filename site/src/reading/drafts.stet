@@ -15,13 +15,21 @@ pub data Draft { id: Text, title: Text = "", text: Text = "" }
 const not_in_the_batter = "= not in the batter"
 
 pub fn Draft.lines(self, lessons: Lessons) -> List<Line> {
+  // What she has taught changes only a line that's flagged as an unknown food.
+  spec plain = read_list(@text)
+  claim result.size == plain.size and every at, line in plain {
+    if line.text.ends_with(not_in_the_batter) {
+      result[at].is_left_out()
+    } else {
+      not result[at].is_left_out()
+        and (result[at] == line or (line.is_unknown() and not lessons.is_empty()))
+    }
+  }
+
   read_list(@text).map(line => lessons.reread(heeded(line)))
 }
 
 fn heeded(line: Line) -> Line {
-  // No line counts for nothing unless it says so.
-  claim result == line or (result.is_left_out() and line.text.ends_with(not_in_the_batter))
-
   text = line.text.strip_suffix(not_in_the_batter) else return line
   Line { text: text.trim_end(), reading: :left_out }
 }

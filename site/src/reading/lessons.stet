@@ -14,6 +14,8 @@ import ./wording { wording }
 pub type Lessons { pub readonly own: OwnNames, answers: Map<Text, Food> = Map() }
 
 pub fn Lessons.of(taught: Taught) -> Lessons {
+  claim if taught.foods.is_empty() and taught.answers.is_empty() { result.is_empty() }
+
   var lessons = Lessons { own: OwnNames.of(taught.foods) }
   for answer in taught.answers {
     if taught.food_labeled(answer.food) is some(food) {
@@ -24,14 +26,24 @@ pub fn Lessons.of(taught: Taught) -> Lessons {
   lessons
 }
 
+pub fn Lessons.is_empty(self) -> Bool { @own.is_empty() and @answers.is_empty() }
+
 pub fn Lessons.reread(self, line: Line) -> Line {
   claim result.text == line.text
-  claim if not line.is_unknown() or (@own.is_empty() and @answers.is_empty()) { result == line }
+  claim if not line.is_unknown() or @is_empty() { result == line }
 
   // A line that's changed has a food, and so is never left out.
   claim result == line or result.reading.food() is not none
 
-  if not line.is_unknown() or (@own.is_empty() and @answers.is_empty()) { return line }
+  // Any other that has an answer is counted as that food, and is marked.
+  claim if line.is_unknown()
+      and @settled(line.text) is none
+      and @by_name(line.text) is none
+      and @answers.get(wording(line.text)) is some(food) {
+    result.is_answered and result.reading.food() == food
+  }
+
+  if not line.is_unknown() or @is_empty() { return line }
   if @settled(line.text) is some(reading) { return Line { text: line.text, reading } }
   if @by_name(line.text) is some(reading) { return Line { text: line.text, reading } }
   food = @answers.get(wording(line.text)) else return line
@@ -52,6 +64,8 @@ fn Lessons.settled(self, text: Str) -> Reading? {
 }
 
 pub fn Lessons.applied_to(self, recipe: Recipe) -> Recipe {
+  claim result.lines == recipe.lines.map(line => @reread(line))
+
   if not recipe.lines.any(line => line.is_unknown()) { return recipe }
   Recipe.of(recipe.id, recipe.title, recipe.cook, recipe.lines.map(line => @reread(line)))
     else panic("The flour that was weighed still is.")

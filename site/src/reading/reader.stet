@@ -23,6 +23,7 @@ pub fn read_list(text: Str) -> List<Line> {
   }
 
   claim result.size == text.lines().count(row => read_line(row) is not none)
+  claim every line in result { not line.is_left_out() }
 
   text.lines().filter_map(row => read_line(row))
 }
@@ -47,6 +48,8 @@ pub fn read_line(row: Str) -> Line? {
   claim if result is some(line) {
     line.reading == interpret(parts_of(written)) or line.reading == settled(written)
   }
+
+  claim if result is some(line) { not line.is_left_out() }
 
   text = without_bullet(unicode.trim(row))
   if text.is_empty() or is_heading(text) { return none }

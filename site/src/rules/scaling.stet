@@ -1,9 +1,11 @@
-// The proof that a doubled recipe always lands in the same group as its original.
+// The proof that a doubled recipe always lands in the same group as its original, and that a
+// line that's left out doesn't move it.
 import ./folding { Shelf }
 import ./lines { Flag, Line }
-import ./ratios { Tally, known_share, known_total }
+import ./pantry { Part }
+import ./ratios { Tally, known_share, known_total, ratio }
 import ./recipes { Recipe }
-import ./shapes { Gap, Shape, are_same, gap_of, present, share_of }
+import ./shapes { Gap, Shape, are_same, gap_of, gaps_of, present, shape_of, share_of }
 
 // This holds for any whole multiple, with its lines in any order, whichever version came first, and
 // whatever else is on the shelf. `reordered` is the original's lines in the batch's order.
@@ -136,5 +138,36 @@ proof fn totals_scale(batch: [Line], original: [Line], times: Int, tally: Tally)
 
   if batch.size > 0 {
     totals_scale(batch[..batch.size - 1], original[..batch.size - 1], times, tally)
+  }
+}
+
+// A line that's left out changes no ratio, and not the shape that a recipe is folded by.
+pub proof fn a_left_out_line_counts_for_nothing(
+  before: [Line],
+  line: Line,
+  after: [Line],
+  with_it: [Line],
+  without: [Line],
+) {
+  require line.is_left_out()
+  require identical(with_it, before + [line] + after) and identical(without, before + after)
+
+  claim shape_of(with_it) == shape_of(without)
+  claim every part: Part { ratio(with_it, part) == ratio(without, part) }
+
+  prove every tally: Tally { known_total(with_it, tally) == known_total(without, tally) }
+
+  flour = known_total(without, :part(:flour))
+  if flour > 0 {
+    gaps = with_it.map(other => gap_of(other, flour))
+    (earlier, later) =
+      (before.map(other => gap_of(other, flour)), after.map(other => gap_of(other, flour)))
+    prove identical(gaps, earlier + [none] + later)
+    prove identical(without.map(other => gap_of(other, flour)), earlier + later)
+    prove identical(present(gaps), present(earlier) + present(later))
+    prove identical(gaps_of(with_it, flour), gaps_of(without, flour))
+    prove every tally: Tally {
+      share_of(with_it, tally, flour) == share_of(without, tally, flour)
+    }
   }
 }
