@@ -239,6 +239,8 @@ fn interpret(parts: Parts) -> Reading {
     }
   }
 
+  claim result == measured(parts, parts.name(), parts.food())
+
   // A flag keeps the food only if that's what the whole line names.
   claim if result is :flagged(flag) { flag.food == parts.food() }
 

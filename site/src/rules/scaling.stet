@@ -114,7 +114,7 @@ proof fn order_leaves_the_gaps(a: [Gap?], b: [Gap?]) {
   // Each gap is as common in one list as in the other, before and after the nones are dropped.
   prove every wanted: Gap { present(a).count_of(wanted) == present(b).count_of(wanted) } by {
     gaps_keep_their_count(a, wanted)
-    gaps_keep_their_count(b, wanted)
+    gaps_keep_their_count(b, wanted)  // The same goes for the other list.
   }
 }
 

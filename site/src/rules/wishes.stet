@@ -27,6 +27,8 @@ pub proof fn a_result_meets_the_wish(
   (mine, theirs) = (shelf.recipes[start], shelf.recipes[version])
   original = shelf.original(shelf.groups[version])
   prove wish.is_met(mine, original)
+
+  // A version is only folded in if it has its original's flagged lines.
   prove is_permutation(original.shape.gaps, theirs.shape.gaps)
   folded_versions_hide_the_same(original, theirs, :flour)
   prove every measure: Measure {
@@ -40,6 +42,8 @@ pub proof fn a_result_meets_the_wish(
     ratio_follows_the_shape(mine, measure)
     ratio_follows_the_shape(original, measure)
     if wish.lean(measure) == :less { stays_below(theirs, mine, true_version, true_start, measure) }
+
+    // Asking for more is the same, with the two recipes swapped.
     if wish.lean(measure) == :more { stays_below(mine, theirs, true_start, true_version, measure) }
   }
 }

@@ -63,7 +63,7 @@ view Foods() {
         "You have none yet. Add one that the page doesn't know, such as apricot jam."
       </p>
     } else {
-      <data_table.Table table={@table} label="Foods">
+      <data_table.Table table={@table} label="Foods" style.max-height="70vh">
         view cell(row, field) {
           if field != "actions" {
             {@table.cell_text(row, field)}
@@ -115,7 +115,7 @@ view Answers() {
         "You have none yet. When a line in the editor is flagged, say what it is."
       </p>
     } else {
-      <data_table.Table table={@table} label="Answers">
+      <data_table.Table table={@table} label="Answers" style.max-height="70vh">
         view cell(row, field) {
           match field {
             "line" => "{row.line}"
