@@ -171,3 +171,24 @@ test "two tabs don't lose each other's foods or answers, or add one food twice" 
   expect first.value("Answer for 1 cup gur or honey") == "gur"
   expect first.value("Answer for 1 cup panela or agave") == "panela"
 }
+
+test "the pantry and a food's form fit a phone, and Escape closes just the form" {
+  set_time_limit(120s)
+  name = "W".repeat(80)
+  tab = open_tab("/")
+  tab.resize(360, 740)
+  paste(tab, "2 cups flour\n1 cup {name} or honey")
+  tab.click("Add a food for line 2")
+  expect not tab.overflows_horizontally(css(`dialog[aria-label="Your food"]`))
+  tab.press("escape")
+  tab.click("Add a food for line 2")
+  fill_in(tab, "sugar", [0, 85, 5, 200])
+  tab.click(keep)
+  expect not tab.overflows_horizontally(css(".readings"))
+  tab.click("200 g {name}")
+  expect not tab.overflows_horizontally(css(".readings"))
+  tab.click(save)
+  expect not tab.overflows_horizontally(css("html"))
+  tab.click("My pantry")
+  expect not tab.overflows_horizontally(css("html"))
+}

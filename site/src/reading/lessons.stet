@@ -51,7 +51,7 @@ pub fn Lessons.reread(self, line: Line) -> Line {
 }
 
 // Returns none unless the whole line names one of her foods.
-pub fn Lessons.by_name(self, text: Str) -> Reading? {
+fn Lessons.by_name(self, text: Str) -> Reading? {
   marked = @own.tokens_of(text)
   read_as(marked, try @own.food_in(parts_in(marked, none)))
 }

@@ -15,10 +15,11 @@ pub fn choices_in(marked: [Token]) -> List<Choice> {
   var current = 0, outer = List<Int>(), followed: List<Int> = [0]
 
   // In "1 cup butter, 3/4 cup oil or 2 bananas", the comma stands for an "or".
-  list_end = List
-      .filled_by(marked.size, at => at)
-      .last_where(at => marked[at] == :word("or") and is_numeric_at(marked, at + 1))
-    else 0
+  var list_end = 0
+  for at, token in marked {
+    if token == :word("or") and is_numeric_at(marked, at + 1) { list_end = at }
+  }
+
   for at, token in marked {
     if marked.get(at + 1) == some(:closing) { current = outer.pop() else current }
     if token == :opening { outer.push(current) }
@@ -96,6 +97,8 @@ pub fn food_word_at(marked: [Token], at: Int) -> Text? {
   ) else :pause
   is_amount = match word {
     "bar" => not is_in_a_name(earlier) or earlier == :word("chocolate")
+    "an" => true
+    "half" => word_after(marked, at) is "a" | "an"
     "plus" => is_numeric_at(marked, at + 1)
     "in" => word_after(marked, at) == "total"
     _ if is_counting(word) => words_in(marked).any(other => is_container(other))

@@ -123,8 +123,9 @@ test "any flagged line can be given grams of any of her foods" {
   }
 }
 
-test "an equals sign about a portion of her food settles nothing" {
-  expect summaries(hers, "2 cups kefir, 1 cup = 240 g kefir") == ["unknown_food"]
+test "her food after an equals sign settles no portion, and swaps no plainly given food" {
+  row = each("2 cups kefir, 1 cup = 240 g kefir", "1 cup honey = 100 g kefir")
+  expect summaries(hers, row) == ["unknown_food"]
 }
 
 test "her flour counts as flour" {

@@ -16,6 +16,8 @@ test "amounts, case, plurals and words like ripe don't change a line's wording" 
       1 cup mashed banana (about 2 bananas)
       2 cups mashed bananas (about 4 large bananas)
       120 g very ripe bananas, peeled and mashed (1 banana)
+      1/4 cup mashed banana (half a banana)
+      1/2 cup mashed banana (an overripe banana)
       """,
     """
       a free-range egg or an organic chili

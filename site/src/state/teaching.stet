@@ -41,12 +41,8 @@ pub action remove_food(food: Food) {
 
   answers = @taught.answers.filter(answer => answer.food == food.label)
   @slot.change(it => it.remove_food(food.label))
-  with_answers = if answers.is_empty() {
-    ""
-  } else {
-    ", with {answers.size.with_noun("answer", "answers")}"
-  }
-
+  count = answers.size.with_noun("answer", "answers")
+  with_answers: Text = if answers.is_empty() { "" } else { ", with {count}" }
   if not await toasts.show_with_button("Removed {food.label}{with_answers}.", "Undo") { return }
 
   @slot.change(it => {

@@ -5,7 +5,7 @@
 .figure small { width: 2.2rem; text-align: end; color: var(--muted-foreground) }
 .large .figure { font-weight: 600 }
 .large .figure b { font-size: 1.3rem; line-height: 1.2 }
-.sources { color: var(--muted-foreground) }
+.sources { color: var(--muted-foreground); overflow-wrap: anywhere }
 
 .bar { position: relative; display: flex; height: 7px; border-radius: 3px; background: var(--secondary) }
 .large .bar { height: 14px }

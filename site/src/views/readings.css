@@ -6,8 +6,10 @@
 
 .settle { display: grid; grid-template-columns: 5rem minmax(0, 1fr) auto; gap: 0.3rem; width: 100%; margin: 0.2rem 0 }
 .settle p { grid-column: 1 / -1; margin: 0 }
+.settle .link { max-width: 100%; overflow-wrap: anywhere }
+.badge { max-width: 100%; white-space: normal; overflow-wrap: anywhere }
 .settle .row { --gap: 0.3rem 0.9rem }
 .settle .offers { --gap: 0.3rem }
-.offers button { border-color: var(--primary); background: var(--card); white-space: normal; overflow-wrap: anywhere }
+.offers button { max-width: 100%; border-color: var(--primary); background: var(--card); white-space: normal; overflow-wrap: anywhere }
 .word { display: flex; flex-wrap: wrap; align-items: baseline; justify-content: end; gap: 0 0.5rem; width: 100% }
 b { overflow-wrap: anywhere }
