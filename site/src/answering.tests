@@ -118,3 +118,15 @@ test "an answer that can't be weighed takes grams, and can be forgotten" {
   tab.click("Count line 3")
   expect tab.texts(css(".readings b"))[2] == "25 g maple syrup"
 }
+
+test "a line that has buttons for foods asks which it is" {
+  set_time_limit(120s)
+  tab = open_tab("/")
+  paste(tab, "½ cup honey or maple syrup\n1/2 cup jaggery\na drizzle of honey")
+  expect tab.texts(css(".settle .warning")) == [
+    "Is it one of these?",
+    "This ingredient isn't in the pantry.",
+    "It has no amount that can be weighed.",
+  ]
+  expect tab.texts(css(".settle .warning + .offers button")) == ["170 g honey", "158 g maple syrup"]
+}

@@ -65,6 +65,7 @@ view Settle(place: Int, line: Line, flag: Flag) {
   } else {
     []
   }
+  live prompt: Text = if @offered.is_empty() { flag.problem.explanation } else { "Is it one of these?" }
 
   // A food with no grams is an answer.
   fn settle() {
@@ -77,7 +78,7 @@ view Settle(place: Int, line: Line, flag: Flag) {
   }
 
   <form class="settle" on.submit={settle()}>
-    <p class="warning"><Icon name={icons.flag}/>" {flag.problem.explanation}"</p>
+    <p class="warning"><Icon name={icons.flag}/>" {@prompt}"</p>
     if not @offered.is_empty() {
       <p class="row offers" role="group" aria-label="Answers for line {place + 1}">
         for offer in @offered key offer.food.label {
