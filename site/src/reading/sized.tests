@@ -1,0 +1,123 @@
+import ../exchange/exchange
+import ../rules/pantry { Food, Staple }
+import ./drafts { max_lines }
+import ./readback { recipe_with }
+import ./taught { Taught }
+
+fn sized_text(text: Str, bananas: Bananas, hers: Taught = Taught {}) -> Text? {
+  sized(recipe_with(hers, text), text, bananas, Lessons.of(hers))?.text
+}
+
+fn sized_rows(rows: [Text], bananas: Bananas, hers: Taught = Taught {}) -> List<Text> {
+  (sized_text(rows.join("\n"), bananas, hers: hers) else "").lines().map(row => "{row}")
+}
+
+const plantain = Food { label: "plantain", kind: :banana, each: 236, fat: 0, sugar: 15, water: 65 }
+
+test "two lines of banana share the bananas that she has" {
+  expect sized_rows(["250 g flour", "2 bananas", "100 g sugar", "1 banana, sliced"], 2)
+    == ["167 g white flour", "157 g banana", "67 g white sugar", "79 g banana"]
+}
+
+test "a pinch isn't rounded to nothing" {
+  expect sized_rows(["4 cups flour", "6 bananas", "a pinch of nutmeg", "1/4 tsp salt"], 1)
+    == ["83 g white flour", "118 g banana", "0.02 g nutmeg", "0.3 g salt"]
+}
+
+test "headings and left-out lines are copied, and left-out banana isn't counted" {
+  kept: List<Text> = ["", "For the topping:", "- 1 banana, for the top of it = not in the batter"]
+  expect sized_rows(["2 cups flour", "2 bananas"] + kept + ["1 tbsp sugar"], 4)
+    == ["500 g white flour", "472 g banana"] + kept + ["25 g white sugar"]
+}
+
+test "a line is written as the food that she said, and her own kind of banana counts" {
+  var hers = Taught { foods: [plantain] }
+  hers.answer("honey or maple syrup", "maple syrup")
+  rows: List<Text> = [
+    "300 g flour",
+    "1 plantain",
+    "1 banana",
+    "1 cup honey or maple syrup",
+    "a handful of nuts = 30 g walnuts",
+  ]
+  expect sized_rows(rows, 1, hers: hers)
+    == ["100 g white flour", "79 g plantain", "39 g banana", "105 g maple syrup", "10 g walnuts"]
+}
+
+test "a recipe isn't sized while some of its banana can't be weighed" {
+  row = each(
+    "a few banana slices",
+    "banana",
+    "1 cup mashed banana (about 2 bananas)",
+    "1 cup plantain",
+  )
+  expect sized_text("2 cups flour\n2 bananas\n{row}", 4, hers: Taught { foods: [plantain] }) is none
+}
+
+test "a flagged line that's left for her to multiply can't be counted at its old size" {
+  row = each("3-8 oz packets yogurt", "1.250 g sugar", "1 cup 14 tbsp milk or 1 cup water")
+  text = sized_text("2 cups flour\n3 bananas\n{row}", 4) else ""
+  expect text.lines()[2] == "{row} (× 1 1/3)"
+  var hers = Taught {}
+  hers.answer(text.lines()[2], each("yogurt", "water"))
+  expect recipe_with(hers, text).lines[2].is_flagged()
+}
+
+test "a title has just its latest size" {
+  expect title_for("Weekday Loaf", 1) == "Weekday Loaf for 1 banana"
+  expect title_for("Mine for 1 banana", 30) == "Mine for 30 bananas"
+  expect title_for("A loaf for old bananas", 2) == "A loaf for old bananas for 2 bananas"
+}
+
+// This is worked out from the ticket's words, in floating point.
+fn check_sizing(text: Str, bananas: Bananas, hers: Taught) {
+  before = recipe_with(hers, text).lines
+  after = recipe_with(hers, sized_text(text, bananas, hers: hers) else "").lines
+  of_banana =
+    List.filled_by(before.size, at => at).filter(at => before[at].reading.food()?.kind == :banana)
+  wanted = 118.0 * F64(bananas)
+  times = wanted / of_banana.sum(at => grams_on(before[at]))
+  expect after.size == before.size
+  expect (of_banana.sum(at => grams_on(after[at])) - wanted).abs() <= F64(of_banana.size)
+  for at, line in before {
+    expect (line.text, after[at].is_flagged()) == (line.text, line.is_flagged())
+    if line.is_flagged() { continue }
+    expect after[at].reading.food() == line.reading.food()
+    expect (grams_on(after[at]) - times * grams_on(line)).abs() < 0.500_001
+    expect (grams_on(after[at]) == 0.0) == (grams_on(line) == 0.0)
+  }
+}
+
+fn grams_on(line: Line) -> F64 {
+  if line.reading is :weighed(_, weight) { units.in_grams(weight) } else { 0.0 }
+}
+
+test "every recipe of the exchange's can be sized" {
+  set_time_limit(120s)
+  for at, recipe in exchange.recipes() {
+    check_sizing(recipe.lines.map(line => line.text).join("\n"), 1 + at % 30, Taught {})
+  }
+}
+
+test "every food of the pantry's is read back from a sized list" {
+  set_time_limit(120s)
+  rows = Staple.all.map(food => "1/3 cup {food.label}")
+  check_sizing(rows.join("\n"), each(1, 30), Taught {})
+}
+
+type Tenths = Int where 0 <= it <= 20_000
+
+// With its flour and its banana, that's as long as a list can be.
+type Rows = List<(Tenths, Staple?)> where it.size <= max_lines - 2
+
+test "a sized list is read back with the bananas asked for, and all else in proportion" (
+  rows: Rows,
+  own: Food,
+  bananas: Bananas,
+) {
+  set_time_limit(120s)
+  hers = Taught { foods: [Food { ..own, label: "7-grain mix", staple: none }] }
+  written =
+    rows.map(((tenths, food)) => "{tenths / 10}.{tenths % 10} g {food?.label else "7-grain mix"}")
+  check_sizing("1 cup flour\n1/3 cup banana\n{written.join("\n")}", bananas, hers)
+}
