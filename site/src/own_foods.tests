@@ -1,27 +1,7 @@
 import test_tabs { BrowserTab, css, open_tab }
-import ./baker { ingredients, paste, ratios_in, save, start_from }
+import ./baker { add_food, fill_in, ingredients, keep, paste, ratios_in, save, start_from }
 
 with test_tabs
-
-const keep = "Save the food"
-
-// `figures` are the fat, sugar and water, and then any weight of a cup.
-fn fill_in(tab: BrowserTab, kind: Str, figures: [Int]) {
-  tab.type("Kind", kind)
-  for at, figure in figures {
-    tab.type(["Fat %", "Sugar %", "Water %", "Grams in a cup"][at], "{figure}")
-  }
-}
-
-// It ends on the first screen, unless the food is refused.
-fn add(tab: BrowserTab, name: Str, kind: Str, figures: [Int]) {
-  tab.click("My pantry")
-  tab.click("Add a food")
-  tab.type("Name", name)
-  fill_in(tab, kind, figures)
-  tab.click(keep)
-  if not tab.is_visible(keep) { tab.click("Find a recipe") }
-}
 
 fn remove(tab: BrowserTab, name: Str) {
   tab.click("My pantry")
@@ -64,7 +44,7 @@ test "jam is added from its flagged line, and the search follows its sugar" {
 test "jaggery puts the exchange's loaf among the results and on the map, until it's removed" {
   set_time_limit(120s)
   tab = open_tab("/")
-  add(tab, "jaggery", "sugar", [0, 85, 5, 200])
+  add_food(tab, "jaggery", "sugar", [0, 85, 5, 200])
   tab.reload()
   expect tab.is_visible("17 recipes are less sweet") and tab.count(css(".dot")) == 196
   start_from(tab, "jaggery loaf")
@@ -80,8 +60,8 @@ test "new foods leave a saved list's weighed lines alone" {
   tab = open_tab("/")
   paste(tab, "2 cups flour\n2 tbsp jaggery = 30 g honey\n1 cup yogurt, preferably vanilla")
   tab.click(save)
-  add(tab, "jaggery", "sugar", [0, 85, 5, 200])
-  add(tab, "vanilla yogurt", "cream", [3, 12, 79])
+  add_food(tab, "jaggery", "sugar", [0, 85, 5, 200])
+  add_food(tab, "vanilla yogurt", "cream", [3, 12, 79])
   tab.click("Open the recipe")
   tab.click("Edit")
   expect tab.texts(css(".readings b")) == ["250 g white flour", "30 g honey", "245 g yogurt"]
@@ -93,7 +73,7 @@ test "new foods leave a saved list's weighed lines alone" {
 test "a food is refused with the reason" {
   set_time_limit(120s)
   tab = open_tab("/")
-  add(tab, "jaggery", "sugar", [0, 85, 5, 200])
+  add_food(tab, "jaggery", "sugar", [0, 85, 5, 200])
   for (name, kind, fat, sugar, reason) in [
     (" ", "sugar", 0, 99, "Give it a name."),
     ("Caster Sugar", "sugar", 0, 99, "That name is already known."),
@@ -101,7 +81,7 @@ test "a food is refused with the reason" {
     ("fudge", "chocolate", 60, 41, "Its fat, sugar and water total over 100%."),
     ("figs", "dried fruit", 0, 0, "A sugar, a syrup or a fruit has to have some sugar."),
   ] {
-    add(tab, name, kind, [fat, sugar, 0])
+    add_food(tab, name, kind, [fat, sugar, 0])
     expect tab.texts(css("dialog .alert")) == [reason]
     tab.click("Cancel")
   }
@@ -112,7 +92,7 @@ test "a food is refused with the reason" {
 test "a list whose only flour is hers isn't lost when that's removed" {
   set_time_limit(120s)
   tab = open_tab("/")
-  add(tab, "teff flour", "whole grain", [2, 2, 9])
+  add_food(tab, "teff flour", "whole grain", [2, 2, 9])
   paste(tab, "1 cup teff flour")
   expect tab.count(css(".flagged")) == 1 and tab.is_disabled(save)
   tab.type("Grams in line 1", "130")

@@ -17,9 +17,11 @@ fn banana_in(line: Line) -> Weight {
   if line.reading is :weighed(food, weight) and is_banana(food) { weight } else { 0 }
 }
 
+pub fn weighed_banana(lines: [Line]) -> Int { lines.sum(line => Int(banana_in(line))) }
+
 // Returns none if no banana has been weighed.
 pub fn Factor.of(lines: [Line], bananas: Bananas) -> Factor? {
-  had = lines.sum(line => Int(banana_in(line)))
+  had = weighed_banana(lines)
   if had == 0 { none } else { Factor { wanted: bananas * banana_weight, had } }
 }
 

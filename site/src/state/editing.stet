@@ -2,14 +2,16 @@
 import json { Json }
 import storage
 import ../reading/drafts { Draft }
+import ../reading/sized { Sized, sized }
 import ../rules/pantry { Food }
 import ../rules/recipes { Recipe }
+import ../rules/sizing { Bananas, Factor }
 import ./asking
 import ./library { new_id }
 import ./teaching
 
-// `origin` is the id of the recipe that the draft began from, or "" for a blank one. If that's her
-// own, `seen` is how it was saved then.
+// `origin` is the id of the recipe that the draft began from, with any size that was asked for, or
+// "" for a blank one. If it's an edit of her own, `seen` is how that was saved then.
 data Work { origin: Text, draft: Draft, seen: Draft? = none }
 
 // Each change is kept here until it's saved or discarded, with the latest last.
@@ -25,14 +27,32 @@ pub live draft = @work.draft
 // This tab's entry in `unsaved`. It's found by its value, so two tabs never overwrite each other.
 var kept: Work? = none
 
+// What the draft began as, if it's a recipe at another size.
+var began_as: Sized? = none
+
 pub fn begin_blank() { open(Work { origin: "", draft: Draft { id: new_id() } }) }
 
 // Edits a recipe of her own, or a copy of anyone else's.
 pub fn begin_from(recipe: Recipe) {
   if library.own(recipe.id) is some(saved) { return resume(saved) }
 
-  text = recipe.lines.map(line => line.text).join("\n")
+  text = library.text_of(recipe)
   open(Work { origin: recipe.id, draft: Draft { id: new_id(), title: "My {recipe.title}", text } })
+}
+
+// It has an id and an origin of its own, so it can't take the place of the recipe, or of an unsaved
+// edit of it.
+pub fn begin_sized(recipe: Recipe, bananas: Bananas) {
+  list = sized(recipe, library.text_of(recipe), bananas, teaching.lessons) else return
+  fresh = Draft { id: new_id(), title: list.title, text: list.text }
+  open(Work { origin: "{recipe.id} for {bananas}", draft: fresh })
+  @began_as = list
+}
+
+// The factor that this line is still short of, if sizing had to copy it as it was.
+pub fn factor_missed(line: Str) -> Factor? {
+  list = try @began_as
+  if list.unscaled.has(line) { list.factor } else { none }
 }
 
 pub fn resume(saved: Draft) { open(Work { origin: saved.id, draft: saved, seen: saved }) }
@@ -40,6 +60,7 @@ pub fn resume(saved: Draft) { open(Work { origin: saved.id, draft: saved, seen: 
 fn open(take fresh: Work) {
   @kept = @unsaved.value.works.last_where(other => other.origin == fresh.origin)
   @work = @kept else fresh
+  @began_as = none
   @is_open = true
 }
 

@@ -6,6 +6,7 @@ import widgets/toasts
 import ../exchange/exchange
 import ../reading/drafts { Draft, save_among }
 import ../rules/folding { Shelf }
+import ../rules/recipes { Recipe }
 import ./teaching
 
 data Pasted { drafts: List<Draft> = [] }
@@ -25,6 +26,11 @@ pub live unplaced = @pasted.value.drafts.filter(draft => @shelf.find(draft.id) i
 pub live has_failed = @pasted.has_failed
 
 pub fn own(id: Str) -> Draft? { @pasted.value.drafts.first_where(draft => draft.id == id) }
+
+// The list that a recipe was read from.
+pub fn text_of(recipe: Recipe) -> Text {
+  own(recipe.id)?.text else recipe.lines.map(line => line.text).join("\n")
+}
 
 pub fn new_id() -> Text { "{uuid.v4(Random.bytes(16))}" }
 

@@ -2,6 +2,7 @@
 import icons { Icon }
 import ../reading/answers { Offer, offers }
 import ../reading/food_form { name_on }
+import ../reading/rescaling { factor_label }
 import ../rules/lines { Flag, Line }
 import ../state/editing
 import ../state/teaching
@@ -78,6 +79,9 @@ view Settle(place: Int, line: Line, flag: Flag) {
   }
 
   <form class="settle" on.submit={settle()}>
+    if editing.factor_missed(line.text) is some(factor) {
+      <p class="unscaled"><b>"Not scaled. Use {factor_label(factor)} times as much."</b></p>
+    }
     <p class="warning"><Icon name={icons.flag}/>" {@prompt}"</p>
     if not @offered.is_empty() {
       <p class="row offers" role="group" aria-label="Answers for line {place + 1}">

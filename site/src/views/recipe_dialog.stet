@@ -9,6 +9,7 @@ import ../state/library
 import ../state/opened { Sheet }
 import ./ratio_bars { SourceBar }
 import ./recipe_tables { ComparedTable, VersionsTable, WrittenTable }
+import ./size_form { SizeForm }
 
 pub view RecipeDialog(place: Int) {
   live recipe = library.shelf.recipes[place]
@@ -24,6 +25,7 @@ pub view RecipeDialog(place: Int) {
     <div class="ratios">
       for measure in Measure.all { <SourceBar recipe={@recipe} measure={measure}/> }
     </div>
+    <SizeForm recipe={@recipe}/>
     <tabs.Tabs
       id="sheets"
       aria-label="About this recipe"
