@@ -173,3 +173,16 @@ test "two tabs that size one recipe at once each add their own" {
   first.reload()
   expect first.has_text(css(".tally"), "203 banana breads")
 }
+
+test "a flagged line is scaled in its own words, and is counted at that size once it's answered" {
+  set_time_limit(120s)
+  tab = open_tab("/")
+  start_from(tab, "jaggery loaf")
+  ask_for(tab, 4)
+  expect tab.texts(css(".flagged .written")) == ["2/3 cup jaggery"]
+  expect ratios_in(tab, "dialog") == "unknown, unknown, unknown"
+  tab.type("Food in line 3", "brown sugar")
+  tab.click("Count line 3")
+  expect tab.texts(css(".readings b"))[2] == "142 g brown sugar"
+  expect tab.texts(css(".verdict")) == ["This is really Jaggery Loaf."]
+}

@@ -5,7 +5,6 @@ import ./given { read_as }
 import ./lots { choices_in, lot_in, with_articles_counted }
 import ./mentions { mentions_in }
 import ./own_names { OwnNames }
-import ./rescaling { is_left_to_multiply }
 
 pub data Offer { food: Food, reading: Reading }
 
@@ -32,8 +31,8 @@ pub fn answered(text: Str, food: Food, own: OwnNames) -> Reading {
 
   marked = with_articles_counted(own.tokens_of(text), food.each is not none)
 
-  // A last "(× 2)" is about every choice, so no choice can be weighed without it.
-  if is_left_to_multiply(marked) { return read_as(marked, food) }
+  // Sizing may end a line in "(× 2)". That's about every choice, so none is weighed without it.
+  if marked is [.., :opening, :word("×"), :number(_) | :unreadable, :pause, :closing] { return read_as(marked, food) }
 
   choices = choices_in(marked)
   lot = mentions_in(marked, choices, own).first_where(mention => mention.food == food)?.lot else 0

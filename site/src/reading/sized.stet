@@ -32,7 +32,7 @@ pub fn sized(recipe: Recipe, text: Str, bananas: Bananas, lessons: Lessons) -> S
   var written = List<Text?>(), unscaled = List<Text>()
   for at, helping in helpings(recipe.lines, factor) {
     line = recipe.lines[at]
-    row = if helping is some(weighed) { in_grams(weighed) } else { rescaled(line, factor) }
+    row = if helping is some(weighed) { in_grams(weighed) } else { rescaled(line, factor, lessons) }
     if row is none and line.is_flagged() { unscaled.push(line.text) }
     written.push(row)
   }

@@ -25,6 +25,9 @@ pub fn Factor.of(lines: [Line], bananas: Bananas) -> Factor? {
   if had == 0 { none } else { Factor { wanted: bananas * banana_weight, had } }
 }
 
+// Whether it makes a double, a triple and so on, or leaves the size as it was.
+pub fn Factor.is_whole(self) -> Bool { @wanted % @had == 0 }
+
 // `amount` times the factor, to the nearest `step`.
 fn Factor.nearest(self, amount: Weight, step: Weight) -> i128 {
   require step > 0

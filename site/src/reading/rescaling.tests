@@ -1,0 +1,97 @@
+import ../rules/pantry { Food, Staple }
+import ../rules/sizing { Bananas }
+import ./cooks { Hand, Item }
+import ./taught { Taught }
+
+fn times(row: Str, wanted: Int, had: Int) -> Text {
+  line = read_line(row) else panic("It's a line.")
+  expect (row, line.is_flagged()) == (row, true)
+  rescaled(line, Factor { wanted, had }, Lessons.of(Taught {})) else "unscaled"
+}
+
+test "a flagged line's amounts are doubled, and its other numbers aren't" {
+  (row, doubled) = each(
+    ("1/2 cup jaggery", "1 cup jaggery"),
+    ("1¾ cups (350g) Jaggery", "3 1/2 cups (700g) Jaggery"),
+    ("Jaggery: 7.25 g", "Jaggery: 14.5 g"),
+    ("½ cup honey or ⅓ cup jaggery", "1 cup honey or 2/3 cup jaggery"),
+    ("1 cup jaggery (or 2 tbsp honey)", "2 cups jaggery (or 4 tbsp honey)"),
+    ("1 cup ricotta or a cup of milk", "2 cups ricotta or 2 cups of milk"),
+    ("1 cup lard or a neutral oil", "2 cups lard or a neutral oil"),
+    ("1 cup plus 2 tbsp teff", "2 cups plus 4 tbsp teff"),
+    ("1 lb 12 oz quince", "2 lb plus 24 oz quince"),
+    ("2–3 tbsp stout", "5 tbsp stout"),
+    ("4 fl oz stout", "8 fl oz stout"),
+    ("two and a half pears", "5 pears"),
+    ("half a cup of half and half", "1 cup of half and half"),
+    ("a dozen figs", "24 figs"),
+    ("Pinch of mace", "2 Pinches of mace"),
+    ("a heaped tbsp of cocoa", "2 heaped tbsp of cocoa"),
+    ("2 handfuls of walnuts", "4 handfuls of walnuts"),
+    ("juice of 1 lemon", "juice of 2 lemon"),
+    ("1 can pumpkin", "2 cans pumpkin"),
+    ("2 (15 oz/425 g) cans jackfruit", "4 (15 oz/425 g) cans jackfruit"),
+    ("2 cans jackfruit (30 oz total)", "4 cans jackfruit (60 oz total)"),
+    ("400 ml can jackfruit", "800 ml can jackfruit"),
+    ("1 can (15 oz) pumpkin or 2 cups squash", "2 cans (15 oz) pumpkin or 4 cups squash"),
+    ("2 pears (200 g each)", "4 pears (200 g each)"),
+    ("100 g 95% chocolate", "200 g 95% chocolate"),
+    ("1 tsp five spice, see note 2", "2 tsp five spice, see note 2"),
+    ("1 cup 7-grain cereal", "2 cups 7-grain cereal"),
+    ("1 cup quince (1/2 inch cubes)", "2 cups quince (1/2 inch cubes)"),
+    ("2 cups sugar (100 g)", "4 cups sugar (200 g)"),
+  )
+  expect times(row, 2, 1) == doubled
+}
+
+test "an amount that isn't a double is rounded as a cook would" {
+  rows = ["1/2 cup jaggery", "2 cups jaggery", "100 g jaggery", "5 g yeast"]
+  expect rows.map(row => times(row, 4, 3))
+    == ["2/3 cup jaggery", "2 2/3 cups jaggery", "133 g jaggery", "6.7 g yeast"]
+  expect rows.map(row => times(row, 2, 7))
+    == ["0.14 cup jaggery", "0.57 cup jaggery", "29 g jaggery", "1.4 g yeast"]
+}
+
+test "a line whose amount is in doubt ends in the factor" {
+  row = each(
+    "3-8 oz packets jaggery",
+    "2 1/2 lb bags sugar",
+    "2 (4 oz) apples",
+    "11/2 pears",
+    "1/7 cup teff",
+    "16 oz (2 packets) quark",
+    "1 cup quince or an apple",
+    "Preheat the oven to 350",
+  )
+  expect times(row, 4, 3) == "{row} (× 1 1/3)" and times(row, 3, 3) == row
+}
+
+test "a line with no amount isn't scaled" {
+  row = each("a handful of walnuts", "a little stout", "salt to taste", "Cooking spray", "2% milk")
+  expect times(row, 2, 1) == "unscaled"
+}
+
+test "a scaled line stays flagged, and no later answer counts it at another size" (
+  first: Item,
+  other: Item?,
+  hand: Hand,
+  food: Staple,
+  wanted: Bananas,
+  had: Bananas,
+) {
+  set_time_limit(120s)
+  choice: Text = if other is some(item) { " or {item.written(1, hand)}" } else { "" }
+  line =
+    read_line(Item { ..first, food: none }.written(1, hand) + choice) else panic("It's a line.")
+  text = rescaled(line, Factor { wanted, had }, Lessons.of(Taught {})) else line.text
+  scaled = read_line(text) else panic("It's a line.")
+  expect (text, scaled.is_flagged()) == (text, true)
+
+  var hers = Taught {}
+  for answered in [line.text, text] { hers.answer(answered, (other?.food else food).label) }
+  lessons = Lessons.of(hers)
+  :weighed(_, after) = lessons.reread(scaled).reading else return
+  :weighed(_, before) = lessons.reread(line).reading else panic("{text} has lost its doubt.")
+  error = F64(after) * F64(had) / (F64(before) * F64(wanted)) - 1.0
+  expect (line.text, text, error.abs() <= 0.050_001) == (line.text, text, true)
+}
