@@ -88,8 +88,8 @@ fn amounts_in(pieces: [Text], counts_articles: Bool) -> List<Figure> {
   figures
 }
 
-// There's room for a range such as "1 1/2 to 2 1/2".
-const most_pieces = 13
+// There's room for a range such as "1,200 and 1/2 to 1,400 and 1/2".
+const most_pieces = 25
 
 fn figure_at(pieces: [Text], from: Int) -> Figure? {
   if number_in(pieces[from]) is none { return none }

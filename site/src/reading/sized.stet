@@ -1,9 +1,11 @@
 // Writes a list out afresh, for the number of bananas that the baker has.
+import ../rules/folding { Shelf }
 import ../rules/lines { Line }
 import ../rules/recipes { Recipe }
-import ../rules/sizing { Bananas, Factor, Helping, helpings, is_banana }
+import ../rules/sizing { Bananas, Factor, Helping, Rounding, helpings, is_banana }
 import ../rules/units { gram, one }
 import ./answers { offers }
+import ./drafts { Draft }
 import ./lessons { Lessons }
 import ./numerals { numeral }
 import ./reader { read_line }
@@ -25,40 +27,61 @@ pub fn unweighed_banana(recipe: Recipe, lessons: Lessons) -> Line? {
 
 // `text` is the list that the recipe was read from. Returns none if it has no banana, or some that
 // isn't weighed.
-pub fn sized(recipe: Recipe, text: Str, bananas: Bananas, lessons: Lessons) -> Sized? {
+pub fn sized(
+  recipe: Recipe,
+  text: Str,
+  bananas: Bananas,
+  lessons: Lessons,
+  shelf: Shelf,
+) -> Sized? {
   if unweighed_banana(recipe, lessons) is not none { return none }
 
   factor = try Factor.of(recipe.lines, bananas)
-  var written = List<Text?>(), unscaled = List<Text>()
-  for at, helping in helpings(recipe.lines, factor) {
-    line = recipe.lines[at]
-    row = if helping is some(weighed) { in_grams(weighed) } else { rescaled(line, factor, lessons) }
-    if row is none and line.is_flagged() { unscaled.push(line.text) }
-    written.push(row)
+  reworded = recipe.lines.map(line => rescaled(line, factor, lessons))
+  var unscaled = List<Text>()
+  for at, line in recipe.lines {
+    if line.is_flagged() and reworded[at] is none { unscaled.push(line.text) }
   }
 
-  Sized {
+  list = Sized {
     title: title_for(recipe.title, bananas),
-    text: with_lines(text, written),
+    text: written(text, helpings(recipe.lines, factor, :whole_grams), reworded),
     factor,
     unscaled,
   }
+
+  if not factor.is_whole() { return list }
+
+  // A double has to land in its original's group, so it's rounded no more than that allows.
+  group = shelf.group_for(recipe.shape)
+  for rounding in Rounding.all {
+    finer = written(text, helpings(recipe.lines, factor, rounding), reworded)
+    batch = Draft { id: "", text: finer }.recipe(lessons) else break
+    if shelf.group_for(batch.shape) == group { return Sized { ..list, text: finer } }
+  }
+
+  list
+}
+
+// Each line gives way to its helping, or else to its new words. Headings stay, and so does a line
+// that has neither.
+fn written(text: Str, weighed: [Helping?], reworded: [Text?]) -> Text {
+  var rows = List<Text>(), at = 0
+  for row in text.lines() {
+    if read_line(row) is none {
+      rows.push(row)
+      continue
+    }
+
+    rows.push(weighed[at].map(helping => in_grams(helping)) else reworded[at] else row)
+    at += 1
+  }
+
+  rows.join("\n")
 }
 
 fn in_grams(helping: Helping) -> Text {
   "{numeral(helping.weight / (gram / one))} g {helping.food.label}"
-}
-
-// Puts each of `written` in its line's place. Headings stay, and so does a line that has none.
-fn with_lines(text: Str, written: [Text?]) -> Text {
-  var rows = List<Text>(), at = 0
-  for row in text.lines() {
-    is_line = read_line(row) is not none
-    rows.push(if is_line { written[at] else row } else { row })
-    if is_line { at += 1 }
-  }
-
-  rows.join("\n")
 }
 
 // A recipe that's sized again has just its latest size in its title.

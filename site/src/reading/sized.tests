@@ -1,11 +1,14 @@
 import ../exchange/exchange
 import ../rules/pantry { Food, Staple }
+import ../rules/sizing { weighed_banana }
+import ./cooks { Hand, Item }
 import ./drafts { max_lines }
-import ./readback { recipe_with }
+import ./readback { groups_of, recipe_with }
 import ./taught { Taught }
 
 fn sized_text(text: Str, bananas: Bananas, hers: Taught = Taught {}) -> Text? {
-  sized(recipe_with(hers, text), text, bananas, Lessons.of(hers))?.text
+  recipe = recipe_with(hers, text)
+  sized(recipe, text, bananas, Lessons.of(hers), Shelf().plus([recipe]))?.text
 }
 
 fn sized_rows(rows: [Text], bananas: Bananas, hers: Taught = Taught {}) -> List<Text> {
@@ -120,4 +123,58 @@ test "a sized list is read back with the bananas asked for, and all else in prop
   written =
     rows.map(((tenths, food)) => "{tenths / 10}.{tenths % 10} g {food?.label else "7-grain mix"}")
   check_sizing("1 cup flour\n1/3 cup banana\n{written.join("\n")}", bananas, hers)
+}
+
+// The groups of `others`, of the list, and of the list at this size. Then that size's text.
+fn folded(others: [Text], text: Text, bananas: Bananas) -> (List<Size>, Text) {
+  recipes = (others + [text]).map(list => recipe_with(Taught {}, list))
+  list = sized(recipes[others.size], text, bananas, Lessons.of(Taught {}), Shelf().plus(recipes))
+    else panic("It has banana.")
+  (groups_of(recipes + [recipe_with(Taught {}, list.text)]), list.text)
+}
+
+test "a double is in whole grams if that keeps it in its group" {
+  expect folded([], "1¾ cups flour\n3 bananas\n1 tsp baking soda", 6)
+    == ([0, 0], "438 g white flour\n708 g banana\n9 g baking soda")
+}
+
+test "a double with a flagged amount has its flour exact, so that it folds" {
+  expect folded([], "1¾ cups flour\n3 bananas\n1/2 cup jaggery\n1 tsp baking soda", 6)
+    == ([0, 0], "437.5 g white flour\n708 g banana\n1 cup jaggery\n9 g baking soda")
+}
+
+test "a double at the edge of its group isn't rounded out of it" {
+  first: Text = "100 g flour\n1 banana\n50 g shortening"
+  (groups, text) = folded([first], "100 g flour\n1 banana\n54.4 g shortening", 2)
+  expect (groups, text) == ([0, 0, 0], "200 g white flour\n236 g banana\n108.8 g shortening")
+}
+
+test "each of the exchange's recipes folds with its double" {
+  set_time_limit(120s)
+  shelf = Shelf().plus(exchange.recipes())
+  lessons = Lessons.of(Taught {})
+  for at, recipe in shelf.recipes {
+    bananas = Bananas(2 * weighed_banana(recipe.lines) / (118 * gram))
+    text = recipe.lines.map(line => line.text).join("\n")
+    double = sized(recipe, text, bananas, lessons, shelf)?.text else ""
+    expect (double, shelf.group_for(recipe_with(Taught {}, double).shape))
+      == (double, shelf.groups[at])
+  }
+}
+
+type Eighths = Int where 1 <= it <= 40
+type Items = List<(Item, Hand)> where it.size <= 12
+
+test "a list that's sized to a whole multiple folds with its original" (
+  flour: Eighths,
+  items: Items,
+  is_tripled: Bool,
+) {
+  set_time_limit(120s)
+  rows =
+    items.filter(((item, _)) => item.food != :banana).map(((item, hand)) => item.written(1, hand))
+  text = "{numeral(flour * one / 8)} cups flour\n3 bananas\n{rows.join("\n")}"
+  (groups, batch) = folded([], text, if is_tripled { 9 } else { 6 })
+
+  expect (text, batch, groups) == (text, batch, [0, 0])
 }

@@ -1,7 +1,7 @@
 // Brings a recipe's weights to the number of bananas that the baker has.
 import ./lines { Line }
 import ./pantry { Food }
-import ./units { Weight, gram }
+import ./units { Weight, gram, one }
 
 pub type Bananas = Int where 1 <= it <= 30
 
@@ -53,12 +53,21 @@ pub fn Factor.rounded(self, amount: Weight, step: Weight, unit: Weight) -> i128 
 // A line of the new list. Its weight is in the steps of a Weight, but may be over a tonne.
 pub data Helping { food: Food, weight: i128 }
 
-// There's none for a line that's flagged or left out.
-pub fn helpings(lines: [Line], factor: Factor) -> List<Helping?> {
-  lines.map(line => helping_of(line, factor))
+// How many steps to a gram the flour is rounded to, and all else. They go from coarse to fine.
+pub table Rounding | flour: Int | rest: Int {
+  whole_grams      | 1          | 1
+  exact_flour      | one        | 1
+  tenths           | one        | 10
+  exact            | one        | one
 }
 
-fn helping_of(line: Line, factor: Factor) -> Helping? {
+// There's none for a line that's flagged or left out.
+pub fn helpings(lines: [Line], factor: Factor, rounding: Rounding) -> List<Helping?> {
+  lines.map(line => helping_of(line, factor, rounding))
+}
+
+fn helping_of(line: Line, factor: Factor, rounding: Rounding) -> Helping? {
   :weighed(food, weight) = line.reading else return none
-  Helping { food, weight: factor.rounded(weight, gram, gram) }
+  steps = if food.percent(:flour) > 0 { rounding.flour } else { rounding.rest }
+  Helping { food, weight: factor.rounded(weight, gram / steps, gram) }
 }

@@ -3,7 +3,7 @@ import ./kitchen { grams, some_of }
 // In milligrams.
 fn weights(lines: [Line], bananas: Bananas) -> List<i128?> {
   factor = Factor.of(lines, bananas) else return []
-  helpings(lines, factor).map(helping => helping.map(it => it.weight * 1000 / gram))
+  helpings(lines, factor, :whole_grams).map(helping => helping.map(it => it.weight * 1000 / gram))
 }
 
 test "the banana on all lines sets the factor, and each line is rounded to a gram" {
