@@ -32,7 +32,9 @@ pub fn answered(text: Str, food: Food, own: OwnNames) -> Reading {
   marked = with_articles_counted(own.tokens_of(text), food.each is not none)
 
   // Sizing may end a line in "(× 2)". That's about every choice, so none is weighed without it.
-  if marked is [.., :opening, :word("×"), :number(_) | :unreadable, :pause, :closing] { return read_as(marked, food) }
+  if marked is [.., :opening, :word("×"), :number(_) | :unreadable, :pause, :closing] {
+    return read_as(marked, food)
+  }
 
   choices = choices_in(marked)
   lot = mentions_in(marked, choices, own).first_where(mention => mention.food == food)?.lot else 0

@@ -129,9 +129,9 @@ fn is_an_amount(pieces: [Text], figure: Figure, counts_articles: Bool) -> Bool {
     and after is not "inch" | "cm" | "mm" | "f" | "degree" | "minute"
 }
 
-const openers: List<Text> = "( [ , ; : = / + ~ about and approx approximately around of or plus"
-  .split_text(" ")
-  .map(word => "{word}")
+const openers: List<Text> =
+  "( [ , ; : = / + ~ about and approx approximately around of or plus".split_text(" ")
+    .map(word => "{word}")
 
 fn word_before(pieces: [Text], at: Int) -> Text {
   singular(pieces[..at].last_where(piece => not is_a_gap(piece))?.lower_ascii() else "")

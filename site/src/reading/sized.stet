@@ -34,6 +34,15 @@ pub fn sized(
   lessons: Lessons,
   shelf: Shelf,
 ) -> Sized? {
+  // Banana that's flagged is never taken for zero.
+  claim every line in recipe.lines {
+    if line.reading is :flagged(flag) and flag.food?.kind == :banana { result is none }
+  }
+
+  claim if unweighed_banana(recipe, lessons) is none {
+    result?.factor == Factor.of(recipe.lines, bananas)
+  }
+
   if unweighed_banana(recipe, lessons) is not none { return none }
 
   factor = try Factor.of(recipe.lines, bananas)

@@ -21,6 +21,8 @@ pub fn weighed_banana(lines: [Line]) -> Int { lines.sum(line => Int(banana_in(li
 
 // Returns none if no banana has been weighed.
 pub fn Factor.of(lines: [Line], bananas: Bananas) -> Factor? {
+  claim (result is none) == (weighed_banana(lines) == 0)
+
   had = weighed_banana(lines)
   if had == 0 { none } else { Factor { wanted: bananas * banana_weight, had } }
 }
@@ -28,9 +30,15 @@ pub fn Factor.of(lines: [Line], bananas: Bananas) -> Factor? {
 // Whether it makes a double, a triple and so on, or leaves the size as it was.
 pub fn Factor.is_whole(self) -> Bool { @wanted % @had == 0 }
 
+// Whether `scaled` is within half a `step` of `amount` times the factor.
+spec fn Factor.is_near(self, scaled: Int, amount: Int, step: Int) -> Bool {
+  -step * @had <= 2 * (scaled * @had - amount * @wanted) <= step * @had
+}
+
 // `amount` times the factor, to the nearest `step`.
 fn Factor.nearest(self, amount: Weight, step: Weight) -> i128 {
   require step > 0
+  claim result >= 0 and @is_near(result, amount, step)
 
   stride = i128(step) * @had
   (2 * i128(amount) * @wanted + stride) / (2 * stride) * step
@@ -40,6 +48,8 @@ fn Factor.nearest(self, amount: Weight, step: Weight) -> i128 {
 // thousandth.
 pub fn Factor.rounded(self, amount: Weight, step: Weight, unit: Weight) -> i128 {
   require step > 0 and unit >= 1000
+  claim result >= 0 and (result == 0) == (amount == 0)
+  claim if step <= unit { @is_near(result, amount, unit) }
 
   if amount == 0 { return 0 }
   for finer in [step, unit / 10, unit / 100] {
@@ -63,6 +73,19 @@ pub table Rounding | flour: Int | rest: Int {
 
 // There's none for a line that's flagged or left out.
 pub fn helpings(lines: [Line], factor: Factor, rounding: Rounding) -> List<Helping?> {
+  // Each weighed line keeps its place and its food, and is scaled to within half a gram. Some of a
+  // food never becomes none of it.
+  claim result.size == lines.size and every at, line in lines {
+    if line.reading is :weighed(food, weight) {
+      result[at] is some(helping)
+        and helping.food == food
+        and factor.is_near(helping.weight, weight, gram)
+        and (helping.weight == 0) == (weight == 0)
+    } else {
+      result[at] is none
+    }
+  }
+
   lines.map(line => helping_of(line, factor, rounding))
 }
 
@@ -70,4 +93,36 @@ fn helping_of(line: Line, factor: Factor, rounding: Rounding) -> Helping? {
   :weighed(food, weight) = line.reading else return none
   steps = if food.percent(:flour) > 0 { rounding.flour } else { rounding.rest }
   Helping { food, weight: factor.rounded(weight, gram / steps, gram) }
+}
+
+spec fn banana_among(served: [Helping?]) -> Int {
+  served.sum(it => if it is some(helping) and helping.food.kind == :banana {
+    helping.weight
+  } else {
+    0
+  })
+}
+
+spec fn banana_lines(lines: [Line]) -> Int {
+  lines.count(line => line.reading is :weighed(food, _) and food.kind == :banana)
+}
+
+// The new list has as much banana as she asked for, to within half a gram for each line of it.
+pub proof fn has_the_bananas_asked_for(lines: [Line], bananas: Bananas, rounding: Rounding) {
+  claim if Factor.of(lines, bananas) is some(factor) {
+    2 * (banana_among(helpings(lines, factor, rounding)) - bananas * 118 * gram).abs()
+      <= banana_lines(lines) * gram
+  }
+
+  if Factor.of(lines, bananas) is some(factor) { errors_add_up(lines, factor, rounding) }
+}
+
+proof fn errors_add_up(lines: [Line], factor: Factor, rounding: Rounding) {
+  claim factor.is_near(
+    banana_among(lines.map(line => helping_of(line, factor, rounding))),
+    lines.sum(line => banana_in(line)),
+    banana_lines(lines) * gram,
+  )
+
+  if lines.size > 0 { errors_add_up(lines[..lines.size - 1], factor, rounding) }
 }

@@ -43,7 +43,8 @@ pub fn begin_from(recipe: Recipe) {
 // It has an id and an origin of its own, so it can't take the place of the recipe, or of an unsaved
 // edit of it.
 pub fn begin_sized(recipe: Recipe, bananas: Bananas) {
-  list = sized(recipe, library.text_of(recipe), bananas, teaching.lessons, library.shelf) else return
+  list =
+    sized(recipe, library.text_of(recipe), bananas, teaching.lessons, library.shelf) else return
   fresh = Draft { id: new_id(), title: list.title, text: list.text }
   open(Work { origin: "{recipe.id} for {bananas}", draft: fresh })
   @began_as = list

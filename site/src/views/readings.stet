@@ -66,7 +66,12 @@ view Settle(place: Int, line: Line, flag: Flag) {
   } else {
     []
   }
-  live prompt: Text = if @offered.is_empty() { flag.problem.explanation } else { "Is it one of these?" }
+
+  live prompt: Text = if @offered.is_empty() {
+    flag.problem.explanation
+  } else {
+    "Is it one of these?"
+  }
 
   // A food with no grams is an answer.
   fn settle() {
