@@ -1,7 +1,7 @@
 // Scales a flagged line in its own words, since it has no weight to write in their place.
 import ../rules/lines { Flag, Line }
 import ../rules/sizing { Factor }
-import ../rules/units { Amount, one }
+import ../rules/units { Amount, Weight, gram, one }
 import ./answers { offers }
 import ./figures { is_a_count, is_metric, speaks_of_each, with_amounts }
 import ./lessons { Lessons }
@@ -11,11 +11,11 @@ import ./parts { Parts }
 import ./reader { counted_tokens_of, parts_in, read_line }
 import ./wording { wording }
 
-// Returns none if it has no amount to scale, as with "a drizzle of honey". If its amounts can't be
+// Returns none if there's nothing to change, as with "a drizzle of honey". If its amounts can't be
 // rewritten for sure, it ends in the factor instead, which keeps it flagged whatever she teaches.
 pub fn rescaled(line: Line, factor: Factor, lessons: Lessons) -> Text? {
   :flagged(flag) = line.reading else return none
-  if factor.wanted == factor.had { return line.text }
+  if factor.is_one() { return none }
 
   marked = counted_tokens_of(line.text)
   if not marked.any(token => token is :unreadable | :lost_space) {
@@ -27,6 +27,16 @@ pub fn rescaled(line: Line, factor: Factor, lessons: Lessons) -> Text? {
   }
 
   "{line.text} (× {factor_label(factor)})"
+}
+
+// A weighed line's own words, if only they can give its multiple exactly, as with 3/8 tsp of flour.
+pub fn multiplied(line: Line, factor: Factor, lessons: Lessons) -> Text? {
+  :weighed(food, weight) = line.reading else return none
+  exact = try Weight.of(factor.rounded(weight, 1, gram))
+  if exact % (gram / one) == 0 { return none }
+
+  text = with_amounts(line.text, true, amount => for_a_cook(amount, factor))
+  if lessons.reread(try read_line(text)).reading == :weighed(food, exact) { text } else { none }
 }
 
 pub fn factor_label(factor: Factor) -> Text {

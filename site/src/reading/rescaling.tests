@@ -1,4 +1,4 @@
-import ../rules/pantry { Food, Staple }
+import ../rules/pantry { Staple }
 import ../rules/sizing { Bananas }
 import ./cooks { Hand, Item }
 import ./taught { Taught }
@@ -63,7 +63,7 @@ test "a line whose amount is in doubt ends in the factor" {
     "1 cup quince or an apple",
     "Preheat the oven to 350",
   )
-  expect times(row, 4, 3) == "{row} (× 1 1/3)" and times(row, 3, 3) == row
+  expect times(row, 4, 3) == "{row} (× 1 1/3)" and times(row, 3, 3) == "unscaled"
 }
 
 test "a line with no amount isn't scaled" {
@@ -81,17 +81,51 @@ test "a scaled line stays flagged, and no later answer counts it at another size
 ) {
   set_time_limit(120s)
   choice: Text = if other is some(item) { " or {item.written(1, hand)}" } else { "" }
-  line =
-    read_line(Item { ..first, food: none }.written(1, hand) + choice) else panic("It's a line.")
-  text = rescaled(line, Factor { wanted, had }, Lessons.of(Taught {})) else line.text
+  row = Item { ..first, food: none }.written(1, hand) + choice
+  check_answering(row, other?.food else food, Factor { wanted, had })
+}
+
+test "amounts that only just disagree can be rounded into agreeing" {
+  check_answering("7/24 tsp quince (1/8 tbsp)", :cornstarch, Factor { wanted: 9, had: 11 })
+}
+
+fn check_answering(row: Str, food: Staple, factor: Factor) {
+  line = read_line(row) else panic("It's a line.")
+  text = rescaled(line, factor, Lessons.of(Taught {})) else line.text
   scaled = read_line(text) else panic("It's a line.")
   expect (text, scaled.is_flagged()) == (text, true)
 
   var hers = Taught {}
-  for answered in [line.text, text] { hers.answer(answered, (other?.food else food).label) }
+  for answered in [line.text, text] { hers.answer(answered, food.label) }
   lessons = Lessons.of(hers)
   :weighed(_, after) = lessons.reread(scaled).reading else return
-  :weighed(_, before) = lessons.reread(line).reading else panic("{text} has lost its doubt.")
-  error = F64(after) * F64(had) / (F64(before) * F64(wanted)) - 1.0
+  :weighed(_, before) = lessons.reread(line).reading else {
+    // Two amounts that only just disagreed may be rounded into agreeing. No other doubt is lost.
+    expect lessons.reread(line).reading is :flagged(flag) and flag.problem == :unclear_amount
+    expect lots_of(line.text, false).any(lot => lot.amounts.size > 1 and not lot.is_garbled)
+    return
+  }
+
+  error = F64(after) * F64(factor.had) / (F64(before) * F64(factor.wanted)) - 1.0
   expect (line.text, text, error.abs() <= 0.050_001) == (line.text, text, true)
+}
+
+const scraps: List<Text> = """
+  1 2 1/2 ½ 3-8 1,000 2.5 a half two dozen pinch cup g oz lb can cans x each total or and plus to
+  ( ) , = % - × é quince honey eggs handful
+  """.words()
+  .list()
+  .map(scrap => "{scrap}")
+
+test "any jumble that's flagged is still flagged once it's scaled" (
+  picks: List<(u8, Bool)>,
+  wanted: Bananas,
+) {
+  set_time_limit(120s)
+  row = picks.first_items(12)
+    .map(((pick, is_spaced)) => scraps[Int(pick) % scraps.size] + if is_spaced { " " } else { "" })
+    .join("")
+  line = read_line(row) else return
+  text = rescaled(line, Factor { wanted, had: 3 }, Lessons.of(Taught {})) else return
+  expect (row, text, read_line(text)?.is_flagged()) == (row, text, true)
 }

@@ -9,7 +9,7 @@ import ./drafts { Draft }
 import ./lessons { Lessons }
 import ./numerals { numeral }
 import ./reader { read_line }
-import ./rescaling { rescaled }
+import ./rescaling { multiplied, rescaled }
 
 // `unscaled` has the flagged lines that had no amount to scale.
 pub data Sized { title: Text, text: Text, factor: Factor, unscaled: List<Text> }
@@ -49,12 +49,14 @@ pub fn sized(
   reworded = recipe.lines.map(line => rescaled(line, factor, lessons))
   var unscaled = List<Text>()
   for at, line in recipe.lines {
-    if line.is_flagged() and reworded[at] is none { unscaled.push(line.text) }
+    if line.is_flagged() and reworded[at] is none and not factor.is_one() {
+      unscaled.push(line.text)
+    }
   }
 
   list = Sized {
     title: title_for(recipe.title, bananas),
-    text: written(text, helpings(recipe.lines, factor, :whole_grams), reworded),
+    text: with_rows(text, in_place(helpings(recipe.lines, factor, :whole_grams), reworded)),
     factor,
     unscaled,
   }
@@ -64,7 +66,14 @@ pub fn sized(
   // A double has to land in its original's group, so it's rounded no more than that allows.
   group = shelf.group_for(recipe.shape)
   for rounding in Rounding.all {
-    finer = written(text, helpings(recipe.lines, factor, rounding), reworded)
+    var rows = in_place(helpings(recipe.lines, factor, rounding), reworded)
+    if rounding == :exact {
+      for at, line in recipe.lines {
+        if multiplied(line, factor, lessons) is some(row) { rows[at] = row }
+      }
+    }
+
+    finer = with_rows(text, rows)
     batch = Draft { id: "", text: finer }.recipe(lessons) else break
     if shelf.group_for(batch.shape) == group { return Sized { ..list, text: finer } }
   }
@@ -72,9 +81,17 @@ pub fn sized(
   list
 }
 
-// Each line gives way to its helping, or else to its new words. Headings stay, and so does a line
-// that has neither.
-fn written(text: Str, weighed: [Helping?], reworded: [Text?]) -> Text {
+// What's written in place of each line: its helping, or else its new words.
+fn in_place(weighed: [Helping?], reworded: [Text?]) -> List<Text?> {
+  List.filled_by(weighed.size, at => if weighed[at] is some(helping) {
+    in_grams(helping)
+  } else {
+    reworded[at]
+  })
+}
+
+// `fresh` has a place for each line of the text. Headings stay, and so does a line that has none.
+fn with_rows(text: Str, fresh: [Text?]) -> Text {
   var rows = List<Text>(), at = 0
   for row in text.lines() {
     if read_line(row) is none {
@@ -82,7 +99,7 @@ fn written(text: Str, weighed: [Helping?], reworded: [Text?]) -> Text {
       continue
     }
 
-    rows.push(weighed[at].map(helping => in_grams(helping)) else reworded[at] else row)
+    rows.push(fresh[at] else row)
     at += 1
   }
 

@@ -149,6 +149,16 @@ test "a double at the edge of its group isn't rounded out of it" {
   expect (groups, text) == ([0, 0, 0], "200 g white flour\n236 g banana\n108.8 g shortening")
 }
 
+test "flour that can't be written exactly in grams is multiplied in its own words" {
+  expect folded([], "1/8 cup flour\n3 bananas\n3/8 tsp oats\n3/8 heaped oz cookie", 9)
+    == ([0, 0], "46 7/8 g white flour\n1062 g banana\n1 1/8 tsp oats\n1 1/8 heaped oz cookie")
+}
+
+test "at the size that it already is, a flagged row is copied as it is" {
+  expect sized_rows(["1 cup flour", "1 banana", "--"], 1)
+    == ["125 g white flour", "118 g banana", "--"]
+}
+
 test "each of the exchange's recipes folds with its double" {
   set_time_limit(120s)
   shelf = Shelf().plus(exchange.recipes())

@@ -30,6 +30,8 @@ pub fn Factor.of(lines: [Line], bananas: Bananas) -> Factor? {
 // Whether it makes a double, a triple and so on, or leaves the size as it was.
 pub fn Factor.is_whole(self) -> Bool { @wanted % @had == 0 }
 
+pub fn Factor.is_one(self) -> Bool { @wanted == @had }
+
 // Whether `scaled` is within half a `step` of `amount` times the factor.
 spec fn Factor.is_near(self, scaled: Int, amount: Int, step: Int) -> Bool {
   -step * @had <= 2 * (scaled * @had - amount * @wanted) <= step * @had
