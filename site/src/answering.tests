@@ -130,3 +130,16 @@ test "a line that has buttons for foods asks which it is" {
   ]
   expect tab.texts(css(".settle .warning + .offers button")) == ["170 g honey", "158 g maple syrup"]
 }
+
+test "a line that adds two amounts takes no answer, and can be given their weight" {
+  set_time_limit(120s)
+  tab = open_tab("/")
+  paste(tab, "2 cups flour\n3 bananas\n1/2 cup sugar + 100 g brown sugar\n1/2 cup butter\n2 eggs")
+  expect tab.count(css(".offers")) == 0 and tab.has_text(css(".settle"), "add up two amounts")
+  tab.type("Food in line 3", "white sugar")
+  expect tab.is_disabled("Count line 3")
+  expect ratios_in(tab, "dialog") == "unknown, unknown, unknown"
+  tab.type("Grams in line 3", "200")
+  tab.click("Count line 3")
+  expect ratios_in(tab, "dialog") == "97%, 42%, 156%"
+}

@@ -59,6 +59,6 @@ test "any name is offered as its own food alone, and weighs as it does by itself
 }
 
 test "a food that the line doesn't name goes by its first amount" {
-  expect label(answered("1/2 cup butter or 1/3 cup oil", Staple.ghee.food(), none_of_hers))
-    == "103 g ghee"
+  reading = answered("1/2 cup butter or 1/3 cup oil", Staple.ghee.food(), none_of_hers)
+  expect reading.map(it => label(it)) == "103 g ghee"
 }

@@ -35,19 +35,25 @@ pub fn Lessons.reread(self, line: Line) -> Line {
   // A line that's changed has a food, and so is never left out.
   claim result == line or result.reading.food() is not none
 
-  // Any other that has an answer is counted as that food, and is marked.
+  // Any other that has an answer is counted as that food, and is marked. If it adds an amount that
+  // the answer wouldn't count, it stays as it was.
   claim if line.is_unknown()
       and @settled(line.text) is none
       and @by_name(line.text) is none
       and @answers.get(wording(line.text)) is some(food) {
-    result.is_answered and result.reading.food() == food
+    if answered(line.text, food, @own) is none {
+      result == line
+    } else {
+      result.is_answered and result.reading.food() == food
+    }
   }
 
   if not line.is_unknown() or @is_empty() { return line }
   if @settled(line.text) is some(reading) { return Line { text: line.text, reading } }
   if @by_name(line.text) is some(reading) { return Line { text: line.text, reading } }
   food = @answers.get(wording(line.text)) else return line
-  Line { text: line.text, reading: answered(line.text, food, @own), is_answered: true }
+  reading = answered(line.text, food, @own) else return line
+  Line { text: line.text, reading, is_answered: true }
 }
 
 // Returns none unless the whole line names one of her foods.

@@ -63,7 +63,7 @@ fn has_its_own_amount(marked: [Token], choices: [Choice], at: Int, lot: Int) -> 
     )
 }
 
-fn is_in_the_name(marked: [Token], at: Int) -> Bool {
+pub fn is_in_the_name(marked: [Token], at: Int) -> Bool {
   food_word_at(marked, at) is some(word) and not is_padding(word)
 }
 

@@ -2,17 +2,21 @@
 import ../rules/pantry { Food }
 import ../rules/units { Quantity }
 import ./chocolate { graded, percentages_in }
-import ./lots { Choice, food_word_at }
+import ./lots { Choice, choices_in, food_word_at }
 import ./own_names { OwnNames }
 import ./tokens { Token, words_in }
 import ./vocabulary { food_called, is_link, longest_name }
 
-// `lot` is the choice whose amount it goes by.
-pub data Mention { food: Food, lot: Int }
+// `choice` is the place of the one that names it.
+pub data Mention { food: Food, choice: Int }
 
 // Words about a food, with no comma, amount or "or" among them. It's an aside if it's in brackets,
 // or follows "preferably" or "such as".
 data Phrase { at: Int, choice: Int, words: List<Text>, ends_in_a_plural: Bool, is_aside: Bool }
+
+pub fn foods_in(marked: [Token], own: OwnNames) -> List<Food> {
+  mentions_in(marked, choices_in(marked), own).map(mention => mention.food)
+}
 
 // They're in the order of the line, and a food may be there twice.
 pub fn mentions_in(marked: [Token], choices: [Choice], own: OwnNames) -> List<Mention> {
@@ -31,7 +35,7 @@ pub fn mentions_in(marked: [Token], choices: [Choice], own: OwnNames) -> List<Me
       found = completed.first_where(name => name.size > rest.size)
         else around.name_at_start(rest, own)
         else Name { size: 1, food: none }
-      if found.food is some(food) { mentions.push(Mention { food, lot: choice.lot }) }
+      if found.food is some(food) { mentions.push(Mention { food, choice: phrase.choice }) }
       at += found.size
     }
   }

@@ -126,6 +126,12 @@ pub fn amount_at(tokens: [Token], at: Int) -> Amount? {
   read_sum(tokens, edit next)
 }
 
+pub fn end_of_amount(tokens: [Token], at: Int) -> Int? {
+  var next = at
+  _ = try read_sum(tokens, edit next)
+  next
+}
+
 // Reads an amount such as "2 cups", "1/2 cup plus 2 tbsp" or "1 lb 2 oz", and moves `at` past it.
 fn read_sum(tokens: [Token], edit at: Int) -> Amount? {
   require 0 <= at < tokens.size

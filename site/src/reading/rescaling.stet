@@ -2,7 +2,7 @@
 import ../rules/lines { Flag, Line }
 import ../rules/sizing { Factor }
 import ../rules/units { Amount, Weight, gram, one }
-import ./answers { offers }
+import ./answers { foods_on }
 import ./figures { is_a_count, is_metric, speaks_of_each, with_amounts }
 import ./lessons { Lessons }
 import ./lots { choices_in, lot_in, with_articles_counted }
@@ -62,7 +62,7 @@ fn is_flagged_alike(text: Str, flag: Flag, lessons: Lessons) -> Bool {
 
 // It has the same words, and whichever choice she may answer with, the amount has been scaled.
 fn says_it_scaled(before: Str, after: Str, factor: Factor, lessons: Lessons) -> Bool {
-  has_pieces = offers(before, lessons.own).any(offer => offer.food.each is not none)
+  has_pieces = foods_on(before, lessons.own).any(food => food.each is not none)
   (old_lots, new_lots) = (lots_of(before, has_pieces), lots_of(after, has_pieces))
   if wording(before) != wording(after) or old_lots.size != new_lots.size { return false }
 

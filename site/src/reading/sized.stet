@@ -4,7 +4,7 @@ import ../rules/lines { Line }
 import ../rules/recipes { Recipe }
 import ../rules/sizing { Bananas, Factor, Helping, Rounding, helpings, is_banana }
 import ../rules/units { gram, one }
-import ./answers { offers }
+import ./answers { foods_on }
 import ./drafts { Draft }
 import ./lessons { Lessons }
 import ./numerals { numeral }
@@ -18,7 +18,7 @@ pub data Sized { title: Text, text: Text, factor: Factor, unscaled: List<Text> }
 pub fn unweighed_banana(recipe: Recipe, lessons: Lessons) -> Line? {
   recipe.lines.first_where(line => {
     if line.is_unknown() {
-      offers(line.text, lessons.own).any(offer => is_banana(offer.food))
+      foods_on(line.text, lessons.own).any(food => is_banana(food))
     } else {
       line.is_flagged() and is_banana(line.reading.food())
     }

@@ -53,6 +53,7 @@ test "a recipe isn't sized while some of its banana can't be weighed" {
     "banana",
     "1 cup mashed banana (about 2 bananas)",
     "1 cup plantain",
+    "2 bananas + 1 cup mashed banana",
   )
   expect sized_text("2 cups flour\n2 bananas\n{row}", 4, hers: Taught { foods: [plantain] }) is none
 }

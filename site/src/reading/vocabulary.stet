@@ -113,6 +113,21 @@ const odd_measures = word_list("""
   spoonful wedge
   """)
 
+// A number before one of these is a temperature, a time, a percentage or a length.
+const settings = word_list("""
+  celsius centigrade centimeter centimetre cm day deg degree f fahrenheit fan hour hr inch min minute
+  mm month night pc pct percent proof sec second time week year
+  """)
+
+// Before a second amount, these say that it's more.
+const adding_words = word_list("add additional also and another as extra further more then with")
+
+// These can go with an amount that's said again, and are no food.
+const restating_words = word_list("""
+  after all altogether drained e equals flesh from gives i ie in makes net once ones peel pulp puree
+  skin weighed weighing weight when without yields
+  """)
+
 // A heading ends in one of these.
 const section_words = word_list("""
   batter bread cake crumble directions dry extras filling finish frosting garnish glaze icing
@@ -125,6 +140,12 @@ fn word_list(text: Str) -> List<Text> { text.words().list().map(word => singular
 pub fn is_vague(word: Str) -> Bool { vague_words.has(word) }
 
 pub fn is_odd_measure(word: Str) -> Bool { odd_measures.has(word) }
+
+pub fn is_for_adding(word: Str) -> Bool { adding_words.has(word) }
+
+pub fn is_for_restating(word: Str) -> Bool { restating_words.has(word) }
+
+pub fn is_setting(word: Str) -> Bool { settings.has(word) or word.starts_with("°") }
 
 // "Jaggery for the topping" ends as a heading does, but begins with something else.
 pub fn names_a_section(words: [Text]) -> Bool {

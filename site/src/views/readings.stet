@@ -1,9 +1,10 @@
 // How each line in the editor is counted, and the ways to settle one that's flagged.
 import icons { Icon }
-import ../reading/answers { Offer, offers }
+import ../reading/answers { Offer, answered, offers }
 import ../reading/food_form { name_on }
 import ../reading/rescaling { factor_label }
 import ../rules/lines { Flag, Line }
+import ../rules/pantry { Staple }
 import ../state/editing
 import ../state/teaching
 import ./food_options { FoodOptions }
@@ -67,10 +68,16 @@ view Settle(place: Int, line: Line, flag: Flag) {
     []
   }
 
-  live prompt: Text = if @offered.is_empty() {
-    flag.problem.explanation
-  } else {
+  // Until she picks a food, any that the line doesn't name will show whether it adds an amount.
+  live is_answerable = line.is_unknown()
+    and answered(line.text, @food else Staple.plain_water.food(), teaching.lessons.own) is not none
+
+  live prompt: Text = if not @offered.is_empty() and (@is_answerable or @food is none) {
     "Is it one of these?"
+  } else if line.is_unknown() and not @is_answerable {
+    "It seems to add up two amounts. Put each on its own line, or give their weight in all."
+  } else {
+    flag.problem.explanation
   }
 
   // A food with no grams is an answer.
@@ -78,7 +85,7 @@ view Settle(place: Int, line: Line, flag: Flag) {
     chosen = @food else return
     if @grams is some(weight) {
       editing.settle(place, weight, chosen)
-    } else if line.is_unknown() {
+    } else if @is_answerable {
       teaching.answer(line.text, chosen.label)
     }
   }
@@ -113,11 +120,11 @@ view Settle(place: Int, line: Line, flag: Flag) {
     </select>
     <button
       aria-label="Count line {place + 1}"
-      disabled={@food is none or (@grams is none and not line.is_unknown())}
+      disabled={@food is none or (@grams is none and not @is_answerable)}
     >
       "Count"
     </button>
-    if line.is_unknown() and @food is not none {
+    if @is_answerable and @food is not none {
       <p class="muted">"Leave the grams blank, and the page weighs it and remembers."</p>
     }
     <p class="row">

@@ -93,6 +93,9 @@ test "no answer loses a second food, however its amount is written" {
     "1/2 cup butter, sugar (100 g)",
     "1/2 cup butter (100 g sugar)",
     "1/2 cup jaggery (100 g more)",
+    "1/2 cup sugar, about 100 g jaggery",
+    "1/2 cup sugar as well as 100 g",
+    "1 cup raisins (soaked in 2/3 cup tea)",
     "1/2 cup brown sugar, 100 g sugar",
     "1/2 cup + 100 g jaggery",
     "1/2 cup butter + 1/7 cup sugar",

@@ -1,0 +1,185 @@
+// Tells an amount that a line adds from its first amount said again. An answer weighs a line by one
+// amount, so it can't hold for a line that has another.
+import ./figures { is_a_count }
+import ./lots { Choice, food_word_at, is_in_the_name }
+import ./mentions { foods_in }
+import ./own_names { OwnNames }
+import ./parts { amount_at, clauses_of, end_of_amount, word_at }
+import ./remarks { is_remark }
+import ./tokens { Token, stem, unmarked, words_in }
+import ./vocabulary {
+  food_named, is_filler, is_for_adding, is_for_restating, is_setting, is_vague, unit_named,
+}
+
+// Where an amount stands among a choice's tokens. A sum such as "1 cup plus 2 tbsp" is one.
+type Span { from: Int, to: Int }
+
+// Whether some amount would go uncounted if the line were weighed by the choice at `chosen`.
+pub fn leaves_some_out(marked: [Token], choices: [Choice], chosen: Int, own: OwnNames) -> Bool {
+  for at, choice in choices {
+    tokens = without_remarks(choice.places.map(place => marked[place]))
+    earlier = marked[..choice.start else 0]
+    shares = shares_an_amount(tokens, earlier, own)
+    added =
+      last_added(if shares { [:number(0)] + tokens } else { tokens }, earlier, own) else continue
+
+    // The vinegar of "or 1 cup milk + 1 tbsp vinegar" is only for that choice. After a comma, it
+    // could be for any.
+    is_for_that_choice = depth_after(earlier) > 0
+      or (choice.lot == at and at > 0 and not shares and not has_a_comma(tokens[..added]))
+    if not is_for_that_choice or at == chosen or at == choices[chosen].lot { return true }
+  }
+
+  false
+}
+
+// It keeps the marks of brackets and of "=", and no others.
+fn without_remarks(marked: [Token]) -> List<Token> {
+  var kept = List<Token>()
+  for index, clause in clauses_of(marked) {
+    is_said = index == 0 or not is_remark(unmarked(clause))
+    if index > 0 { kept.push(:pause) }
+    kept.extend(clause.filter(token => match token {
+      :opening | :closing | :equals => true
+      :word(_) | :number(_) | :unreadable => is_said
+      else => false
+    }))
+  }
+
+  kept
+}
+
+// The oil of "1/2 cup butter or oil, 1/2 cup sugar" has the butter's amount, and not the sugar's.
+fn shares_an_amount(tokens: [Token], earlier: [Token], own: OwnNames) -> Bool {
+  lead = tokens[..amounts_in(tokens).first()?.from else 0]
+  earlier.any(token => token.is_numeric())
+    and (leads_to_more(lead) or has_a_comma(lead) or not foods_in(lead, own).is_empty())
+}
+
+// Where the last amount that's added begins. `earlier` is the line before this choice.
+fn last_added(tokens: [Token], earlier: [Token], own: OwnNames) -> Int? {
+  amounts = amounts_in(tokens)
+  for at in reverse 1..amounts.size {
+    if leads_to_more(tokens[amounts[at - 1].to..amounts[at].from])
+        or is_of_something_else(tokens, amounts, amounts[at], earlier, own) {
+      return amounts[at].from
+    }
+  }
+
+  // "1/2 cup each butter and sugar" has two, and "2 plantains (200 g each)" hasn't.
+  is_counted = amounts.any(span => amount_at(tokens, span.from) is some(it) and is_a_count(it))
+  if is_counted and not tokens.has(:word("and")) { none } else { tokens.find(:word("each")) }
+}
+
+fn amounts_in(tokens: [Token]) -> List<Span> {
+  var amounts = List<Span>(), at = 0
+  while at < tokens.size {
+    to = end_of_amount(tokens, at) else at + 1
+    is_amount = if tokens[at].is_numeric() {
+      not is_setting(word_at(tokens, at + 1))
+    } else {
+      is_an_amount_in_words(tokens, at)
+    }
+
+    if is_amount { amounts.push(Span { from: at, to }) }
+    at = to
+  }
+
+  amounts
+}
+
+// As in "with a drizzle of honey", "and a white" and "2 eggs, a banana". Neither "chocolate
+// sprinkles" nor "with a whisk" has one.
+fn is_an_amount_in_words(tokens: [Token], at: Int) -> Bool {
+  word = word_at(tokens, at)
+  if is_vague(word) or unit_named(word) is not none {
+    return at == 0
+      or word_at(tokens, at - 1) is "and" | "plus" | "with" | "in"
+      or not (tokens[at - 1].is_numeric() or is_in_the_name(tokens, at - 1))
+  }
+
+  if word is not "a" | "an" | "another" { return false }
+  next = words_in(clauses_of(tokens[at + 1..])[0]).first_where(later => not is_filler(later))
+    else return false
+  word_at(tokens, at - 1) is "and" | "plus" | "half" or food_named(next)?.each is not none
+}
+
+// Whether the words between two amounts say that the second is more.
+fn leads_to_more(between: [Token]) -> Bool {
+  words = words_in(clauses_of(between).last() else [])
+  between.has(:word("plus"))
+    or words.any(word => is_for_adding(word))
+    or words is [.., "in" | "into"] | [.., "in" | "into", "about"]
+}
+
+// Any new word may be a food that the page doesn't know. But in brackets it's usually a note, as in
+// "3 bananas (you need 350 g)", so there it has to be a food that it does.
+fn is_of_something_else(
+  tokens: [Token],
+  amounts: [Span],
+  span: Span,
+  earlier: [Token],
+  own: OwnNames,
+) -> Bool {
+  from = end_of_first_food(tokens, amounts) else return false
+  if span.from < from or tokens[..span.from].has(:equals) { return false }
+
+  closed = end_of_brackets(tokens, amounts[0].to, span.from)
+  known = foods_in(earlier, own) + foods_in(tokens[..from], own)
+  if foods_in(tokens[from..closed else tokens.size], own).any(food => not known.has(food)) {
+    return true
+  }
+
+  if closed is some(to) {
+    return food_words(tokens, span.to, to) is [.., "more" | "extra" | "too"]
+  }
+
+  had = words_in(earlier + tokens[..from]).map(word => stem(word))
+  food_words(tokens, from, end_of_phrase(tokens, span.to))
+    .any(word => not had.has(stem(word)) and not is_for_restating(word))
+}
+
+// The first food has its name and its amount by the end of a clause, or by the next amount. In
+// "butter 1/2 cup sugar 100 g", it ends with its own.
+fn end_of_first_food(tokens: [Token], amounts: [Span]) -> Int? {
+  named = try range_of(0, tokens.size).first_where(at => is_in_the_name(tokens, at))
+  had_both = max(named, amounts[0].to)
+  paused = had_both + clauses_of(tokens[had_both..])[0].size
+  next = amounts.first_where(span => had_both <= span.from < paused) else return paused
+  if named < amounts[0].from { had_both } else { next.from }
+}
+
+// Returns none unless `at` is in brackets that opened at `from` or later.
+fn end_of_brackets(tokens: [Token], from: Int, at: Int) -> Int? {
+  if depth_after(tokens[from..at]) == 0 { return none }
+  range_of(at, tokens.size).first_where(end => depth_after(tokens[from..=end]) == 0)
+    else tokens.size
+}
+
+// How many brackets have opened among these tokens, and not closed.
+fn depth_after(tokens: [Token]) -> Int {
+  var depth = 0
+  for token in tokens {
+    if token == :opening { depth += 1 }
+    if token == :closing and depth > 0 { depth -= 1 }
+  }
+
+  depth
+}
+
+fn end_of_phrase(tokens: [Token], from: Int) -> Int {
+  range_of(from, tokens.size).first_where(at => is_a_comma(tokens, at)) else tokens.size
+}
+
+// The pauses of "100 g (3.5 oz) sugar" aren't.
+fn is_a_comma(tokens: [Token], at: Int) -> Bool {
+  tokens[at] == :pause and tokens.get(at + 1) is not some(:opening | :closing)
+}
+
+fn has_a_comma(tokens: [Token]) -> Bool { end_of_phrase(tokens, 0) < tokens.size }
+
+fn food_words(tokens: [Token], from: Int, to: Int) -> List<Text> {
+  range_of(from, to).filter_map(at => food_word_at(tokens, at))
+}
+
+fn range_of(from: Int, to: Int) -> List<Int> { List.filled_by(to - from, step => from + step) }
