@@ -189,3 +189,15 @@ test "a list that's sized to a whole multiple folds with its original" (
 
   expect (text, batch, groups) == (text, batch, [0, 0])
 }
+
+test "a double that ends a line in its factor folds with its original" {
+  row = each(
+    "1 cup sugar, plus 1 tbsp for sprinkling",
+    "3-8 oz packets yogurt",
+    "1/2 cup honey or a cup of jaggery",
+  )
+  text = "2 cups flour\n3 bananas\n{row}"
+  (groups, double) = folded([], text, 6)
+  expect (double, groups) == (double, [0, 0])
+  expect folded([text], double, 12).0 == [0, 0, 0]
+}
