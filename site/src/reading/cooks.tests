@@ -106,6 +106,20 @@ fn Item.written_amount(self, times: Int, hand: Hand) -> Text {
   }
 }
 
+const scraps: List<Text> = """
+  1 2 1/2 ½ 3-8 1,000 2.5 a half two dozen pinch cup g oz lb can cans x each total or and plus to
+  ( ) , = % - × é quince honey eggs handful
+  """.words()
+  .list()
+  .map(scrap => "{scrap}")
+
+// Each pick is a scrap of a line, and whether a space follows it.
+pub fn jumble(picks: [(u8, Bool)]) -> Text {
+  picks.first_items(12)
+    .map(((pick, is_spaced)) => scraps[Int(pick) % scraps.size] + if is_spaced { " " } else { "" })
+    .join("")
+}
+
 const number_words: List<Text> = """
   one two three four five six seven eight nine ten eleven twelve thirteen fourteen fifteen sixteen
   seventeen eighteen nineteen twenty

@@ -1,6 +1,6 @@
 import ../rules/pantry { Staple }
 import ../rules/sizing { Bananas }
-import ./cooks { Hand, Item }
+import ./cooks { Hand, Item, jumble }
 import ./taught { Taught }
 
 fn times(row: Str, wanted: Int, had: Int) -> Text {
@@ -110,21 +110,12 @@ fn check_answering(row: Str, food: Staple, factor: Factor) {
   expect (line.text, text, error.abs() <= 0.050_001) == (line.text, text, true)
 }
 
-const scraps: List<Text> = """
-  1 2 1/2 ½ 3-8 1,000 2.5 a half two dozen pinch cup g oz lb can cans x each total or and plus to
-  ( ) , = % - × é quince honey eggs handful
-  """.words()
-  .list()
-  .map(scrap => "{scrap}")
-
 test "any jumble that's flagged is still flagged once it's scaled" (
   picks: List<(u8, Bool)>,
   wanted: Bananas,
 ) {
   set_time_limit(120s)
-  row = picks.first_items(12)
-    .map(((pick, is_spaced)) => scraps[Int(pick) % scraps.size] + if is_spaced { " " } else { "" })
-    .join("")
+  row = jumble(picks)
   line = read_line(row) else return
   text = rescaled(line, Factor { wanted, had: 3 }, Lessons.of(Taught {})) else return
   expect (row, text, read_line(text)?.is_flagged()) == (row, text, true)

@@ -1,7 +1,7 @@
 import ../exchange/exchange
 import ../rules/pantry { Food, Staple }
 import ../rules/sizing { weighed_banana }
-import ./cooks { Hand, Item }
+import ./cooks { Hand, Item, jumble }
 import ./drafts { max_lines }
 import ./readback { groups_of, recipe_with }
 import ./taught { Taught }
@@ -200,4 +200,41 @@ test "a double that ends a line in its factor folds with its original" {
   (groups, double) = folded([], text, 6)
   expect (double, groups) == (double, [0, 0])
   expect folded([text], double, 12).0 == [0, 0, 0]
+}
+
+// The list is sized by `times`, and the new list is doubled. All three are one recipe, whether or
+// not she has answered the row.
+fn check_multiples(row: Str, times: Int, food: Staple) {
+  text = "1 1/4 cups flour\n1 banana\n{row}"
+  var hers = Taught {}
+  hers.answer(read_line(row)?.text else "", food.label)
+  for taught in [Taught {}, hers] {
+    if weighed_banana(recipe_with(taught, text).lines) != 118 * gram { continue }
+    larger = sized_text(text, Bananas(times), hers: taught) else continue
+    largest = sized_text(larger, Bananas(2 * times), hers: taught) else panic("It has banana.")
+    lists = [text, larger, largest]
+    expect (lists, groups_of(lists.map(list => recipe_with(taught, list)))) == (lists, [0, 0, 0])
+  }
+}
+
+type Times = Int where 2 <= it <= 15
+
+test "a whole multiple folds with its original, whatever is on a line" (
+  picks: List<(u8, Bool)>,
+  times: Times,
+  food: Staple,
+) {
+  set_time_limit(120s)
+  check_multiples(jumble(picks), times, food)
+}
+
+test "a whole multiple folds with its original, however two lines are run together" (
+  first: (Item, Hand),
+  second: (Item, Hand),
+  times: Times,
+  food: Staple,
+) {
+  set_time_limit(120s)
+  link = each(" or ", " + ", ", ", " or a cup of ")
+  check_multiples(first.0.written(1, first.1) + link + second.0.written(1, second.1), times, food)
 }
