@@ -2,6 +2,7 @@
 import ../rules/lines { Reading }
 import ../rules/pantry { Food }
 import ./additions { leaves_some_out }
+import ./endings { without_factor }
 import ./given { read_as }
 import ./lots { choices_in, lot_in, with_articles_counted }
 import ./mentions { foods_in, mentions_in }
@@ -34,16 +35,17 @@ pub fn offers(text: Str, own: OwnNames) -> List<Offer> {
 pub fn answered(text: Str, food: Food, own: OwnNames) -> Reading? {
   claim if result is some(reading) { reading.food() == food }
 
-  marked = with_articles_counted(own.tokens_of(text), food.each is not none)
+  (said, times) = without_factor(text)
+  marked = with_articles_counted(own.tokens_of(said), food.each is not none)
   choices = choices_in(marked)
   mentions = mentions_in(marked, choices, own)
   chosen = mentions.first_where(mention => mention.food == food)?.choice else 0
   if leaves_some_out(marked, choices, chosen, own) { return none }
 
-  // Sizing may end a line in "(× 2)". That's about every choice, so none is weighed without it.
+  // A factor such as "(× 1 1/3)" is about every choice, so none is weighed without it.
   if marked is [.., :opening, :word("×"), :number(_) | :unreadable, :pause, :closing] {
-    return read_as(marked, food)
+    return read_as(marked, food).times(times)
   }
 
-  read_as(lot_in(marked, choices, choices[chosen].lot), food)
+  read_as(lot_in(marked, choices, choices[chosen].lot), food).times(times)
 }

@@ -4,6 +4,7 @@ import ../rules/lines { Line, Reading }
 import ../rules/pantry { Food }
 import ../rules/recipes { Recipe }
 import ./answers { answered }
+import ./endings { without_factor }
 import ./given { read_as }
 import ./own_names { OwnNames }
 import ./reader { can_settle, parts_in }
@@ -38,8 +39,7 @@ pub fn Lessons.reread(self, line: Line) -> Line {
   // Any other that has an answer is counted as that food, and is marked. If it adds an amount that
   // the answer wouldn't count, it stays as it was.
   claim if line.is_unknown()
-      and @settled(line.text) is none
-      and @by_name(line.text) is none
+      and @as_her_food(line.text) is none
       and @answers.get(wording(line.text)) is some(food) {
     if answered(line.text, food, @own) is none {
       result == line
@@ -49,11 +49,15 @@ pub fn Lessons.reread(self, line: Line) -> Line {
   }
 
   if not line.is_unknown() or @is_empty() { return line }
-  if @settled(line.text) is some(reading) { return Line { text: line.text, reading } }
-  if @by_name(line.text) is some(reading) { return Line { text: line.text, reading } }
+  if @as_her_food(line.text) is some(reading) { return Line { text: line.text, reading } }
   food = @answers.get(wording(line.text)) else return line
   reading = answered(line.text, food, @own) else return line
   Line { text: line.text, reading, is_answered: true }
+}
+
+fn Lessons.as_her_food(self, text: Str) -> Reading? {
+  (said, times) = without_factor(text)
+  (@settled(said) else try @by_name(said)).times(times)
 }
 
 // Returns none unless the whole line names one of her foods.

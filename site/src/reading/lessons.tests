@@ -1,5 +1,6 @@
 import ../rules/pantry { Staple }
 import ./readback { groups_of, ratios_of, recipe_with, summaries }
+import ./taught { Answer }
 
 fn answering(answers: [(Text, Text)]) -> Taught {
   var taught = Taught {}
@@ -50,4 +51,11 @@ test "a pint of an answered food doesn't fold with a quart of it" {
   taught = answering([("1 pint milk", "milk"), ("1 quart milk", "milk")])
   lists = ["1 cup flour\n1 pint milk", "2 cups flour\n2 pints milk", "1 cup flour\n1 quart milk"]
   expect groups_of(lists.map(text => recipe_with(taught, text))) == [0, 0, 1]
+}
+
+test "two answers that an older page saved, with a factor and without, are changed together" {
+  lines: List<Text> = ["1 cup panela", "1 cup panela (× 2)"]
+  var taught = Taught { answers: lines.map(line => Answer { line, food: "honey" }) }
+  taught.answer("1 cup panela", "white sugar")
+  expect summaries(taught, lines.join("\n")) == ["200 g white sugar", "400 g white sugar"]
 }

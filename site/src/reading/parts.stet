@@ -229,7 +229,14 @@ pub fn Parts.without(self, spent: [Text]) -> Parts {
 }
 
 pub fn Parts.name(self) -> Text {
-  var words = (name_words(@clauses.flatten()) + @telling_words()).map(word => stem(word))
+  var words = name_words(@clauses.flatten()) + @telling_words()
+
+  // "Or a cup of milk" has to match "or 2 cups of milk", whose amount has left an "and".
+  for at in 1..words.size {
+    if words[at - 1] == "or" and unit_named(words[at]) is not none { words[at] = "and" }
+  }
+
+  words = words.map(word => stem(word))
 
   // 95% chocolate isn't 100% chocolate, though neither is in the pantry.
   if not @percentages.is_empty() and @named_food() is not none and @food() is none {

@@ -6,6 +6,7 @@ import ../rules/units { Amount, Unit, weigh }
 import ./chocolate { graded, is_graded, percentages_in, without_cocoa }
 import ./choices { own_clauses, preference_in }
 import ./containers { is_about_packing, unpacked }
+import ./endings { without_factor }
 import ./parts { Parts, clauses_of, is_measuring, take_apart }
 import ./remarks { is_remark }
 import ./tokens {
@@ -38,22 +39,30 @@ pub fn read_line(row: Str) -> Line? {
       and every token in tokens_of(written) { token is not :number(_) | :unreadable }
   }
 
-  // A line is only weighed if all of it is understood, or all that the cook put after "=".
-  claim if result is some(line) and line.reading is :weighed(food, _) {
-    is_all_about(written, food)
-      or (written.cut_last('=').1 is some(after) and is_all_about(after, food))
-  }
-
-  // There's no third way for a line to be read, so the claims of these two cover every line.
+  // A line counts as what it says, times any whole factor that it ends in.
   claim if result is some(line) {
-    line.reading == interpret(parts_of(written)) or line.reading == settled(written)
+    line.reading == reading_of(without_factor(written).0).times(without_factor(written).1)
   }
 
   claim if result is some(line) { not line.is_left_out() }
 
   text = without_bullet(unicode.trim(row))
   if text.is_empty() or is_heading(text) { return none }
-  Line { text, reading: settled(text) else read_words(text) }
+  (said, times) = without_factor(text)
+  Line { text, reading: reading_of(said).times(times) }
+}
+
+fn reading_of(text: Str) -> Reading {
+  // A line is only weighed if all of it is understood, or all that the cook put after "=".
+  claim if result is :weighed(food, _) {
+    is_all_about(text, food) or (text.cut_last('=').1 is some(after) and is_all_about(after, food))
+  }
+
+  // There's no third way for a line to be read, so the claims of these two cover every line.
+  claim result == interpret(parts_of(text)) or result == settled(text)
+  claim result != :left_out
+
+  settled(text) else read_words(text)
 }
 
 // Outside its remarks, each word is part of an amount, says nothing, or is in the food's name.

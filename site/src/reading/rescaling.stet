@@ -1,32 +1,46 @@
 // Scales a flagged line in its own words, since it has no weight to write in their place.
-import ../rules/lines { Flag, Line }
+import ../rules/lines { Line, Reading, Times }
 import ../rules/sizing { Factor }
 import ../rules/units { Amount, Weight, gram, one }
 import ./answers { foods_on }
+import ./endings { with_factor, without_factor }
 import ./figures { is_a_count, is_metric, speaks_of_each, with_amounts }
 import ./lessons { Lessons }
 import ./lots { choices_in, lot_in, with_articles_counted }
 import ./numerals { is_a_cooks_fraction, numeral }
 import ./parts { Parts }
 import ./reader { counted_tokens_of, parts_in, read_line }
+import ./taught { Taught }
 import ./wording { wording }
 
 // Returns none if there's nothing to change, as with "a drizzle of honey". If its amounts can't be
-// rewritten for sure, it ends in the factor instead, which keeps it flagged whatever she teaches.
+// rewritten for sure, it ends in the factor instead.
 pub fn rescaled(line: Line, factor: Factor, lessons: Lessons) -> Text? {
   :flagged(flag) = line.reading else return none
   if factor.is_one() { return none }
 
   marked = counted_tokens_of(line.text)
-  if not marked.any(token => token is :unreadable | :lost_space) {
+  has_a_factor = without_factor(line.text).0 != line.text
+  if not has_a_factor and not marked.any(token => token is :unreadable | :lost_space) {
     text = with_amounts(line.text, flag.amount is not none, amount => for_a_cook(amount, factor))
     if text == line.text and flag.amount is none { return none }
-    if is_flagged_alike(text, flag, lessons) and says_it_scaled(line.text, text, factor, lessons) {
+    if [lessons, Lessons.of(Taught {})].all(it => is_read_alike(line.text, text, factor, it))
+        and says_it_scaled(line.text, text, factor, lessons) {
       return text
     }
   }
 
-  "{line.text} (× {factor_label(factor)})"
+  ending_in(line.text, factor)
+}
+
+// A line that already ends in a whole factor gets one for both.
+fn ending_in(text: Str, factor: Factor) -> Text {
+  (said, times) = without_factor(text)
+  label = factor_label(factor, times: times)
+  row: Text = if label == "1" { said } else { with_factor(said, label) }
+
+  // The "2." of "- 2. eggs" mustn't become its bullet.
+  if read_line(row)?.text == row { row } else { "- {row}" }
 }
 
 // A weighed line's own words, if only they can give its multiple exactly, as with 3/8 tsp of flour.
@@ -36,11 +50,13 @@ pub fn multiplied(line: Line, factor: Factor, lessons: Lessons) -> Text? {
   if exact % (gram / one) == 0 { return none }
 
   text = with_amounts(line.text, true, amount => for_a_cook(amount, factor))
-  if lessons.reread(try read_line(text)).reading == :weighed(food, exact) { text } else { none }
+  is_exact = reading_of(text, lessons) == some(:weighed(food, exact))
+  if is_exact { text } else { ending_in(line.text, factor) }
 }
 
-pub fn factor_label(factor: Factor) -> Text {
-  numeral(for_a_cook(Amount { quantity: one, unit: :whole }, factor), prefers_fractions: true)
+pub fn factor_label(factor: Factor, times: Times = 1) -> Text {
+  all = Amount { quantity: times * one, unit: :whole }
+  numeral(for_a_cook(all, factor), prefers_fractions: true)
 }
 
 // A double is exact, since a flagged line only folds with one that's in just the same proportion.
@@ -54,10 +70,19 @@ fn for_a_cook(amount: Amount, factor: Factor) -> i128 {
   if is_a_cooks_fraction(exact) { exact } else { factor.rounded(amount.quantity, one / 100, one) }
 }
 
-fn is_flagged_alike(text: Str, flag: Flag, lessons: Lessons) -> Bool {
-  line = read_line(text) else return false
-  lessons.reread(line).reading is :flagged(found)
-    and (found.problem, found.food) == (flag.problem, flag.food)
+fn reading_of(row: Str, lessons: Lessons) -> Reading? { lessons.reread(try read_line(row)).reading }
+
+// It's flagged as it was. A whole multiple has to match in all that folding goes by.
+fn is_read_alike(before: Str, after: Str, factor: Factor, lessons: Lessons) -> Bool {
+  (some(:flagged(flag)), some(:flagged(found))) =
+    (reading_of("- {before}", lessons), reading_of(after, lessons)) else return false
+  if (found.problem, found.food) != (flag.problem, flag.food) { return false }
+  if not factor.is_whole() { return true }
+
+  found.name == flag.name
+    and found.amount?.unit.dimension == flag.amount?.unit.dimension
+    and found.amount.map(it => i128(it.size()) * factor.had)
+      == flag.amount.map(it => i128(it.size()) * factor.wanted)
 }
 
 // It has the same words, and whichever choice she may answer with, the amount has been scaled.

@@ -1,7 +1,6 @@
 import ../rules/pantry { Staple }
 import ../rules/sizing { Bananas }
 import ./cooks { Hand, Item, jumble }
-import ./taught { Taught }
 
 fn times(row: Str, wanted: Int, had: Int) -> Text {
   line = read_line(row) else panic("It's a line.")

@@ -3,7 +3,7 @@ import ../rules/pantry { Food, Staple }
 import ../rules/sizing { weighed_banana }
 import ./cooks { Hand, Item, jumble }
 import ./drafts { max_lines }
-import ./readback { groups_of, recipe_with }
+import ./readback { groups_of, recipe_with, summaries }
 import ./taught { Taught }
 
 fn sized_text(text: Str, bananas: Bananas, hers: Taught = Taught {}) -> Text? {
@@ -209,12 +209,22 @@ fn check_multiples(row: Str, times: Int, food: Staple) {
   var hers = Taught {}
   hers.answer(read_line(row)?.text else "", food.label)
   for taught in [Taught {}, hers] {
-    if weighed_banana(recipe_with(taught, text).lines) != 118 * gram { continue }
+    lines = recipe_with(taught, text).lines
+    if weighed_banana(lines) != 118 * gram or lines.any(line => is_too_much(line, 2 * times)) {
+      continue
+    }
+
     larger = sized_text(text, Bananas(times), hers: taught) else continue
     largest = sized_text(larger, Bananas(2 * times), hers: taught) else panic("It has banana.")
     lists = [text, larger, largest]
     expect (lists, groups_of(lists.map(list => recipe_with(taught, list)))) == (lists, [0, 0, 0])
   }
+}
+
+// The reader refuses over a tonne, or a million of any unit.
+fn is_too_much(line: Line, times: Int) -> Bool {
+  count = if line.reading is :flagged(flag) { flag.amount?.quantity else 0 } else { 0 }
+  grams_on(line) * F64(times) > 1_000_000.0 or count * times > 1_000_000 * one
 }
 
 type Times = Int where 2 <= it <= 15
@@ -237,4 +247,21 @@ test "a whole multiple folds with its original, however two lines are run togeth
   set_time_limit(120s)
   link = each(" or ", " + ", ", ", " or a cup of ")
   check_multiples(first.0.written(1, first.1) + link + second.0.written(1, second.1), times, food)
+}
+
+test "a line that ends in a whole factor takes its original's answer, at its own size" {
+  row = "1/2 cup honey or an apple"
+  text = "2 cups flour\n3 bananas\n{row}"
+  double = sized_text(text, 6) else ""
+  expect double.lines()[2] == "{row} (× 2)"
+  var hers = Taught {}
+  hers.answer(each(row, "{row} (× 2)"), "honey")
+  expect summaries(hers, double)[2] == "340 g honey"
+  expect groups_of([text, double].map(list => recipe_with(hers, list))) == [0, 0]
+}
+
+test "a line that's sized again has one factor" {
+  (bananas, ending) = each((12, " (× 4)"), (4, " (× 1 1/3)"), (3, ""))
+  expect sized_rows(["4 cups flour", "6 bananas", "3-8 oz packets yogurt (× 2)"], bananas)[2]
+    == "3-8 oz packets yogurt{ending}"
 }

@@ -22,15 +22,18 @@ pub fn Taught.food_labeled(self, label: Str) -> Food? {
   @foods.first_where(food => food.label == label)
 }
 
-// It takes the place of any answer for the same words.
+// It takes the place of any answers for the same words. An older page could save two, for a line
+// with a factor and without.
 pub fn Taught.answer(edit self, line: Str, food: Str) {
   if @food_labeled(food) is none { return }
 
   words = wording(line)
-  if @answers.find_where(other => wording(other.line) == words) is some(at) {
-    @answers[at].food = food
-  } else {
+  if not @answers.any(other => wording(other.line) == words) {
     @answers.push(Answer { line, food })
+  }
+
+  for edit other in @answers {
+    if wording(other.line) == words { other.food = food }
   }
 }
 

@@ -1,4 +1,5 @@
 // Says when two flagged lines have the same words, so that one answer holds for both.
+import ./endings { without_factor }
 import ./lots { choices_in, food_word_at, with_articles_counted }
 import ./parts { clauses_of }
 import ./reader { counted_tokens_of }
@@ -9,7 +10,7 @@ import ./vocabulary { food_called, is_filler, is_link, name_words, telling_words
 // A line's words, apart from amounts, case, plurals and words such as "ripe". It's for matching,
 // and isn't shown. Unlike a flag's name, it has any other choice that the line offers.
 pub fn wording(text: Str) -> Text {
-  clauses = clauses_of(counted_tokens_of(text))
+  clauses = clauses_of(counted_tokens_of(without_factor(text).0))
   kept = [clauses[0]] + clauses[1..].filter(clause => not is_idle(unmarked(clause)))
   marked = with_articles_counted(kept.flat_map(clause => clause + [:pause]), true)
 

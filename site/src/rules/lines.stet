@@ -1,7 +1,7 @@
 // One line of an ingredient list, once it has been read. It has a weight, is flagged or is left
 // out. A flagged line has no weight at all, so there's no zero for other code to add up by mistake.
 import ./pantry { Food, Part }
-import ./units { Amount, Weight }
+import ./units { Amount, Quantity, Weight }
 
 pub table Problem   | explanation: Str {
   unknown_food      | "This ingredient isn't in the pantry."
@@ -49,6 +49,30 @@ pub fn Reading.food(self) -> Food? {
     :weighed(food, _) => food
     :flagged(flag) => flag.food
     :left_out => none
+  }
+}
+
+pub type Times = Int where 1 <= it <= 1_000_000
+
+// That many of what a line says. What's too much to hold is flagged, with no amount.
+pub fn Reading.times(self, times: Times) -> Reading {
+  claim result.food() == @food() and (result == :left_out) == (self == :left_out)
+  claim if result is :weighed(_, more) { self is :weighed(_, weight) and more == times * weight }
+
+  match self {
+    :weighed(food, weight) => {
+      if weight.checked_mul(times) is some(product) and Weight.of(product) is some(more) {
+        return :weighed(food, more)
+      }
+
+      :flagged(Flag { problem: :unsuitable_amount, name: food.label, food })
+    }
+    :flagged(flag) => {
+      amount = flag.amount else return self
+      quantity = Quantity.of(amount.quantity * times)
+      :flagged(Flag { ..flag, amount: quantity.map(more => Amount { ..amount, quantity: more }) })
+    }
+    :left_out => :left_out
   }
 }
 
