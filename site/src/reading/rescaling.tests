@@ -119,3 +119,24 @@ test "any jumble that's flagged is still flagged once it's scaled" (
   text = rescaled(line, Factor { wanted, had: 3 }, Lessons.of(Taught {})) else return
   expect (row, text, read_line(text)?.is_flagged()) == (row, text, true)
 }
+
+test "a later amount isn't missed, and a temperature, a percentage or a pan isn't scaled" {
+  (row, doubled) = each(
+    ("2 eggs & 1 yolk", "4 eggs & 2 yolks"),
+    (
+      "1 packet yeast dissolved in 1/4 cup warm water",
+      "2 packets yeast dissolved in 1/2 cup warm water",
+    ),
+    ("1 cup walnuts, toasted at 180C", "2 cups walnuts, toasted at 180C"),
+    ("1/2 cup warm milk (40 C)", "1 cup warm milk (40 C)"),
+    ("100 g dark chocolate (70 percent cocoa)", "200 g dark chocolate (70 percent cocoa)"),
+    ("9x5 inch loaf pan", "9x5 inch loaf pan"),
+  )
+  check_doubling(row, doubled)
+}
+
+// It's either just as it should be, or is copied and ends in the factor.
+fn check_doubling(row: Str, doubled: Str) {
+  found = times(row, 2, 1)
+  if found != "{row} (× 2)" { expect found == doubled }
+}
