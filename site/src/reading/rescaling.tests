@@ -140,3 +140,76 @@ fn check_doubling(row: Str, doubled: Str) {
   found = times(row, 2, 1)
   if found != "{row} (× 2)" { expect found == doubled }
 }
+
+// Each "#" is an amount, and no other number is.
+const starts: List<Text> = [
+  "# cups jaggery", "#00 g quince", "# pears", "# large duck eggs", "# packets yeast",
+  "# (15 oz) cans jackfruit", "# cans jackfruit (15 oz)", "# c stout", "Jaggery: # tbsp",
+  "# handfuls of figs", "# pears (200 g each)", "a little stout", "Butter",
+]
+
+const later_amounts: List<Text> = [
+  "# cups water",
+  "#0 g sugar",
+  "# eggs",
+  "# figs",
+  "# tsp",
+  "# cans (15 oz) pumpkin",
+  "# c milk",
+]
+
+const amount_links: List<Text> = [
+  " & _", " and _", " + _", ", _", " with _", " dissolved in _", " - _", " (plus _)", " or _",
+]
+
+const other_numbers: List<Text> = [
+  "180C", "180 c", "4 C", "350F", "350 degrees", "175°C", "gas 4", "350", "10 minutes", "8-10 mins",
+  "8 or 9 min", "2 hrs", "1 1/2 hours", "30s", "two days old", "70%", "70 percent cocoa",
+  "70 per cent", "80 proof", "9x5 inch", "9 x 5", "9 by 5 pan", "23cm", "8-inch square",
+  "2 lb loaf tin", "900 g tin", "a 1 liter dish", "12-cup bundt", "1/2 inch cubes", "type 00",
+]
+
+const other_links: List<Text> = [
+  " (_)", ", _", " _", ", toasted at _", " for _", " in _", ", about _", ", and _",
+]
+
+// Two is doubled, so that no noun has to change its number.
+fn check_form(form: Str) {
+  row = form.replace("#", "2")
+  if read_line(row)?.is_flagged() != true { return }
+  if not form.has('#') and times(row, 2, 1) == "unscaled" { return }
+
+  check_doubling(row, form.replace("#", "4"))
+}
+
+test "every amount on a flagged line is scaled, or it ends in the factor" {
+  set_time_limit(120s)
+  link = amount_links[each(0..amount_links.size)]
+  for start in starts {
+    for later in later_amounts { check_form(start + link.replace("_", later)) }
+  }
+}
+
+test "no other number on a flagged line is scaled, wherever it stands" {
+  set_time_limit(120s)
+  link = other_links[each(0..other_links.size)]
+  for number in other_numbers {
+    for start in starts { check_form(start + link.replace("_", number)) }
+    check_form("Oven{link.replace("_", number)}")
+    if number is not "4 C" | "350" { check_form(number) }
+  }
+}
+
+test "an amount that's in words isn't left behind" {
+  row = each(
+    "2 eggs and a yolk",
+    "1 cup stout plus half a pear",
+    "1 cup jaggery with a pinch of salt",
+    "1 cup jaggery & some honey",
+    "1 cup quince or a pear",
+    "1 cup quince or a handful of figs",
+    "1 cup stout (half a pint)",
+    "1 cup quince, thirty cherries",
+  )
+  expect times(row, 2, 1) == "{row} (× 2)"
+}
