@@ -1,7 +1,7 @@
 // Tells an amount that a line adds from its first amount said again. An answer weighs a line by one
 // amount, so it can't hold for a line that has another.
 import ./figures { is_a_count }
-import ./lots { Choice, food_word_at, is_in_the_name }
+import ./lots { Choice, choices_in, food_word_at, is_in_the_name }
 import ./mentions { foods_in }
 import ./own_names { OwnNames }
 import ./parts { amount_at, clauses_of, end_of_amount, word_at }
@@ -13,6 +13,11 @@ import ./vocabulary {
 
 // Where an amount stands among a choice's tokens. A sum such as "1 cup plus 2 tbsp" is one.
 type Span { from: Int, to: Int }
+
+pub fn adds_an_amount(marked: [Token], own: OwnNames) -> Bool {
+  choices = choices_in(marked)
+  range_of(0, choices.size).any(chosen => leaves_some_out(marked, choices, chosen, own))
+}
 
 // Whether some amount would go uncounted if the line were weighed by the choice at `chosen`.
 pub fn leaves_some_out(marked: [Token], choices: [Choice], chosen: Int, own: OwnNames) -> Bool {

@@ -2,6 +2,7 @@
 import ../rules/lines { Line, Reading, Times }
 import ../rules/sizing { Factor }
 import ../rules/units { Amount, Weight, gram, one }
+import ./additions { adds_an_amount }
 import ./answers { foods_on }
 import ./endings { with_factor, without_factor }
 import ./figures { is_a_count, is_metric, speaks_of_each, with_amounts }
@@ -11,6 +12,7 @@ import ./numerals { is_a_cooks_fraction, numeral }
 import ./parts { Parts }
 import ./reader { counted_tokens_of, parts_in, read_line }
 import ./taught { Taught }
+import ./tokens { words_in }
 import ./wording { wording }
 
 // Returns none if there's nothing to change, as with "a drizzle of honey". If its amounts can't be
@@ -19,10 +21,7 @@ pub fn rescaled(line: Line, factor: Factor, lessons: Lessons) -> Text? {
   :flagged(flag) = line.reading else return none
   if factor.is_one() { return none }
 
-  marked = counted_tokens_of(line.text)
-  has_a_factor = without_factor(line.text).0 != line.text
-  if not has_a_factor and not marked.any(token => token is :unreadable | :lost_space) {
-    text = with_amounts(line.text, flag.amount is not none, amount => for_a_cook(amount, factor))
+  if in_its_words(line.text, flag.amount is not none, factor, lessons) is some(text) {
     if text == line.text and flag.amount is none { return none }
     if [lessons, Lessons.of(Taught {})].all(it => is_read_alike(line.text, text, factor, it))
         and says_it_scaled(line.text, text, factor, lessons) {
@@ -31,6 +30,18 @@ pub fn rescaled(line: Line, factor: Factor, lessons: Lessons) -> Text? {
   }
 
   ending_in(line.text, factor)
+}
+
+// Returns none if there's any doubt about which of its numbers are amounts.
+fn in_its_words(text: Str, counts_articles: Bool, factor: Factor, lessons: Lessons) -> Text? {
+  marked = counted_tokens_of(text)
+  if without_factor(text).0 != text or marked.any(token => token is :unreadable | :lost_space) {
+    return none
+  }
+
+  // The water of "1 packet yeast in 60 ml water" could pass for the size of each packet.
+  if speaks_of_each(words_in(marked)) and adds_an_amount(marked, lessons.own) { return none }
+  with_amounts(text, counts_articles, amount => for_a_cook(amount, factor))
 }
 
 // A line that already ends in a whole factor gets one for both.
@@ -49,9 +60,12 @@ pub fn multiplied(line: Line, factor: Factor, lessons: Lessons) -> Text? {
   exact = try Weight.of(factor.rounded(weight, 1, gram))
   if exact % (gram / one) == 0 { return none }
 
-  text = with_amounts(line.text, true, amount => for_a_cook(amount, factor))
-  is_exact = reading_of(text, lessons) == some(:weighed(food, exact))
-  if is_exact { text } else { ending_in(line.text, factor) }
+  if in_its_words(line.text, true, factor, lessons) is some(text)
+      and reading_of(text, lessons) == some(:weighed(food, exact)) {
+    return text
+  }
+
+  ending_in(line.text, factor)
 }
 
 pub fn factor_label(factor: Factor, times: Times = 1) -> Text {

@@ -145,7 +145,7 @@ fn check_doubling(row: Str, doubled: Str) {
 const starts: List<Text> = [
   "# cups jaggery", "#00 g quince", "# pears", "# large duck eggs", "# packets yeast",
   "# (15 oz) cans jackfruit", "# cans jackfruit (15 oz)", "# c stout", "Jaggery: # tbsp",
-  "# handfuls of figs", "# pears (200 g each)", "a little stout", "Butter",
+  "# handfuls of figs", "# pears (200 g each)", "# pears, 200 g apiece", "a little stout", "Butter",
 ]
 
 const later_amounts: List<Text> = [
@@ -203,6 +203,7 @@ test "no other number on a flagged line is scaled, wherever it stands" {
 test "an amount that's in words isn't left behind" {
   row = each(
     "2 eggs and a yolk",
+    "1 pear and a half",
     "1 cup stout plus half a pear",
     "1 cup jaggery with a pinch of salt",
     "1 cup jaggery & some honey",

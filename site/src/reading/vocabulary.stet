@@ -119,6 +119,9 @@ const settings = word_list("""
   mm month night pc pct percent proof sec second time week year
   """)
 
+// Beside one of these, even "2 lb" may be the size of a pan.
+const oven_words = word_list("bundt dish gas hole loaf mold mould oven pan ramekin skillet tray")
+
 // Before a second amount, these say that it's more.
 const adding_words = word_list("add additional also and another as extra further more then with")
 
@@ -140,6 +143,8 @@ fn word_list(text: Str) -> List<Text> { text.words().list().map(word => singular
 pub fn is_vague(word: Str) -> Bool { vague_words.has(word) }
 
 pub fn is_odd_measure(word: Str) -> Bool { odd_measures.has(word) }
+
+pub fn is_about_the_oven(word: Str) -> Bool { oven_words.has(word) }
 
 pub fn is_for_adding(word: Str) -> Bool { adding_words.has(word) }
 
