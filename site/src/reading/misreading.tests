@@ -1,8 +1,9 @@
 // Tries to make the reader give a line a weight or a food that the cook didn't mean.
 import unicode
 import ../rules/pantry { Staple }
+import ../rules/search { Wish }
 import ../rules/units
-import ./readback { summary }
+import ./readback { recipe, summary }
 import ./reader { read_line }
 
 // Returns none if the row is flagged.
@@ -250,4 +251,25 @@ test "a lost space doesn't let an equals sign about a portion settle the line" {
 
 test "a lost space in another choice is passed over with it" {
   expect grams_in(each("1 cup butter (or 11/2 cups oil)", "1 cup butter, or 11/2 cups oil")) == 227
+}
+
+test "a slash that means or isn't read as a fraction" {
+  (row, expected) = each(
+    ("250/300 g sugar", "unclear_amount"),
+    ("180/200g sugar", "unclear_amount"),
+    ("3/4 bananas", "unclear_amount"),
+    ("2/3 eggs", "unclear_amount"),
+    ("250-300 g sugar", "275 g white sugar"),
+    ("3/4 banana", "89 g banana"),
+    ("¾ bananas", "89 g banana"),
+    ("1 1/2 bananas", "177 g banana"),
+    ("3/4 cup sugar", "150 g white sugar"),
+  )
+  expect summary(row) == expected
+}
+
+test "250/300 g of sugar isn't less sweet than a cup" {
+  rest: List<Text> = ["2 cups flour", "3 bananas", "1/2 cup butter", "2 eggs"]
+  (classic, sweeter) = (recipe(rest + ["1 cup sugar"]), recipe(rest + ["250/300 g sugar"]))
+  expect not Wish { sugar: :less }.is_met(classic, sweeter)
 }
