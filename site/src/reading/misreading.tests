@@ -3,8 +3,9 @@ import unicode
 import ../rules/pantry { Staple }
 import ../rules/search { Wish }
 import ../rules/units
-import ./readback { recipe, summary }
+import ./readback { recipe, summaries, summary }
 import ./reader { read_line }
+import ./taught { Taught }
 
 // Returns none if the row is flagged.
 fn grams_in(row: Str) -> Int? {
@@ -272,4 +273,73 @@ test "250/300 g of sugar isn't less sweet than a cup" {
   rest: List<Text> = ["2 cups flour", "3 bananas", "1/2 cup butter", "2 eggs"]
   (classic, sweeter) = (recipe(rest + ["1 cup sugar"]), recipe(rest + ["250/300 g sugar"]))
   expect not Wish { sugar: :less }.is_met(classic, sweeter)
+}
+
+test "two weights with a slash between them are flagged, and double as their range does" {
+  form =
+    each("# g sugar", "#g sugar", "sugar: # ml", "1 cup plus # tbsp sugar", "1 (# g) bag sugar")
+  for low in [10, 11, 12, 25, 60, 100, 180, 250, 999] {
+    for more in [1, 2, 5, 20, 50] {
+      row = form.replace("#", "{low}/{low + more}")
+      expect (row, grams_in(row)) == (row, none)
+      double = recipe(["2 cups flour", "{2 * low}/{2 * (low + more)} g sugar"])
+      expect recipe(["1 cup flour", "{low}/{low + more} g sugar"]).shape == double.shape
+    }
+  }
+}
+
+const counted_forms: List<Text> = [
+  "# _",
+  "# large _, chopped",
+  "about # very ripe, large _",
+  "# large or fresh _",
+  "- # _ (or tofu)",
+  "# extra ripe _",
+  "# dark, spotty _",
+  "# free-range _",
+]
+
+// She answers the line, in case it has a word that the page doesn't know.
+fn answered_as(row: Str, food: Staple) -> Text {
+  var hers = Taught {}
+  hers.answer(row, food.label)
+  summaries(hers, row)[0]
+}
+
+test "a typed fraction of any counted food is flagged in the plural, and only then" {
+  set_time_limit(120s)
+  (typed, glyph) = each(("1/2", "½"), ("2/3", "⅔"), ("3/4", "¾"), ("5/6", "⅚"))
+  for food in Staple.all.filter(food => food.each is not none) {
+    for form in counted_forms {
+      (single, plural) = (form.replace("_", food.label), form.replace("_", "{food.label}s"))
+      expect (plural, answered_as(plural.replace("#", typed), food)) == (plural, "unclear_amount")
+      for (number, same) in [
+        (glyph, typed),
+        ("1 {typed}", "1{glyph}"),
+        ("1/4-{typed}", "¼-{glyph}"),
+        ("{typed} to 1", "{glyph} to 1"),
+      ] {
+        found = answered_as(plural.replace("#", number), food)
+        expect found.ends_with(food.label) and found == answered_as(single.replace("#", same), food)
+      }
+    }
+  }
+}
+
+test "a fraction with a unit, or with a plural that isn't its food, is weighed" {
+  (row, expected) = each(
+    ("3/4 cups bananas", "169 g banana"),
+    ("1/2 dozen bananas", "708 g banana"),
+    ("1/2 (1 lb) bags bananas", "227 g banana"),
+    ("1/2 banana, cut into rounds", "59 g banana"),
+    ("1/2 banana (see notes)", "59 g banana"),
+    ("1/2 banana or dates", "59 g banana"),
+    ("¾ bananas (or 3/4 cup applesauce)", "89 g banana"),
+    ("half bananas", "59 g banana"),
+  )
+  expect answered_as(row, :banana) == expected
+}
+
+test "two percentages with a slash between them aren't under one percent" {
+  expect summary("100 g 60/80% chocolate") == "unknown_food"
 }
