@@ -106,6 +106,13 @@ fn Item.written_amount(self, times: Int, hand: Hand) -> Text {
   }
 }
 
+// A fraction such as 11/24 is flagged, since its slash could mean "or".
+pub fn has_a_long_top(row: Str) -> Bool {
+  any at in 2..row.size {
+    row[at] == '/' and row[at - 1].is_digit() and row[at - 2].is_digit()
+  }
+}
+
 const scraps: List<Text> = """
   1 2 1/2 ½ 3-8 1,000 2.5 a half two dozen pinch cup g oz lb can cans x each total or and plus to
   ( ) , = % - × é quince honey eggs handful

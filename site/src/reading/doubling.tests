@@ -5,7 +5,7 @@ import ../rules/lines { Reading }
 import ../rules/pantry { Food, Staple }
 import ../rules/shapes
 import ../rules/units
-import ./cooks { Form, Hand, Item, Layout, Measure, Notation, Stranger }
+import ./cooks { Form, Hand, Item, Layout, Measure, Notation, Stranger, has_a_long_top }
 import ./readback { groups_of, recipe, summary }
 import ./reader { read_line, read_list }
 
@@ -32,7 +32,8 @@ fn check_line(item: Item, times: Int, hand: Hand) {
     :left_out => panic("The reader leaves nothing out.")
   }
 
-  expect (row, found) == (row, (item.food?.food(), meant_weight(item, times)))
+  meant = if has_a_long_top(row) { none } else { meant_weight(item, times) }
+  expect (row, found) == (row, (item.food?.food(), meant))
 }
 
 test "a line weighs what it was meant to, however it's written" (
@@ -44,7 +45,11 @@ test "a line weighs what it was meant to, however it's written" (
   check_line(item, times, hand)
 }
 
-fn check_list(items: [(Item, Hand, Hand)], times: Int, seed: u32) {
+fn check_list(drawn: [(Item, Hand, Hand)], times: Int, seed: u32) {
+  items = drawn.filter(((item, hand, other)) => {
+    not has_a_long_top(item.written(1, hand)) and not has_a_long_top(item.written(times, other))
+  })
+
   var small: List<Text> = ["625 g flour"] + items.map(((item, hand, _)) => item.written(1, hand))
   var large: List<Text> = ["{(625 * times).with_commas()} g flour", "", "For the batter:"]
     + items.map(((item, _, hand)) => item.written(times, hand))

@@ -37,7 +37,7 @@ pub fn with_amounts(text: Str, counts_articles: Bool, change: fn(Amount) -> i128
     for figure in reverse try amounts_among(figures, roles, words_of(choice)) {
       has_scaled = true
       quantity = change(figure.amount)
-      number = numeral(quantity, prefers_fractions: not is_metric(figure.amount))
+      number = try numeral(quantity, prefers_fractions: not is_metric(figure.amount))
       if pieces.get(figure.to) == " " and figure.to + 1 < pieces.size {
         pieces[figure.to + 1] = agreeing(pieces[figure.to + 1], quantity > one)
       }

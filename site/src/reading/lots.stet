@@ -74,7 +74,7 @@ fn says_how_much(token: Token) -> Bool {
 fn unit_after(marked: [Token], at: Int) -> units.Unit? { unit_named(word_after(marked, at)) }
 
 fn word_after(marked: [Token], at: Int) -> Text {
-  marked[at + 1..].first_where(token => token != :plural)?.as_word() else ""
+  marked[at + 1..].first_where(token => token is not :plural | :doubtful_slash)?.as_word() else ""
 }
 
 // The line with only the choices that share this lot's amount.
@@ -93,7 +93,8 @@ pub fn lot_in(marked: [Token], choices: [Choice], lot: Int) -> List<Token> {
 pub fn food_word_at(marked: [Token], at: Int) -> Text? {
   word = try marked[at].as_word()
   earlier = marked[..at].last_where(
-    token => token != :plural and not (token is :word(other) and is_filler(other))
+    token => token is not :plural | :doubtful_slash
+      and not (token is :word(other) and is_filler(other))
   ) else :pause
   is_amount = match word {
     "bar" => not is_in_a_name(earlier) or earlier == :word("chocolate")

@@ -101,7 +101,9 @@ test "what's left over after a cup or a liter isn't taken for the same amount ag
 }
 
 fn in_twelfths(count: Int) -> Text {
-  if count < 12 {
+  if count % 12 == 10 {
+    if count < 12 { "5/6" } else { "{count / 12} 5/6" }
+  } else if count < 12 {
     "{count}/12"
   } else if count % 12 == 0 {
     "{count / 12}"
@@ -205,7 +207,7 @@ test "a mixed number that has lost its space is flagged" {
     ("21/4 cups flour", "unclear_amount"),
     ("12/3 cups sugar", "unclear_amount"),
     ("3/2 cups flour", "188 g white flour"),
-    ("11/16 cup sugar", "138 g white sugar"),
+    ("11/16 cup sugar", "unclear_amount"),
   )
   expect summary(row) == expected
 }
@@ -228,19 +230,17 @@ test "any mixed number without its space keeps its value, or is flagged as its f
         row = form.replace("#", "{whole}{top}{slash}{bottom}")
         is_flagged =
           read_line(row)?.reading is some(:flagged(flag)) and flag.food == Staple.plain_water.food()
-
-        // Eleven sixteenths is a fraction in its own right.
-        is_proper = bottom == 16 and whole == 1 and top <= 6
-        expect (row, is_flagged or is_proper or grams_in(row) == grams_in(spaced)) == (row, true)
+        expect (row, is_flagged or grams_in(row) == grams_in(spaced)) == (row, true)
       }
     }
   }
 }
 
-test "a fraction is weighed if its top is one digit, or is no more than its bottom" {
+test "a fraction of a cup is weighed just if its top is one digit" {
   for bottom in [2, 3, 4, 8, 10, 12, 16] {
     for top in 1..=max(9, bottom) {
-      expect grams_in("{top}/{bottom} cups water") == 240 * top / bottom
+      expected: Int? = if top <= 9 { 240 * top / bottom } else { none }
+      expect grams_in("{top}/{bottom} cups water") == expected
     }
   }
 }
@@ -316,7 +316,7 @@ test "a typed fraction of any counted food is flagged in the plural, and only th
       for (number, same) in [
         (glyph, typed),
         ("1 {typed}", "1{glyph}"),
-        ("1/4-{typed}", "¼-{glyph}"),
+        ("1/3-{typed}", "⅓-{glyph}"),
         ("{typed} to 1", "{glyph} to 1"),
       ] {
         found = answered_as(plural.replace("#", number), food)

@@ -2,7 +2,8 @@
 import ../rules/units { one }
 
 // Grams are written with decimals if they can be, and cups and spoons with a cook's fractions.
-pub fn numeral(quantity: i128, prefers_fractions: Bool = false) -> Text {
+// Returns none if it needs a fraction such as 11/16, which would be flagged.
+pub fn numeral(quantity: i128, prefers_fractions: Bool = false) -> Text? {
   (whole, rest) = (quantity / one, Int(quantity % one))
   if rest == 0 { return "{whole}" }
 
@@ -14,8 +15,9 @@ pub fn numeral(quantity: i128, prefers_fractions: Bool = false) -> Text {
 
   var bottom = 2
   while rest * bottom % one != 0 { bottom += 1 }
-  fraction = "{rest * bottom / one}/{bottom}"
-  if whole == 0 { fraction } else { "{whole} {fraction}" }
+  top = rest * bottom / one
+  if top >= 10 { return none }
+  if whole == 0 { "{top}/{bottom}" } else { "{whole} {top}/{bottom}" }
 }
 
 pub fn is_a_cooks_fraction(quantity: i128) -> Bool {

@@ -120,7 +120,7 @@ pub fn parts_in(marked: [Token], given: Food?) -> Parts {
   }
 
   parts = unpacked(parts, marked, given) else parts
-  if own.any(clause => clause.has(:lost_space)) { parts.is_garbled = true }
+  if own.any(clause => clause.has(:doubtful_slash)) { parts.is_garbled = true }
   without_cocoa(parts, marked) else parts
 }
 

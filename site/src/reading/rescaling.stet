@@ -1,7 +1,7 @@
 // Scales a flagged line in its own words, since it has no weight to write in their place.
 import ../rules/lines { Line, Reading, Times }
 import ../rules/sizing { Factor }
-import ../rules/units { Amount, Weight, gram, one }
+import ../rules/units { Amount, one }
 import ./additions { adds_an_amount }
 import ./answers { foods_on }
 import ./endings { with_factor, without_factor }
@@ -35,7 +35,7 @@ pub fn rescaled(line: Line, factor: Factor, lessons: Lessons) -> Text? {
 // Returns none if there's any doubt about which of its numbers are amounts.
 fn in_its_words(text: Str, counts_articles: Bool, factor: Factor, lessons: Lessons) -> Text? {
   marked = counted_tokens_of(text)
-  if without_factor(text).0 != text or marked.any(token => token is :unreadable | :lost_space) {
+  if without_factor(text).0 != text or marked.any(token => token is :unreadable | :doubtful_slash) {
     return none
   }
 
@@ -54,14 +54,14 @@ fn ending_in(text: Str, factor: Factor) -> Text {
   if read_line(row)?.text == row { row } else { "- {row}" }
 }
 
-// A weighed line's own words, if only they can give its multiple exactly, as with 3/8 tsp of flour.
-pub fn multiplied(line: Line, factor: Factor, lessons: Lessons) -> Text? {
-  :weighed(food, weight) = line.reading else return none
-  exact = try Weight.of(factor.rounded(weight, 1, gram))
-  if exact % (gram / one) == 0 { return none }
+// A weighed line's own words, for a multiple that grams can't give exactly, as with 3/8 tsp of
+// flour.
+pub fn multiplied(line: Line, factor: Factor, lessons: Lessons) -> Text {
+  require factor.is_whole()
 
-  if in_its_words(line.text, true, factor, lessons) is some(text)
-      and reading_of(text, lessons) == some(:weighed(food, exact)) {
+  if Times.of(factor.wanted / factor.had) is some(times)
+      and in_its_words(line.text, true, factor, lessons) is some(text)
+      and reading_of(text, lessons) == line.reading.times(times) {
     return text
   }
 
@@ -70,7 +70,7 @@ pub fn multiplied(line: Line, factor: Factor, lessons: Lessons) -> Text? {
 
 pub fn factor_label(factor: Factor, times: Times = 1) -> Text {
   all = Amount { quantity: times * one, unit: :whole }
-  numeral(for_a_cook(all, factor), prefers_fractions: true)
+  numeral(for_a_cook(all, factor), prefers_fractions: true) else panic("It's rounded for a cook.")
 }
 
 // A double is exact, since a flagged line only folds with one that's in just the same proportion.

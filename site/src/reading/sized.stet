@@ -56,7 +56,7 @@ pub fn sized(
 
   list = Sized {
     title: title_for(recipe.title, bananas),
-    text: with_rows(text, in_place(helpings(recipe.lines, factor, :whole_grams), reworded)),
+    text: with_rows(text, in_place(recipe.lines, reworded, factor, :whole_grams, lessons)),
     factor,
     unscaled,
   }
@@ -66,14 +66,7 @@ pub fn sized(
   // A double has to land in its original's group, so it's rounded no more than that allows.
   group = shelf.group_for(recipe.shape)
   for rounding in Rounding.all {
-    var rows = in_place(helpings(recipe.lines, factor, rounding), reworded)
-    if rounding == :exact {
-      for at, line in recipe.lines {
-        if multiplied(line, factor, lessons) is some(row) { rows[at] = row }
-      }
-    }
-
-    finer = with_rows(text, rows)
+    finer = with_rows(text, in_place(recipe.lines, reworded, factor, rounding, lessons))
     batch = Draft { id: "", text: finer }.recipe(lessons) else break
     if shelf.group_for(batch.shape) == group { return Sized { ..list, text: finer } }
   }
@@ -82,12 +75,26 @@ pub fn sized(
 }
 
 // What's written in place of each line: its helping, or else its new words.
-fn in_place(weighed: [Helping?], reworded: [Text?]) -> List<Text?> {
-  List.filled_by(weighed.size, at => if weighed[at] is some(helping) {
-    in_grams(helping)
-  } else {
-    reworded[at]
-  })
+fn in_place(
+  lines: [Line],
+  reworded: [Text?],
+  factor: Factor,
+  rounding: Rounding,
+  lessons: Lessons,
+) -> List<Text?> {
+  var rows = reworded.list()
+  for at, served in helpings(lines, factor, rounding) {
+    (some(helping), :weighed(_, weight)) = (served, lines[at].reading) else continue
+    is_near_enough =
+      rounding != :exact or helping.weight * factor.had == i128(weight) * factor.wanted
+    rows[at] = if is_near_enough and in_grams(helping) is some(row) {
+      row
+    } else {
+      multiplied(lines[at], factor, lessons)
+    }
+  }
+
+  rows
 }
 
 // `fresh` has a place for each line of the text. Headings stay, and so does a line that has none.
@@ -106,8 +113,9 @@ fn with_rows(text: Str, fresh: [Text?]) -> Text {
   rows.join("\n")
 }
 
-fn in_grams(helping: Helping) -> Text {
-  "{numeral(helping.weight / (gram / one))} g {helping.food.label}"
+// Whole grams can always be written.
+fn in_grams(helping: Helping) -> Text? {
+  "{try numeral(helping.weight / (gram / one))} g {helping.food.label}"
 }
 
 // A recipe that's sized again has just its latest size in its title.

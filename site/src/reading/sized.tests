@@ -155,6 +155,11 @@ test "flour that can't be written exactly in grams is multiplied in its own word
     == ([0, 0], "46 7/8 g white flour\n1062 g banana\n1 1/8 tsp oats\n1 1/8 heaped oz cookie")
 }
 
+test "a multiple isn't written with a fraction that would be flagged" {
+  expect folded([], "1 cup flour\n1 tsp flour\n3 bananas\n5/16 cup jaggery", 9)
+    == ([0, 0], "375 g white flour\n3 tsp flour\n1062 g banana\n5/16 cup jaggery (× 3)")
+}
+
 test "at the size that it already is, a flagged row is copied as it is" {
   expect sized_rows(["1 cup flour", "1 banana", "--"], 1)
     == ["125 g white flour", "118 g banana", "--"]
@@ -184,7 +189,8 @@ test "a list that's sized to a whole multiple folds with its original" (
   set_time_limit(120s)
   rows =
     items.filter(((item, _)) => item.food != :banana).map(((item, hand)) => item.written(1, hand))
-  text = "{numeral(flour * one / 8)} cups flour\n3 bananas\n{rows.join("\n")}"
+  cups = numeral(flour * one / 8) else panic("It's in eighths.")
+  text = "{cups} cups flour\n3 bananas\n{rows.join("\n")}"
   (groups, batch) = folded([], text, if is_tripled { 9 } else { 6 })
 
   expect (text, batch, groups) == (text, batch, [0, 0])

@@ -3,7 +3,7 @@ import ../exchange/exchange
 import ../rules/folding { Shelf }
 import ../rules/pantry { Food, Staple }
 import ../rules/search { Wish, search }
-import ./cooks { Hand, Item, Layout, Stranger }
+import ./cooks { Hand, Item, Layout, Stranger, has_a_long_top }
 import ./drafts { Draft }
 import ./lessons { Lessons }
 import ./readback { groups_of, recipe_with }
@@ -57,9 +57,13 @@ fn Teaching.taught_for(self, text: Str) -> Taught {
 }
 
 test "whatever she has taught, a list that's written out doubled folds with its original" (
-  rows: List<(Row, Hand, Hand)>,
+  drawn: List<(Row, Hand, Hand)>,
   teaching: Teaching,
 ) {
+  rows = drawn.filter(((row, hand, other)) => {
+    not has_a_long_top(row.written(1, hand)) and not has_a_long_top(row.written(2, other))
+  })
+
   // A layout has words of its own, so the double keeps it.
   small = list_of(rows.map(((row, hand, _)) => (row, hand)), 1)
   large = list_of(rows.map(((row, hand, other)) => (row, Hand { ..other, layout: hand.layout })), 2)

@@ -1,7 +1,7 @@
 // Splits a line into words and numbers, however a cook has written them.
 import text_search
 import ../rules/units { Quantity, one }
-import ./vocabulary { unit_named }
+import ./vocabulary { food_called, is_filler, is_link, is_setting, unit_named }
 
 // Words are in lower case and singular. A pause is a comma, a bracket or the like, and `opening`
 // follows the pause of a bracket that opens. A number is `unreadable` if it can't be held exactly,
@@ -17,21 +17,24 @@ pub type Token =
   | equals              // It follows the pause of "=".
   | plural              // It stands before a word that was written as a plural.
   | dashed_range        // It stands before the middle of a range such as "2-3".
-  | lost_space          // It follows a fraction such as 11/2, which could be 1 1/2.
+  | doubtful_slash      // It follows 11/2 or 250/300, which could be "1 1/2" or "250 or 300".
   | percent(Quantity?)  // It has none if it can't be read, or is the top of a range.
+  // This follows each fraction, but only until `with_slashes_judged` has seen it.
+  | slash(top: Text, bottom: Text, is_mixed: Bool)
 
+// A fraction that wasn't typed with a slash gets a 0 after it, since it can't mean "or".
 const respellings: List<(Text, Text)> = [
-  ("½", " 1/2 "),
-  ("⅓", " 1/3 "),
-  ("⅔", " 2/3 "),
-  ("¼", " 1/4 "),
-  ("¾", " 3/4 "),
-  ("⅙", " 1/6 "),
-  ("⅚", " 5/6 "),
-  ("⅛", " 1/8 "),
-  ("⅜", " 3/8 "),
-  ("⅝", " 5/8 "),
-  ("⅞", " 7/8 "),
+  ("½", " 1/02 "),
+  ("⅓", " 1/03 "),
+  ("⅔", " 2/03 "),
+  ("¼", " 1/04 "),
+  ("¾", " 3/04 "),
+  ("⅙", " 1/06 "),
+  ("⅚", " 5/06 "),
+  ("⅛", " 1/08 "),
+  ("⅜", " 3/08 "),
+  ("⅝", " 5/08 "),
+  ("⅞", " 7/08 "),
   ("\u{2044}", "/"),
   ("–", "-"),
   ("—", "-"),
@@ -46,13 +49,13 @@ const respellings: List<(Text, Text)> = [
 
 // Each of these has to end up as one token.
 const phrases: List<(Text, Text)> = [
-  (" and a half ", " and 1/2 "), ("extra-large", "xl"), ("extra large", "xl"),
+  (" and a half ", " and 1/02 "), ("extra-large", "xl"), ("extra large", "xl"),
   ("fluid ounce", "floz"), ("fl. oz", "floz"), ("fl oz", "floz"),
 ]
 
 const first_words: List<(Text, Text)> = [
-  ("half a ", "1/2 "), ("half an ", "1/2 "), ("a half ", "1/2 "), ("half ", "1/2 "), ("a ", "one "),
-  ("an ", "one "), ("pinch ", "1 pinch "), ("dash ", "1 dash "),
+  ("half a ", "1/02 "), ("half an ", "1/02 "), ("a half ", "1/02 "), ("half ", "1/02 "),
+  ("a ", "one "), ("an ", "one "), ("pinch ", "1 pinch "), ("dash ", "1 dash "),
 ]
 
 const number_words = [
@@ -69,7 +72,7 @@ const plain_marks = ascii_set("-.!?*_|\{}")
 pub fn tokens_of(line: Str) -> List<Token> { unmarked(marked_tokens_of(line)) }
 
 pub fn marked_tokens_of(line: Str) -> List<Token> {
-  joined = join_ranges(scan(respell(line)))
+  joined = join_ranges(with_slashes_judged(scan(respell(line))))
   joined.filter(token => token != :word("-"))
 }
 
@@ -122,6 +125,11 @@ pub fn plurals_in(marked: [Token]) -> List<Text> {
 
 pub fn words_of(line: Str) -> List<Text> { words_in(tokens_of(line)) }
 
+// The same for a name, which has no numbers. This doesn't look in the pantry, so it can index it.
+pub fn words_of_name(name: Str) -> List<Text> {
+  words_in(scan(respell(name))).filter(word => word != "-")
+}
+
 pub fn words_in(tokens: [Token]) -> List<Text> { tokens.filter_map(token => token.as_word()) }
 
 pub fn Token.is_numeric(self) -> Bool { self is :number(_) | :unreadable }
@@ -163,10 +171,14 @@ fn scan(text: Str) -> List<Token> {
       // The number in "2% milk" isn't an amount.
       if text.get(at) == '%' {
         ends_a_range = tokens is [.., :number(_), :word("-" | "to" | "or")]
-        tokens.push(:percent(if ends_a_range { none } else { read_numeral(text[start..at]) }))
+        is_unclear = ends_a_range or (text[start..at].find('/') else 0) >= 2
+        tokens.push(:percent(if is_unclear { none } else { read_numeral(text[start..at]) }))
       } else {
+        size = tokens.size
         push_numeral(edit tokens, text[..start], text[start..at], text[at..])
-        if may_have_lost_a_space(text[start..at]) { tokens.push(:lost_space) }
+        if text[start..at].cut('/') is (top, some(bottom)) {
+          tokens.push(:slash(top, bottom, tokens.size <= size))
+        }
       }
     } else if is_letter(text[start]) {
       while at < text.size and is_letter(text[at]) { at += 1 }
@@ -252,9 +264,55 @@ fn is_in_doubt(numeral: Str, after: Str) -> Bool {
   }
 }
 
-fn may_have_lost_a_space(numeral: Str) -> Bool {
-  (top, some(bottom)) = numeral.cut('/') else return false
-  top.size >= 2 and (top.to_int(), bottom.to_int()) is (some(over), some(under)) and over > under
+// Puts `doubtful_slash` after each number whose slash may not make a fraction.
+fn with_slashes_judged(tokens: [Token]) -> List<Token> {
+  var judged = List<Token>()
+  for at, token in tokens {
+    :slash(top, bottom, is_mixed) = token else {
+      judged.push(token)
+      continue
+    }
+
+    ends_a_range = judged is [.., :number(_), :word("-" | "to" | "or"), _]
+    is_alone = not is_mixed and not ends_a_range and not bottom.starts_with("0")
+    if top.size < 2 and not (is_alone and begins_with_a_plural(tokens[at + 1..])) { continue }
+
+    // It goes by its middle, as a range does, so that "250/300 g" folds with "500/600 g".
+    if not is_mixed
+        and (read_numeral(top), read_numeral(bottom)) is (some(low), some(high))
+        and middle(low, high) is some(quantity) {
+      judged[judged.size - 1] = :number(quantity)
+    }
+
+    judged.push(:doubtful_slash)
+  }
+
+  judged
+}
+
+// Whether it begins with no unit, and with the plural of a food that may come in pieces.
+fn begins_with_a_plural(tokens: [Token]) -> Bool {
+  var name = List<Text>(), is_plural = false
+  for at, token in tokens {
+    // It goes on through "dark, spotty bananas" and "large or small eggs".
+    is_filler_next = is_filler(tokens.get(at + 1)?.as_word() else "")
+    is_over = match token {
+      :number(_) | :unreadable => true
+      :pause => not name.is_empty() and not is_filler_next
+      :word("for" | "in" | "into" | "plus" | "to") => not name.is_empty()
+      :word(word) if is_link(word) => not name.is_empty() or not is_filler_next
+      else => false
+    }
+
+    if is_over { break }
+    word = token.as_word() else continue
+    if unit_named(word) is not none or is_setting(word) or word == "dozen" { return false }
+    if is_filler(word) or is_link(word) or word == "-" { continue }
+    name.push(word)
+    is_plural = is_plural or tokens.get(at - 1) == some(:plural)
+  }
+
+  is_plural and (food_called(name) is none or food_called(name)?.each is not none)
 }
 
 fn is_in_thousands(numeral: Str, mark: u8) -> Bool {

@@ -2,7 +2,7 @@
 // flagged and isn't quietly counted as butter.
 import ../rules/pantry { Food, Staple }
 import ../rules/units { Unit }
-import ./tokens { singular, words_of }
+import ./tokens { singular, words_of_name }
 
 // A food also goes by its label.
 table other_names(food: Staple) -> Str {
@@ -215,7 +215,7 @@ fn name_in(words: [Text]) -> Text { name_words(words).join(" ") }
 
 pub fn names_of(food: Staple) -> List<Text> {
   names = "{food.label}, {other_names(food)}"
-  names.split_text(", ").map(name => name_in(words_of(name))).filter(name => name != "")
+  names.split_text(", ").map(name => name_in(words_of_name(name))).filter(name => name != "")
 }
 
 const foods_by_name = index_foods()
