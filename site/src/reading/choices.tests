@@ -1,6 +1,9 @@
 import ../rules/pantry { Staple }
 import ../rules/search { Wish }
-import ./readback { ratios_of, recipe, summary }
+import ./answers { offers }
+import ./own_names { OwnNames }
+import ./readback { label, ratios_of, recipe, recipe_with, summary }
+import ./taught { Taught }
 import ./vocabulary { food_named, names_of }
 
 test "milk that's preferably condensed isn't less sweet than half a cup of sugar" {
@@ -94,4 +97,26 @@ test "a weight that the baker gave stands, whether or not it's of the preferred 
     ("1 cup milk, preferably condensed = 300 g honey", "unknown_food"),
   )
   expect summary(row) == expected
+}
+
+fn offered(row: Str) -> List<Text> {
+  offers(row, OwnNames.of([])).map(offer => label(offer.reading))
+}
+
+test "half of a name isn't weighed as another food" {
+  (row, expected) = each(
+    ("1/2 cup oat (or any other milk)", "120 g oat milk"),
+    ("1/2 cup melted coconut, or vegetable oil", "109 g coconut oil"),
+    ("1 cup milk (or semisweet chocolate chips)", "170 g milk chocolate"),
+  )
+  expect summary(row) == "unknown_food" and offered(row)[0] == expected
+}
+
+test "oat milk doesn't make the classic less sweet" {
+  row = "1/2 cup oat (or any other milk)"
+  rows: List<Text> = ["2 cups flour", "3 bananas", "1 cup sugar", "1/2 cup butter", "2 eggs"]
+  expect not Wish { sugar: :less }.is_met(recipe(rows), recipe(rows + [row]))
+  var hers = Taught {}
+  hers.answer(row, "oat milk")
+  expect ratios_of(recipe_with(hers, (rows + [row]).join("\n"))) == "98%, 43%, 199%"
 }
