@@ -1,8 +1,8 @@
-import ../rules/pantry { Staple }
+import ../rules/pantry { Food, Staple }
 import ../rules/search { Wish }
 import ./answers { offers }
 import ./own_names { OwnNames }
-import ./readback { label, ratios_of, recipe, recipe_with, summary }
+import ./readback { label, ratios_of, recipe, recipe_with, summaries, summary }
 import ./taught { Taught }
 import ./vocabulary { food_named, names_of }
 
@@ -119,4 +119,63 @@ test "oat milk doesn't make the classic less sweet" {
   var hers = Taught {}
   hers.answer(row, "oat milk")
   expect ratios_of(recipe_with(hers, (rows + [row]).join("\n"))) == "98%, 43%, 199%"
+}
+
+// Each has a blank for the start of a name, and one for its end.
+const sharing: List<Text> = [
+  "100 g _ (or any other ?)",
+  "100 g _, or acme ?",
+  "100 g _, sifted [or 90 g acme ?]",
+  "100 g _ melted and cooled, or acme ?",
+  "_ (or acme, or another ?): 100 g",
+  "1 (100 g) jar _ (or acme ?)",
+]
+
+test "any name can share its end with a choice, and is never weighed as its start" {
+  set_time_limit(120s)
+  form = sharing[each(0..sharing.size)]
+  for food in Staple.all {
+    for name in names_of(food).filter(name => not name.contains(" or ")) {
+      words = name.split(' ').list().map(word => "{word}")
+      for at in 1..words.size {
+        (start, end) = (words[..at].join(" "), words[at..].join(" "))
+        (row, meant) = (filled(form, start, end), "100 g {food.label}")
+        is_offered = summary(row) == "unknown_food" and offered(row).has(meant)
+        expect (row, is_offered or (food_named(start) == food and summary(row) == meant))
+          == (row, true)
+
+        // A plural never does.
+        plural = filled(form, "{start}s", end)
+        expect (plural, summary(plural)) == (plural, summary("100 g {start}s"))
+      }
+    }
+  }
+}
+
+test "any other choice is passed over" {
+  (row, expected) = each(
+    ("1/2 cup butter (or oil)", "114 g butter"),
+    ("1/2 cup milk (or almond milk)", "122 g milk"),
+    ("1 cup oats (or flour)", "90 g oats"),
+    ("1 cup oats toasted and cooled (or almond flour)", "90 g oats"),
+    ("1 egg (or egg whites)", "50 g egg"),
+    ("1 cup light or dark brown sugar (or coconut sugar)", "213 g brown sugar"),
+    ("1 tbsp vanilla (or almond extract)", "13 g vanilla"),
+    ("1 cup agave, or maple syrup", "330 g agave syrup"),
+  )
+  expect summary(row) == expected
+}
+
+test "half of a name isn't weighed as a food of hers" {
+  rice = Food { label: "rice", kind: :other_flour, fat: 1, sugar: 0, water: 12 }
+  hers = Taught {
+    foods: [rice, Food { ..rice, label: "rice milk" }, Food { ..rice, label: "soy" }],
+  }
+
+  (row, expected) = each(
+    ("100 g rice (or any other milk)", "unknown_food"),
+    ("100 g soy (or any other milk)", "unknown_food"),
+    ("100 g rice (or pearl barley)", "100 g rice"),
+  )
+  expect summaries(hers, row) == [expected]
 }
