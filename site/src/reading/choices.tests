@@ -128,6 +128,7 @@ const sharing: List<Text> = [
   "100 g _, sifted [or 90 g acme ?]",
   "100 g _ melted and cooled, or acme ?",
   "_ (or acme, or another ?): 100 g",
+  "100 g _, plus more for the pan (or acme ?)",
   "1 (100 g) jar _ (or acme ?)",
 ]
 

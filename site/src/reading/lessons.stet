@@ -6,6 +6,7 @@ import ../rules/recipes { Recipe }
 import ./answers { answered }
 import ./endings { without_factor }
 import ./given { read_as }
+import ./mentions { shared_end }
 import ./own_names { OwnNames }
 import ./reader { can_settle, parts_in }
 import ./taught { Taught }
@@ -63,7 +64,9 @@ fn Lessons.as_her_food(self, text: Str) -> Reading? {
 // Returns none unless the whole line names one of her foods.
 fn Lessons.by_name(self, text: Str) -> Reading? {
   marked = @own.tokens_of(text)
-  read_as(marked, try @own.food_in(parts_in(marked, none)))
+  parts = parts_in(marked, none)
+  food = try @own.food_in(parts)
+  if shared_end(marked, parts.plain_name(), @own) is none { read_as(marked, food) } else { none }
 }
 
 // Returns none unless a weight of one of her foods follows "=".

@@ -4,8 +4,9 @@ import ../rules/units { Quantity }
 import ./chocolate { graded, percentages_in }
 import ./lots { Choice, choices_in, food_word_at }
 import ./own_names { OwnNames }
+import ./parts { word_at }
 import ./tokens { Token, words_in }
-import ./vocabulary { food_called, is_link, longest_name }
+import ./vocabulary { food_called, is_link, longest_name, name_words, spellings_of }
 
 // `choice` is the place of the one that names it.
 pub data Mention { food: Food, choice: Int }
@@ -24,9 +25,7 @@ pub fn mentions_in(marked: [Token], choices: [Choice], own: OwnNames) -> List<Me
   phrases = phrases_in(marked, choices)
   longest = max(longest_name, own.longest())
   for index, phrase in phrases {
-    choice = choices[phrase.choice]
-    tokens = choice.places.map(place => marked[place])
-    around = Surroundings { clauses: [words_in(tokens)], percentages: percentages_in(tokens) }
+    around = Surroundings.of(marked, choices[phrase.choice])
     endings = endings_for(phrases, index, longest)
     var at = 0
     while at < phrase.words.size {
@@ -43,8 +42,36 @@ pub fn mentions_in(marked: [Token], choices: [Choice], own: OwnNames) -> List<Me
   mentions
 }
 
+// The words of a later choice that would finish `name`, which is the line's first. There's "milk"
+// in "oat (or any other milk)".
+pub fn shared_end(marked: [Token], name: [Text], own: OwnNames) -> List<Text>? {
+  if not marked.has(:word("or")) { return none }
+
+  choices = choices_in(marked)
+  phrases = phrases_in(marked, choices)
+  if name_words((try phrases.first()).words) != name { return none }
+
+  around = Surroundings.of(marked, choices[phrases[0].choice])
+  for ending in endings_for(phrases, 0, max(longest_name, own.longest())) {
+    size = around.name_at_start(name + ending, own)?.size else 0
+    if size <= name.size { continue }
+
+    // "Vanilla (or almond extract)" already has a whole name, and it's for the same food.
+    end = ending[..size - name.size].list()
+    is_whole = food_called(name + end) is some(food) and spellings_of(food).has(name.join(" "))
+    if not is_whole { return end }
+  }
+
+  none
+}
+
 // The rest of a choice, which can say which chocolate it is, or that its yogurt is frozen.
 type Surroundings { clauses: List<List<Text>>, percentages: List<Quantity?> }
+
+fn Surroundings.of(marked: [Token], choice: Choice) -> Surroundings {
+  tokens = choice.places.map(place => marked[place])
+  Surroundings { clauses: [words_in(tokens)], percentages: percentages_in(tokens) }
+}
 
 // 95% chocolate has a name, but is no food that the page knows.
 type Name { size: Int, food: Food? }
@@ -71,7 +98,8 @@ fn endings_for(phrases: [Phrase], index: Int, longest: Int) -> List<List<Text>> 
   if phrase.ends_in_a_plural { return [] }
 
   var endings = List<List<Text>>()
-  if phrases[index + 1..].first_where(later => later.words.size > 1) is some(next)
+  if phrases[index + 1..].first_where(later => later.words.size > 1 and not later.is_a_remark())
+        is some(next)
       and next.choice != phrase.choice {
     for start in 1..min(next.words.size, longest) {
       if is_link(next.words[start - 1]) or next.words[start - 1] == phrase.words.last() { break }
@@ -84,6 +112,8 @@ fn endings_for(phrases: [Phrase], index: Int, longest: Int) -> List<List<Text>> 
   endings
 }
 
+fn Phrase.is_a_remark(self) -> Bool { @words[0] is "plus" | "preferably" | "see" | "such" }
+
 fn phrases_in(marked: [Token], choices: [Choice]) -> List<Phrase> {
   var phrases = List<Phrase>()
   asides = asides_in(marked)
@@ -91,11 +121,13 @@ fn phrases_in(marked: [Token], choices: [Choice]) -> List<Phrase> {
     for places in choice.places.split_where(at => marked[at] == :pause or marked[at].is_numeric()) {
       kept =
         places.filter(at => food_word_at(marked, at) is not none and not is_a_grade(marked, at))
-      last = kept.last() else continue
+
+      // "Toasted and cooled" leaves an "and", which isn't the end of a name.
+      last = kept.last_where(at => not is_link(word_at(marked, at))) else continue
       phrases.push(Phrase {
         at: last,
         choice: number,
-        words: kept.filter_map(at => marked[at].as_word()),
+        words: kept.filter(at => at <= last).map(at => word_at(marked, at)),
         ends_in_a_plural: marked.get(last - 1) == some(:plural),
         is_aside: asides[last],
       })

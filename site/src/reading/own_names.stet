@@ -27,7 +27,7 @@ pub fn OwnNames.of(foods: [Food]) -> OwnNames {
     }
 
     parts = parts_in(own.tokens_of(line), none)
-    name = name_words(parts.clauses.flatten())
+    name = parts.plain_name()
     own.names.push(OwnName {
       food,
       stems: name.map(word => stem(word)),
@@ -90,7 +90,7 @@ fn telling_for(name: [Text], clauses: [List<Text>], own: Food) -> List<Text> {
 pub fn OwnNames.food_in(self, parts: Parts) -> Food? {
   if parts.clauses.count(words => @is_a_name(words)) > 1 { return none }
 
-  written = [name_words(parts.clauses.flatten()), parts.written_name()]
+  written = [parts.plain_name(), parts.written_name()]
   preferred = parts.preferences.flat_map(
     words => written.filter_map(name => parts.with_preference(name, words))
   )

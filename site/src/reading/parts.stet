@@ -228,8 +228,11 @@ pub fn Parts.without(self, spent: [Text]) -> Parts {
   Parts { ..self, clauses: @clauses.map(words => words.filter(word => not spent.has(word))) }
 }
 
+// The words that name its food, in the order that they're written.
+pub fn Parts.plain_name(self) -> List<Text> { name_words(@clauses.flatten()) }
+
 pub fn Parts.name(self) -> Text {
-  var words = name_words(@clauses.flatten()) + @telling_words()
+  var words = @plain_name() + @telling_words()
 
   // "Or a cup of milk" has to match "or 2 cups of milk", whose amount has left an "and".
   for at in 1..words.size {

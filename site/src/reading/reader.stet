@@ -7,6 +7,8 @@ import ./chocolate { graded, is_graded, percentages_in, without_cocoa }
 import ./choices { own_clauses, preference_in }
 import ./containers { is_about_packing, unpacked }
 import ./endings { without_factor }
+import ./mentions { shared_end }
+import ./own_names { OwnNames }
 import ./parts { Parts, clauses_of, is_measuring, take_apart }
 import ./remarks { is_remark }
 import ./tokens {
@@ -121,6 +123,12 @@ pub fn parts_in(marked: [Token], given: Food?) -> Parts {
 
   parts = unpacked(parts, marked, given) else parts
   if own.any(clause => clause.has(:doubtful_slash)) { parts.is_garbled = true }
+
+  // A choice is only passed over if the line's own name is whole without it.
+  if shared_end(marked, parts.plain_name(), OwnNames.of([])) is some(end) {
+    parts.clauses.push(["or"] + end)
+  }
+
   without_cocoa(parts, marked) else parts
 }
 

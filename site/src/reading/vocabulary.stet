@@ -213,9 +213,14 @@ pub fn name_words(words: [Text]) -> List<Text> {
 
 fn name_in(words: [Text]) -> Text { name_words(words).join(" ") }
 
-pub fn names_of(food: Staple) -> List<Text> {
+// As they're spelled, with its label first.
+pub fn spellings_of(food: Staple) -> List<Text> {
   names = "{food.label}, {other_names(food)}"
-  names.split_text(", ").map(name => name_in(words_of_name(name))).filter(name => name != "")
+  names.split_text(", ").filter(name => name != "").map(name => "{name}")
+}
+
+pub fn names_of(food: Staple) -> List<Text> {
+  spellings_of(food).map(name => name_in(words_of_name(name)))
 }
 
 const foods_by_name = index_foods()
