@@ -271,3 +271,16 @@ test "a line that's sized again has one factor" {
   expect sized_rows(["4 cups flour", "6 bananas", "3-8 oz packets yogurt (× 2)"], bananas)[2]
     == "3-8 oz packets yogurt{ending}"
 }
+
+test "a sized list says which spice, and what isn't for the batter" {
+  rows: List<Text> = [
+    "2 cups bread flour", "3 bananas", "1 tsp ground ginger", "1/2 tsp ground cloves",
+    "2 tbsp sugar, for topping", "1/2 cup walnuts (optional)",
+    "1/2 cup butter, plus more for greasing",
+  ]
+  expect sized_rows(rows, 6) == [
+    "500 g bread flour", "708 g banana", "4 g ground ginger", "2 g ground cloves",
+    "50 g white sugar, for topping", "117 g walnuts (optional)", "227 g butter",
+  ]
+  check_sizing(rows.join("\n"), 6, Taught {})
+}
