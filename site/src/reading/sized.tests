@@ -5,6 +5,7 @@ import ./cooks { Hand, Item, jumble }
 import ./drafts { max_lines }
 import ./readback { groups_of, recipe_with, summaries }
 import ./taught { Taught }
+import ./vocabulary { spellings_of }
 
 fn sized_text(text: Str, bananas: Bananas, hers: Taught = Taught {}) -> Text? {
   recipe = recipe_with(hers, text)
@@ -283,4 +284,70 @@ test "a sized list says which spice, and what isn't for the batter" {
     "50 g white sugar, for topping", "117 g walnuts (optional)", "227 g butter",
   ]
   check_sizing(rows.join("\n"), 6, Taught {})
+}
+
+// Each has a blank for a name, and is followed by what its double ends in.
+const noted: List<(Text, Text)> = [
+  ("50 g _", ""),
+  ("50 g _, chopped (or acme), plus extra for dusting", ""),
+  ("50 g _ for the topping", ", for topping"),
+  ("For greasing the pan: 50 g _", ", for greasing"),
+  ("- 50g _ (for dusting; optional)", ", for dusting (optional)"),
+  ("Optional: 50 g _ (× 1)", " (optional)"),
+]
+
+test "every name and note is kept, and is read back, however often the list is sized" {
+  set_time_limit(120s)
+  (form, ending) = noted[each(0..noted.size)]
+  for food in Staple.all.filter(food => food != :banana) {
+    for name in spellings_of(food) {
+      kept = if name is "flour" | "sugar" | "oil" { "{food.label}" } else { name }
+      text = "100 g rye flour\n1 banana\n{form.replace("_", name)}"
+      double = sized_text(text, 2) else ""
+      expect double.lines()[2] == "100 g {kept}{ending}"
+      expect summaries(Taught {}, double)[2] == "100 g {food.label}"
+      expect sized_text(double, 4)?.lines()[2] == "200 g {kept}{ending}"
+    }
+  }
+}
+
+test "a food that she didn't just name goes by its label, and a note is only kept for a whole line" {
+  var hers = Taught { foods: [plantain, Food { ..plantain, label: "Fig Jam", kind: :syrup }] }
+  for row in [
+    "sultanas or figs", "sultanas, half for topping", "sultanas (soaking optional)",
+    "sultanas and more for topping", "sultanas, extra for topping (optional)",
+  ] {
+    hers.answer(row, "raisins")
+  }
+
+  (row, expected) = each(
+    ("50 g sugar, caster", "caster sugar"),
+    ("50 g Confectioners’ Sugar", "confectioners sugar"),
+    ("50 g plain flour", "white flour"),
+    ("50 g flour, preferably bread", "white flour"),
+    ("50 g bread flour, preferably organic", "bread flour"),
+    ("50 g wheat flour, preferably whole", "whole wheat flour"),
+    ("50 g chocolate (70% cocoa)", "dark chocolate"),
+    ("1 (50 g) bag sultanas", "sultanas"),
+    ("some sultanas = 50 g sultanas", "raisins"),
+    ("50 g sultanas or figs", "raisins"),
+    ("50 g fig jam, for topping", "Fig Jam, for topping"),
+    ("50 g sultanas or figs (optional)", "raisins (optional)"),
+    ("Butter, for greasing = 50 g butter", "butter, for greasing"),
+    ("a handful of nuts for topping = 50 g pecans", "pecans, for topping"),
+    ("50 g flour, for greasing and dusting", "white flour, for greasing, for dusting"),
+    ("40 g plus 10 g sugar, for topping", "white sugar, for topping"),
+    ("50 g sugar, 1/4 cup, for topping", "white sugar, for topping"),
+    ("50 g butter (plus more for greasing), optional", "butter (optional)"),
+    ("50 g butter (or oil), for greasing", "butter, for greasing"),
+    ("50 g butter (or oil, for greasing)", "butter"),
+    ("50 g butter, plus more for greasing (optional)", "butter"),
+    ("sugar: 40 g plus 10 g for topping", "white sugar"),
+    ("40 g sugar, 2 tsp (10 g) for topping, in all = 50 g sugar", "white sugar"),
+    ("50 g sultanas, half for topping", "raisins"),
+    ("50 g sultanas (soaking optional)", "raisins"),
+    ("50 g sultanas and more for topping", "raisins"),
+    ("50 g sultanas, extra for topping (optional)", "raisins"),
+  )
+  expect sized_rows(["1 cup flour", "1 banana", row], 2, hers: hers)[2] == "100 g {expected}"
 }
