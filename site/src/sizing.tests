@@ -186,3 +186,20 @@ test "a flagged line is scaled in its own words, and is counted at that size onc
   expect tab.texts(css(".readings b"))[2] == "142 g brown sugar"
   expect tab.texts(css(".verdict")) == ["This is really Jaggery Loaf."]
 }
+
+test "a sized list keeps her names and notes, and a double that ends a line in its factor folds" {
+  set_time_limit(120s)
+  tab = open_tab("/")
+  save_mine(tab, "2 cups bread flour\n3 bananas\n2 tbsp sugar, for topping\n2 eggs & 1 yolk")
+  ask_for(tab, 6)
+  expect listed(tab)
+    == "500 g bread flour, 708 g banana, 50 g white sugar, for topping, 2 eggs & 1 yolk (× 2)"
+  expect tab.texts(css(".verdict")) == ["1 line needs an answer. This is really Mine."]
+  tab.click(save)
+  tab.reload()
+  expect tab.is_visible("2 versions")
+  ask_for(tab, 12)
+  expect tab.texts(css(".flagged .written")) == ["2 eggs & 1 yolk (× 4)"]
+  tab.click(save)
+  expect tab.is_visible("3 versions")
+}

@@ -136,7 +136,7 @@ pub fn counted_tokens_of(text: Str) -> List<Token> { with_dozens_counted(marked_
 
 // A cook can settle a line by saying what it counts as, as in "a handful of walnuts = 30 g
 // walnuts". Any other "=" is read like a comma.
-fn settled(text: Str) -> Reading? {
+pub fn settled(text: Str) -> Reading? {
   // What stands before "=" is only passed over for a weight.
   claim if result is some(reading) {
     reading is :weighed(_, _)

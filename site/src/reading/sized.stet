@@ -7,6 +7,7 @@ import ../rules/units { gram, one }
 import ./answers { foods_on }
 import ./drafts { Draft }
 import ./lessons { Lessons }
+import ./naming { description }
 import ./numerals { numeral }
 import ./reader { read_line }
 import ./rescaling { multiplied, rescaled }
@@ -87,7 +88,7 @@ fn in_place(
     (some(helping), :weighed(_, weight)) = (served, lines[at].reading) else continue
     is_near_enough =
       rounding != :exact or helping.weight * factor.had == i128(weight) * factor.wanted
-    rows[at] = if is_near_enough and in_grams(helping) is some(row) {
+    rows[at] = if is_near_enough and in_grams(lines[at], helping) is some(row) {
       row
     } else {
       multiplied(lines[at], factor, lessons)
@@ -114,8 +115,8 @@ fn with_rows(text: Str, fresh: [Text?]) -> Text {
 }
 
 // Whole grams can always be written.
-fn in_grams(helping: Helping) -> Text? {
-  "{try numeral(helping.weight / (gram / one))} g {helping.food.label}"
+fn in_grams(line: Line, helping: Helping) -> Text? {
+  "{try numeral(helping.weight / (gram / one))} g {description(line, helping.food)}"
 }
 
 // A recipe that's sized again has just its latest size in its title.

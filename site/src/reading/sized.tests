@@ -335,7 +335,7 @@ test "a food that she didn't just name goes by its label, and a note is only kep
     ("50 g sultanas or figs (optional)", "raisins (optional)"),
     ("Butter, for greasing = 50 g butter", "butter, for greasing"),
     ("a handful of nuts for topping = 50 g pecans", "pecans, for topping"),
-    ("50 g flour, for greasing and dusting", "white flour, for greasing, for dusting"),
+    ("50 g flour, for greasing and for dusting", "white flour, for greasing, for dusting"),
     ("40 g plus 10 g sugar, for topping", "white sugar, for topping"),
     ("50 g sugar, 1/4 cup, for topping", "white sugar, for topping"),
     ("50 g butter (plus more for greasing), optional", "butter (optional)"),

@@ -1,0 +1,86 @@
+// What follows a weighed line's grams in a sized list, so that she can bake from it.
+import ../rules/lines { Line }
+import ../rules/pantry { Food }
+import ./endings { without_factor }
+import ./lots { is_in_the_name }
+import ./parts { clauses_of, word_at }
+import ./reader { counted_tokens_of, parts_of, settled }
+import ./tokens { Token, words_in }
+import ./vocabulary { is_filler, is_link, is_vague, names_of, spellings_of }
+
+const purposes: List<Text> = ["topping", "greasing", "dusting"]
+
+// `food` is what the line counts as.
+pub fn description(line: Line, food: Food) -> Text {
+  said = without_factor(line.text).0
+  var text = if line.is_answered { food.label } else { her_name(said, food) else food.label }
+
+  // What's after "=" speaks for all of the line, whose own amounts needn't agree.
+  (before, after) = said.cut_last('=')
+  notes = whole_line_notes(before, after is not none) + whole_line_notes(after else "", false)
+  for purpose in purposes {
+    if notes.has(purpose) { text.add(", for {purpose}") }
+  }
+
+  if notes.has("optional") { text.add(" (optional)") }
+  text
+}
+
+// The name that she wrote, as the pantry spells it. Returns none unless that's what gave the food.
+fn her_name(text: Str, food: Food) -> Text? {
+  staple = try food.staple
+  name = parts_of(text).written_name()
+  if settled(text) is not none or name is ["flour" | "sugar" | "oil"] { return none }
+  spellings_of(staple)[try names_of(staple).find(name.join(" "))]
+}
+
+// What's said of a part, as in "plus more for greasing", runs to the end of its brackets, or of the
+// line. So does what's said of a choice in brackets.
+fn whole_line_notes(text: Str, may_have_two_amounts: Bool) -> List<Text> {
+  var notes = List<Text>(), depth = 0, has_a_name = false, has_an_amount = false
+  var part_depth: Int? = none
+  for clause in clauses_of(counted_tokens_of(text)) {
+    if clause is [:opening, ..] { depth += 1 }
+    if clause is [:closing, ..] { depth -= 1 }
+    if part_depth is some(least) and depth >= least { continue }
+
+    part_depth = none
+    is_later = has_a_name and (has_an_amount or not clause.any(token => token.is_numeric()))
+    for at, token in clause {
+      is_another_amount = may_have_two_amounts and has_an_amount and token.is_numeric()
+      note = note_at(clause, at)
+      if clause is [:opening, :word("or"), ..]
+          or (has_a_name and (is_another_amount or begins_some_more(clause, at)))
+          or (is_later and note is not none and not says_nothing(clause[..at])) {
+        part_depth = depth
+        break
+      }
+
+      if note is some(word) { notes.push(word) }
+      has_a_name = has_a_name or is_in_the_name(clause, at)
+      has_an_amount = has_an_amount or token.is_numeric()
+    }
+  }
+
+  notes
+}
+
+fn note_at(clause: [Token], at: Int) -> Text? {
+  word = word_at(clause, at)
+  if word == "optional" { return word }
+  if not purposes.has(word) { return none }
+  from = try clause[..at].find_last(:word("for"))
+  if says_nothing(clause[from..at]) { word } else { none }
+}
+
+fn begins_some_more(clause: [Token], at: Int) -> Bool {
+  word = word_at(clause, at)
+  word == "plus"
+    or (words_in(clause[..at]) is [.., "and" | "with"] | [.., "and" | "with", "a"]
+      and (word is "additional" | "extra" | "more" or is_vague(word)))
+}
+
+// "Chopped for" says nothing, but "half for" and "some for" do.
+fn says_nothing(tokens: [Token]) -> Bool {
+  words_in(tokens).all(word => is_link(word) or (is_filler(word) and not is_vague(word)))
+}
