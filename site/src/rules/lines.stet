@@ -58,6 +58,15 @@ pub type Times = Int where 1 <= it <= 1_000_000
 pub fn Reading.times(self, times: Times) -> Reading {
   claim result.food() == @food() and (result == :left_out) == (self == :left_out)
   claim if result is :weighed(_, more) { self is :weighed(_, weight) and more == times * weight }
+  claim if self is :flagged(flag) {
+    result is :flagged(more)
+      and more.name == flag.name
+      and if more.amount is some(all) {
+        flag.amount is some(each)
+          and all.unit == each.unit
+          and all.quantity == times * each.quantity
+      }
+  }
 
   match self {
     :weighed(food, weight) => {
