@@ -14,28 +14,39 @@ import ./vocabulary {
 // Where an amount stands among a choice's tokens. A sum such as "1 cup plus 2 tbsp" is one.
 type Span { from: Int, to: Int }
 
+// What an amount is added to.
+type Reach = its_choice | whole_line
+
 pub fn adds_an_amount(marked: [Token], own: OwnNames) -> Bool {
   choices = choices_in(marked)
-  range_of(0, choices.size).any(chosen => leaves_some_out(marked, choices, chosen, own))
+  any at in 0..choices.size { addition_in(marked, choices, at, own) is not none }
 }
 
 // Whether some amount would go uncounted if the line were weighed by the choice at `chosen`.
 pub fn leaves_some_out(marked: [Token], choices: [Choice], chosen: Int, own: OwnNames) -> Bool {
-  for at, choice in choices {
-    tokens = without_remarks(choice.places.map(place => marked[place]))
-    earlier = marked[..choice.start else 0]
-    shares = shares_an_amount(tokens, earlier, own)
-    added =
-      last_added(if shares { [:number(0)] + tokens } else { tokens }, earlier, own) else continue
-
-    // The vinegar of "or 1 cup milk + 1 tbsp vinegar" is only for that choice. After a comma, it
-    // could be for any.
-    is_for_that_choice = depth_after(earlier) > 0
-      or (choice.lot == at and at > 0 and not shares and not has_a_comma(tokens[..added]))
-    if not is_for_that_choice or at == chosen or at == choices[chosen].lot { return true }
+  any at in 0..choices.size {
+    addition_in(marked, choices, at, own) is some(reach)
+      and (reach == :whole_line or at == chosen or at == choices[chosen].lot)
   }
+}
 
-  false
+fn addition_in(marked: [Token], choices: [Choice], at: Int, own: OwnNames) -> Reach? {
+  choice = choices[at]
+  tokens = without_remarks(choice.places.map(place => marked[place]))
+  earlier = marked[..choice.start else 0]
+
+  // A number stands in for the amount that it shares.
+  shares = shares_an_amount(tokens, earlier, own)
+  added = try last_added(if shares { [:number(0)] + tokens } else { tokens }, earlier, own)
+
+  // The vinegar of "or 1 cup milk + 1 tbsp vinegar" is only for that choice. After a comma, it
+  // could be for any.
+  has_its_own_amount = at > 0 and choice.lot == at and not shares
+  if depth_after(earlier) > 0 or (has_its_own_amount and not has_a_comma(tokens[..added])) {
+    :its_choice
+  } else {
+    :whole_line
+  }
 }
 
 // It keeps the marks of brackets and of "=", and no others.
@@ -64,16 +75,19 @@ fn shares_an_amount(tokens: [Token], earlier: [Token], own: OwnNames) -> Bool {
 // Where the last amount that's added begins. `earlier` is the line before this choice.
 fn last_added(tokens: [Token], earlier: [Token], own: OwnNames) -> Int? {
   amounts = amounts_in(tokens)
-  for at in reverse 1..amounts.size {
-    if leads_to_more(tokens[amounts[at - 1].to..amounts[at].from])
-        or is_of_something_else(tokens, amounts, amounts[at], earlier, own) {
-      return amounts[at].from
-    }
+  var added = of_something_else(tokens, amounts, earlier, own)
+  for at in 1..amounts.size {
+    from = amounts[at].from
+    if leads_to_more(tokens[amounts[at - 1].to..from]) { added.push(from) }
   }
 
   // "1/2 cup each butter and sugar" has two, and "2 plantains (200 g each)" hasn't.
   is_counted = amounts.any(span => amount_at(tokens, span.from) is some(it) and is_a_count(it))
-  if is_counted and not tokens.has(:word("and")) { none } else { tokens.find(:word("each")) }
+  if tokens.find(:word("each")) is some(at) and (not is_counted or tokens.has(:word("and"))) {
+    added.push(at)
+  }
+
+  added.max()
 }
 
 fn amounts_in(tokens: [Token]) -> List<Span> {
@@ -117,31 +131,58 @@ fn leads_to_more(between: [Token]) -> Bool {
     or words is [.., "in" | "into"] | [.., "in" | "into", "about"]
 }
 
-// Any new word may be a food that the page doesn't know. But in brackets it's usually a note, as in
-// "3 bananas (you need 350 g)", so there it has to be a food that it does.
-fn is_of_something_else(
+// As in "(100 g more)". The tokens are all those after an amount.
+fn ends_in_more(after: [Token]) -> Bool {
+  after[..after.find(:pause) else after.size] is [.., :word("more" | "extra" | "too")]
+}
+
+// Where amounts begin that are of more than the first food. Any new word may be a food that the
+// page doesn't know. But in brackets it's usually a note, as in "3 bananas (you need 350 g)", so
+// there it has to be a food that it does.
+fn of_something_else(
   tokens: [Token],
   amounts: [Span],
-  span: Span,
   earlier: [Token],
   own: OwnNames,
-) -> Bool {
-  from = end_of_first_food(tokens, amounts) else return false
-  if span.from < from or tokens[..span.from].has(:equals) { return false }
+) -> List<Int> {
+  if amounts.size < 2 { return [] }
 
-  closed = end_of_brackets(tokens, amounts[0].to, span.from)
-  known = foods_in(earlier, own) + foods_in(tokens[..from], own)
-  if foods_in(tokens[from..closed else tokens.size], own).any(food => not known.has(food)) {
-    return true
+  from = end_of_first_food(tokens, amounts) else return []
+  (had, rest) = (earlier + tokens[..from], tokens[from..])
+  later = amounts.filter(span => from <= span.from < (tokens.find(:equals) else tokens.size))
+  var found = later.filter(span => ends_in_more(tokens[span.to..]))
+
+  // The last of each sort goes by all the words before it, so it speaks for the others.
+  start = amounts[0].to
+  if later.last_where(span => depth_after(tokens[start..span.from]) > 0) is some(span)
+      and has_a_new_food(tokens[from..end_of_brackets(tokens, start, span.from)], had, own) {
+    found.push(span)
   }
 
-  if closed is some(to) {
-    return food_words(tokens, span.to, to) is [.., "more" | "extra" | "too"]
+  if later.last_where(span => depth_after(tokens[start..span.from]) == 0) is some(span)
+      and (has_a_new_food(rest, had, own)
+        or has_a_new_word(tokens[from..end_of_phrase(tokens, span.to)], had)) {
+    found.push(span)
   }
 
-  had = words_in(earlier + tokens[..from]).map(word => stem(word))
-  food_words(tokens, from, end_of_phrase(tokens, span.to))
-    .any(word => not had.has(stem(word)) and not is_for_restating(word))
+  found.map(span => span.from)
+}
+
+fn has_a_new_food(tokens: [Token], had: [Token], own: OwnNames) -> Bool {
+  foods = foods_in(tokens, own)
+  if foods.is_empty() { return false }
+
+  known = foods_in(had, own)
+  foods.any(food => not known.has(food))
+}
+
+fn has_a_new_word(tokens: [Token], had: [Token]) -> Bool {
+  known = words_in(had).map(word => stem(word))
+  any at in 0..tokens.size {
+    food_word_at(tokens, at) is some(word)
+      and not known.has(stem(word))
+      and not is_for_restating(word)
+  }
 }
 
 // The first food has its name and its amount by the end of a clause, or by the next amount. In
@@ -154,11 +195,13 @@ fn end_of_first_food(tokens: [Token], amounts: [Span]) -> Int? {
   if named < amounts[0].from { had_both } else { next.from }
 }
 
-// Returns none unless `at` is in brackets that opened at `from` or later.
-fn end_of_brackets(tokens: [Token], from: Int, at: Int) -> Int? {
-  if depth_after(tokens[from..at]) == 0 { return none }
-  range_of(at, tokens.size).first_where(end => depth_after(tokens[from..=end]) == 0)
-    else tokens.size
+// `at` is in brackets that opened at `from` or later.
+fn end_of_brackets(tokens: [Token], from: Int, at: Int) -> Int {
+  for end in at..tokens.size {
+    if tokens[end] == :closing and depth_after(tokens[from..=end]) == 0 { return end }
+  }
+
+  tokens.size
 }
 
 // How many brackets have opened among these tokens, and not closed.
@@ -182,9 +225,5 @@ fn is_a_comma(tokens: [Token], at: Int) -> Bool {
 }
 
 fn has_a_comma(tokens: [Token]) -> Bool { end_of_phrase(tokens, 0) < tokens.size }
-
-fn food_words(tokens: [Token], from: Int, to: Int) -> List<Text> {
-  range_of(from, to).filter_map(at => food_word_at(tokens, at))
-}
 
 fn range_of(from: Int, to: Int) -> List<Int> { List.filled_by(to - from, step => from + step) }

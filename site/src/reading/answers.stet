@@ -4,17 +4,28 @@ import ../rules/pantry { Food }
 import ./additions { leaves_some_out }
 import ./endings { without_factor }
 import ./given { read_as }
-import ./lots { choices_in, lot_in, with_articles_counted }
+import ./lots { Choice, choices_in, lot_in, with_articles_counted }
 import ./mentions { foods_in, mentions_in }
 import ./own_names { OwnNames }
+import ./tokens { Token }
 
 pub data Offer { food: Food, reading: Reading }
 
+// The foods that the line names, once each and in order.
 pub fn foods_on(text: Str, own: OwnNames) -> List<Food> {
-  foods_in(with_articles_counted(own.tokens_of(text), true), own)
+  claim every later in 0..result.size {
+    every earlier in 0..later { result[earlier] != result[later] }
+  }
+
+  var found = List<Food>()
+  for food in foods_in(with_articles_counted(own.tokens_of(text), true), own) {
+    if not found.has(food) { found.push(food) }
+  }
+
+  found
 }
 
-// The line's foods that can be an answer, once each and in order, with what it would come to.
+// Those that can be an answer, with what the line would come to as each.
 pub fn offers(text: Str, own: OwnNames) -> List<Offer> {
   claim every offer in result { answered(text, offer.food, own) == offer.reading }
   claim every later in 0..result.size {
@@ -23,29 +34,40 @@ pub fn offers(text: Str, own: OwnNames) -> List<Offer> {
 
   var found = List<Offer>()
   for food in foods_on(text, own) {
-    if found.any(offer => offer.food == food) { continue }
     if answered(text, food, own) is some(reading) { found.push(Offer { food, reading }) }
   }
 
   found
 }
 
-// A food that the line doesn't name takes the place of its first choice. Returns none if the line
-// adds another amount, which could be of anything.
+// Returns none if the line adds another amount, which could be of anything.
 pub fn answered(text: Str, food: Food, own: OwnNames) -> Reading? {
   claim if result is some(reading) { reading.food() == food }
 
   (said, times) = without_factor(text)
   marked = with_articles_counted(own.tokens_of(said), food.each is not none)
   choices = choices_in(marked)
-  mentions = mentions_in(marked, choices, own)
-  chosen = mentions.first_where(mention => mention.food == food)?.choice else 0
-  if leaves_some_out(marked, choices, chosen, own) { return none }
+  lot = try lot_for(food, marked, choices, own)
 
   // A factor such as "(× 1 1/3)" is about every choice, so none is weighed without it.
   if marked is [.., :opening, :word("×"), :number(_) | :unreadable, :pause, :closing] {
     return read_as(marked, food).times(times)
   }
 
-  read_as(lot_in(marked, choices, choices[chosen].lot), food).times(times)
+  read_as(lot_in(marked, choices, lot), food).times(times)
+}
+
+// With no food, it's asked of any that the line doesn't name.
+pub fn takes_an_answer(text: Str, food: Food?, own: OwnNames) -> Bool {
+  if food is some(picked) { return answered(text, picked, own) is not none }
+
+  marked = with_articles_counted(own.tokens_of(without_factor(text).0), false)
+  not leaves_some_out(marked, choices_in(marked), 0, own)
+}
+
+// A food that the line doesn't name takes the place of its first choice.
+fn lot_for(food: Food, marked: [Token], choices: [Choice], own: OwnNames) -> Int? {
+  mentions = mentions_in(marked, choices, own)
+  chosen = mentions.first_where(mention => mention.food == food)?.choice else 0
+  if leaves_some_out(marked, choices, chosen, own) { none } else { choices[chosen].lot }
 }

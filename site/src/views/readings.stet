@@ -1,10 +1,9 @@
 // How each line in the editor is counted, and the ways to settle one that's flagged.
 import icons { Icon }
-import ../reading/answers { Offer, answered, offers }
+import ../reading/answers { Offer, offers, takes_an_answer }
 import ../reading/food_form { name_on }
 import ../reading/rescaling { factor_label }
 import ../rules/lines { Flag, Line }
-import ../rules/pantry { Staple }
 import ../state/editing
 import ../state/teaching
 import ./food_options { FoodOptions }
@@ -68,9 +67,7 @@ view Settle(place: Int, line: Line, flag: Flag) {
     []
   }
 
-  // Until she picks a food, any that the line doesn't name will show whether it adds an amount.
-  live is_answerable = line.is_unknown()
-    and answered(line.text, @food else Staple.plain_water.food(), teaching.lessons.own) is not none
+  live is_answerable = line.is_unknown() and takes_an_answer(line.text, @food, teaching.lessons.own)
 
   live prompt: Text = if not @offered.is_empty() and (@is_answerable or @food is none) {
     "Is it one of these?"
