@@ -197,13 +197,19 @@ test "a list that's sized to a whole multiple folds with its original" (
   expect (text, batch, groups) == (text, batch, [0, 0])
 }
 
-test "a double that ends a line in its factor folds with its original" {
+test "a double folds with its original, whether a flagged line is rewritten or ends in the factor" {
   row = each(
     "1 cup sugar, plus 1 tbsp for sprinkling",
     "3-8 oz packets yogurt",
     "1/2 cup honey or a cup of jaggery",
+    "2 eggs & 1 yolk",
+    "1 packet yeast dissolved in 1/4 cup warm water",
+    "1 cup walnuts, toasted at 180C",
+    "1/2 cup warm milk (40 C)",
+    "100 g dark chocolate (70 percent cocoa)",
+    "9x5 inch loaf pan",
   )
-  text = "2 cups flour\n3 bananas\n{row}"
+  text = "2 cups flour\n3 bananas\n1 cup sugar\n1/2 cup butter\n2 eggs\n{row}"
   (groups, double) = folded([], text, 6)
   expect (double, groups) == (double, [0, 0])
   expect folded([text], double, 12).0 == [0, 0, 0]

@@ -58,14 +58,16 @@ pub type Times = Int where 1 <= it <= 1_000_000
 pub fn Reading.times(self, times: Times) -> Reading {
   claim result.food() == @food() and (result == :left_out) == (self == :left_out)
   claim if result is :weighed(_, more) { self is :weighed(_, weight) and more == times * weight }
+  claim if self is :weighed(_, weight) and times * weight <= 1_000_000 * units.gram {
+    result is :weighed(_, _)
+  }
+
   claim if self is :flagged(flag) {
-    result is :flagged(more)
-      and more.name == flag.name
-      and if more.amount is some(all) {
-        flag.amount is some(each)
-          and all.unit == each.unit
-          and all.quantity == times * each.quantity
-      }
+    result is :flagged(more) and more.name == flag.name and match (more.amount, flag.amount) {
+      (some(all), some(each)) => all.unit == each.unit and all.quantity == times * each.quantity
+      (none, some(each)) => times * each.quantity > 1_000_000 * units.one
+      (_, none) => more.amount is none
+    }
   }
 
   match self {
