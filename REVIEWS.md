@@ -1,5 +1,7 @@
 # Reviews
 
+Bugs 4, 5 and 8 to 11 are still open. Bugs 1, 2, 3, 6 and 7 have been mended, and so have three of the gaps: the page's own double that didn't fold, the names and notes that a sized list lost, and the answer that made a second food zero.
+
 ## 2027-01-09, at 4f321fb
 
 I read the spec, the ticket and the code, and put about 280 lines through the reader, its answers and sizing. On the page I tried sizing twice, editing a recipe after sizing it, deleting and undoing, removing a food and undoing, a reload, 200 lines and absurd weights. Each bug below was seen on the page.
