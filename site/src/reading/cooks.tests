@@ -59,6 +59,14 @@ pub fn Item.written(self, times: Int, hand: Hand) -> Text {
   name = @food?.label else if is_plural { @stranger.plural } else { @stranger.single }
   if @form == :to_taste { return "{name}, to taste" }
 
+  // "7/6 plantains" is flagged, since its slash could mean "or".
+  if is_plural
+      and @food is none
+      and @measure.unit.dimension == :count
+      and hand.notation == :fraction {
+    return @written(times, Hand { ..hand, notation: :mixed })
+  }
+
   // Before the name, as in "2 (240 g) bananas", the weight could be of each and would be flagged.
   if @measure == :pieces and @stated_grams(times) is some(grams) {
     return "{number(@amount(times).quantity, hand)} {name} (about {grams.with_commas()} g)"

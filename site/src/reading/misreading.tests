@@ -260,6 +260,7 @@ test "a slash that means or isn't read as a fraction" {
     ("180/200g sugar", "unclear_amount"),
     ("3/4 bananas", "unclear_amount"),
     ("2/3 eggs", "unclear_amount"),
+    ("7/6 large bananas", "unclear_amount"),
     ("250-300 g sugar", "275 g white sugar"),
     ("3/4 banana", "89 g banana"),
     ("¾ bananas", "89 g banana"),
