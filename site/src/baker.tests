@@ -10,6 +10,16 @@ pub fn paste(tab: BrowserTab, text: Str) {
   tab.paste(ingredients, text)
 }
 
+// Unlike `paste`, this enters it a key at a time.
+pub fn type_out(tab: BrowserTab, text: Str) {
+  tab.click("Paste your recipe")
+  tab.type(ingredients, text)
+}
+
+pub fn click_each(tab: BrowserTab, labels: [Str]) {
+  for label in labels { tab.click(label) }
+}
+
 pub fn start_from(tab: BrowserTab, words: Str) {
   tab.type("Start from a version you know", words)
   tab.press("enter")

@@ -1,14 +1,8 @@
 // Tries to make the page lose something that the baker has typed.
 import test_tabs { BrowserTab, css, open_tab }
+import ./baker { click_each, ingredients, save, type_out }
 
 with test_tabs
-
-const ingredients = "Ingredients, one on each line"
-const save = "Save and start from it"
-
-fn click_each(tab: BrowserTab, labels: [Str]) {
-  for label in labels { tab.click(label) }
-}
 
 fn stored(tab: BrowserTab, key: Str) -> Text { tab.stored(:local, key) else "" }
 
@@ -30,8 +24,7 @@ test "saving in one tab doesn't erase what another has saved since" {
 test "a list that's being typed outlasts a reload" {
   set_time_limit(120s)
   tab = open_tab("/")
-  tab.click("Paste your recipe")
-  tab.type(ingredients, "2 cups flour\n3 ban")
+  type_out(tab, "2 cups flour\n3 ban")
   tab.reload()
   tab.click("Paste your recipe")
   expect tab.value(ingredients) == "2 cups flour\n3 ban"

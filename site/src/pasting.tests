@@ -1,15 +1,12 @@
 import test_tabs { css, open_tab, wait }
+import ./baker { click_each, ingredients, paste, save, type_out }
 
 with test_tabs
-
-const ingredients = "Ingredients, one on each line"
-const save = "Save and start from it"
 
 test "the classic, doubled in other words, is folded in with it" {
   set_time_limit(120s)
   tab = open_tab("/")
-  tab.click("Paste your recipe")
-  tab.type(ingredients, "4 large eggs\n2 sticks butter\n400 g sugar\nsix bananas\n½ kg plain flour")
+  type_out(tab, "4 large eggs\n2 sticks butter\n400 g sugar\nsix bananas\n½ kg plain flour")
   expect tab.is_visible("This is really Classic Banana Bread.")
   tab.click(save)
   tab.reload()
@@ -20,8 +17,7 @@ test "the classic, doubled in other words, is folded in with it" {
 test "a flagged line can be given a weight" {
   set_time_limit(120s)
   tab = open_tab("/")
-  tab.click("Paste your recipe")
-  tab.type(ingredients, "200 g flour\n1 cup panela")
+  type_out(tab, "200 g flour\n1 cup panela")
   expect tab.texts(css("dialog .figure b")) == ["unknown", "unknown", "unknown"]
   tab.type("Grams in line 2", "100")
   expect tab.is_disabled("Count line 2")
@@ -35,8 +31,7 @@ test "a flagged line can be given a weight" {
 test "the editor shows what cans, dozens, preferences and percentages come to" {
   set_time_limit(120s)
   tab = open_tab("/")
-  tab.click("Paste your recipe")
-  tab.paste(ingredients, """
+  paste(tab, """
     8 cups flour
     2 (15 oz) cans pumpkin
     a dozen eggs
@@ -73,8 +68,7 @@ test "a list can't be saved if it's empty, flourless or endless" {
 test "the most lopsided list that can be saved is still drawn" {
   set_time_limit(120s)
   tab = open_tab("/")
-  tab.click("Paste your recipe")
-  tab.paste(ingredients, "1000 kg sugar\n".repeat(199) + "1/12000 pinch oats")
+  paste(tab, "1000 kg sugar\n".repeat(199) + "1/12000 pinch oats")
   tab.click(save)
   expect tab.texts(css(".results h2")) == ["24 recipes are less sweet"]
 }
@@ -82,8 +76,7 @@ test "the most lopsided list that can be saved is still drawn" {
 test "a half-typed list waits while another recipe is copied, until it's discarded" {
   set_time_limit(120s)
   tab = open_tab("/")
-  tab.click("Paste your recipe")
-  tab.type(ingredients, "2 cups fl")
+  type_out(tab, "2 cups fl")
   tab.press("escape")
   tab.click("Open the recipe")
   tab.click("Make my own copy")
@@ -99,10 +92,7 @@ test "a half-typed list waits while another recipe is copied, until it's discard
 test "a recipe can be edited in place, deleted and brought back" {
   set_time_limit(120s)
   tab = open_tab("/")
-  for label in ["Paste your recipe", "Try an example", save, "Open the recipe", "Edit"] {
-    tab.click(label)
-  }
-
+  click_each(tab, ["Paste your recipe", "Try an example", save, "Open the recipe", "Edit"])
   tab.type("Title", "Gran's")
   tab.click(save)
   expect tab.has_text(css(".tally"), "201 banana breads, and only 27 different")
@@ -129,8 +119,7 @@ test "two tabs can each paste a recipe, and one can delete what the other has op
 test "a saved list whose flour is now flagged can still be opened and settled" {
   set_time_limit(120s)
   tab = open_tab("/")
-  tab.click("Paste your recipe")
-  tab.type(ingredients, "1250 g flour")
+  type_out(tab, "1250 g flour")
   tab.click(save)
   expect not tab.is_visible("Edit My Banana Bread")
   saved = tab.stored(:local, "pasted") else panic("It has been saved.")
@@ -149,8 +138,7 @@ test "a saved list whose flour is now flagged can still be opened and settled" {
 test "nothing is scaled to a weight of flour that leaves out a flagged line" {
   set_time_limit(120s)
   tab = open_tab("/")
-  tab.click("Paste your recipe")
-  tab.type(ingredients, "1 cup flour\n1 heaped cup flour\n1 cup sugar")
+  type_out(tab, "1 cup flour\n1 heaped cup flour\n1 cup sugar")
   tab.click(save)
   tab.click("Any sugar")
   expect tab.texts(css(".results h2")) == ["Other recipes"]
@@ -167,8 +155,7 @@ test "nothing is scaled to a weight of flour that leaves out a flagged line" {
 test "the keyboard reaches the weights of a long list" {
   set_time_limit(120s)
   tab = open_tab("/")
-  tab.click("Paste your recipe")
-  tab.paste(ingredients, "1 g flour\n".repeat(40))
+  paste(tab, "1 g flour\n".repeat(40))
   tab.press("tab")
   expect tab.is_focused(css(".readings"))
 }
@@ -178,8 +165,7 @@ test "Tab and Page Down bring the last line of each long list into view" {
   (is_saved, last_line) =
     each((false, css(".readings li:last-child")), (true, css("dialog td", text: "7 g salt")))
   tab = open_tab("/")
-  tab.click("Paste your recipe")
-  tab.paste(ingredients, "1 g flour\n".repeat(39) + "7 grams salt")
+  paste(tab, "1 g flour\n".repeat(39) + "7 grams salt")
   if is_saved {
     tab.click(save)
     tab.click("Open the recipe")
@@ -199,9 +185,8 @@ test "Tab and Page Down bring the last line of each long list into view" {
 
 fn verdict_after_editing(text: Str) -> List<Text> {
   tab = open_tab("/")
-  tab.click("Paste your recipe")
-  tab.paste(ingredients, "100 g flour\n50 g sugar")
-  for label in [save, "Open the recipe", "Edit"] { tab.click(label) }
+  paste(tab, "100 g flour\n50 g sugar")
+  click_each(tab, [save, "Open the recipe", "Edit"])
   tab.type(ingredients, text)
   tab.texts(css(".verdict"))
 }
@@ -235,8 +220,7 @@ test "while a ratio is unknown, the editor counts the lines that keep it so" {
     ),
   )
   tab = open_tab("/")
-  tab.click("Paste your recipe")
-  tab.paste(ingredients, text)
+  paste(tab, text)
   expect tab.texts(css(".verdict")) == [expected]
 }
 
@@ -245,8 +229,7 @@ test "five flags make one notice, which leaves the buttons on the screen and ope
   text = "2 cups flour" + "\n1 cup honey or maple syrup".repeat(5)
   tab = open_tab("/")
   tab.resize(1280, 800)
-  tab.click("Paste your recipe")
-  tab.paste(ingredients, text)
+  paste(tab, text)
   tab.click(save)
   expect tab.texts(css(".start .flags")) == ["Couldn't convert 5 lines. Open the editor"]
   last = tab.bounding_box("More moist")

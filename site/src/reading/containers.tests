@@ -1,8 +1,9 @@
+import ../rules/kitchen { groups_of }
 import ../rules/pantry { Food, Staple }
 import ../rules/recipes { Recipe }
 import ../rules/units { Amount, Unit, one }
 import ./reader { read_line }
-import ./readback { groups_of, ratios_of, recipe, summary }
+import ./readback { ratios_of, recipe, summary }
 
 test "a can with a size has that amount, times the count" {
   (row, expected) = each(

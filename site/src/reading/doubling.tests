@@ -1,12 +1,13 @@
 // The proof of doubling begins with lines as they were read. These tests begin with the text.
 import random
 import ../rules/differences { side_by_side }
+import ../rules/kitchen { groups_of }
 import ../rules/lines { Reading }
 import ../rules/pantry { Food, Staple }
 import ../rules/shapes
 import ../rules/units
 import ./cooks { Form, Hand, Item, Layout, Measure, Notation, Stranger, has_a_long_top }
-import ./readback { groups_of, recipe, summary }
+import ./readback { recipe, summary }
 import ./reader { read_line, read_list }
 
 const foods: List<Staple?> = [:banana, :butter, none]

@@ -1,5 +1,6 @@
+import ../rules/kitchen { groups_of }
 import ../rules/pantry { Staple }
-import ./readback { groups_of, ratios_of, recipe_with, summaries }
+import ./readback { ratios_of, recipe_with, summaries }
 import ./taught { Answer }
 
 fn answering(answers: [(Text, Text)]) -> Taught {

@@ -1,10 +1,11 @@
+import ../rules/kitchen { groups_of }
 import ../rules/pantry { Kind, Staple }
 import ./answers { offers }
 import ./cooks { Hand, Item }
 import ./drafts { Draft }
 import ./lessons { Lessons }
 import ./reader { read_line }
-import ./readback { groups_of, label, ratios_of, recipe_with, summaries }
+import ./readback { label, ratios_of, recipe_with, summaries }
 import ./taught { Taught }
 
 fn food(label: Str, kind: Kind = :syrup) -> Food {

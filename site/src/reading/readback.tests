@@ -1,5 +1,4 @@
 // Reads lines and lists, and says what came of them as a baker would see it.
-import ../rules/folding { Shelf }
 import ../rules/lines { Reading }
 import ../rules/ratios { Measure }
 import ../rules/recipes { Recipe }
@@ -30,8 +29,6 @@ pub fn recipe(rows: [Text]) -> Recipe {
 pub fn ratios_of(recipe: Recipe) -> Text {
   Measure.all.map(measure => recipe.ratio(measure).label()).join(", ")
 }
-
-pub fn groups_of(recipes: [Recipe]) -> List<Size> { Shelf().plus(recipes).groups }
 
 pub fn summaries(taught: Taught, text: Str) -> List<Text> {
   Draft { id: "", text }.lines(Lessons.of(taught)).map(line => label(line.reading))

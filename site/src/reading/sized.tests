@@ -1,9 +1,10 @@
 import ../exchange/exchange
+import ../rules/kitchen { groups_of }
 import ../rules/pantry { Food, Staple }
 import ../rules/sizing { weighed_banana }
 import ./cooks { Hand, Item, jumble }
 import ./drafts { max_lines }
-import ./readback { groups_of, recipe_with, summaries }
+import ./readback { recipe_with, summaries }
 import ./taught { Taught }
 import ./vocabulary { spellings_of }
 

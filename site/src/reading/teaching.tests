@@ -1,12 +1,13 @@
 // Teaches the page things at random, and tries the rules that have to hold whatever it's taught.
 import ../exchange/exchange
 import ../rules/folding { Shelf }
+import ../rules/kitchen { groups_of }
 import ../rules/pantry { Food, Staple }
 import ../rules/search { Wish, search }
 import ./cooks { Hand, Item, Layout, Stranger, has_a_long_top }
 import ./drafts { Draft }
 import ./lessons { Lessons }
-import ./readback { groups_of, recipe_with }
+import ./readback { recipe_with }
 import ./reader { read_list }
 import ./taught { Taught }
 

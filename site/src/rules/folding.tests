@@ -1,9 +1,5 @@
-import ./kitchen { grams, loaf, some_of }
+import ./kitchen { grams, groups_of, loaf, some_of, with_sugar }
 import ./pantry { Staple }
-
-fn groups_of(recipes: [Recipe]) -> List<Size> { Shelf().plus(recipes).groups }
-
-fn with_sugar(count: Int) -> Recipe { loaf("{count}", [grams(count, :white_sugar)]) }
 
 test "a batch of any size joins its original, flagged lines and all" (
   items: List<(u8, Staple?)>,

@@ -1,4 +1,5 @@
 // Builds lines and recipes for the rules' tests, without going through the reader.
+import ./folding { Shelf }
 import ./lines { Line, convert }
 import ./pantry { Staple }
 import ./recipes { Recipe }
@@ -20,3 +21,7 @@ pub fn some_of(food: Staple?) -> Line {
 pub fn loaf(id: Str, rest: List<Line>, flour: Int = 100) -> Recipe {
   Recipe.of(id, id, "", [grams(flour, :white_flour)] + rest) else panic("It has flour.")
 }
+
+pub fn with_sugar(count: Int) -> Recipe { loaf("{count}", [grams(count, :white_sugar)]) }
+
+pub fn groups_of(recipes: [Recipe]) -> List<Size> { Shelf().plus(recipes).groups }

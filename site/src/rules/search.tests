@@ -1,7 +1,5 @@
-import ./kitchen { grams, loaf, some_of }
+import ./kitchen { grams, loaf, some_of, with_sugar }
 import ./pantry { Staple }
-
-fn sweet(count: Int) -> Recipe { loaf("{count}", [grams(count, :white_sugar)]) }
 
 // Starts from the first recipe.
 fn results(recipes: [Recipe], wish: Wish) -> List<Text> {
@@ -11,24 +9,24 @@ fn results(recipes: [Recipe], wish: Wish) -> List<Text> {
 
 test "honey and dates don't make a loaf less sweet" {
   recipes = [
-    sweet(60),
+    with_sugar(60),
     loaf("honey", [grams(80, :honey)]),
     loaf("dates", [grams(120, :dates)]),
-    sweet(40),
+    with_sugar(40),
   ]
   expect results(recipes, Wish { sugar: :less }) == ["40"]
   expect results(recipes, Wish { sugar: :more }) == ["honey", "dates"]
 }
 
 test "a result has to differ by five points" {
-  expect results([sweet(60), sweet(55)], Wish { sugar: :less }) == ["55"]
-  expect results([sweet(60), loaf("56", [grams(68, :honey)])], Wish { sugar: :less }) == []
+  expect results([with_sugar(60), with_sugar(55)], Wish { sugar: :less }) == ["55"]
+  expect results([with_sugar(60), loaf("56", [grams(68, :honey)])], Wish { sugar: :less }) == []
 }
 
 test "every part of a wish has to be met" {
   recipes = [
-    sweet(60),
-    sweet(40),
+    with_sugar(60),
+    with_sugar(40),
     loaf("rich", [grams(60, :white_sugar), grams(30, :oil)]),
     loaf("both", [grams(40, :white_sugar), grams(30, :oil)]),
   ]
@@ -38,13 +36,14 @@ test "every part of a wish has to be met" {
 
 test "results that change little else come first, and a near repeat comes last" {
   oily = loaf("oily", [grams(50, :white_sugar), grams(50, :oil)])
-  expect results([sweet(90), oily, sweet(74), sweet(30), sweet(80)], Wish { sugar: :less })
-    == ["80", "30", "oily", "74"]
+  expect results([with_sugar(90), oily, with_sugar(74), with_sugar(30), with_sugar(80)], Wish {
+    sugar: :less,
+  }) == ["80", "30", "oily", "74"]
 }
 
 test "a recipe isn't offered as less sweet while a flagged line could be sugar" {
   recipes = [
-    sweet(60),
+    with_sugar(60),
     loaf("honey", [some_of(:honey)]),
     loaf("oil", [some_of(:oil)]),
     loaf("mystery", [some_of(none)]),
@@ -54,7 +53,11 @@ test "a recipe isn't offered as less sweet while a flagged line could be sugar" 
 }
 
 test "from a start with a drizzle of honey, only less sweet is certain" {
-  recipes = [loaf("start", [grams(60, :white_sugar), some_of(:honey)]), sweet(40), sweet(90)]
+  recipes = [
+    loaf("start", [grams(60, :white_sugar), some_of(:honey)]),
+    with_sugar(40),
+    with_sugar(90),
+  ]
   expect results(recipes, Wish { sugar: :less }) == ["40"]
   expect results(recipes, Wish { sugar: :more }) == []
 }
@@ -74,7 +77,7 @@ test "a flagged line can't make a recipe leaner or drier, but a floor is enough 
 }
 
 test "a recipe isn't nearest because its flagged sugar was counted as none" {
-  recipes = [sweet(0), loaf("jaggery", [grams(90, none, name: "jaggery")]), sweet(20)]
+  recipes = [with_sugar(0), loaf("jaggery", [grams(90, none, name: "jaggery")]), with_sugar(20)]
   expect results(recipes, Wish {}) == ["20", "jaggery"]
 }
 
