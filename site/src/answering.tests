@@ -1,5 +1,6 @@
 import test_tabs { BrowserTab, css, open_tab }
 import ./baker { ingredients, paste, ratios_in, save, start_from }
+import ./testing/cooks { classic }
 
 with test_tabs
 
@@ -134,7 +135,7 @@ test "a line that has buttons for foods asks which it is" {
 test "a line that adds two amounts takes no answer, and can be given their weight" {
   set_time_limit(120s)
   tab = open_tab("/")
-  paste(tab, "2 cups flour\n3 bananas\n1/2 cup sugar + 100 g brown sugar\n1/2 cup butter\n2 eggs")
+  paste(tab, classic.replace("1 cup sugar", "1/2 cup sugar + 100 g brown sugar"))
   expect tab.count(css(".offers")) == 0 and tab.has_text(css(".settle"), "add up two amounts")
   tab.type("Food in line 3", "white sugar")
   expect tab.is_disabled("Count line 3")

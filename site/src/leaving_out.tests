@@ -1,5 +1,6 @@
 import test_tabs { css, open_tab }
 import ./baker { ingredients, paste, save, start_from }
+import ./testing/cooks { classic }
 
 with test_tabs
 
@@ -43,7 +44,7 @@ test "leaving a line out can be undone" {
 test "a card, a comparison and an opened recipe each say what's left out" {
   set_time_limit(120s)
   tab = open_tab("/")
-  paste(tab, "2 cups flour\n3 bananas\n170 g sugar\n1/2 cup butter\n2 eggs\nCooking spray")
+  paste(tab, classic.replace("1 cup sugar", "170 g sugar") + "\nCooking spray")
   tab.click("Line 6 is not in the batter")
   tab.click(save)
   start_from(tab, "margit")

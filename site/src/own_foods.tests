@@ -1,5 +1,6 @@
 import test_tabs { BrowserTab, css, open_tab }
 import ./baker { add_food, fill_in, ingredients, keep, paste, ratios_in, save, start_from }
+import ./testing/cooks { classic }
 
 with test_tabs
 
@@ -12,7 +13,7 @@ fn remove(tab: BrowserTab, name: Str) {
 test "jam is added from its flagged line, and the search follows its sugar" {
   set_time_limit(120s)
   tab = open_tab("/")
-  paste(tab, "2 cups flour\n3 bananas\n1/2 cup sugar\n1/2 cup apricot jam\n1/2 cup butter\n2 eggs")
+  paste(tab, classic.replace("1 cup sugar", "1/2 cup sugar\n1/2 cup apricot jam"))
   tab.click("Add a food for line 4")
   expect tab.value("Name") == "apricot jam"
   fill_in(tab, "syrup", [0, 50, 32, 320])

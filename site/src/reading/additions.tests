@@ -1,15 +1,8 @@
 // Tries to make an answer lose one of the amounts that a line adds up.
 import ../rules/pantry { Staple }
 import ../rules/search { Wish }
-import ./cooks { Hand, Item }
-import ./readback { ratios_of, recipe, recipe_with, summaries }
-import ./taught { Taught }
-
-fn answering(row: Str, label: Str) -> Taught {
-  var hers = Taught {}
-  hers.answer(row, label)
-  hers
-}
+import ../testing/cooks { Hand, Item, classic, filled }
+import ../testing/readback { answering, ratios_of, recipe, recipe_with, summaries }
 
 test "an answer doesn't lose the second half of a line" {
   (row, label) = each(
@@ -17,28 +10,28 @@ test "an answer doesn't lose the second half of a line" {
     ("100 g butter + 100 ml oil", "butter"),
     ("1/4 cup sugar, plus 4 tbsp", "white sugar"),
   )
-  expect recipe_with(answering(row, label), "2 cups flour\n{row}").lines[1].is_flagged()
+  expect recipe_with(answering([(row, label)]), "2 cups flour\n{row}").lines[1].is_flagged()
 }
 
 test "butter that's creamed with sugar isn't less sweet than the classic" {
   row = "1/2 cup butter, creamed with 1 1/2 cups sugar"
-  creamed = recipe_with(answering(row, "butter"), "2 cups flour\n3 bananas\n{row}\n2 eggs")
-  classic = recipe(["2 cups flour", "3 bananas", "1 cup sugar", "1/2 cup butter", "2 eggs"])
+  text = classic.replace("1 cup sugar\n1/2 cup butter", row)
+  creamed = recipe_with(answering([(row, "butter")]), text)
   expect ratios_of(creamed) == "unknown, unknown, unknown"
-  expect not Wish { sugar: :less }.is_met(classic, creamed)
+  expect not Wish { sugar: :less }.is_met(recipe([classic]), creamed)
 }
 
 test "an answer for an amount that's said again doesn't hold for one that's added" {
   again = "1 cup mashed banana (about 2 bananas)"
   text = "2 cups flour\n{again}\n2 bananas + 1 cup mashed banana"
-  lines = recipe_with(answering(again, "banana"), text).lines
+  lines = recipe_with(answering([(again, "banana")]), text).lines
   expect lines.map(line => line.is_flagged()) == [false, false, true]
 }
 
 // Whatever she answers, the row is still flagged in a way that leaves every ratio open.
 fn check_nothing_is_lost(row: Str, foods: [Staple]) {
   for food in foods {
-    loaf = recipe_with(answering(row, food.label), "2 cups flour\n{row}")
+    loaf = recipe_with(answering([(row, food.label)]), "2 cups flour\n{row}")
     expect (row, food, ratios_of(loaf)) == (row, food, "unknown, unknown, unknown")
   }
 }
@@ -51,10 +44,6 @@ const joins: List<Text> = [
 // These only add if what follows is another food.
 const lists: List<Text> = ["_, ?", "_; ?", "_ dissolved in ?", "_ ?"]
 
-fn joined(form: Str, first: Str, second: Str) -> Text {
-  form.replace("_", first).replace("?", second)
-}
-
 // As water, each of these is 120 g, so any could pass for another said again.
 const like_amounts: List<Text> = [
   "1/2 cup", "8 tbsp", "120 g", "120 ml", "1 (120 g) jar", "120 g (4 oz)",
@@ -66,13 +55,13 @@ test "no answer takes an amount that's added for the first one said again" {
   for first in like_amounts {
     for second in like_amounts {
       for other in ["milk", "stout", "coconut water"] {
-        row = joined(form, "{first} water", "{second} {other}")
+        row = filled(form, "{first} water", "{second} {other}")
         check_nothing_is_lost(row, [:plain_water, :milk])
       }
 
       if not joins.has(form) { continue }
       for rest in ["", " stout"] {
-        check_nothing_is_lost(joined(form, "{first} stout", "{second}{rest}"), [:plain_water])
+        check_nothing_is_lost(filled(form, "{first} stout", "{second}{rest}"), [:plain_water])
       }
     }
   }
@@ -121,7 +110,7 @@ test "no answer loses either of any two lines that are joined into one" (
 
   plain = Hand { ..hand, layout: :amount_first }
   form = joins[Int(pick) % joins.size]
-  row = joined(form, first.written(1, plain), second.written(1, plain))
+  row = filled(form, first.written(1, plain), second.written(1, plain))
   check_nothing_is_lost(row, [first.food else other, second.food else other])
 }
 
@@ -147,7 +136,7 @@ test "a choice, a sum and an amount that's said again can be answered" {
     ("1 cup buttermilk or 1 cup milk + 1 tbsp vinegar", "buttermilk", "245 g buttermilk"),
     ("1 cup kefir (or milk + 1 tbsp vinegar)", "buttermilk", "245 g buttermilk"),
   )
-  expect summaries(answering(row, label), row) == [expected]
+  expect summaries(answering([(row, label)]), row) == [expected]
 }
 
 test "a choice that adds two amounts isn't weighed as one of them" {

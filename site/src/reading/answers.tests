@@ -1,12 +1,8 @@
 import ../rules/pantry { Staple }
-import ./readback { label, summary }
+import ../testing/readback { label, offered, summary }
 import ./vocabulary { names_of }
 
 const none_of_hers = OwnNames.of([])
-
-fn offered(row: Str) -> Text {
-  offers(row, none_of_hers).map(offer => label(offer.reading)).join("; ")
-}
 
 test "each food that a line names is offered, with what the line would weigh" {
   (row, expected) = each(
@@ -24,7 +20,7 @@ test "each food that a line names is offered, with what the line would weigh" {
     ("100 g 95% chocolate", ""),
     ("1 cup jaggery", ""),
   )
-  expect summary(row) == "unknown_food" and offered(row) == expected
+  expect summary(row) == "unknown_food" and offered(row).join("; ") == expected
 }
 
 test "a name's end can be shared, and a name inside a longer one isn't offered" {
@@ -52,7 +48,7 @@ test "any name is offered as its own food alone, and weighs as it does by itself
       alone = summary("2/3 cup {name}")
       for form in ["2/3 cup _ or jaggery", "2/3 cup jaggery or _", "9 g jaggery or 2/3 cup _"] {
         row = form.replace("_", name)
-        expect (row, offered(row)) == (row, alone)
+        expect (row, offered(row)) == (row, [alone])
       }
     }
   }

@@ -1,6 +1,6 @@
 import ../rules/kitchen { groups_of }
 import ../rules/pantry { Staple }
-import ./readback { ratios_of, recipe, summary }
+import ../testing/readback { ratios_of, recipe, summary }
 
 test "85% chocolate has little sugar" {
   row = each("200 g 85% chocolate", "200 g dark chocolate (85% cocoa)")

@@ -1,8 +1,9 @@
 import ../rules/pantry { Food, Staple }
 import ../rules/search { Wish }
-import ./answers { offers }
-import ./own_names { OwnNames }
-import ./readback { label, ratios_of, recipe, recipe_with, summaries, summary }
+import ../testing/cooks { classic, filled }
+import ../testing/readback {
+  answering, offered, ratios_of, recipe, recipe_with, summaries, summary,
+}
 import ./taught { Taught }
 import ./vocabulary { food_named, names_of }
 
@@ -42,10 +43,6 @@ const offering: List<Text> = [
   "100 g _, or jaggery (preferably ?)",
   "100 g _, such as Acme or ?",
 ]
-
-fn filled(form: Str, name: Str, preferred: Str) -> Text {
-  form.replace("_", name).replace("?", preferred)
-}
 
 test "any name can be split between a line and its preference, but not a choice's" {
   set_time_limit(120s)
@@ -99,10 +96,6 @@ test "a weight that the baker gave stands, whether or not it's of the preferred 
   expect summary(row) == expected
 }
 
-fn offered(row: Str) -> List<Text> {
-  offers(row, OwnNames.of([])).map(offer => label(offer.reading))
-}
-
 test "half of a name isn't weighed as another food" {
   (row, expected) = each(
     ("1/2 cup oat (or any other milk)", "120 g oat milk"),
@@ -114,11 +107,9 @@ test "half of a name isn't weighed as another food" {
 
 test "oat milk doesn't make the classic less sweet" {
   row = "1/2 cup oat (or any other milk)"
-  rows: List<Text> = ["2 cups flour", "3 bananas", "1 cup sugar", "1/2 cup butter", "2 eggs"]
-  expect not Wish { sugar: :less }.is_met(recipe(rows), recipe(rows + [row]))
-  var hers = Taught {}
-  hers.answer(row, "oat milk")
-  expect ratios_of(recipe_with(hers, (rows + [row]).join("\n"))) == "98%, 43%, 199%"
+  expect not Wish { sugar: :less }.is_met(recipe([classic]), recipe([classic, row]))
+  hers = answering([(row, "oat milk")])
+  expect ratios_of(recipe_with(hers, "{classic}\n{row}")) == "98%, 43%, 199%"
 }
 
 // Each has a blank for the start of a name, and one for its end.

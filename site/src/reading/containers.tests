@@ -2,8 +2,8 @@ import ../rules/kitchen { groups_of }
 import ../rules/pantry { Food, Staple }
 import ../rules/recipes { Recipe }
 import ../rules/units { Amount, Unit, one }
+import ../testing/readback { ratios_of, recipe, summary }
 import ./reader { read_line }
-import ./readback { ratios_of, recipe, summary }
 
 test "a can with a size has that amount, times the count" {
   (row, expected) = each(

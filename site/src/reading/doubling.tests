@@ -6,8 +6,8 @@ import ../rules/lines { Reading }
 import ../rules/pantry { Food, Staple }
 import ../rules/shapes
 import ../rules/units
-import ./cooks { Form, Hand, Item, Layout, Measure, Notation, Stranger, has_a_long_top }
-import ./readback { recipe, summary }
+import ../testing/cooks { Form, Hand, Item, Layout, Measure, Notation, Stranger, has_a_long_top }
+import ../testing/readback { recipe, summary }
 import ./reader { read_line, read_list }
 
 const foods: List<Staple?> = [:banana, :butter, none]

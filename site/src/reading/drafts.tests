@@ -1,4 +1,5 @@
 import ../rules/pantry { Staple }
+import ../testing/cooks { portion_scraps, spaced_jumble }
 import ./taught { Taught }
 
 const untaught = Lessons.of(Taught {})
@@ -29,13 +30,8 @@ test "any flagged line can be settled, and keeps all of the cook's words" (stapl
     == [:weighed(staple.food(), 30 * units.gram)]
 }
 
-const pieces: List<Text> = [
-  "1", "2", "1/2", "a", "each", "cup", "g", "plus", "or", "-", "(", ")", ",", "=", ":", ".", "egg",
-  "flour", "jaggery", "topping",
-]
-
 test "any jumble that's flagged can be settled" (picks: List<u8>, staple: Staple) {
-  var draft = Draft { id: "", text: picks.map(pick => pieces[Int(pick) % pieces.size]).join(" ") }
+  var draft = Draft { id: "", text: spaced_jumble(portion_scraps, picks) }
   if not draft.lines(untaught).any(line => line.is_flagged()) { return }
   draft.settle(0, 30, staple.food(), untaught)
   expect draft.lines(untaught).map(line => line.reading)
@@ -55,7 +51,7 @@ test "a line that was settled and saved stays settled" {
 test "any flagged jumble can be left out and put back, and its twin stays flagged" (
   picks: List<u8>,
 ) {
-  row = picks.map(pick => pieces[Int(pick) % pieces.size]).join(" ")
+  row = spaced_jumble(portion_scraps, picks)
   written = Draft { id: "", text: "Batter:\n{row}\n{row}" }
   if not written.lines(untaught).any(line => line.is_flagged()) { return }
   var draft = copy written

@@ -1,6 +1,6 @@
 import ../rules/pantry { Staple }
-import ./cooks { Hand, Item }
-import ./readback { label, summary }
+import ../testing/cooks { Hand, Item }
+import ../testing/readback { label, summary }
 import ./reader { counted_tokens_of, read_line }
 
 fn summary_as(row: Str, staple: Staple) -> Text {

@@ -1,13 +1,7 @@
 import ../rules/kitchen { groups_of }
 import ../rules/pantry { Staple }
-import ./readback { ratios_of, recipe_with, summaries }
+import ../testing/readback { answering, ratios_of, recipe_with, summaries }
 import ./taught { Answer }
-
-fn answering(answers: [(Text, Text)]) -> Taught {
-  var taught = Taught {}
-  for (line, food) in answers { taught.answer(line, food) }
-  taught
-}
 
 test "an answer holds for the same words with any amount, and for no others" {
   taught = answering([

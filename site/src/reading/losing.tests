@@ -1,7 +1,8 @@
 // Tries to make the reader lose an ingredient in each of the things that it passes over.
 import ../rules/pantry { Staple }
 import ../rules/units
-import ./readback { summary }
+import ../testing/cooks { filled }
+import ../testing/readback { is_wide_open, summary }
 import ./reader { read_line, read_list }
 import ./vocabulary { food_named, names_of }
 
@@ -9,11 +10,6 @@ import ./vocabulary { food_named, names_of }
 fn name_of(food: Staple?) -> Text { food?.label else "jaggery" }
 
 fn pantry_and_more() -> List<Staple?> { Staple.all.map(food => some(food)) + [none] }
-
-// Whether the row is flagged in a way that leaves every ratio open.
-fn is_wide_open(row: Str) -> Bool {
-  read_line(row)?.reading is some(:flagged(flag)) and flag.food is none
-}
 
 test "a heading is passed over" {
   row = each(
@@ -56,7 +52,7 @@ test "no two foods on a line pass for one" {
   form = each("1 cup _ and ?", "1 cup _, ?", "1 cup _ (200 g ?)", "1 cup _ with some ?")
   for first in pantry_and_more() {
     for second in pantry_and_more() {
-      row = form.replace("_", name_of(first)).replace("?", name_of(second))
+      row = filled(form, name_of(first), name_of(second))
       expect is_wide_open(row)
     }
   }
@@ -78,7 +74,7 @@ const remarks: List<Text> = [
 test "a remark that adds nothing is passed over" {
   form = each("_, ?", "_ (?)", "_ [?].", "_; ?.")
   for remark in remarks {
-    row = form.replace("_", "1 cup butter").replace("?", remark)
+    row = filled(form, "1 cup butter", remark)
     expect read_line(row)?.reading == read_line("1 cup butter")?.reading
   }
 }

@@ -1,6 +1,6 @@
 import ../rules/pantry { Staple }
+import ../testing/readback { label }
 import ./given { read_as }
-import ./readback { label }
 import ./reader { counted_tokens_of }
 
 // What each of the line's amounts comes to. A cup of water is 240 g.

@@ -3,9 +3,9 @@ import unicode
 import ../rules/pantry { Staple }
 import ../rules/search { Wish }
 import ../rules/units
-import ./readback { recipe, summaries, summary }
+import ../testing/cooks { classic, filled }
+import ../testing/readback { answering, is_wide_open, recipe, summaries, summary }
 import ./reader { read_line }
-import ./taught { Taught }
 
 // Returns none if the row is flagged.
 fn grams_in(row: Str) -> Int? {
@@ -31,7 +31,7 @@ test "a count before a measure is never added to it" {
     // Digits before a fraction are a mixed number.
     if word == "2" and not part.has('.') and not part.has(',') { continue }
     for form in ["_ ? cup water", "_ ?-cup water", "_-? cups water", "water: _ ? cups"] {
-      row = form.replace("_", word).replace("?", part)
+      row = filled(form, word, part)
       expect (row, grams_in(row) else count * grams) == (row, count * grams)
     }
   }
@@ -132,15 +132,10 @@ test "every remainder of a larger unit is counted, or is flagged" {
     for form in [
       "1 _ ? butter", "1 _, ? butter", "butter: 1 _ ?", "1 _ butter ?", "butter (1 _ ?)",
     ] {
-      row = form.replace("_", large).replace("?", rest)
+      row = filled(form, large, rest)
       expect (row, grams_in(row) else sum) == (row, sum)
     }
   }
-}
-
-// Whether the row is flagged in a way that leaves every ratio open.
-fn is_unknown(row: Str) -> Bool {
-  read_line(row)?.reading is some(:flagged(flag)) and flag.food is none
 }
 
 test "a word that usually says nothing can make another food" {
@@ -151,7 +146,7 @@ test "a word that usually says nothing can make another food" {
     "1/2 cup cinnamon topping",
     "1/4 cup sprinkles and 1 tsp salt",
   )
-  expect is_unknown(row)
+  expect is_wide_open(row)
 }
 
 test "a topping isn't the food that it's named for, but a food can be for a topping" {
@@ -160,7 +155,7 @@ test "a topping isn't the food that it's named for, but a food can be for a topp
       "_ topping", "_ toppings", "_ dusting", "_ drizzle", "_ sprinkles", "sprinkles, _",
     ] {
       row = "100 g {form.replace("_", food.label)}"
-      expect is_unknown(row)
+      expect is_wide_open(row)
     }
 
     for form in [
@@ -197,7 +192,7 @@ test "a food is only still itself when it's hot, frozen or fresh if cooks use it
   for form in ["100 g ? _", "100 g _, ?", "100 g _ (?)", "100 g ? plain _"] {
     (before, some(after)) = form.replace("?", word).cut('_') else panic("It has a blank.")
     for name in same.split_text(", ") { expect grams_in("{before}{name}{after}") == 100 }
-    for name in other.split_text(", ") { expect is_unknown("{before}{name}{after}") }
+    for name in other.split_text(", ") { expect is_wide_open("{before}{name}{after}") }
   }
 }
 
@@ -271,9 +266,9 @@ test "a slash that means or isn't read as a fraction" {
 }
 
 test "250/300 g of sugar isn't less sweet than a cup" {
-  rest: List<Text> = ["2 cups flour", "3 bananas", "1/2 cup butter", "2 eggs"]
-  (classic, sweeter) = (recipe(rest + ["1 cup sugar"]), recipe(rest + ["250/300 g sugar"]))
-  expect not Wish { sugar: :less }.is_met(classic, sweeter)
+  rest = classic.replace("1 cup sugar\n", "")
+  (with_a_cup, sweeter) = (recipe([rest, "1 cup sugar"]), recipe([rest, "250/300 g sugar"]))
+  expect not Wish { sugar: :less }.is_met(with_a_cup, sweeter)
 }
 
 test "two weights with a slash between them are flagged, and double as their range does" {
@@ -301,11 +296,7 @@ const counted_forms: List<Text> = [
 ]
 
 // She answers the line, in case it has a word that the page doesn't know.
-fn answered_as(row: Str, food: Staple) -> Text {
-  var hers = Taught {}
-  hers.answer(row, food.label)
-  summaries(hers, row)[0]
-}
+fn answered_as(row: Str, food: Staple) -> Text { summaries(answering([(row, food.label)]), row)[0] }
 
 test "a typed fraction of any counted food is flagged in the plural, and only then" {
   set_time_limit(120s)

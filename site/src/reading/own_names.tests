@@ -1,11 +1,10 @@
 import ../rules/kitchen { groups_of }
 import ../rules/pantry { Kind, Staple }
-import ./answers { offers }
-import ./cooks { Hand, Item }
+import ../testing/cooks { Hand, Item }
+import ../testing/readback { label, offered, ratios_of, recipe_with, summaries }
 import ./drafts { Draft }
 import ./lessons { Lessons }
 import ./reader { read_line }
-import ./readback { label, ratios_of, recipe_with, summaries }
 import ./taught { Taught }
 
 fn food(label: Str, kind: Kind = :syrup) -> Food {
@@ -95,8 +94,7 @@ test "her food is offered, and can be an answer" {
     ("1 cup frozen yogurt or 1/2 cup yogurt", "320 g frozen yogurt; 123 g yogurt"),
     ("1 tbsp five spice or salt", "20 g five-spice; 18 g salt"),
   )
-  expect offers(row, OwnNames.of(hers.foods)).map(offer => label(offer.reading)).join("; ")
-    == expected
+  expect offered(row, hers: hers).join("; ") == expected
 
   var answered = copy hers
   answered.answer("1 cup marmalade", "Apricot Jam")

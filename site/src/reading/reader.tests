@@ -1,5 +1,6 @@
 import ../rules/shapes { shape_of }
-import ./readback { summary }
+import ../testing/cooks { extreme_scraps, spaced_jumble }
+import ../testing/readback { summary }
 
 test "lines are read as cooks write them" {
   (row, expected) = each(
@@ -116,13 +117,8 @@ test "only blank lines and headings are skipped" {
   expect list.map(line => line.is_flagged()) == [false, true, true]
 }
 
-const pieces: List<Text> = [
-  "1", "0", "999999", "1/2", "½", "cup", "kg", "pinch", "plus", "or", "-", "(", ",", "=", ":",
-  "egg", "flour", "large", "é",
-]
-
 test "any jumble can be read" (picks: List<u8>, noise: Text) {
-  _ = read_list(picks.map(pick => pieces[Int(pick) % pieces.size]).join(" ") + "\n" + noise)
+  _ = read_list(spaced_jumble(extreme_scraps, picks) + "\n" + noise)
 }
 
 const unit_words: List<Text> = [

@@ -1,6 +1,7 @@
 import ../rules/pantry { Staple }
 import ../rules/sizing { Bananas }
-import ./cooks { Hand, Item, jumble }
+import ../testing/cooks { Hand, Item, amount_scraps, jumble }
+import ../testing/readback { answering }
 
 fn times(row: Str, wanted: Int, had: Int) -> Text {
   line = read_line(row) else panic("It's a line.")
@@ -94,9 +95,7 @@ fn check_answering(row: Str, food: Staple, factor: Factor) {
   scaled = read_line(text) else panic("It's a line.")
   expect (text, scaled.is_flagged()) == (text, true)
 
-  var hers = Taught {}
-  for answered in [line.text, text] { hers.answer(answered, food.label) }
-  lessons = Lessons.of(hers)
+  lessons = Lessons.of(answering([(line.text, food.label), (text, food.label)]))
   :weighed(_, after) = lessons.reread(scaled).reading else return
   :weighed(_, before) = lessons.reread(line).reading else {
     // Two amounts that only just disagreed may be rounded into agreeing. No other doubt is lost.
@@ -114,7 +113,7 @@ test "any jumble that's flagged is still flagged once it's scaled" (
   wanted: Bananas,
 ) {
   set_time_limit(120s)
-  row = jumble(picks)
+  row = jumble(amount_scraps, picks.first_items(12))
   line = read_line(row) else return
   text = rescaled(line, Factor { wanted, had: 3 }, Lessons.of(Taught {})) else return
   expect (row, text, read_line(text)?.is_flagged()) == (row, text, true)

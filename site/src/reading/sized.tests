@@ -2,9 +2,9 @@ import ../exchange/exchange
 import ../rules/kitchen { groups_of }
 import ../rules/pantry { Food, Staple }
 import ../rules/sizing { weighed_banana }
-import ./cooks { Hand, Item, jumble }
+import ../testing/cooks { Hand, Item, amount_scraps, classic, jumble }
+import ../testing/readback { answering, recipe_with, summaries }
 import ./drafts { max_lines }
-import ./readback { recipe_with, summaries }
 import ./taught { Taught }
 import ./vocabulary { spellings_of }
 
@@ -64,8 +64,7 @@ test "a flagged line that's left for her to multiply can't be counted at its old
   row = each("3-8 oz packets yogurt", "1.250 g sugar", "1 cup 14 tbsp milk or 1 cup water")
   text = sized_text("2 cups flour\n3 bananas\n{row}", 4) else ""
   expect text.lines()[2] == "{row} (× 1 1/3)"
-  var hers = Taught {}
-  hers.answer(text.lines()[2], each("yogurt", "water"))
+  hers = answering([(text.lines()[2], each("yogurt", "water"))])
   expect recipe_with(hers, text).lines[2].is_flagged()
 }
 
@@ -210,7 +209,7 @@ test "a double folds with its original, whether a flagged line is rewritten or e
     "100 g dark chocolate (70 percent cocoa)",
     "9x5 inch loaf pan",
   )
-  text = "2 cups flour\n3 bananas\n1 cup sugar\n1/2 cup butter\n2 eggs\n{row}"
+  text = "{classic}\n{row}"
   (groups, double) = folded([], text, 6)
   expect (double, groups) == (double, [0, 0])
   expect folded([text], double, 12).0 == [0, 0, 0]
@@ -220,8 +219,7 @@ test "a double folds with its original, whether a flagged line is rewritten or e
 // not she has answered the row.
 fn check_multiples(row: Str, times: Int, food: Staple) {
   text = "1 1/4 cups flour\n1 banana\n{row}"
-  var hers = Taught {}
-  hers.answer(read_line(row)?.text else "", food.label)
+  hers = answering([(read_line(row)?.text else "", food.label)])
   for taught in [Taught {}, hers] {
     lines = recipe_with(taught, text).lines
     if weighed_banana(lines) != 118 * gram or lines.any(line => is_too_much(line, 2 * times)) {
@@ -249,7 +247,7 @@ test "a whole multiple folds with its original, whatever is on a line" (
   food: Staple,
 ) {
   set_time_limit(120s)
-  check_multiples(jumble(picks), times, food)
+  check_multiples(jumble(amount_scraps, picks.first_items(12)), times, food)
 }
 
 test "a whole multiple folds with its original, however two lines are run together" (
@@ -268,8 +266,7 @@ test "a line that ends in a whole factor takes its original's answer, at its own
   text = "2 cups flour\n3 bananas\n{row}"
   double = sized_text(text, 6) else ""
   expect double.lines()[2] == "{row} (× 2)"
-  var hers = Taught {}
-  hers.answer(each(row, "{row} (× 2)"), "honey")
+  hers = answering([(each(row, "{row} (× 2)"), "honey")])
   expect summaries(hers, double)[2] == "340 g honey"
   expect groups_of([text, double].map(list => recipe_with(hers, list))) == [0, 0]
 }

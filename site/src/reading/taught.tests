@@ -1,6 +1,6 @@
 import ../rules/pantry { Kind }
+import ../testing/readback { summaries }
 import ./food_form { FoodForm }
-import ./readback { summaries }
 import ./vocabulary { names_of }
 
 const jaggery = FoodForm {

@@ -4,10 +4,10 @@ import ../rules/folding { Shelf }
 import ../rules/kitchen { groups_of }
 import ../rules/pantry { Food, Staple }
 import ../rules/search { Wish, search }
-import ./cooks { Hand, Item, Layout, Stranger, has_a_long_top }
+import ../testing/cooks { Hand, Item, Layout, Stranger, has_a_long_top }
+import ../testing/readback { recipe_with }
 import ./drafts { Draft }
 import ./lessons { Lessons }
-import ./readback { recipe_with }
 import ./reader { read_list }
 import ./taught { Taught }
 

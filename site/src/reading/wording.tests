@@ -1,4 +1,4 @@
-import ./cooks { Hand, Item }
+import ../testing/cooks { Hand, Item }
 import ./reader { read_list }
 
 test "amounts, case, plurals and words like ripe don't change a line's wording" {

@@ -2,6 +2,14 @@
 import ../rules/pantry { Staple }
 import ../rules/units { Amount, Unit, one }
 
+// The lines of Classic Banana Bread, without its seasonings. They come to 97%, 42% and 156%.
+pub const classic = "2 cups flour\n3 bananas\n1 cup sugar\n1/2 cup butter\n2 eggs"
+
+// A form has the blanks "_" and "?".
+pub fn filled(form: Str, first: Str, second: Str) -> Text {
+  form.replace("_", first).replace("?", second)
+}
+
 // Each measure has a larger one that a cook may change to, and a smaller one for what's left over.
 pub table Measure | unit: Unit | word: Str | per_larger: Int | larger: Str | per_smaller: Int
     | smaller: Str {
@@ -121,26 +129,35 @@ pub fn has_a_long_top(row: Str) -> Bool {
   }
 }
 
-const scraps: List<Text> = """
+// Scraps to make jumbles of. Each list is short, so that its own scraps often meet.
+pub const amount_scraps = words_from("""
   1 2 1/2 ½ 3-8 1,000 2.5 a half two dozen pinch cup g oz lb can cans x each total or and plus to
   ( ) , = % - × é quince honey eggs handful
-  """.words()
-  .list()
-  .map(scrap => "{scrap}")
+  """)
 
-// Each pick is a scrap of a line, and whether a space follows it.
-pub fn jumble(picks: [(u8, Bool)]) -> Text {
-  picks.first_items(12)
+pub const extreme_scraps =
+  words_from("1 0 999999 1/2 ½ cup kg pinch plus or - ( , = : egg flour large é")
+
+pub const portion_scraps =
+  words_from("1 2 1/2 a each cup g plus or - ( ) , = : . egg flour jaggery topping")
+
+// Each pick is of a scrap, and says whether a space follows it.
+pub fn jumble(scraps: [Text], picks: [(u8, Bool)]) -> Text {
+  picks
     .map(((pick, is_spaced)) => scraps[Int(pick) % scraps.size] + if is_spaced { " " } else { "" })
     .join("")
 }
 
-const number_words: List<Text> = """
+pub fn spaced_jumble(scraps: [Text], picks: [u8]) -> Text {
+  jumble(scraps, picks.map(pick => (pick, true))).trim_end()
+}
+
+fn words_from(text: Str) -> List<Text> { text.words().list().map(word => "{word}") }
+
+const number_words = words_from("""
   one two three four five six seven eight nine ten eleven twelve thirteen fourteen fifteen sixteen
   seventeen eighteen nineteen twenty
-  """.words()
-  .list()
-  .map(word => "{word}")
+  """)
 
 const glyphs = [
   ("1/2", "½"), ("1/3", "⅓"), ("2/3", "⅔"), ("1/4", "¼"), ("3/4", "¾"), ("1/6", "⅙"), ("5/6", "⅚"),

@@ -1,12 +1,14 @@
 // Reads lines and lists, and says what came of them as a baker would see it.
+import ../reading/answers { offers }
+import ../reading/drafts { Draft }
+import ../reading/lessons { Lessons }
+import ../reading/own_names { OwnNames }
+import ../reading/reader { read_line, read_list }
+import ../reading/taught { Taught }
 import ../rules/lines { Reading }
 import ../rules/ratios { Measure }
 import ../rules/recipes { Recipe }
 import ../rules/units
-import ./drafts { Draft }
-import ./lessons { Lessons }
-import ./reader { read_line, read_list }
-import ./taught { Taught }
 
 pub fn summary(row: Str) -> Text {
   line = read_line(row) else return "skipped"
@@ -21,6 +23,16 @@ pub fn label(reading: Reading) -> Text {
   }
 }
 
+// Whether the row is flagged in a way that leaves every ratio open.
+pub fn is_wide_open(row: Str) -> Bool {
+  read_line(row)?.reading is some(:flagged(flag)) and flag.food is none
+}
+
+// What each of the row's buttons would count it as.
+pub fn offered(row: Str, hers: Taught = Taught {}) -> List<Text> {
+  offers(row, OwnNames.of(hers.foods)).map(offer => label(offer.reading))
+}
+
 pub fn recipe(rows: [Text]) -> Recipe {
   Recipe.of("", "", "", read_list(rows.join("\n"))) else panic("It has flour.")
 }
@@ -28,6 +40,13 @@ pub fn recipe(rows: [Text]) -> Recipe {
 // Sugar, fat and water.
 pub fn ratios_of(recipe: Recipe) -> Text {
   Measure.all.map(measure => recipe.ratio(measure).label()).join(", ")
+}
+
+// Each answer is a line, and the label of the food that she says it is.
+pub fn answering(answers: [(Text, Text)]) -> Taught {
+  var hers = Taught {}
+  for (line, food) in answers { hers.answer(line, food) }
+  hers
 }
 
 pub fn summaries(taught: Taught, text: Str) -> List<Text> {
