@@ -1,6 +1,6 @@
 // Tries to make the page lose something that the baker has typed.
-import test_tabs { BrowserTab, css, open_tab }
-import ./baker { click_each, ingredients, save, type_out }
+import test_tabs { BrowserTab, css, open_blank_tab, open_tab }
+import ./baker { click_each, ingredients, ratios_in, save, type_out }
 
 with test_tabs
 
@@ -94,4 +94,35 @@ test "a draft doesn't come back once it's saved or discarded" {
   tab.reload()
   tab.click("Paste your recipe")
   expect tab.value(ingredients) == ""
+}
+
+// These were copied from a browser, and mustn't be changed to suit a newer page.
+const stored_earlier: List<(Text, Text)> = [
+  (
+    "pasted",
+    `{"drafts":[{"id":"771deb2b-31a4-4907-bc73-832bbb739e77","title":"Jam Loaf","text":"2 cups flour\n3 bananas\n¼ cup apricot jam (× 2)\n½ cup honey or maple syrup\na handful of walnuts = 30 g walnuts\nCooking spray = not in the batter"}]}`,
+  ),
+  (
+    "unsaved",
+    `{"works":[{"origin":"","draft":{"id":"9972e156-7894-4b42-a8ce-198e9951851d","title":"Half typed","text":"1½ cups flour\n1 cup honey or maple syrup"}}]}`,
+  ),
+  (
+    "taught",
+    `{"foods":[{"label":"apricot jam","kind":"syrup","cup":320,"fat":0,"sugar":60,"water":35}],"answers":[{"line":"½ cup honey or maple syrup","food":"maple syrup"}]}`,
+  ),
+  (
+    "question",
+    `{"start_id":"771deb2b-31a4-4907-bc73-832bbb739e77","wish":{"sugar":"less","fat":"more","water":"either"}}`,
+  ),
+]
+
+test "the recipe, draft, food, answer and question that an earlier page stored all open" {
+  set_time_limit(120s)
+  tab = open_blank_tab()
+  for (key, text) in stored_earlier { tab.store(:local, key, text) }
+  tab.visit("/")
+  expect tab.texts(css(".start h2")) == ["Jam Loaf"] and ratios_in(tab, ".start") == "94%, 9%, 161%"
+  expect tab.texts(css(".results h2")) == ["14 recipes are less sweet and richer"]
+  tab.click("Paste your recipe")
+  expect tab.value("Title") == "Half typed" and ratios_in(tab, "dialog") == "101%, 1%, 66%"
 }

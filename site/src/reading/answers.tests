@@ -31,6 +31,7 @@ test "a name's end can be shared, and a name inside a longer one isn't offered" 
     ("brown or 3/4 cup white sugar", "brown sugar, white sugar"),
     ("milk or dark chocolate chips", "milk chocolate, dark chocolate"),
     ("oil (coconut or olive)", "vegetable oil, coconut oil, olive oil"),
+    ("oil) (coconut or olive)", "vegetable oil, shredded coconut"),
     ("almonds or oat milk", "almonds, oat milk"),
     ("coconut or oil", "shredded coconut, vegetable oil"),
     ("egg or egg white", "egg, egg white"),

@@ -1,3 +1,4 @@
+import ../rules/kitchen { groups_of }
 import ../rules/pantry { Food, Staple }
 import ../rules/search { Wish }
 import ../testing/cooks { classic, filled }
@@ -21,6 +22,17 @@ test "a preference names the food if it can, and is otherwise passed over" {
     ("1 cup milk, preferably condensed milk", "306 g condensed milk"),
     ("1/2 cup butter, such as Kerrygold", "114 g butter"),
     ("1 cup yogurt, preferably vanilla", "245 g yogurt"),
+  )
+  expect summary(row) == expected
+}
+
+test "a choice ends where its brackets close, however they're nested or broken" {
+  (row, expected) = each(
+    ("1/2 cup oil (or butter), such as coconut", "109 g coconut oil"),
+    ("1/2 cup oil (or butter (unsalted)), such as coconut", "109 g coconut oil"),
+    ("1/2 cup oil), such as coconut", "109 g coconut oil"),
+    ("1/2 cup oil, or butter), such as coconut", "109 g coconut oil"),
+    ("1/2 cup oil (or butter, such as coconut", "109 g vegetable oil"),
   )
   expect summary(row) == expected
 }
@@ -142,6 +154,11 @@ test "any name can share its end with a choice, and is never weighed as its star
       }
     }
   }
+}
+
+test "half of a name folds with the same words, and not with another end" {
+  rows = ["1 cup oat (or any other milk)", "1 cup oat or milk", "1 cup oat (or rye flour)"]
+  expect groups_of(rows.map(row => recipe(["2 cups flour", row]))) == [0, 0, 1]
 }
 
 test "any other choice is passed over" {

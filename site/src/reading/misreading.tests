@@ -265,6 +265,18 @@ test "a slash that means or isn't read as a fraction" {
   expect summary(row) == expected
 }
 
+test "only a slash that was typed between two counts can mean or" {
+  (row, expected) = each(
+    ("½ bananas", "59 g banana"),
+    ("half a banana", "59 g banana"),
+    ("one and a half bananas", "177 g banana"),
+    ("bananas: 3/4", "89 g banana"),
+    ("1/02 bananas", "59 g banana"),
+    ("1/2 bananas", "unclear_amount"),
+  )
+  expect summary(row) == expected
+}
+
 test "250/300 g of sugar isn't less sweet than a cup" {
   rest = classic.replace("1 cup sugar\n", "")
   (with_a_cup, sweeter) = (recipe([rest, "1 cup sugar"]), recipe([rest, "250/300 g sugar"]))

@@ -127,6 +127,25 @@ test "her food after an equals sign settles no portion, and swaps no plainly giv
   expect summaries(hers, row) == ["unknown_food"]
 }
 
+test "her food can have a factor, follow an equals sign, or be half of a name" {
+  jam = Taught { foods: [Food { ..food("apricot jam"), sugar: 60, water: 35 }] }
+  (row, expected) = each(
+    ("1/4 cup apricot jam (× 2)", "160 g apricot jam"),
+    ("a spoonful = 30 g apricot jam (× 2)", "60 g apricot jam"),
+    ("1/2 cup honey = 30 g apricot jam", "unknown_food"),
+    ("1/4 cup apricot (or other jam)", "unknown_food"),
+  )
+  expect summaries(jam, row) == [expected]
+  expect offered("1/4 cup apricot (or other jam)", hers: jam) == ["80 g apricot jam"]
+}
+
+test "a food that she has named with half of a name is read by all of it" {
+  odd = Taught { foods: [food("maple (or golden syrup)"), food("oat or milk")] }
+  rows = "9 g maple (or golden syrup)\n9 g maple\n9 g oat or milk\n9 g oat (or any other milk)"
+  expect summaries(odd, rows)
+    == ["9 g maple (or golden syrup)", "unknown_food", "9 g oat or milk", "unknown_food"]
+}
+
 test "her flour counts as flour" {
   teff = Food { label: "teff flour", kind: :whole_grain, fat: 2, sugar: 2, water: 9 }
   loaf = recipe_with(Taught { foods: [teff] }, "200 g teff flour\n100 g sugar")

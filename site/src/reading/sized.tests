@@ -277,6 +277,28 @@ test "a line that's sized again has one factor" {
     == "3-8 oz packets yogurt{ending}"
 }
 
+test "a factor that's undone leaves no ending" {
+  expect sized_rows(["2 cups flour", "3 bananas", "1 cup walnuts, toasted at 180C (× 3)"], 1)
+    == ["83 g white flour", "118 g banana", "1 cup walnuts, toasted at 180C"]
+}
+
+test "a note is kept after nested brackets or a stray one, and a name is kept before a factor" {
+  rows: List<Text> = [
+    "2 cups flour",
+    "3 bananas",
+    "1/2 cup butter (or oil (such as olive)), for greasing",
+    "1/2 cup walnuts), for topping",
+    "1 tsp ground ginger (× 2)",
+  ]
+  expect sized_rows(rows, 6) == [
+    "500 g white flour",
+    "708 g banana",
+    "227 g butter, for greasing",
+    "117 g walnuts, for topping",
+    "8 g ground ginger",
+  ]
+}
+
 test "a sized list says which spice, and what isn't for the batter" {
   rows: List<Text> = [
     "2 cups bread flour", "3 bananas", "1 tsp ground ginger", "1/2 tsp ground cloves",

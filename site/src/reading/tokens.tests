@@ -42,3 +42,8 @@ test "three digits after a mark are read where their unit leaves no doubt" {
   expect tokens_of("1,125-1,375 ml") == [:number(1250 * one), :word("ml")]
   expect tokens_of("1,000,000 grams") == [:number(1_000_000 * one), :word("gram")]
 }
+
+test "a fraction begins no mixed number, and no range of percentages" {
+  expect tokens_of("4/2 1/2") == [:number(2 * one), :number(one / 2)]
+  expect marked_tokens_of(each("1/2 or 70%", "½ or 70%")).last() == some(:percent(70 * one))
+}

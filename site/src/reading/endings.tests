@@ -1,0 +1,14 @@
+import ../testing/readback { offered, summary }
+
+test "a whole factor multiplies a line, but only as sizing writes it" {
+  expect summary("2 eggs (× 2) (× 3)") == "600 g egg"
+  expect summary("1/2 cup sugar (x 3)") == "unknown_food"
+}
+
+test "a whole factor multiplies each choice, and any other leaves them all unweighed" {
+  row = "1/2 cup butter or 1/3 cup oil"
+  expect offered("{row} (× 3)") == ["341 g butter", "218 g vegetable oil"]
+  for ending in ["(× 1 1/3)", "(×2)"] {
+    expect offered("{row} {ending}") == ["unclear_amount", "unclear_amount"]
+  }
+}
