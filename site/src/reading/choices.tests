@@ -1,11 +1,11 @@
 import ../rules/kitchen { groups_of }
 import ../rules/pantry { Food, Staple }
 import ../rules/search { Wish }
+import ../teaching/taught { Taught }
 import ../testing/cooks { classic, filled }
 import ../testing/readback {
   answering, offered, ratios_of, recipe, recipe_with, summaries, summary,
 }
-import ./taught { Taught }
 import ./vocabulary { food_named, names_of }
 
 test "milk that's preferably condensed isn't less sweet than half a cup of sugar" {

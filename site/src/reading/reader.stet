@@ -3,12 +3,12 @@ import unicode
 import ../rules/lines { Flag, Line, Problem, Reading, convert }
 import ../rules/pantry { Food, Staple }
 import ../rules/units { Amount, Unit, weigh }
+import ../teaching/mentions { shared_end }
+import ../teaching/own_names { OwnNames }
 import ./chocolate { graded, is_graded, percentages_in, without_cocoa }
 import ./choices { own_clauses, preference_in }
 import ./containers { is_about_packing, unpacked }
 import ./endings { without_factor }
-import ./mentions { shared_end }
-import ./own_names { OwnNames }
 import ./parts { Parts, clauses_of, is_measuring, take_apart }
 import ./remarks { is_remark }
 import ./tokens {

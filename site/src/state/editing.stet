@@ -1,11 +1,11 @@
 // The recipe that's being pasted or changed.
 import json { Json }
 import storage
-import ../reading/drafts { Draft }
-import ../reading/sized { Sized, sized }
 import ../rules/pantry { Food }
 import ../rules/recipes { Recipe }
 import ../rules/sizing { Bananas, Factor }
+import ../teaching/drafts { Draft }
+import ../writing/sized { Sized, sized }
 import ./asking
 import ./library { new_id }
 import ./teaching

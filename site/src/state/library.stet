@@ -4,9 +4,9 @@ import storage
 import uuid
 import widgets/toasts
 import ../exchange/exchange
-import ../reading/drafts { Draft, save_among }
 import ../rules/folding { Shelf }
 import ../rules/recipes { Recipe }
+import ../teaching/drafts { Draft, save_among }
 import ./teaching
 
 data Pasted { drafts: List<Draft> = [] }

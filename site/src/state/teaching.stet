@@ -2,10 +2,10 @@
 // saved it.
 import storage
 import widgets/toasts
-import ../reading/food_form { FoodForm }
-import ../reading/lessons { Lessons }
-import ../reading/taught { Taught }
 import ../rules/pantry { Food }
+import ../teaching/food_form { FoodForm }
+import ../teaching/lessons { Lessons }
+import ../teaching/taught { Taught }
 
 live slot = storage.slot("taught", Taught {})
 

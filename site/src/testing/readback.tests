@@ -1,14 +1,14 @@
 // Reads lines and lists, and says what came of them as a baker would see it.
-import ../reading/answers { offers }
-import ../reading/drafts { Draft }
-import ../reading/lessons { Lessons }
-import ../reading/own_names { OwnNames }
 import ../reading/reader { read_line, read_list }
-import ../reading/taught { Taught }
 import ../rules/lines { Reading }
 import ../rules/ratios { Measure }
 import ../rules/recipes { Recipe }
 import ../rules/units
+import ../teaching/answers { offers }
+import ../teaching/drafts { Draft }
+import ../teaching/lessons { Lessons }
+import ../teaching/own_names { OwnNames }
+import ../teaching/taught { Taught }
 
 pub fn summary(row: Str) -> Text {
   line = read_line(row) else return "skipped"

@@ -1,13 +1,13 @@
 // Where a baker pastes a list, sees how it's read, and settles the lines that are flagged.
 import icons { Icon }
 import widgets/dialog
-import ../reading/drafts { max_lines }
 import ../rules/lines { Line }
 import ../rules/ratios { Measure }
 import ../rules/recipes { Recipe }
 import ../state/editing
 import ../state/library
 import ../state/teaching
+import ../teaching/drafts { max_lines }
 import ./ratio_bars { SourceBar }
 import ./readings { Readings }
 

@@ -1,8 +1,8 @@
 // The form for a food of the baker's own.
 import widgets/dialog
-import ../reading/food_form { FoodForm, Refusal }
 import ../rules/pantry { Kind }
 import ../state/teaching { FoodWork }
+import ../teaching/food_form { FoodForm, Refusal }
 import ./food_options { FoodOptions }
 
 pub view FoodDialog(work: FoodWork) {

@@ -1,13 +1,13 @@
 // How each line in the editor is counted, and the ways to settle one that's flagged.
 import icons { Icon }
-import ../reading/answers { Offer, offers, takes_an_answer }
-import ../reading/food_form { name_on }
-import ../reading/rescaling { factor_label }
 import ../rules/lines { Flag, Line }
 import ../state/editing
 import ../state/teaching
+import ../teaching/answers { Offer, offers, takes_an_answer }
+import ../teaching/food_form { name_on }
+import ../writing/rescaling { factor_label }
+import ./captions { her_word, weight_label }
 import ./food_options { FoodOptions }
-import ./wording { her_word, weight_label }
 
 type SettledGrams = Int where 1 <= it <= 1_000_000, "Give a whole number of grams, from 1 up."
 

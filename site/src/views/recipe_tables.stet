@@ -9,7 +9,7 @@ import ../rules/shapes { ratio_tolerance }
 import ../rules/units { in_grams }
 import ../state/library
 import ../state/opened
-import ./wording { her_word, weight_label }
+import ./captions { her_word, weight_label }
 
 pub fn words(field: Str, label: Str) -> Column {
   data_table.column(field, label, sortable: false, cell_class: "wrap")

@@ -1,12 +1,12 @@
 // The few distinct recipes that meet the baker's wish.
 import ../rules/differences { spell_out }
 import ../rules/ratios { Measure }
+import ../rules/search
 import ../state/asking
 import ../state/library
 import ../state/opened
+import ./captions { left_out_note, wish_phrase }
 import ./ratio_bars { ChangeBar }
-import ./wording { left_out_note, wish_phrase }
-import ../rules/search
 
 pub const few = 3
 

@@ -1,10 +1,10 @@
 // Where the baker says how many bananas she has, in an opened recipe.
-import ../reading/sized { unweighed_banana }
 import ../rules/recipes { Recipe }
 import ../rules/sizing { Bananas, weighed_banana }
 import ../state/editing
 import ../state/opened
 import ../state/teaching
+import ../writing/sized { unweighed_banana }
 
 pub view SizeForm(recipe: Recipe) {
   var typed = ""

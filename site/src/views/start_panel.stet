@@ -7,8 +7,8 @@ import ../state/asking
 import ../state/editing
 import ../state/library
 import ../state/opened
+import ./captions { lean_label, left_out_note }
 import ./ratio_bars { SourceBar }
-import ./wording { lean_label, left_out_note }
 
 pub view StartPanel() {
   live version_count = library.shelf.versions(library.shelf.groups[asking.start_at]).size

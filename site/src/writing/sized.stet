@@ -1,15 +1,15 @@
 // Writes a list out afresh, for the number of bananas that the baker has.
+import ../reading/reader { read_line }
 import ../rules/folding { Shelf }
 import ../rules/lines { Line }
 import ../rules/recipes { Recipe }
 import ../rules/sizing { Bananas, Factor, Helping, Rounding, helpings, is_banana }
 import ../rules/units { gram, one }
-import ./answers { foods_on }
-import ./drafts { Draft }
-import ./lessons { Lessons }
+import ../teaching/answers { foods_on }
+import ../teaching/drafts { Draft }
+import ../teaching/lessons { Lessons }
 import ./naming { description }
 import ./numerals { numeral }
-import ./reader { read_line }
 import ./rescaling { multiplied, rescaled }
 
 // `unscaled` has the flagged lines that had no amount to scale.

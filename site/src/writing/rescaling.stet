@@ -1,19 +1,19 @@
 // Scales a flagged line in its own words, since it has no weight to write in their place.
+import ../reading/endings { with_factor, without_factor }
+import ../reading/parts { Parts }
+import ../reading/reader { counted_tokens_of, parts_in, read_line }
+import ../reading/tokens { words_in }
 import ../rules/lines { Line, Reading, Times }
 import ../rules/sizing { Factor }
 import ../rules/units { Amount, one }
-import ./additions { adds_an_amount }
-import ./answers { foods_on }
-import ./endings { with_factor, without_factor }
+import ../teaching/additions { adds_an_amount }
+import ../teaching/answers { foods_on }
+import ../teaching/lessons { Lessons }
+import ../teaching/lots { choices_in, lot_in, with_articles_counted }
+import ../teaching/taught { Taught }
+import ../teaching/wording { wording }
 import ./figures { is_a_count, is_metric, speaks_of_each, with_amounts }
-import ./lessons { Lessons }
-import ./lots { choices_in, lot_in, with_articles_counted }
 import ./numerals { is_a_cooks_fraction, numeral }
-import ./parts { Parts }
-import ./reader { counted_tokens_of, parts_in, read_line }
-import ./taught { Taught }
-import ./tokens { words_in }
-import ./wording { wording }
 
 // Returns none if there's nothing to change, as with "a drizzle of honey". If its amounts can't be
 // rewritten for sure, it ends in the factor instead.

@@ -1,6 +1,6 @@
+import ../reading/vocabulary { names_of }
 import ../rules/pantry { Staple }
 import ../testing/readback { label, offered, summary }
-import ./vocabulary { names_of }
 
 const none_of_hers = OwnNames.of([])
 

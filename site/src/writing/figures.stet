@@ -1,15 +1,15 @@
 // Finds the amounts in a line's own text, so that others can be written in their place. This only
 // proposes, and `rescaling.stet` reads the line back before it's trusted.
-import ../rules/units { Amount, Quantity, one }
-import ./containers { is_counting }
-import ./numerals { numeral }
-import ./parts { amount_at }
-import ./reader { counted_tokens_of }
-import ./tokens { singular, unmarked, words_of }
-import ./vocabulary {
+import ../reading/containers { is_counting }
+import ../reading/parts { amount_at }
+import ../reading/reader { counted_tokens_of }
+import ../reading/tokens { singular, unmarked, words_of }
+import ../reading/vocabulary {
   describes_measure, food_called, is_about_the_oven, is_container, is_setting, is_vague, name_words,
   size_named, unit_named,
 }
+import ../rules/units { Amount, Quantity, one }
+import ./numerals { numeral }
 
 // A number, as pieces `from..to` of its line. A range is one number, which is its middle.
 type Figure { from: Int, to: Int, amount: Amount }

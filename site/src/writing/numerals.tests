@@ -1,5 +1,5 @@
+import ../reading/reader { parts_of }
 import ../rules/units { Amount, Quantity, Unit }
-import ./reader { parts_of }
 
 test "a quantity is written with decimals, or as a cook's fraction" {
   quantities = [0, 12, 2400, 1500, 8000, 18_000, 13_500, 1250 * one]

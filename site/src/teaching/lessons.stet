@@ -1,14 +1,14 @@
 // Reads a flagged line again, with what the baker has taught the page. A list is always read
 // without that first, so nothing that she teaches can change any other line.
+import ../reading/endings { without_factor }
+import ../reading/reader { can_settle, parts_in }
 import ../rules/lines { Line, Reading }
 import ../rules/pantry { Food }
 import ../rules/recipes { Recipe }
 import ./answers { answered }
-import ./endings { without_factor }
 import ./given { read_as }
 import ./mentions { shared_end }
 import ./own_names { OwnNames }
-import ./reader { can_settle, parts_in }
 import ./taught { Taught }
 import ./wording { wording }
 

@@ -1,7 +1,7 @@
+import ../reading/reader { counted_tokens_of }
 import ../rules/pantry { Staple }
 import ../testing/readback { label }
 import ./given { read_as }
-import ./reader { counted_tokens_of }
 
 // What each of the line's amounts comes to. A cup of water is 240 g.
 fn lots_as(row: Str, staple: Staple) -> Text {

@@ -1,9 +1,9 @@
 // A food as the baker types it in, and the reasons that it can be refused.
 import unicode
+import ../reading/tokens { words_of }
+import ../reading/vocabulary { is_vague, size_named, unit_named }
 import ../rules/pantry { Food, Grams, Kind, Percent }
 import ../rules/units
-import ./tokens { words_of }
-import ./vocabulary { is_vague, size_named, unit_named }
 
 pub table Refusal | reason: Str {
   blank_name      | "Give it a name."

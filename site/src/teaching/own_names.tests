@@ -1,10 +1,10 @@
+import ../reading/reader { read_line }
 import ../rules/kitchen { groups_of }
 import ../rules/pantry { Kind, Staple }
 import ../testing/cooks { Hand, Item }
 import ../testing/readback { label, offered, ratios_of, recipe_with, summaries }
 import ./drafts { Draft }
 import ./lessons { Lessons }
-import ./reader { read_line }
 import ./taught { Taught }
 
 fn food(label: Str, kind: Kind = :syrup) -> Food {

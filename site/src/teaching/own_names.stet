@@ -1,10 +1,10 @@
 // Knows the baker's own foods by their names, much as the reader knows the pantry's.
+import ../reading/parts { Parts }
+import ../reading/reader { counted_tokens_of, parts_in }
+import ../reading/tokens { Token, stem }
+import ../reading/vocabulary { food_called, name_words, telling_words }
 import ../rules/pantry { Food }
 import ../rules/units { Quantity }
-import ./parts { Parts }
-import ./reader { counted_tokens_of, parts_in }
-import ./tokens { Token, stem }
-import ./vocabulary { food_called, name_words, telling_words }
 
 // `telling` tells "frozen yogurt" from yogurt, and `percentages` tell "95% chocolate" from
 // chocolate.

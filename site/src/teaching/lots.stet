@@ -1,9 +1,9 @@
 // Splits a line into the choices that it offers, and says which amount goes with each.
+import ../reading/containers { is_counting, is_in_a_name }
+import ../reading/remarks { is_padding }
+import ../reading/tokens { Token, words_in }
+import ../reading/vocabulary { is_container, is_filler, is_vague, unit_named }
 import ../rules/units { one }
-import ./containers { is_counting, is_in_a_name }
-import ./remarks { is_padding }
-import ./tokens { Token, words_in }
-import ./vocabulary { is_container, is_filler, is_vague, unit_named }
 
 // `places` are those of its tokens in the line, without the "or" that it begins at. `lot` is the
 // choice whose amount it goes by, which is itself if it has its own.

@@ -1,12 +1,12 @@
 import ../exchange/exchange
+import ../reading/vocabulary { spellings_of }
 import ../rules/kitchen { groups_of }
 import ../rules/pantry { Food, Staple }
 import ../rules/sizing { weighed_banana }
+import ../teaching/drafts { max_lines }
+import ../teaching/taught { Taught }
 import ../testing/cooks { Hand, Item, amount_scraps, classic, jumble }
 import ../testing/readback { answering, recipe_with, summaries }
-import ./drafts { max_lines }
-import ./taught { Taught }
-import ./vocabulary { spellings_of }
 
 fn sized_text(text: Str, bananas: Bananas, hers: Taught = Taught {}) -> Text? {
   recipe = recipe_with(hers, text)

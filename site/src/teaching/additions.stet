@@ -1,15 +1,15 @@
 // Tells an amount that a line adds from its first amount said again. An answer weighs a line by one
 // amount, so it can't hold for a line that has another.
-import ./figures { is_a_count }
+import ../reading/parts { amount_at, clauses_of, end_of_amount, word_at }
+import ../reading/remarks { is_remark }
+import ../reading/tokens { Token, stem, unmarked, words_in }
+import ../reading/vocabulary {
+  food_named, is_filler, is_for_adding, is_for_restating, is_setting, is_vague, unit_named,
+}
+import ../writing/figures { is_a_count }
 import ./lots { Choice, choices_in, food_word_at, is_in_the_name }
 import ./mentions { foods_in }
 import ./own_names { OwnNames }
-import ./parts { amount_at, clauses_of, end_of_amount, word_at }
-import ./remarks { is_remark }
-import ./tokens { Token, stem, unmarked, words_in }
-import ./vocabulary {
-  food_named, is_filler, is_for_adding, is_for_restating, is_setting, is_vague, unit_named,
-}
 
 // Where an amount stands among a choice's tokens. A sum such as "1 cup plus 2 tbsp" is one.
 type Span { from: Int, to: Int }

@@ -1,11 +1,11 @@
 // Says when two flagged lines have the same words, so that one answer holds for both.
-import ./endings { without_factor }
+import ../reading/endings { without_factor }
+import ../reading/parts { clauses_of }
+import ../reading/reader { counted_tokens_of }
+import ../reading/remarks { is_remark }
+import ../reading/tokens { Token, stem, unmarked, words_in }
+import ../reading/vocabulary { food_called, is_filler, is_link, name_words, telling_words }
 import ./lots { choices_in, food_word_at, with_articles_counted }
-import ./parts { clauses_of }
-import ./reader { counted_tokens_of }
-import ./remarks { is_remark }
-import ./tokens { Token, stem, unmarked, words_in }
-import ./vocabulary { food_called, is_filler, is_link, name_words, telling_words }
 
 // A line's words, apart from amounts, case, plurals and words such as "ripe". It's for matching,
 // and isn't shown. Unlike a flag's name, it has any other choice that the line offers.

@@ -1,11 +1,11 @@
 // What the baker has taught the page, as it's saved.
 import json { Json }
+import ../reading/reader { read_line }
 import ../rules/lines { Reading }
 import ../rules/pantry { Food, Staple }
 import ../rules/units
 import ./food_form { Refusal }
 import ./lessons { Lessons }
-import ./reader { read_line }
 import ./wording { wording }
 
 // `line` is one that she answered, as it was written, and `food` is a label.

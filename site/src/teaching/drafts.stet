@@ -1,10 +1,10 @@
 // A recipe that the baker has pasted. Only her text is saved, and it's read afresh each time.
+import ../reading/reader { read_line, read_list, whole_line }
 import ../rules/lines { Line }
 import ../rules/pantry { Food }
 import ../rules/recipes { Recipe }
-import ./lessons { Lessons }
-import ./reader { read_line, read_list, whole_line }
 import ../rules/units
+import ./lessons { Lessons }
 
 // This keeps the totals from overflowing.
 pub const max_lines = 200

@@ -1,7 +1,7 @@
+import ../reading/vocabulary { names_of }
 import ../rules/pantry { Kind }
 import ../testing/readback { summaries }
 import ./food_form { FoodForm }
-import ./vocabulary { names_of }
 
 const jaggery = FoodForm {
   name: "jaggery",

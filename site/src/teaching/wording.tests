@@ -1,5 +1,5 @@
+import ../reading/reader { read_list }
 import ../testing/cooks { Hand, Item }
-import ./reader { read_list }
 
 test "amounts, case, plurals and words like ripe don't change a line's wording" {
   rows = each(

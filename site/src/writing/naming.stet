@@ -1,12 +1,12 @@
 // What follows a weighed line's grams in a sized list, so that she can bake from it.
+import ../reading/endings { without_factor }
+import ../reading/parts { clauses_of, word_at }
+import ../reading/reader { counted_tokens_of, parts_of, settled }
+import ../reading/tokens { Token, words_in }
+import ../reading/vocabulary { is_filler, is_link, is_vague, names_of, spellings_of }
 import ../rules/lines { Line }
 import ../rules/pantry { Food }
-import ./endings { without_factor }
-import ./lots { is_in_the_name }
-import ./parts { clauses_of, word_at }
-import ./reader { counted_tokens_of, parts_of, settled }
-import ./tokens { Token, words_in }
-import ./vocabulary { is_filler, is_link, is_vague, names_of, spellings_of }
+import ../teaching/lots { is_in_the_name }
 
 const purposes: List<Text> = ["topping", "greasing", "dusting"]
 

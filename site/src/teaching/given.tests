@@ -1,7 +1,7 @@
+import ../reading/reader { counted_tokens_of, read_line }
 import ../rules/pantry { Staple }
 import ../testing/cooks { Hand, Item }
 import ../testing/readback { label, summary }
-import ./reader { counted_tokens_of, read_line }
 
 fn summary_as(row: Str, staple: Staple) -> Text {
   label(read_as(counted_tokens_of(row), staple.food()))

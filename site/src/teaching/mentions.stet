@@ -1,12 +1,12 @@
 // Finds the foods that are named anywhere in a line that the reader couldn't make one food of.
+import ../reading/chocolate { graded, percentages_in }
+import ../reading/parts { word_at }
+import ../reading/tokens { Token, words_in }
+import ../reading/vocabulary { food_called, is_link, longest_name, name_words, spellings_of }
 import ../rules/pantry { Food }
 import ../rules/units { Quantity }
-import ./chocolate { graded, percentages_in }
 import ./lots { Choice, choices_in, food_word_at }
 import ./own_names { OwnNames }
-import ./parts { word_at }
-import ./tokens { Token, words_in }
-import ./vocabulary { food_called, is_link, longest_name, name_words, spellings_of }
 
 // `choice` is the place of the one that names it.
 pub data Mention { food: Food, choice: Int }

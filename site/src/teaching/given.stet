@@ -1,11 +1,11 @@
 // Weighs a line as the food that the baker says it is, whatever its own words name.
+import ../reading/containers { is_counting }
+import ../reading/parts { Parts }
+import ../reading/reader { measured, parts_in, parts_of }
+import ../reading/tokens { Token, stem, words_in, words_of }
+import ../reading/vocabulary { is_container, is_odd_measure, is_vague, telling_words, unit_named }
 import ../rules/lines { Reading }
 import ../rules/pantry { Food }
-import ./containers { is_counting }
-import ./parts { Parts }
-import ./reader { measured, parts_in, parts_of }
-import ./tokens { Token, stem, words_in, words_of }
-import ./vocabulary { is_container, is_odd_measure, is_vague, telling_words, unit_named }
 
 pub fn read_as(marked: [Token], food: Food) -> Reading {
   claim match result {

@@ -1,5 +1,6 @@
 // Teaches the page things at random, and tries the rules that have to hold whatever it's taught.
 import ../exchange/exchange
+import ../reading/reader { read_list }
 import ../rules/folding { Shelf }
 import ../rules/kitchen { groups_of }
 import ../rules/pantry { Food, Staple }
@@ -8,7 +9,6 @@ import ../testing/cooks { Hand, Item, Layout, Stranger, has_a_long_top }
 import ../testing/readback { recipe_with }
 import ./drafts { Draft }
 import ./lessons { Lessons }
-import ./reader { read_list }
 import ./taught { Taught }
 
 // A line with one food, or with a choice that may have its own amount.

@@ -1,13 +1,13 @@
 // What a line that's flagged as an unknown food comes to, once the baker says what it is.
+import ../reading/endings { without_factor }
+import ../reading/tokens { Token }
 import ../rules/lines { Reading }
 import ../rules/pantry { Food }
 import ./additions { leaves_some_out }
-import ./endings { without_factor }
 import ./given { read_as }
 import ./lots { Choice, choices_in, lot_in, with_articles_counted }
 import ./mentions { foods_in, mentions_in }
 import ./own_names { OwnNames }
-import ./tokens { Token }
 
 pub data Offer { food: Food, reading: Reading }
 
