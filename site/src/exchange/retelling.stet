@@ -1,5 +1,5 @@
 // Writes a recipe out as the next cook might: at another size, or in grams.
-import ../reading/reader
+import ../reading/parts { amount_in }
 import ../rules/lines { Line }
 import ../rules/units { one }
 
@@ -16,7 +16,7 @@ pub table Retelling | halves: Int | is_metric: Bool | title: Str {
 
 // `line` has to be written plainly, as the originals are: an amount, and then a name.
 pub fn Retelling.retell(self, line: Line) -> Text {
-  amount = reader.amount_in(line.text) else return line.text
+  amount = amount_in(line.text) else return line.text
   words = line.text.words().list().filter(word => not word[0].is_digit())
   name = words[if amount.unit == :whole { 0 } else { 1 }..].join(" ")
   if @is_metric and amount.unit == :cup and line.reading is :weighed(_, weight) {

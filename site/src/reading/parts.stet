@@ -3,7 +3,7 @@ import ../rules/pantry { Food, Staple }
 import ../rules/units { Amount, Quantity, Unit, one, unit_weight }
 import ./chocolate { graded }
 import ./remarks { is_remark }
-import ./tokens { Token, stem, words_in }
+import ./tokens { Token, stem, tokens_of, words_in }
 import ./vocabulary {
   describes_measure, food_called, is_filler, is_link, is_vague, name_words, size_named,
   telling_words, unit_named,
@@ -332,4 +332,10 @@ pub fn Parts.main_amount(self) -> Amount? {
   first = try @amounts.first()
   sizes = @clauses.flatten().filter_map(word => size_named(word))
   if first.unit == :whole and sizes is [unit] { Amount { ..first, unit } } else { first }
+}
+
+// The amount that a line begins with, unless it's vague.
+pub fn amount_in(row: Str) -> Amount? {
+  parts = take_apart(tokens_of(row))
+  if parts.is_vague { none } else { parts.main_amount() }
 }

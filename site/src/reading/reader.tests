@@ -1,3 +1,4 @@
+import ../rules/pantry { Staple }
 import ../rules/shapes { shape_of }
 import ../testing/cooks { extreme_scraps, spaced_jumble }
 import ../testing/readback { summary }

@@ -76,12 +76,14 @@ pub fn marked_tokens_of(line: Str) -> List<Token> {
   joined.filter(token => token != :word("-"))
 }
 
+pub fn counted_tokens_of(text: Str) -> List<Token> { with_dozens_counted(marked_tokens_of(text)) }
+
 pub fn unmarked(tokens: [Token]) -> List<Token> {
   tokens.filter(token => token is :word(_) | :number(_) | :unreadable | :pause | :opening)
 }
 
 // This isn't part of `tokens_of`, since "For a dozen muffins:" is a heading.
-pub fn with_dozens_counted(marked: [Token]) -> List<Token> {
+fn with_dozens_counted(marked: [Token]) -> List<Token> {
   var counted = List<Token>()
   for at, token in marked {
     // "A dozen and a half" isn't 12½.

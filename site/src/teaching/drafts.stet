@@ -1,5 +1,6 @@
 // A recipe that the baker has pasted. Only her text is saved, and it's read afresh each time.
-import ../reading/reader { read_line, read_list, whole_line }
+import ../reading/equals { whole_line }
+import ../reading/reader { read_line, read_list }
 import ../rules/lines { Line }
 import ../rules/pantry { Food }
 import ../rules/recipes { Recipe }

@@ -1,7 +1,8 @@
 // Weighs a line as the food that the baker says it is, whatever its own words name.
 import ../reading/containers { is_counting }
+import ../reading/interpreting { parts_in, parts_of }
+import ../reading/measuring { measured }
 import ../reading/parts { Parts }
-import ../reading/reader { measured, parts_in, parts_of }
 import ../reading/tokens { Token, stem, words_in, words_of }
 import ../reading/vocabulary { is_container, is_odd_measure, is_vague, telling_words, unit_named }
 import ../rules/lines { Reading }

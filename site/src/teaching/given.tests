@@ -1,4 +1,5 @@
-import ../reading/reader { counted_tokens_of, read_line }
+import ../reading/reader { read_line }
+import ../reading/tokens { counted_tokens_of }
 import ../rules/pantry { Staple }
 import ../testing/cooks { Hand, Item }
 import ../testing/readback { label, summary }

@@ -1,7 +1,8 @@
 // Reads a flagged line again, with what the baker has taught the page. A list is always read
 // without that first, so nothing that she teaches can change any other line.
 import ../reading/endings { without_factor }
-import ../reading/reader { can_settle, parts_in }
+import ../reading/equals { can_settle }
+import ../reading/interpreting { parts_in }
 import ../rules/lines { Line, Reading }
 import ../rules/pantry { Food }
 import ../rules/recipes { Recipe }

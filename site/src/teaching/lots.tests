@@ -1,4 +1,4 @@
-import ../reading/reader { counted_tokens_of }
+import ../reading/tokens { counted_tokens_of }
 import ../rules/pantry { Staple }
 import ../testing/readback { label }
 import ./given { read_as }

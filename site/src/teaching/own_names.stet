@@ -1,7 +1,7 @@
 // Knows the baker's own foods by their names, much as the reader knows the pantry's.
+import ../reading/interpreting { parts_in }
 import ../reading/parts { Parts }
-import ../reading/reader { counted_tokens_of, parts_in }
-import ../reading/tokens { Token, stem }
+import ../reading/tokens { Token, counted_tokens_of, stem }
 import ../reading/vocabulary { food_called, name_words, telling_words }
 import ../rules/pantry { Food }
 import ../rules/units { Quantity }

@@ -1,9 +1,8 @@
 // Says when two flagged lines have the same words, so that one answer holds for both.
 import ../reading/endings { without_factor }
 import ../reading/parts { clauses_of }
-import ../reading/reader { counted_tokens_of }
 import ../reading/remarks { is_remark }
-import ../reading/tokens { Token, stem, unmarked, words_in }
+import ../reading/tokens { Token, counted_tokens_of, stem, unmarked, words_in }
 import ../reading/vocabulary { food_called, is_filler, is_link, name_words, telling_words }
 import ./lots { choices_in, food_word_at, with_articles_counted }
 

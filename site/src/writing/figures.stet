@@ -2,8 +2,7 @@
 // proposes, and `rescaling.stet` reads the line back before it's trusted.
 import ../reading/containers { is_counting }
 import ../reading/parts { amount_at }
-import ../reading/reader { counted_tokens_of }
-import ../reading/tokens { singular, unmarked, words_of }
+import ../reading/tokens { counted_tokens_of, singular, unmarked, words_of }
 import ../reading/vocabulary {
   describes_measure, food_called, is_about_the_oven, is_container, is_setting, is_vague, name_words,
   size_named, unit_named,

@@ -1,8 +1,9 @@
 // What follows a weighed line's grams in a sized list, so that she can bake from it.
 import ../reading/endings { without_factor }
+import ../reading/equals { settled }
+import ../reading/interpreting { parts_of }
 import ../reading/parts { clauses_of, word_at }
-import ../reading/reader { counted_tokens_of, parts_of, settled }
-import ../reading/tokens { Token, words_in }
+import ../reading/tokens { Token, counted_tokens_of, words_in }
 import ../reading/vocabulary { is_filler, is_link, is_vague, names_of, spellings_of }
 import ../rules/lines { Line }
 import ../rules/pantry { Food }

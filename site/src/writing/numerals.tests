@@ -1,4 +1,4 @@
-import ../reading/reader { parts_of }
+import ../reading/interpreting { parts_of }
 import ../rules/units { Amount, Quantity, Unit }
 
 test "a quantity is written with decimals, or as a cook's fraction" {

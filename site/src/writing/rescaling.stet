@@ -1,8 +1,9 @@
 // Scales a flagged line in its own words, since it has no weight to write in their place.
 import ../reading/endings { with_factor, without_factor }
+import ../reading/interpreting { parts_in }
 import ../reading/parts { Parts }
-import ../reading/reader { counted_tokens_of, parts_in, read_line }
-import ../reading/tokens { words_in }
+import ../reading/reader { read_line }
+import ../reading/tokens { counted_tokens_of, words_in }
 import ../rules/lines { Line, Reading, Times }
 import ../rules/sizing { Factor }
 import ../rules/units { Amount, one }
