@@ -1,4 +1,5 @@
 // Tells what a line says about its own food from what it says about another choice.
+import ./brackets { clause_after_brackets }
 import ./parts { clauses_of }
 import ./remarks { is_padding, is_remark }
 import ./tokens { Token, unmarked, words_in }
@@ -8,24 +9,22 @@ import ./vocabulary { unit_named }
 // the end of its brackets, or of the line, so in "butter (or oil, such as peanut)" it's the oil
 // that's peanut.
 pub fn own_clauses(marked: [Token]) -> List<[Token]> {
-  var own = List<[Token]>(), depth = 0
-  var choice_depth: Int? = none
   clauses = clauses_of(marked)
-  for index, clause in clauses {
-    if clause is [:opening, ..] { depth += 1 }
-    if clause is [:closing, ..] { depth -= 1 }
-    if choice_depth is some(least) and depth >= least { continue }
-
-    choice_depth = none
+  var own = List<[Token]>(), index = 0
+  while index < clauses.size {
+    clause = clauses[index]
+    var next = index + 1
     if index > 0 and clause.find(:word("or")) is some(at) and is_remark(unmarked(clause)) {
       own.push(clause[..at])
 
       // The food of "or 2 cups (490 g) squash" is still to come.
-      is_cut_short = clauses.get(index + 1) is some([:opening, :number(_), ..])
-      if is_cut_short or names_a_food(clause[at..]) { choice_depth = depth }
+      is_cut_short = clauses.get(next) is some([:opening, :number(_), ..])
+      if is_cut_short or names_a_food(clause[at..]) { next = clause_after_brackets(clauses, index) }
     } else {
       own.push(clause)
     }
+
+    index = next
   }
 
   own

@@ -1,5 +1,6 @@
 // Tells an amount that a line adds from its first amount said again. An answer weighs a line by one
 // amount, so it can't hold for a line that has another.
+import ../reading/brackets { end_of_brackets, ends_in_brackets }
 import ../reading/parts { amount_at, clauses_of, end_of_amount, word_at }
 import ../reading/remarks { is_remark }
 import ../reading/tokens { Token, stem, unmarked, words_in }
@@ -42,7 +43,7 @@ fn addition_in(marked: [Token], choices: [Choice], at: Int, own: OwnNames) -> Re
   // The vinegar of "or 1 cup milk + 1 tbsp vinegar" is only for that choice. After a comma, it
   // could be for any.
   has_its_own_amount = at > 0 and choice.lot == at and not shares
-  if depth_after(earlier) > 0 or (has_its_own_amount and not has_a_comma(tokens[..added])) {
+  if ends_in_brackets(earlier) or (has_its_own_amount and not has_a_comma(tokens[..added])) {
     :its_choice
   } else {
     :whole_line
@@ -154,12 +155,12 @@ fn of_something_else(
 
   // The last of each sort goes by all the words before it, so it speaks for the others.
   start = amounts[0].to
-  if later.last_where(span => depth_after(tokens[start..span.from]) > 0) is some(span)
+  if later.last_where(span => ends_in_brackets(tokens[start..span.from])) is some(span)
       and has_a_new_food(tokens[from..end_of_brackets(tokens, start, span.from)], had, own) {
     found.push(span)
   }
 
-  if later.last_where(span => depth_after(tokens[start..span.from]) == 0) is some(span)
+  if later.last_where(span => not ends_in_brackets(tokens[start..span.from])) is some(span)
       and (has_a_new_food(rest, had, own)
         or has_a_new_word(tokens[from..end_of_phrase(tokens, span.to)], had)) {
     found.push(span)
@@ -193,26 +194,6 @@ fn end_of_first_food(tokens: [Token], amounts: [Span]) -> Int? {
   paused = had_both + clauses_of(tokens[had_both..])[0].size
   next = amounts.first_where(span => had_both <= span.from < paused) else return paused
   if named < amounts[0].from { had_both } else { next.from }
-}
-
-// `at` is in brackets that opened at `from` or later.
-fn end_of_brackets(tokens: [Token], from: Int, at: Int) -> Int {
-  for end in at..tokens.size {
-    if tokens[end] == :closing and depth_after(tokens[from..=end]) == 0 { return end }
-  }
-
-  tokens.size
-}
-
-// How many brackets have opened among these tokens, and not closed.
-fn depth_after(tokens: [Token]) -> Int {
-  var depth = 0
-  for token in tokens {
-    if token == :opening { depth += 1 }
-    if token == :closing and depth > 0 { depth -= 1 }
-  }
-
-  depth
 }
 
 fn end_of_phrase(tokens: [Token], from: Int) -> Int {

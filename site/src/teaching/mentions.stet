@@ -1,4 +1,5 @@
 // Finds the foods that are named anywhere in a line that the reader couldn't make one food of.
+import ../reading/brackets { Brackets }
 import ../reading/chocolate { graded, percentages_in }
 import ../reading/parts { word_at }
 import ../reading/tokens { Token, words_in }
@@ -137,13 +138,13 @@ fn phrases_in(marked: [Token], choices: [Choice]) -> List<Phrase> {
   phrases.sorted_by(phrase => phrase.at)
 }
 
+// Whether each token is in an aside. A stray bracket cancels the next that opens.
 fn asides_in(marked: [Token]) -> List<Bool> {
-  var asides = List<Bool>(), depth = 0, is_preferred = false
+  var asides = List<Bool>(), brackets = Brackets.after([]), is_preferred = false
   for token in marked {
-    if token == :opening { depth += 1 }
-    if token == :closing { depth -= 1 }
+    brackets.pass(token)
     if token is :closing | :word("preferably" | "such") { is_preferred = token != :closing }
-    asides.push(depth > 0 or is_preferred)
+    asides.push(brackets.open > brackets.stray or is_preferred)
   }
 
   asides

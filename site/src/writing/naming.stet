@@ -1,4 +1,5 @@
 // What follows a weighed line's grams in a sized list, so that she can bake from it.
+import ../reading/brackets { clause_after_brackets }
 import ../reading/endings { without_factor }
 import ../reading/equals { settled }
 import ../reading/interpreting { parts_of }
@@ -38,14 +39,12 @@ fn her_name(text: Str, food: Food) -> Text? {
 // What's said of a part, as in "plus more for greasing", runs to the end of its brackets, or of the
 // line. So does what's said of a choice in brackets.
 fn whole_line_notes(text: Str, may_have_two_amounts: Bool) -> List<Text> {
-  var notes = List<Text>(), depth = 0, has_a_name = false, has_an_amount = false
-  var part_depth: Int? = none
-  for clause in clauses_of(counted_tokens_of(text)) {
-    if clause is [:opening, ..] { depth += 1 }
-    if clause is [:closing, ..] { depth -= 1 }
-    if part_depth is some(least) and depth >= least { continue }
-
-    part_depth = none
+  marked = counted_tokens_of(text)
+  clauses = clauses_of(marked)
+  var notes = List<Text>(), index = 0, has_a_name = false, has_an_amount = false
+  while index < clauses.size {
+    clause = clauses[index]
+    var next = index + 1
     is_later = has_a_name and (has_an_amount or not clause.any(token => token.is_numeric()))
     for at, token in clause {
       is_another_amount = may_have_two_amounts and has_an_amount and token.is_numeric()
@@ -53,7 +52,7 @@ fn whole_line_notes(text: Str, may_have_two_amounts: Bool) -> List<Text> {
       if clause is [:opening, :word("or"), ..]
           or (has_a_name and (is_another_amount or begins_some_more(clause, at)))
           or (is_later and note is not none and not says_nothing(clause[..at])) {
-        part_depth = depth
+        next = clause_after_brackets(clauses, index)
         break
       }
 
@@ -61,6 +60,8 @@ fn whole_line_notes(text: Str, may_have_two_amounts: Bool) -> List<Text> {
       has_a_name = has_a_name or is_in_the_name(clause, at)
       has_an_amount = has_an_amount or token.is_numeric()
     }
+
+    index = next
   }
 
   notes
