@@ -1,9 +1,49 @@
-// Tells what a line says about its own food from what it says about another choice.
+// Finds the other choices that a line offers, in two ways that are meant to differ.
+//
+// `choices_in` splits at every "or", since the baker may answer with any of them. `own_clauses` is
+// for reading with no answer, and drops only a choice that's a remark. It keeps the "or" of "butter
+// or oil", which flags that line, and of "light or dark brown sugar", which is one name.
 import ./brackets { clause_after_brackets }
 import ./parts { clauses_of }
 import ./remarks { is_padding, is_remark }
-import ./tokens { Token, unmarked, words_in }
+import ./tokens { Token, is_numeric_at, unmarked, words_in }
 import ./vocabulary { unit_named }
+
+// `places` are those of its tokens in the line, without the "or" at `start`. `follows` is the place
+// of the choice that it's offered instead of. The first has no start, and follows itself.
+pub data Choice { start: Int?, places: List<Int>, follows: Int }
+
+// A choice runs from its "or" to the next, or to the end of its brackets.
+pub fn choices_in(marked: [Token]) -> List<Choice> {
+  var choices: List<Choice> = [Choice { start: none, places: [], follows: 0 }]
+  var current = 0, outer = List<Int>()
+
+  // In "1 cup butter, 3/4 cup oil or 2 bananas", the comma stands for an "or".
+  var list_end = 0
+  for at, token in marked {
+    if token == :word("or") and is_numeric_at(marked, at + 1) { list_end = at }
+  }
+
+  for at, token in marked {
+    if marked.get(at + 1) == some(:closing) { current = outer.pop() else current }
+    if token == :opening { outer.push(current) }
+    is_listed =
+      token == :pause and outer.is_empty() and at < list_end and is_numeric_at(marked, at + 1)
+    if token == :word("or") or is_listed {
+      choices.push(Choice { start: at, places: [], follows: current })
+      current = choices.size - 1
+    } else {
+      choices[current].places.push(at)
+    }
+  }
+
+  choices
+}
+
+// `marked` is the line that it was found in.
+pub fn Choice.tokens_in(self, marked: [Token]) -> List<Token> {
+  @places.map(place => marked[place])
+}
 
 // A line's clauses, without any other choice that it offers. A choice runs from a remark's "or" to
 // the end of its brackets, or of the line, so in "butter (or oil, such as peanut)" it's the oil

@@ -6,6 +6,7 @@ import ../testing/cooks { classic, filled }
 import ../testing/readback {
   answering, offered, ratios_of, recipe, recipe_with, summaries, summary,
 }
+import ./tokens { counted_tokens_of }
 import ./vocabulary { food_named, names_of }
 
 test "milk that's preferably condensed isn't less sweet than half a cup of sugar" {
@@ -24,6 +25,13 @@ test "a preference names the food if it can, and is otherwise passed over" {
     ("1 cup yogurt, preferably vanilla", "245 g yogurt"),
   )
   expect summary(row) == expected
+}
+
+test "every or begins a choice, but only one that's a remark is dropped from the line's own words" {
+  marked = counted_tokens_of("butter or oil (or ghee)")
+  expect choices_in(marked).map(choice => words_in(choice.tokens_in(marked)).join(" "))
+    == ["butter", "oil", "ghee"]
+  expect own_clauses(marked).flat_map(clause => words_in(clause)) == ["butter", "or", "oil"]
 }
 
 test "a choice ends where its brackets close, however they're nested or broken" {

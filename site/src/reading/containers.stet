@@ -195,7 +195,7 @@ fn Label.could_count_otherwise(
 
   // No bags are counted in "00 flour bag", "30-40% cream bags" or "3 bananas (1 lb bag)".
   if packing.count == 0 or marked.has(:percent(none)) { return true }
-  name_at = @tokens[count_at..@container_at].find_where(token => is_in_a_name(token))
+  name_at = @tokens[count_at..@container_at].find_where(token => is_about_the_contents(token))
   if name_at is some(at) and not are_in_one_clause(@tokens, count_at + at, @container_at) {
     return true
   }
@@ -208,7 +208,8 @@ fn Label.could_count_otherwise(
     and (name_at is not none or (is_an_aside and food?.each is not none))
 }
 
-pub fn is_in_a_name(token: Token) -> Bool {
+// Whether it's a word about what's in a container, as "flour" is in "405 flour bag".
+pub fn is_about_the_contents(token: Token) -> Bool {
   token is :word(word)
     and not is_filler(word)
     and unit_named(word) is none
@@ -229,7 +230,7 @@ fn Label.packing_words(self) -> List<Text> {
   container = word_at(@tokens, @container_at)
   is_a_snack = container == "bar"
     and @tokens.get(@container_at - 1) is some(before)
-    and is_in_a_name(before)
+    and is_about_the_contents(before)
     and before != :word("chocolate")
   if not is_a_snack { words.push(container) }
   if @tokens.find(:word("in")) is some(at)

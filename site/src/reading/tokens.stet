@@ -134,6 +134,13 @@ pub fn words_of_name(name: Str) -> List<Text> {
 
 pub fn words_in(tokens: [Token]) -> List<Text> { tokens.filter_map(token => token.as_word()) }
 
+pub fn is_numeric_at(marked: [Token], at: Int) -> Bool { marked.get(at)?.is_numeric() else false }
+
+// It's "" if something other than a word comes next.
+pub fn word_after(marked: [Token], at: Int) -> Text {
+  marked[at + 1..].first_where(token => token is not :plural | :doubtful_slash)?.as_word() else ""
+}
+
 pub fn Token.is_numeric(self) -> Bool { self is :number(_) | :unreadable }
 
 pub fn Token.as_word(self) -> Text? {

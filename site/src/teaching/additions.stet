@@ -1,6 +1,7 @@
 // Tells an amount that a line adds from its first amount said again. An answer weighs a line by one
 // amount, so it can't hold for a line that has another.
 import ../reading/brackets { end_of_brackets, ends_in_brackets }
+import ../reading/food_words { food_word_at, is_in_the_name }
 import ../reading/parts { amount_at, clauses_of, end_of_amount, word_at }
 import ../reading/remarks { is_remark }
 import ../reading/tokens { Token, stem, unmarked, words_in }
@@ -8,7 +9,7 @@ import ../reading/vocabulary {
   food_named, is_filler, is_for_adding, is_for_restating, is_setting, is_vague, unit_named,
 }
 import ../writing/figures { is_a_count }
-import ./lots { Choice, choices_in, food_word_at, is_in_the_name }
+import ./lots { Lots }
 import ./mentions { foods_in }
 import ./own_names { OwnNames }
 
@@ -18,23 +19,22 @@ type Span { from: Int, to: Int }
 // What an amount is added to.
 type Reach = its_choice | whole_line
 
-pub fn adds_an_amount(marked: [Token], own: OwnNames) -> Bool {
-  choices = choices_in(marked)
-  any at in 0..choices.size { addition_in(marked, choices, at, own) is not none }
+pub fn adds_an_amount(lots: Lots, own: OwnNames) -> Bool {
+  any at in 0..lots.choices.size { addition_in(lots, at, own) is not none }
 }
 
 // Whether some amount would go uncounted if the line were weighed by the choice at `chosen`.
-pub fn leaves_some_out(marked: [Token], choices: [Choice], chosen: Int, own: OwnNames) -> Bool {
-  any at in 0..choices.size {
-    addition_in(marked, choices, at, own) is some(reach)
-      and (reach == :whole_line or at == chosen or at == choices[chosen].lot)
+pub fn leaves_some_out(lots: Lots, chosen: Int, own: OwnNames) -> Bool {
+  any at in 0..lots.choices.size {
+    addition_in(lots, at, own) is some(reach)
+      and (reach == :whole_line or at == chosen or at == lots.heads[chosen])
   }
 }
 
-fn addition_in(marked: [Token], choices: [Choice], at: Int, own: OwnNames) -> Reach? {
-  choice = choices[at]
-  tokens = without_remarks(choice.places.map(place => marked[place]))
-  earlier = marked[..choice.start else 0]
+fn addition_in(lots: Lots, at: Int, own: OwnNames) -> Reach? {
+  choice = lots.choices[at]
+  tokens = without_remarks(choice.tokens_in(lots.marked))
+  earlier = lots.marked[..choice.start else 0]
 
   // A number stands in for the amount that it shares.
   shares = shares_an_amount(tokens, earlier, own)
@@ -42,7 +42,7 @@ fn addition_in(marked: [Token], choices: [Choice], at: Int, own: OwnNames) -> Re
 
   // The vinegar of "or 1 cup milk + 1 tbsp vinegar" is only for that choice. After a comma, it
   // could be for any.
-  has_its_own_amount = at > 0 and choice.lot == at and not shares
+  has_its_own_amount = at > 0 and lots.heads[at] == at and not shares
   if ends_in_brackets(earlier) or (has_its_own_amount and not has_a_comma(tokens[..added])) {
     :its_choice
   } else {

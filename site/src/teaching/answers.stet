@@ -1,11 +1,10 @@
 // What a line that's flagged as an unknown food comes to, once the baker says what it is.
 import ../reading/endings { without_factor }
-import ../reading/tokens { Token }
 import ../rules/lines { Reading }
 import ../rules/pantry { Food }
 import ./additions { leaves_some_out }
 import ./given { read_as }
-import ./lots { Choice, choices_in, lot_in, with_articles_counted }
+import ./lots { Lots, with_articles_counted }
 import ./mentions { foods_in, mentions_in }
 import ./own_names { OwnNames }
 
@@ -45,29 +44,33 @@ pub fn answered(text: Str, food: Food, own: OwnNames) -> Reading? {
   claim if result is some(reading) { reading.food() == food }
 
   (said, times) = without_factor(text)
-  marked = with_articles_counted(own.tokens_of(said), food.each is not none)
-  choices = choices_in(marked)
-  lot = try lot_for(food, marked, choices, own)
+  lots = lots_for(said, food, own)
+  chosen = try choice_for(food, lots, own)
 
   // A factor such as "(× 1 1/3)" is about every choice, so none is weighed without it.
-  if marked is [.., :opening, :word("×"), :number(_) | :unreadable, :pause, :closing] {
-    return read_as(marked, food).times(times)
+  if lots.marked is [.., :opening, :word("×"), :number(_) | :unreadable, :pause, :closing] {
+    return read_as(lots.marked, food).times(times)
   }
 
-  read_as(lot_in(marked, choices, lot), food).times(times)
+  read_as(lots.tokens_for(chosen), food).times(times)
 }
 
 // With no food, it's asked of any that the line doesn't name.
 pub fn takes_an_answer(text: Str, food: Food?, own: OwnNames) -> Bool {
-  if food is some(picked) { return answered(text, picked, own) is not none }
-
-  marked = with_articles_counted(own.tokens_of(without_factor(text).0), false)
-  not leaves_some_out(marked, choices_in(marked), 0, own)
+  choice_for(food, lots_for(without_factor(text).0, food, own), own) is not none
 }
 
-// A food that the line doesn't name takes the place of its first choice.
-fn lot_for(food: Food, marked: [Token], choices: [Choice], own: OwnNames) -> Int? {
-  mentions = mentions_in(marked, choices, own)
-  chosen = mentions.first_where(mention => mention.food == food)?.choice else 0
-  if leaves_some_out(marked, choices, chosen, own) { none } else { choices[chosen].lot }
+fn lots_for(text: Str, food: Food?, own: OwnNames) -> Lots {
+  Lots.of(with_articles_counted(own.tokens_of(text), food?.each is not none))
+}
+
+// The choice that names the food, or else the first. Returns none if that leaves an amount out.
+fn choice_for(food: Food?, lots: Lots, own: OwnNames) -> Int? {
+  chosen = if food is some(picked) {
+    mentions_in(lots.marked, lots.choices, own).first_where(it => it.food == picked)?.choice else 0
+  } else {
+    0
+  }
+
+  if leaves_some_out(lots, chosen, own) { none } else { chosen }
 }

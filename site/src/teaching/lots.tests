@@ -5,9 +5,9 @@ import ./given { read_as }
 
 // What each of the line's amounts comes to. A cup of water is 240 g.
 fn lots_as(row: Str, staple: Staple) -> Text {
-  marked = with_articles_counted(counted_tokens_of(row), staple.each is not none)
-  choices = choices_in(marked)
-  labels = choices.map(choice => label(read_as(lot_in(marked, choices, choice.lot), staple.food())))
+  lots = Lots.of(with_articles_counted(counted_tokens_of(row), staple.each is not none))
+  labels =
+    List.filled_by(lots.choices.size, at => label(read_as(lots.tokens_for(at), staple.food())))
   labels.join(", ").replace(" g {staple.label}", "")
 }
 

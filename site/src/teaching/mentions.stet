@@ -1,12 +1,13 @@
 // Finds the foods that are named anywhere in a line that the reader couldn't make one food of.
 import ../reading/brackets { Brackets }
 import ../reading/chocolate { graded, percentages_in }
+import ../reading/choices { Choice, choices_in }
+import ../reading/food_words { food_word_at }
 import ../reading/parts { word_at }
 import ../reading/tokens { Token, words_in }
 import ../reading/vocabulary { food_called, is_link, longest_name, name_words, spellings_of }
 import ../rules/pantry { Food }
 import ../rules/units { Quantity }
-import ./lots { Choice, choices_in, food_word_at }
 import ./own_names { OwnNames }
 
 // `choice` is the place of the one that names it.
@@ -70,7 +71,7 @@ pub fn shared_end(marked: [Token], name: [Text], own: OwnNames) -> List<Text>? {
 type Surroundings { clauses: List<List<Text>>, percentages: List<Quantity?> }
 
 fn Surroundings.of(marked: [Token], choice: Choice) -> Surroundings {
-  tokens = choice.places.map(place => marked[place])
+  tokens = choice.tokens_in(marked)
   Surroundings { clauses: [words_in(tokens)], percentages: percentages_in(tokens) }
 }
 

@@ -1,10 +1,12 @@
 // Says when two flagged lines have the same words, so that one answer holds for both.
+import ../reading/choices { choices_in }
 import ../reading/endings { without_factor }
+import ../reading/food_words { food_word_at }
 import ../reading/parts { clauses_of }
 import ../reading/remarks { is_remark }
 import ../reading/tokens { Token, counted_tokens_of, stem, unmarked, words_in }
 import ../reading/vocabulary { food_called, is_filler, is_link, name_words, telling_words }
-import ./lots { choices_in, food_word_at, with_articles_counted }
+import ./lots { with_articles_counted }
 
 // A line's words, apart from amounts, case, plurals and words such as "ripe". It's for matching,
 // and isn't shown. Unlike a flag's name, it has any other choice that the line offers.
@@ -48,8 +50,7 @@ fn joins_fillers(marked: [Token], at: Int) -> Bool {
 fn telling_in(marked: [Token]) -> List<Text> {
   choices_in(marked).flat_map(choice => {
     name = name_words(choice.places.filter_map(at => food_word_at(marked, at)))
-    tokens = choice.places.map(at => marked[at])
-    clauses_of(tokens)
+    clauses_of(choice.tokens_in(marked))
       .flat_map(clause => telling_words(words_in(clause), food_called(name)?.food()))
   })
 }

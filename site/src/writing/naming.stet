@@ -2,13 +2,13 @@
 import ../reading/brackets { clause_after_brackets }
 import ../reading/endings { without_factor }
 import ../reading/equals { settled }
+import ../reading/food_words { is_in_the_name }
 import ../reading/interpreting { parts_of }
 import ../reading/parts { clauses_of, word_at }
 import ../reading/tokens { Token, counted_tokens_of, words_in }
 import ../reading/vocabulary { is_filler, is_link, is_vague, names_of, spellings_of }
 import ../rules/lines { Line }
 import ../rules/pantry { Food }
-import ../teaching/lots { is_in_the_name }
 
 const purposes: List<Text> = ["topping", "greasing", "dusting"]
 

@@ -10,7 +10,7 @@ import ../rules/units { Amount, one }
 import ../teaching/additions { adds_an_amount }
 import ../teaching/answers { foods_on }
 import ../teaching/lessons { Lessons }
-import ../teaching/lots { choices_in, lot_in, with_articles_counted }
+import ../teaching/lots { Lots, with_articles_counted }
 import ../teaching/taught { Taught }
 import ../teaching/wording { wording }
 import ./figures { is_a_count, is_metric, speaks_of_each, with_amounts }
@@ -41,7 +41,10 @@ fn in_its_words(text: Str, counts_articles: Bool, factor: Factor, lessons: Lesso
   }
 
   // The water of "1 packet yeast in 60 ml water" could pass for the size of each packet.
-  if speaks_of_each(words_in(marked)) and adds_an_amount(marked, lessons.own) { return none }
+  if speaks_of_each(words_in(marked)) and adds_an_amount(Lots.of(marked), lessons.own) {
+    return none
+  }
+
   with_amounts(text, counts_articles, amount => for_a_cook(amount, factor))
 }
 
@@ -114,9 +117,8 @@ fn says_it_scaled(before: Str, after: Str, factor: Factor, lessons: Lessons) -> 
 }
 
 fn lots_of(text: Str, has_pieces: Bool) -> List<Parts> {
-  marked = with_articles_counted(counted_tokens_of(text), has_pieces)
-  choices = choices_in(marked)
-  choices.map(choice => parts_in(lot_in(marked, choices, choice.lot), none))
+  lots = Lots.of(with_articles_counted(counted_tokens_of(text), has_pieces))
+  List.filled_by(lots.choices.size, at => parts_in(lots.tokens_for(at), none))
 }
 
 fn is_lot_scaled(before: Parts, after: Parts, factor: Factor) -> Bool {
