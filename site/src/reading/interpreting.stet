@@ -1,16 +1,15 @@
 // Works out a line's food and its weight from its own words.
 import ../rules/lines { Reading }
 import ../rules/pantry { Food, Staple }
-import ../teaching/mentions { shared_end }
-import ../teaching/own_names { OwnNames }
 import ./chocolate { graded, is_graded, percentages_in, without_cocoa }
 import ./choices { own_clauses, preference_in }
 import ./containers { is_about_packing, unpacked }
 import ./measuring { measured }
 import ./parts { Parts, clauses_of, is_measuring, take_apart }
+import ./phrases { shared_end }
 import ./remarks { is_remark }
 import ./tokens { Token, counted_tokens_of, plurals_in, unmarked, words_in }
-import ./vocabulary { food_called, is_container, is_filler, is_link }
+import ./vocabulary { food_called, is_container, is_filler, is_link, longest_name }
 
 // Outside its remarks, each word is part of an amount, says nothing, or is in the food's name.
 pub spec fn is_all_about(text: Str, food: Food) -> Bool {
@@ -70,10 +69,8 @@ pub fn parts_in(marked: [Token], given: Food?) -> Parts {
   if own.any(clause => clause.has(:doubtful_slash)) { parts.is_garbled = true }
 
   // A choice is only passed over if the line's own name is whole without it.
-  if shared_end(marked, parts.plain_name(), OwnNames.of([])) is some(end) {
-    parts.clauses.push(["or"] + end)
-  }
-
+  parts.shared_end =
+    shared_end(marked, parts.plain_name(), longest_name, (name, _) => food_called(name) is not none)
   without_cocoa(parts, marked) else parts
 }
 

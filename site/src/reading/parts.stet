@@ -16,6 +16,8 @@ pub data Parts {
   preferences: List<List<Text>> = [],
   plurals: List<Text> = [],
   percentages: List<Quantity?> = [],
+  // If its own words are half of a name, as in "oat (or any other milk)", this is the other half.
+  shared_end: List<Text>? = none,
   is_garbled: Bool,
   is_vague: Bool,
   is_unpacked: Bool = false,
@@ -228,8 +230,13 @@ pub fn Parts.without(self, spent: [Text]) -> Parts {
   Parts { ..self, clauses: @clauses.map(words => words.filter(word => not spent.has(word))) }
 }
 
-// The words that name its food, in the order that they're written.
-pub fn Parts.plain_name(self) -> List<Text> { name_words(@clauses.flatten()) }
+// The words that name its food, in the order that they're written. Half of a name runs on to its
+// end, so "oat (or any other milk)" matches "oat or milk".
+pub fn Parts.plain_name(self) -> List<Text> {
+  var words = @clauses.flatten()
+  if @shared_end is some(end) { words.extend(["or"] + end) }
+  name_words(words)
+}
 
 pub fn Parts.name(self) -> Text {
   var words = @plain_name() + @telling_words()
@@ -254,9 +261,10 @@ pub fn Parts.food(self) -> Food? { graded(try @named_food(), @percentages)?.food
 // "Oats, milk" is two foods, though its words name a third.
 pub fn Parts.named_food(self) -> Staple? {
   claim result is none or result == food_called(@food_words())
+  claim if @shared_end is not none { result is none }
 
   if @clauses.count(words => food_called(name_words(words)) is not none) > 1 { return none }
-  food = try food_called(@food_words())
+  food = try @in_the_pantry()
 
   // "Dark chocolate, extra" is just more of it.
   if food == :extra_dark_chocolate and @clauses.any(words => name_words(words) is ["extra"]) {
@@ -266,8 +274,13 @@ pub fn Parts.named_food(self) -> Staple? {
   if @telling_words().is_empty() { food } else { none }
 }
 
+// Half of a name is no food, even if it's the whole name of another.
+fn Parts.in_the_pantry(self) -> Staple? {
+  if @shared_end is none { food_called(@food_words()) } else { none }
+}
+
 fn Parts.telling_words(self) -> List<Text> {
-  food = food_called(@food_words())?.food()
+  food = @in_the_pantry()?.food()
   @clauses.flat_map(words => telling_words(words, food))
 }
 

@@ -2,13 +2,11 @@
 // without that first, so nothing that she teaches can change any other line.
 import ../reading/endings { without_factor }
 import ../reading/equals { can_settle }
-import ../reading/interpreting { parts_in }
 import ../rules/lines { Line, Reading }
 import ../rules/pantry { Food }
 import ../rules/recipes { Recipe }
 import ./answers { answered }
 import ./given { read_as }
-import ./mentions { shared_end }
 import ./own_names { OwnNames }
 import ./taught { Taught }
 import ./wording { wording }
@@ -65,9 +63,7 @@ fn Lessons.as_her_food(self, text: Str) -> Reading? {
 // Returns none unless the whole line names one of her foods.
 fn Lessons.by_name(self, text: Str) -> Reading? {
   marked = @own.tokens_of(text)
-  parts = parts_in(marked, none)
-  food = try @own.food_in(parts)
-  if shared_end(marked, parts.plain_name(), @own) is none { read_as(marked, food) } else { none }
+  read_as(marked, try @own.food_on(marked))
 }
 
 // Returns none unless a weight of one of her foods follows "=".

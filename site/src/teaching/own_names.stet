@@ -1,8 +1,9 @@
 // Knows the baker's own foods by their names, much as the reader knows the pantry's.
 import ../reading/interpreting { parts_in }
 import ../reading/parts { Parts }
+import ../reading/phrases { shared_end }
 import ../reading/tokens { Token, counted_tokens_of, stem }
-import ../reading/vocabulary { food_called, name_words, telling_words }
+import ../reading/vocabulary { food_called, longest_name, name_words, telling_words }
 import ../rules/pantry { Food }
 import ../rules/units { Quantity }
 
@@ -41,8 +42,10 @@ pub fn OwnNames.of(foods: [Food]) -> OwnNames {
 
 pub fn OwnNames.is_empty(self) -> Bool { @names.is_empty() }
 
-// How many words the longest name has.
-pub fn OwnNames.longest(self) -> Int { @names.map(name => name.stems.size).max() else 0 }
+// How many words the longest name has, of hers and the pantry's.
+pub fn OwnNames.longest(self) -> Int {
+  max(longest_name, @names.map(name => name.stems.size).max() else 0)
+}
 
 // The five of "1 tsp five spice" isn't an amount if she has a food of that name.
 pub fn OwnNames.tokens_of(self, text: Str) -> List<Token> {
@@ -87,10 +90,25 @@ fn telling_for(name: [Text], clauses: [List<Text>], own: Food) -> List<Text> {
 
 // The food that the whole line names, if it's one of hers. "Jam, apricot" and "jam, preferably
 // apricot" are both apricot jam, but "yogurt, vanilla" is two foods.
-pub fn OwnNames.food_in(self, parts: Parts) -> Food? {
-  if parts.clauses.count(words => @is_a_name(words)) > 1 { return none }
+pub fn OwnNames.food_on(self, marked: [Token]) -> Food? {
+  parts = parts_in(marked, none)
+  food = try @food_in(parts)
 
-  written = [parts.plain_name(), parts.written_name()]
+  // The reader has only looked for half of a name in the pantry.
+  end = shared_end(marked, parts.plain_name(), @longest(), (name, around) => {
+    @called(name, around.clauses, around.percentages) is not none or food_called(name) is not none
+  })
+
+  if end is none { food } else { none }
+}
+
+fn OwnNames.food_in(self, parts: Parts) -> Food? {
+  var names = parts.clauses.count(words => @is_a_name(words))
+  if parts.shared_end is some(end) and @is_a_name(end) { names += 1 }
+  if names > 1 { return none }
+
+  var written: List<List<Text>> = [parts.plain_name()]
+  if parts.shared_end is none { written.push(parts.written_name()) }
   preferred = parts.preferences.flat_map(
     words => written.filter_map(name => parts.with_preference(name, words))
   )
