@@ -28,13 +28,18 @@ pub fn settled(text: Str) -> Reading? {
     }
   }
 
+  settled_by(text, after => some(read_words(after)))
+}
+
+// The same for any way to `read_weight` from what follows "=".
+pub fn settled_by(text: Str, read_weight: fn(Str) -> Reading?) -> Reading? {
   (before, some(after)) = text.cut_last('=') else return none
-  :weighed(food, weight) = read_words(after) else return none
+  some(:weighed(food, weight)) = read_weight(after) else return none
   if can_settle(before, after, food) { :weighed(food, weight) } else { none }
 }
 
 // Whether a weight of this food, after "=", speaks for all that's before it.
-pub fn can_settle(before: Str, after: Str, food: Food) -> Bool {
+fn can_settle(before: Str, after: Str, food: Food) -> Bool {
   not (is_plainly_another(before, after, food)
     or closes_a_bracket(after)
     or ends_in_a_portion(before))

@@ -51,6 +51,11 @@ pub data Amount { quantity: Quantity, unit: Unit }
 // The amount in its dimension's smallest steps.
 pub fn Amount.size(self) -> Int { @quantity * @unit.size }
 
+// Whether it's a number of pieces or of packages.
+pub fn Amount.is_a_count(self) -> Bool { @unit.dimension is :count | :package }
+
+pub fn Amount.is_metric(self) -> Bool { @unit is :gram | :milliliter }
+
 // Returns none if the unit doesn't suit the food, as with a can of milk or a stick of cinnamon.
 pub fn unit_weight(unit: Unit, food: Food) -> Int? {
   if unit.is_for_sticks() and food.kind != :hard_fat { return none }

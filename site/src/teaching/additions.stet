@@ -8,7 +8,6 @@ import ../reading/tokens { Token, stem, unmarked, words_in }
 import ../reading/vocabulary {
   food_named, is_filler, is_for_adding, is_for_restating, is_setting, is_vague, unit_named,
 }
-import ../writing/figures { is_a_count }
 import ./lots { Lots }
 import ./mentions { foods_in }
 import ./own_names { OwnNames }
@@ -83,7 +82,7 @@ fn last_added(tokens: [Token], earlier: [Token], own: OwnNames) -> Int? {
   }
 
   // "1/2 cup each butter and sugar" has two, and "2 plantains (200 g each)" hasn't.
-  is_counted = amounts.any(span => amount_at(tokens, span.from) is some(it) and is_a_count(it))
+  is_counted = amounts.any(span => amount_at(tokens, span.from) is some(it) and it.is_a_count())
   if tokens.find(:word("each")) is some(at) and (not is_counted or tokens.has(:word("and"))) {
     added.push(at)
   }

@@ -71,7 +71,7 @@ pub fn save_among(edit saved: List<Draft>, draft: Draft, seen: Draft?, spare_id:
 
 // Writes what the line at `place` in `lines()` counts as after it, and keeps the cook's own words.
 pub fn Draft.settle(edit self, place: Int, grams: Int, food: Food, lessons: Lessons) {
-  @rewrite(place, row => settled(row, grams, food, lessons))
+  @rewrite(place, row => with_a_weight(row, grams, food, lessons))
 }
 
 pub fn Draft.leave_out(edit self, place: Int) {
@@ -96,10 +96,9 @@ fn Draft.rewrite(edit self, place: Int, change: fn(Str) -> Text) {
   @text = rows.join("\n")
 }
 
-fn settled(row: Str, grams: Int, food: Food, lessons: Lessons) -> Text {
+fn with_a_weight(row: Str, grams: Int, food: Food, lessons: Lessons) -> Text {
   short = "{row.trim_end()} = {grams} g {food.label}"
-  reading = read_line(short).map(line => lessons.reread(line).reading)
-  if reading == some(:weighed(food, grams * units.gram)) { return short }
+  if lessons.read_row(short) == some(:weighed(food, grams * units.gram)) { return short }
 
   // After a second amount, "=" would be about that one alone.
   "{row.trim_end()}{whole_line} = {grams} g {food.label}"

@@ -1,7 +1,8 @@
 // Reads a flagged line again, with what the baker has taught the page. A list is always read
 // without that first, so nothing that she teaches can change any other line.
 import ../reading/endings { without_factor }
-import ../reading/equals { can_settle }
+import ../reading/equals { settled_by }
+import ../reading/reader { read_line }
 import ../rules/lines { Line, Reading }
 import ../rules/pantry { Food }
 import ../rules/recipes { Recipe }
@@ -55,9 +56,10 @@ pub fn Lessons.reread(self, line: Line) -> Line {
   Line { text: line.text, reading, is_answered: true }
 }
 
+// Returns none unless the line names one of her foods, or has a weight of one after "=".
 fn Lessons.as_her_food(self, text: Str) -> Reading? {
   (said, times) = without_factor(text)
-  (@settled(said) else try @by_name(said)).times(times)
+  (settled_by(said, after => @by_name(after)) else try @by_name(said)).times(times)
 }
 
 // Returns none unless the whole line names one of her foods.
@@ -66,12 +68,8 @@ fn Lessons.by_name(self, text: Str) -> Reading? {
   read_as(marked, try @own.food_on(marked))
 }
 
-// Returns none unless a weight of one of her foods follows "=".
-fn Lessons.settled(self, text: Str) -> Reading? {
-  (before, some(after)) = text.cut_last('=') else return none
-  some(:weighed(food, weight)) = @by_name(after) else return none
-  if can_settle(before, after, food) { :weighed(food, weight) } else { none }
-}
+// What a row counts as, with all that she has taught. Returns none for a blank one or a heading.
+pub fn Lessons.read_row(self, row: Str) -> Reading? { @reread(try read_line(row)).reading }
 
 pub fn Lessons.applied_to(self, recipe: Recipe) -> Recipe {
   claim result.lines == recipe.lines.map(line => @reread(line))

@@ -1,6 +1,5 @@
 // What the baker has taught the page, as it's saved.
 import json { Json }
-import ../reading/reader { read_line }
 import ../rules/lines { Reading }
 import ../rules/pantry { Food, Staple }
 import ../rules/units
@@ -68,14 +67,13 @@ pub fn Taught.keep_food(edit self, food: Food, replaced: Text?) {
 // since it's written after "=" when she gives a line grams of it.
 fn check_name(food: Food, others: List<Food>) {
   row = "100 g {food.label}"
-  if read_with(others, row)?.food() is not none { fail Refusal.known_name }
+  if Lessons.of(Taught { foods: others }).read_row(row)?.food() is not none {
+    fail Refusal.known_name
+  }
 
   meant = some(Reading.weighed(food, 100 * units.gram))
-  if read_with(others + [food], "some = {row}") != meant { fail Refusal.unreadable_name }
-}
-
-fn read_with(foods: List<Food>, row: Str) -> Reading? {
-  Lessons.of(Taught { foods }).reread(try read_line(row)).reading
+  with_it = Lessons.of(Taught { foods: others + [food] })
+  if with_it.read_row("some = {row}") != meant { fail Refusal.unreadable_name }
 }
 
 pub fn Taught.remove_food(edit self, label: Str) {

@@ -36,7 +36,7 @@ pub fn with_amounts(text: Str, counts_articles: Bool, change: fn(Amount) -> i128
     for figure in reverse try amounts_among(figures, roles, words_of(choice)) {
       has_scaled = true
       quantity = change(figure.amount)
-      number = try numeral(quantity, prefers_fractions: not is_metric(figure.amount))
+      number = try numeral(quantity, prefers_fractions: not figure.amount.is_metric())
       if pieces.get(figure.to) == " " and figure.to + 1 < pieces.size {
         pieces[figure.to + 1] = agreeing(pieces[figure.to + 1], quantity > one)
       }
@@ -58,10 +58,6 @@ pub fn speaks_of_each(words: [Text]) -> Bool {
   words.any(word => is_container(word) or is_counting(word) or word is "apiece" | "per")
 }
 
-pub fn is_a_count(amount: Amount) -> Bool { amount.unit.dimension is :count | :package }
-
-pub fn is_metric(amount: Amount) -> Bool { amount.unit is :gram | :milliliter }
-
 // The figures of a choice that have to be scaled. Returns none if any is in doubt.
 fn amounts_among(figures: [Figure], roles: [Role], words: [Text]) -> List<Figure>? {
   if roles.has(:doubtful) { return none }
@@ -72,7 +68,7 @@ fn amounts_among(figures: [Figure], roles: [Role], words: [Text]) -> List<Figure
   }
 
   // A tin that isn't counted may be the one that it's baked in.
-  counts = amounts.filter(figure => is_a_count(figure.amount))
+  counts = amounts.filter(figure => figure.amount.is_a_count())
   if counts.is_empty() and not amounts.is_empty() and words.has("tin") { return none }
   if counts.is_empty() or not speaks_of_each(words) or words.has("total") { return amounts }
 

@@ -4,7 +4,7 @@ import ../reading/interpreting { parts_in }
 import ../reading/parts { Parts }
 import ../reading/reader { read_line }
 import ../reading/tokens { counted_tokens_of, words_in }
-import ../rules/lines { Line, Reading, Times }
+import ../rules/lines { Line, Times }
 import ../rules/sizing { Factor }
 import ../rules/units { Amount, one }
 import ../teaching/additions { adds_an_amount }
@@ -13,7 +13,7 @@ import ../teaching/lessons { Lessons }
 import ../teaching/lots { Lots, with_articles_counted }
 import ../teaching/taught { Taught }
 import ../teaching/wording { wording }
-import ./figures { is_a_count, is_metric, speaks_of_each, with_amounts }
+import ./figures { speaks_of_each, with_amounts }
 import ./numerals { is_a_cooks_fraction, numeral }
 
 // Returns none if there's nothing to change, as with "a drizzle of honey". If its amounts can't be
@@ -65,7 +65,7 @@ pub fn multiplied(line: Line, factor: Factor, lessons: Lessons) -> Text {
 
   if Times.of(factor.wanted / factor.had) is some(times)
       and in_its_words(line.text, true, factor, lessons) is some(text)
-      and reading_of(text, lessons) == line.reading.times(times) {
+      and lessons.read_row(text) == line.reading.times(times) {
     return text
   }
 
@@ -81,19 +81,17 @@ pub fn factor_label(factor: Factor, times: Times = 1) -> Text {
 fn for_a_cook(amount: Amount, factor: Factor) -> i128 {
   exact = factor.rounded(amount.quantity, 1, one)
   if factor.is_whole() { return exact }
-  if is_metric(amount) {
+  if amount.is_metric() {
     return factor.rounded(amount.quantity, if exact >= 10 * one { one } else { one / 10 }, one)
   }
 
   if is_a_cooks_fraction(exact) { exact } else { factor.rounded(amount.quantity, one / 100, one) }
 }
 
-fn reading_of(row: Str, lessons: Lessons) -> Reading? { lessons.reread(try read_line(row)).reading }
-
 // It's flagged as it was. A whole multiple has to match in all that folding goes by.
 fn is_read_alike(before: Str, after: Str, factor: Factor, lessons: Lessons) -> Bool {
   (some(:flagged(flag)), some(:flagged(found))) =
-    (reading_of("- {before}", lessons), reading_of(after, lessons)) else return false
+    (lessons.read_row("- {before}"), lessons.read_row(after)) else return false
   if (found.problem, found.food) != (flag.problem, flag.food) { return false }
   if not factor.is_whole() { return true }
 
@@ -133,11 +131,11 @@ fn is_lot_scaled(before: Parts, after: Parts, factor: Factor) -> Bool {
   for at, amount in before.amounts {
     scaled = after.amounts[at]
     is_right = if at == 0 {
-      is_scaled(amount, scaled, factor) and (is_a_count(amount) or not is_in_doubt)
+      is_scaled(amount, scaled, factor) and (amount.is_a_count() or not is_in_doubt)
     } else if is_in_doubt {
       scaled == amount
     } else {
-      is_scaled(amount, scaled, factor) or (scaled == amount and is_a_count(amount))
+      is_scaled(amount, scaled, factor) or (scaled == amount and amount.is_a_count())
     }
 
     if not is_right { return false }
