@@ -1,7 +1,7 @@
 // Reads an ingredient list as a cook would write it. Whatever isn't understood is flagged.
 import unicode
 import ../rules/lines { Line, Reading }
-import ./endings { without_factor }
+import ./endings { Written }
 import ./equals { settled }
 import ./headings { is_heading }
 import ./interpreting { interpret, is_all_about, parts_of, read_words }
@@ -23,24 +23,24 @@ pub fn read_list(text: Str) -> List<Line> {
 // Returns none for a blank line or a heading.
 pub fn read_line(row: Str) -> Line? {
   // A row that's passed over is blank, or else is a heading that has no number and isn't a food.
-  spec written = without_bullet(unicode.trim(row))
-  claim if result is none and not written.is_empty() and written.lower_ascii() != "ingredients" {
-    written.ends_with(":")
-      and take_apart(tokens_of(written)).food() is none
-      and every token in tokens_of(written) { token is not :number(_) | :unreadable }
+  spec bare = without_bullet(unicode.trim(row))
+  claim if result is none and not bare.is_empty() and bare.lower_ascii() != "ingredients" {
+    bare.ends_with(":")
+      and take_apart(tokens_of(bare)).food() is none
+      and every token in tokens_of(bare) { token is not :number(_) | :unreadable }
   }
 
   // A line counts as what it says, times any whole factor that it ends in.
   claim if result is some(line) {
-    line.reading == reading_of(without_factor(written).0).times(without_factor(written).1)
+    line.reading == reading_of(Written(bare).said).times(Written(bare).times)
   }
 
   claim if result is some(line) { not line.is_left_out() }
 
   text = without_bullet(unicode.trim(row))
   if text.is_empty() or is_heading(text) { return none }
-  (said, times) = without_factor(text)
-  Line { text, reading: reading_of(said).times(times) }
+  written = Written(text)
+  written.line(reading_of(written.said))
 }
 
 fn reading_of(text: Str) -> Reading {

@@ -20,7 +20,7 @@ pub type Reading = weighed(food: Food, weight: Weight) | flagged(Flag) | left_ou
 // If it `is_answered`, its food is the one that the baker said, and not one that was read.
 pub data Line { text: Text, reading: Reading, is_answered: Bool = false }
 
-// This is the only way that a line gets its weight.
+// Every weight starts here. Only `Reading.times` changes one afterward.
 pub fn convert(name: Str, food: Food?, amount: Amount?) -> Reading {
   claim match result {
     :weighed(found, weight) =>

@@ -1,6 +1,6 @@
 // What a line that's flagged as an unknown food comes to, once the baker says what it is.
-import ../reading/endings { without_factor }
-import ../rules/lines { Reading }
+import ../reading/endings { Written, ends_in_another_factor }
+import ../rules/lines { Line, Reading }
 import ../rules/pantry { Food }
 import ./additions { leaves_some_out }
 import ./given { read_as }
@@ -25,43 +25,43 @@ pub fn foods_on(text: Str, own: OwnNames) -> List<Food> {
 }
 
 // Those that can be an answer, with what the line would come to as each.
-pub fn offers(text: Str, own: OwnNames) -> List<Offer> {
-  claim every offer in result { answered(text, offer.food, own) == offer.reading }
+pub fn offers(written: Written, own: OwnNames) -> List<Offer> {
+  claim every offer in result { answered(written, offer.food, own)?.reading == offer.reading }
   claim every later in 0..result.size {
     every earlier in 0..later { result[earlier].food != result[later].food }
   }
 
   var found = List<Offer>()
-  for food in foods_on(text, own) {
-    if answered(text, food, own) is some(reading) { found.push(Offer { food, reading }) }
+  for food in foods_on(written.text, own) {
+    if answered(written, food, own) is some(line) {
+      found.push(Offer { food, reading: line.reading })
+    }
   }
 
   found
 }
 
 // Returns none if the line adds another amount, which could be of anything.
-pub fn answered(text: Str, food: Food, own: OwnNames) -> Reading? {
-  claim if result is some(reading) { reading.food() == food }
-
-  (said, times) = without_factor(text)
-  lots = lots_for(said, food, own)
-  chosen = try choice_for(food, lots, own)
-
-  // A factor such as "(× 1 1/3)" is about every choice, so none is weighed without it.
-  if lots.marked is [.., :opening, :word("×"), :number(_) | :unreadable, :pause, :closing] {
-    return read_as(lots.marked, food).times(times)
+pub fn answered(written: Written, food: Food, own: OwnNames) -> Line? {
+  claim if result is some(line) {
+    line.text == written.text and line.is_answered and line.reading.food() == food
   }
 
-  read_as(lots.tokens_for(chosen), food).times(times)
+  lots = lots_for(written, food, own)
+  chosen = try choice_for(food, lots, own)
+
+  // A factor is about every choice, so none is weighed without it.
+  marked = if ends_in_another_factor(lots.marked) { lots.marked } else { lots.tokens_for(chosen) }
+  written.line(read_as(marked, food), is_answered: true)
 }
 
 // With no food, it's asked of any that the line doesn't name.
-pub fn takes_an_answer(text: Str, food: Food?, own: OwnNames) -> Bool {
-  choice_for(food, lots_for(without_factor(text).0, food, own), own) is not none
+pub fn takes_an_answer(written: Written, food: Food?, own: OwnNames) -> Bool {
+  choice_for(food, lots_for(written, food, own), own) is not none
 }
 
-fn lots_for(text: Str, food: Food?, own: OwnNames) -> Lots {
-  Lots.of(with_articles_counted(own.tokens_of(text), food?.each is not none))
+fn lots_for(written: Written, food: Food?, own: OwnNames) -> Lots {
+  Lots.of(with_articles_counted(own.tokens_of(written.said), food?.each is not none))
 }
 
 // The choice that names the food, or else the first. Returns none if that leaves an amount out.

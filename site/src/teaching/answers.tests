@@ -39,7 +39,8 @@ test "a name's end can be shared, and a name inside a longer one isn't offered" 
     ("almond or honey and milk", "almonds, honey, milk"),
     ("peanut butter and honey", "peanut butter, honey"),
   )
-  expect offers("1 cup {words}", none_of_hers).map(offer => offer.food.label).join(", ") == expected
+  found = offers(Written("1 cup {words}"), none_of_hers)
+  expect found.map(offer => offer.food.label).join(", ") == expected
 }
 
 test "any name is offered as its own food alone, and weighs as it does by itself" {
@@ -56,6 +57,6 @@ test "any name is offered as its own food alone, and weighs as it does by itself
 }
 
 test "a food that the line doesn't name goes by its first amount" {
-  reading = answered("1/2 cup butter or 1/3 cup oil", Staple.ghee.food(), none_of_hers)
-  expect reading.map(it => label(it)) == "103 g ghee"
+  line = answered(Written("1/2 cup butter or 1/3 cup oil"), Staple.ghee.food(), none_of_hers)
+  expect line.map(it => label(it.reading)) == "103 g ghee"
 }

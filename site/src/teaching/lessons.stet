@@ -1,6 +1,6 @@
 // Reads a flagged line again, with what the baker has taught the page. A list is always read
 // without that first, so nothing that she teaches can change any other line.
-import ../reading/endings { without_factor }
+import ../reading/endings { Written }
 import ../reading/equals { settled_by }
 import ../reading/reader { read_line }
 import ../rules/lines { Line, Reading }
@@ -20,9 +20,7 @@ pub fn Lessons.of(taught: Taught) -> Lessons {
 
   var lessons = Lessons { own: OwnNames.of(taught.foods) }
   for answer in taught.answers {
-    if taught.food_labeled(answer.food) is some(food) {
-      lessons.answers[wording(answer.line)] = food
-    }
+    if taught.food_labeled(answer.food) is some(food) { lessons.answers[answer.wording()] = food }
   }
 
   lessons
@@ -39,10 +37,11 @@ pub fn Lessons.reread(self, line: Line) -> Line {
 
   // Any other that has an answer is counted as that food, and is marked. If it adds an amount that
   // the answer wouldn't count, it stays as it was.
+  spec as_written = Written(line.text)
   claim if line.is_unknown()
-      and @as_her_food(line.text) is none
-      and @answers.get(wording(line.text)) is some(food) {
-    if answered(line.text, food, @own) is none {
+      and @as_her_food(as_written) is none
+      and @answers.get(wording(as_written)) is some(food) {
+    if answered(as_written, food, @own) is none {
       result == line
     } else {
       result.is_answered and result.reading.food() == food
@@ -50,16 +49,16 @@ pub fn Lessons.reread(self, line: Line) -> Line {
   }
 
   if not line.is_unknown() or @is_empty() { return line }
-  if @as_her_food(line.text) is some(reading) { return Line { text: line.text, reading } }
-  food = @answers.get(wording(line.text)) else return line
-  reading = answered(line.text, food, @own) else return line
-  Line { text: line.text, reading, is_answered: true }
+
+  written = Written(line.text)
+  if @as_her_food(written) is some(hers) { return hers }
+  food = @answers.get(wording(written)) else return line
+  answered(written, food, @own) else line
 }
 
 // Returns none unless the line names one of her foods, or has a weight of one after "=".
-fn Lessons.as_her_food(self, text: Str) -> Reading? {
-  (said, times) = without_factor(text)
-  (settled_by(said, after => @by_name(after)) else try @by_name(said)).times(times)
+fn Lessons.as_her_food(self, written: Written) -> Line? {
+  written.line(settled_by(written.said, after => @by_name(after)) else try @by_name(written.said))
 }
 
 // Returns none unless the whole line names one of her foods.

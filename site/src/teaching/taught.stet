@@ -1,5 +1,6 @@
 // What the baker has taught the page, as it's saved.
 import json { Json }
+import ../reading/endings { Written }
 import ../rules/lines { Reading }
 import ../rules/pantry { Food, Staple }
 import ../rules/units
@@ -9,6 +10,8 @@ import ./wording { wording }
 
 // `line` is one that she answered, as it was written, and `food` is a label.
 pub data Answer { line: Text, food: Text }
+
+pub fn Answer.wording(self) -> Text { wording(Written(@line)) }
 
 pub data Taught { foods: List<Food> = [], answers: List<Answer> = [] }
 Taught is Json
@@ -26,19 +29,17 @@ pub fn Taught.food_labeled(self, label: Str) -> Food? {
 pub fn Taught.answer(edit self, line: Str, food: Str) {
   if @food_labeled(food) is none { return }
 
-  words = wording(line)
-  if not @answers.any(other => wording(other.line) == words) {
-    @answers.push(Answer { line, food })
-  }
+  words = wording(Written(line))
+  if not @answers.any(other => other.wording() == words) { @answers.push(Answer { line, food }) }
 
   for edit other in @answers {
-    if wording(other.line) == words { other.food = food }
+    if other.wording() == words { other.food = food }
   }
 }
 
 pub fn Taught.forget(edit self, line: Str) {
-  words = wording(line)
-  @answers.retain(other => wording(other.line) != words)
+  words = wording(Written(line))
+  @answers.retain(other => other.wording() != words)
 }
 
 // Adds a food, or puts it in place of the one that's labeled `replaced`, whose answers it takes on.

@@ -1,6 +1,6 @@
 // Says when two flagged lines have the same words, so that one answer holds for both.
 import ../reading/choices { choices_in }
-import ../reading/endings { without_factor }
+import ../reading/endings { Written }
 import ../reading/food_words { food_word_at }
 import ../reading/parts { clauses_of }
 import ../reading/remarks { is_remark }
@@ -10,8 +10,8 @@ import ./lots { with_articles_counted }
 
 // A line's words, apart from amounts, case, plurals and words such as "ripe". It's for matching,
 // and isn't shown. Unlike a flag's name, it has any other choice that the line offers.
-pub fn wording(text: Str) -> Text {
-  clauses = clauses_of(counted_tokens_of(without_factor(text).0))
+pub fn wording(written: Written) -> Text {
+  clauses = clauses_of(counted_tokens_of(written.said))
   kept = [clauses[0]] + clauses[1..].filter(clause => not is_idle(unmarked(clause)))
   marked = with_articles_counted(kept.flat_map(clause => clause + [:pause]), true)
 

@@ -1,6 +1,8 @@
 import ../reading/reader { read_list }
 import ../testing/cooks { Hand, Item }
 
+fn wording_of(row: Str) -> Text { wording(Written(row)) }
+
 test "amounts, case, plurals and words like ripe don't change a line's wording" {
   rows = each(
     """
@@ -28,7 +30,7 @@ test "amounts, case, plurals and words like ripe don't change a line's wording" 
       2 bars (100 g each) chocolate or carob
       """,
   ).lines()
-  for row in rows { expect (row, wording(row)) == (row, wording(rows[0])) }
+  for row in rows { expect (row, wording_of(row)) == (row, wording_of(rows[0])) }
 }
 
 test "other words make another wording" {
@@ -50,7 +52,7 @@ test "other words make another wording" {
     "1 cup granola",
     "1 granola bar",
   ]
-  expect Set.of(rows.map(row => wording(row))).size == rows.size
+  expect Set.of(rows.map(row => wording_of(row))).size == rows.size
 }
 
 test "a line has the wording of its double, however each is written" (
@@ -61,5 +63,5 @@ test "a line has the wording of its double, however each is written" (
   // One layout offers another choice, so the double keeps to the original's.
   rows = "{item.written(1, hand)}\n{item.written(2, Hand { ..other, layout: hand.layout })}"
   [row, double] = read_list(rows).map(line => line.text) else panic("Neither is passed over.")
-  expect (row, double, wording(row)) == (row, double, wording(double))
+  expect (row, double, wording_of(row)) == (row, double, wording_of(double))
 }

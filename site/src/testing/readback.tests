@@ -1,4 +1,5 @@
 // Reads lines and lists, and says what came of them as a baker would see it.
+import ../reading/endings { Written }
 import ../reading/reader { read_line, read_list }
 import ../rules/lines { Reading }
 import ../rules/ratios { Measure }
@@ -30,7 +31,7 @@ pub fn is_wide_open(row: Str) -> Bool {
 
 // What each of the row's buttons would count it as.
 pub fn offered(row: Str, hers: Taught = Taught {}) -> List<Text> {
-  offers(row, OwnNames.of(hers.foods)).map(offer => label(offer.reading))
+  offers(Written(row), OwnNames.of(hers.foods)).map(offer => label(offer.reading))
 }
 
 pub fn recipe(rows: [Text]) -> Recipe {

@@ -1,5 +1,6 @@
 // How each line in the editor is counted, and the ways to settle one that's flagged.
 import icons { Icon }
+import ../reading/endings { Written }
 import ../rules/lines { Flag, Line }
 import ../state/editing
 import ../state/teaching
@@ -62,12 +63,13 @@ view Settle(place: Int, line: Line, flag: Flag) {
   var label = flag.food?.label else ""
   live food = teaching.taught.food_labeled(@label)
   live offered: List<Offer> = if line.is_unknown() {
-    offers(line.text, teaching.lessons.own)
+    offers(Written(line.text), teaching.lessons.own)
   } else {
     []
   }
 
-  live is_answerable = line.is_unknown() and takes_an_answer(line.text, @food, teaching.lessons.own)
+  live is_answerable =
+    line.is_unknown() and takes_an_answer(Written(line.text), @food, teaching.lessons.own)
 
   live prompt: Text = if not @offered.is_empty() and (@is_answerable or @food is none) {
     "Is it one of these?"

@@ -1,6 +1,6 @@
 // What follows a weighed line's grams in a sized list, so that she can bake from it.
 import ../reading/brackets { clause_after_brackets }
-import ../reading/endings { without_factor }
+import ../reading/endings { Written }
 import ../reading/equals { settled }
 import ../reading/food_words { is_in_the_name }
 import ../reading/interpreting { parts_of }
@@ -14,7 +14,7 @@ const purposes: List<Text> = ["topping", "greasing", "dusting"]
 
 // `food` is what the line counts as.
 pub fn description(line: Line, food: Food) -> Text {
-  said = without_factor(line.text).0
+  said = Written(line.text).said
   var text = if line.is_answered { food.label } else { her_name(said, food) else food.label }
 
   // What's after "=" speaks for all of the line, whose own amounts needn't agree.

@@ -1,5 +1,5 @@
 // Scales a flagged line in its own words, since it has no weight to write in their place.
-import ../reading/endings { with_factor, without_factor }
+import ../reading/endings { Written }
 import ../reading/interpreting { parts_in }
 import ../reading/parts { Parts }
 import ../reading/reader { read_line }
@@ -22,7 +22,8 @@ pub fn rescaled(line: Line, factor: Factor, lessons: Lessons) -> Text? {
   :flagged(flag) = line.reading else return none
   if factor.is_one() { return none }
 
-  if in_its_words(line.text, flag.amount is not none, factor, lessons) is some(text) {
+  written = Written(line.text)
+  if in_its_words(written, flag.amount is not none, factor, lessons) is some(text) {
     if text == line.text and flag.amount is none { return none }
     if [lessons, Lessons.of(Taught {})].all(it => is_read_alike(line.text, text, factor, it))
         and says_it_scaled(line.text, text, factor, lessons) {
@@ -30,29 +31,32 @@ pub fn rescaled(line: Line, factor: Factor, lessons: Lessons) -> Text? {
     }
   }
 
-  ending_in(line.text, factor)
+  ending_in(written, factor)
 }
 
 // Returns none if there's any doubt about which of its numbers are amounts.
-fn in_its_words(text: Str, counts_articles: Bool, factor: Factor, lessons: Lessons) -> Text? {
-  marked = counted_tokens_of(text)
-  if without_factor(text).0 != text or marked.any(token => token is :unreadable | :doubtful_slash) {
-    return none
-  }
+fn in_its_words(
+  written: Written,
+  counts_articles: Bool,
+  factor: Factor,
+  lessons: Lessons,
+) -> Text? {
+  if written.has_a_whole_factor() { return none }
+
+  marked = counted_tokens_of(written.said)
+  if marked.any(token => token is :unreadable | :doubtful_slash) { return none }
 
   // The water of "1 packet yeast in 60 ml water" could pass for the size of each packet.
   if speaks_of_each(words_in(marked)) and adds_an_amount(Lots.of(marked), lessons.own) {
     return none
   }
 
-  with_amounts(text, counts_articles, amount => for_a_cook(amount, factor))
+  with_amounts(written.said, counts_articles, amount => for_a_cook(amount, factor))
 }
 
 // A line that already ends in a whole factor gets one for both.
-fn ending_in(text: Str, factor: Factor) -> Text {
-  (said, times) = without_factor(text)
-  label = factor_label(factor, times: times)
-  row: Text = if label == "1" { said } else { with_factor(said, label) }
+fn ending_in(written: Written, factor: Factor) -> Text {
+  row = written.with_factor(factor_label(factor, times: written.times))
 
   // The "2." of "- 2. eggs" mustn't become its bullet.
   if read_line(row)?.text == row { row } else { "- {row}" }
@@ -63,13 +67,14 @@ fn ending_in(text: Str, factor: Factor) -> Text {
 pub fn multiplied(line: Line, factor: Factor, lessons: Lessons) -> Text {
   require factor.is_whole()
 
+  written = Written(line.text)
   if Times.of(factor.wanted / factor.had) is some(times)
-      and in_its_words(line.text, true, factor, lessons) is some(text)
+      and in_its_words(written, true, factor, lessons) is some(text)
       and lessons.read_row(text) == line.reading.times(times) {
     return text
   }
 
-  ending_in(line.text, factor)
+  ending_in(written, factor)
 }
 
 pub fn factor_label(factor: Factor, times: Times = 1) -> Text {
@@ -105,7 +110,9 @@ fn is_read_alike(before: Str, after: Str, factor: Factor, lessons: Lessons) -> B
 fn says_it_scaled(before: Str, after: Str, factor: Factor, lessons: Lessons) -> Bool {
   has_pieces = foods_on(before, lessons.own).any(food => food.each is not none)
   (old_lots, new_lots) = (lots_of(before, has_pieces), lots_of(after, has_pieces))
-  if wording(before) != wording(after) or old_lots.size != new_lots.size { return false }
+  if wording(Written(before)) != wording(Written(after)) or old_lots.size != new_lots.size {
+    return false
+  }
 
   for at, lot in old_lots {
     if not is_lot_scaled(lot, new_lots[at], factor) { return false }
