@@ -19,22 +19,14 @@ pub type Token =
   | dashed_range        // It stands before the middle of a range such as "2-3".
   | doubtful_slash      // It follows 11/2 or 250/300, which could be "1 1/2" or "250 or 300".
   | percent(Quantity?)  // It has none if it can't be read, or is the top of a range.
-  // This follows each fraction, but only until `with_slashes_judged` has seen it.
-  | slash(top: Text, bottom: Text, is_mixed: Bool)
 
-// A fraction that wasn't typed with a slash gets a 0 after it, since it can't mean "or".
-const respellings: List<(Text, Text)> = [
-  ("½", " 1/02 "),
-  ("⅓", " 1/03 "),
-  ("⅔", " 2/03 "),
-  ("¼", " 1/04 "),
-  ("¾", " 3/04 "),
-  ("⅙", " 1/06 "),
-  ("⅚", " 5/06 "),
-  ("⅛", " 1/08 "),
-  ("⅜", " 3/08 "),
-  ("⅝", " 5/08 "),
-  ("⅞", " 7/08 "),
+const glyphs: List<(Text, Text)> = [
+  ("½", "1/2"), ("⅓", "1/3"), ("⅔", "2/3"), ("¼", "1/4"), ("¾", "3/4"), ("⅙", "1/6"), ("⅚", "5/6"),
+  ("⅛", "1/8"), ("⅜", "3/8"), ("⅝", "5/8"), ("⅞", "7/8"),
+]
+
+// A glyph gets spaces around it, so that it's never part of a word.
+const respellings: List<(Text, Text)> = glyphs.map(((glyph, _)) => (glyph, " {glyph} ")) + [
   ("\u{2044}", "/"),
   ("–", "-"),
   ("—", "-"),
@@ -49,12 +41,12 @@ const respellings: List<(Text, Text)> = [
 
 // Each of these has to end up as one token.
 const phrases: List<(Text, Text)> = [
-  (" and a half ", " and 1/02 "), ("extra-large", "xl"), ("extra large", "xl"),
+  (" and a half ", " and ½ "), ("extra-large", "xl"), ("extra large", "xl"),
   ("fluid ounce", "floz"), ("fl. oz", "floz"), ("fl oz", "floz"),
 ]
 
 const first_words: List<(Text, Text)> = [
-  ("half a ", "1/02 "), ("half an ", "1/02 "), ("a half ", "1/02 "), ("half ", "1/02 "),
+  ("half a ", "½ "), ("half an ", "½ "), ("a half ", "½ "), ("half ", "½ "),
   ("a ", "one "), ("an ", "one "), ("pinch ", "1 pinch "), ("dash ", "1 dash "),
 ]
 
@@ -62,6 +54,8 @@ const number_words = [
   "one", "two", "three", "four", "five", "six", "seven", "eight", "nine", "ten", "eleven", "twelve",
   "thirteen", "fourteen", "fifteen", "sixteen", "seventeen", "eighteen", "nineteen", "twenty",
 ]
+
+const range_links: List<Str> = ["-", "to", "or"]
 
 const pauses = ascii_set(",;:/()[]=")
 
@@ -129,7 +123,7 @@ pub fn words_of(line: Str) -> List<Text> { words_in(tokens_of(line)) }
 
 // The same for a name, which has no numbers. This doesn't look in the pantry, so it can index it.
 pub fn words_of_name(name: Str) -> List<Text> {
-  words_in(scan(respell(name))).filter(word => word != "-")
+  words_in(scan(respell(name)).tokens).filter(word => word != "-")
 }
 
 pub fn words_in(tokens: [Token]) -> List<Text> { tokens.filter_map(token => token.as_word()) }
@@ -160,7 +154,14 @@ fn respell(line: Str) -> Text {
 }
 
 fn begins_with_a_fraction(text: Str) -> Bool {
-  text.trim_start().cut('/') is (top, some(_)) and top.parse_digits(10) is not none
+  start = text.trim_start()
+  glyphs.any(((glyph, _)) => start.starts_with(glyph))
+    or (start.cut('/') is (top, some(_)) and top.parse_digits(10) is not none)
+}
+
+// There's "1/2" for "½".
+fn fraction_for(word: Str) -> Text? {
+  if word[0] < 128 { none } else { glyphs.first_where(((glyph, _)) => glyph == word)?.1 }
 }
 
 fn replace_each(text: Str, changes: [(Text, Text)]) -> Text {
@@ -169,44 +170,141 @@ fn replace_each(text: Str, changes: [(Text, Text)]) -> Text {
   changed
 }
 
-fn scan(text: Str) -> List<Token> {
-  var tokens = List<Token>(), at = 0
+// A fraction that was typed with a slash, as "½" and "half" aren't. It `is_mixed` if it was joined
+// to a whole number.
+type Slash { top: Text, bottom: Text, is_mixed: Bool }
+
+// `slashes` are by the place of their number in `tokens`.
+type Scan {
+  tokens: List<Token> = [],
+  slashes: Map<Int, Slash> = Map(),
+  last_fraction_at: Int? = none,
+}
+
+fn scan(text: Str) -> Scan {
+  var found = Scan {}, at = 0
   while at < text.size {
     start = at
     at += 1
     if is_digit_at(text, start) or (text[start] == '.' and is_digit_at(text, at)) {
       while is_in_numeral(text, at) { at += 1 }
-
-      // The number in "2% milk" isn't an amount.
-      if text.get(at) == '%' {
-        ends_a_range = tokens is [.., :number(_), :word("-" | "to" | "or")]
-        is_unclear = ends_a_range or (text[start..at].find('/') else 0) >= 2
-        tokens.push(:percent(if is_unclear { none } else { read_numeral(text[start..at]) }))
-      } else {
-        size = tokens.size
-        push_numeral(edit tokens, text[..start], text[start..at], text[at..])
-        if text[start..at].cut('/') is (top, some(bottom)) {
-          tokens.push(:slash(top, bottom, tokens.size <= size))
-        }
-      }
+      found.add_digits(text[..start], text[start..at], text[at..])
     } else if is_letter(text[start]) {
       while at < text.size and is_letter(text[at]) { at += 1 }
-      token = word_token(text[start..at])
-      if token is :word(word) and word != text[start..at] { tokens.push(:plural) }
-      tokens.push(token)
-    } else if text[start] == '-' {
-      tokens.push(:word("-"))
-    } else if pauses.has(text[start]) {
-      tokens.push(:pause)
-      if text[start] is '(' | '[' { tokens.push(:opening) }
-      if text[start] is ')' | ']' { tokens.push(:closing) }
-      if text[start] == '=' { tokens.push(:equals) }
-    } else if text[start] == '.' and not ends_in_unit(tokens) {
-      tokens.push(:pause)
+      if fraction_for(text[start..at]) is some(numeral) {
+        found.add_numeral(text[..start], numeral, text[at..])
+      } else {
+        found.add_word(text[start..at])
+      }
+    } else {
+      found.add_mark(text[start])
     }
   }
 
-  tokens
+  found
+}
+
+fn Scan.add_digits(edit self, before: Str, numeral: Str, after: Str) {
+  // The number in "2% milk" isn't an amount.
+  if after.starts_with("%") {
+    is_unclear = @number_before(range_links) is not none or (numeral.find('/') else 0) >= 2
+    return @tokens.push(:percent(if is_unclear { none } else { read_numeral(numeral) }))
+  }
+
+  size = @tokens.size
+  @add_numeral(before, numeral, after)
+  if numeral.cut('/') is (top, some(bottom)) {
+    @slashes[@tokens.size - 1] = Slash { top, bottom, is_mixed: @tokens.size <= size }
+  }
+}
+
+// "1 1/2", "1-1/2" and "one and 1/2" are each one number. In "two 1/4 cups" and "2 0.5 l", the
+// first number counts the second.
+fn Scan.add_numeral(edit self, before: Str, numeral: Str, after: Str) {
+  follows_digits = before.trim_end_chars(ascii_set(" \t-")).bytes.last()?.is_digit() else false
+  links: List<Str> = if follows_digits and numeral.has('/') { ["", "-"] } else { ["and"] }
+  whole_at = @number_before(links)
+  push_or_join(edit @tokens, number_token(numeral, after), whole_at, (whole, part) => {
+    if whole > 0 and whole % one == 0 and 0 < part < one { Quantity.of(whole + part) } else { none }
+  })
+
+  if numeral.has('/') { @last_fraction_at = @tokens.size - 1 }
+}
+
+// A fraction begins no mixed number, and no range of percentages.
+fn Scan.number_before(self, links: [Str]) -> Int? {
+  at = try linked_number(@tokens, links)
+  if at == @last_fraction_at { none } else { at }
+}
+
+fn Scan.add_word(edit self, written: Str) {
+  token = word_token(written)
+  if token is :word(word) and word != written { @tokens.push(:plural) }
+  @tokens.push(token)
+}
+
+fn Scan.add_mark(edit self, mark: u8) {
+  if mark == '-' { @tokens.push(:word("-")) }
+  if pauses.has(mark) or (mark == '.' and not ends_in_unit(@tokens)) { @tokens.push(:pause) }
+  if mark is '(' | '[' { @tokens.push(:opening) }
+  if mark is ')' | ']' { @tokens.push(:closing) }
+  if mark == '=' { @tokens.push(:equals) }
+}
+
+// Puts `doubtful_slash` after each number whose slash may not make a fraction.
+fn with_slashes_judged(take found: Scan) -> List<Token> {
+  if found.slashes.is_empty() { return take found.tokens }
+
+  var judged = List<Token>()
+  for at, token in found.tokens {
+    judged.push(token)
+    slash = found.slashes.get(at) else continue
+    if not slash.is_doubtful(judged[..judged.size - 1], found.tokens[at + 1..]) { continue }
+
+    // It goes by its middle, as a range does, so that "250/300 g" folds with "500/600 g".
+    if not slash.is_mixed
+        and (read_numeral(slash.top), read_numeral(slash.bottom)) is (some(low), some(high))
+        and middle(low, high) is some(quantity) {
+      judged[judged.size - 1] = :number(quantity)
+    }
+
+    judged.push(:doubtful_slash)
+  }
+
+  judged
+}
+
+// "11/2" could be 1½, and "3/4 bananas" could be three or four. No count begins with a zero.
+fn Slash.is_doubtful(self, before: [Token], after: [Token]) -> Bool {
+  if @top.size >= 2 { return true }
+
+  is_alone = not @is_mixed and linked_number(before, range_links) is none
+  is_alone and not @bottom.starts_with("0") and begins_with_a_plural(after)
+}
+
+// Whether it begins with no unit, and with the plural of a food that may come in pieces.
+fn begins_with_a_plural(tokens: [Token]) -> Bool {
+  var name = List<Text>(), is_plural = false
+  for at, token in tokens {
+    // It goes on through "dark, spotty bananas" and "large or small eggs".
+    is_filler_next = is_filler(tokens.get(at + 1)?.as_word() else "")
+    is_over = match token {
+      :number(_) | :unreadable => true
+      :pause => not name.is_empty() and not is_filler_next
+      :word("for" | "in" | "into" | "plus" | "to") => not name.is_empty()
+      :word(word) if is_link(word) => not name.is_empty() or not is_filler_next
+      else => false
+    }
+
+    if is_over { break }
+    word = token.as_word() else continue
+    if unit_named(word) is not none or is_setting(word) or word == "dozen" { return false }
+    if is_filler(word) or is_link(word) or word == "-" { continue }
+    name.push(word)
+    is_plural = is_plural or tokens.get(at - 1) == some(:plural)
+  }
+
+  is_plural and (food_called(name) is none or food_called(name)?.each is not none)
 }
 
 // The dot of "2 tbsp. plus 1 tsp." isn't a full stop.
@@ -273,57 +371,6 @@ fn is_in_doubt(numeral: Str, after: Str) -> Bool {
   }
 }
 
-// Puts `doubtful_slash` after each number whose slash may not make a fraction.
-fn with_slashes_judged(tokens: [Token]) -> List<Token> {
-  var judged = List<Token>()
-  for at, token in tokens {
-    :slash(top, bottom, is_mixed) = token else {
-      judged.push(token)
-      continue
-    }
-
-    ends_a_range = judged is [.., :number(_), :word("-" | "to" | "or"), _]
-    is_alone = not is_mixed and not ends_a_range and not bottom.starts_with("0")
-    if top.size < 2 and not (is_alone and begins_with_a_plural(tokens[at + 1..])) { continue }
-
-    // It goes by its middle, as a range does, so that "250/300 g" folds with "500/600 g".
-    if not is_mixed
-        and (read_numeral(top), read_numeral(bottom)) is (some(low), some(high))
-        and middle(low, high) is some(quantity) {
-      judged[judged.size - 1] = :number(quantity)
-    }
-
-    judged.push(:doubtful_slash)
-  }
-
-  judged
-}
-
-// Whether it begins with no unit, and with the plural of a food that may come in pieces.
-fn begins_with_a_plural(tokens: [Token]) -> Bool {
-  var name = List<Text>(), is_plural = false
-  for at, token in tokens {
-    // It goes on through "dark, spotty bananas" and "large or small eggs".
-    is_filler_next = is_filler(tokens.get(at + 1)?.as_word() else "")
-    is_over = match token {
-      :number(_) | :unreadable => true
-      :pause => not name.is_empty() and not is_filler_next
-      :word("for" | "in" | "into" | "plus" | "to") => not name.is_empty()
-      :word(word) if is_link(word) => not name.is_empty() or not is_filler_next
-      else => false
-    }
-
-    if is_over { break }
-    word = token.as_word() else continue
-    if unit_named(word) is not none or is_setting(word) or word == "dozen" { return false }
-    if is_filler(word) or is_link(word) or word == "-" { continue }
-    name.push(word)
-    is_plural = is_plural or tokens.get(at - 1) == some(:plural)
-  }
-
-  is_plural and (food_called(name) is none or food_called(name)?.each is not none)
-}
-
 fn is_in_thousands(numeral: Str, mark: u8) -> Bool {
   groups = numeral.split(mark).list()
   groups.size > 1
@@ -354,22 +401,13 @@ fn fraction(top: Str, bottom: Int) -> Quantity? {
   Quantity.of(scaled / bottom)
 }
 
-// "1 1/2", "1-1/2" and "one and 1/2" are each one number. In "two 1/4 cups" and "2 0.5 l", the
-// first number counts the second.
-fn push_numeral(edit tokens: List<Token>, before: Str, numeral: Str, after: Str) {
-  follows_digits = before.trim_end_chars(ascii_set(" \t-")).bytes.last()?.is_digit() else false
-  links: List<Str> = if follows_digits and numeral.has('/') { ["", "-"] } else { ["and"] }
-  push_or_join(edit tokens, number_token(numeral, after), links, (whole, part) => {
-    if whole > 0 and whole % one == 0 and 0 < part < one { Quantity.of(whole + part) } else { none }
-  })
-}
-
 // "2-3", "2 to 3" and "2 or 3" are read as their middle.
 fn join_ranges(tokens: [Token]) -> List<Token> {
   var joined = List<Token>()
   for token in tokens {
     (size, is_dashed) = (joined.size, joined.last()?.as_word() == "-")
-    push_or_join(edit joined, token, ["-", "to", "or"], (low, high) => {
+    low_at = linked_number(joined, range_links)
+    push_or_join(edit joined, token, low_at, (low, high) => {
       if is_dashed and could_be_packets(low, high) { none } else { middle(low, high) }
     })
 
@@ -386,20 +424,27 @@ fn middle(low: Int, high: Int) -> Quantity? {
   if low < high and (low + high) % 2 == 0 { Quantity.of((low + high) / 2) } else { none }
 }
 
-// Joins two numbers that have one of the `links` between them, where "" stands for no word at all.
+// The place of a number that's followed by just one of the `links`, where "" stands for no word.
+fn linked_number(tokens: [Token], links: [Str]) -> Int? {
+  match tokens {
+    [.., :number(_)] if links.has("") => tokens.size - 1
+    [.., :number(_), :word(link)] if links.has(link) => tokens.size - 2
+    else => none
+  }
+}
+
+// Joins a number to the one at `first_at` if it can, in place of all that stands between them.
 fn push_or_join(
   edit tokens: List<Token>,
   token: Token,
-  links: [Str],
+  first_at: Int?,
   join: fn(Int, Int) -> Quantity?,
 ) {
-  link = tokens.last()?.as_word() else ""
-  first_at = tokens.size - if link == "" { 1 } else { 2 }
   if token is :number(second)
-      and links.has(link)
-      and tokens.get(first_at) is some(:number(first))
+      and first_at is some(at)
+      and tokens[at] is :number(first)
       and join(first, second) is some(both) {
-    tokens.truncate(first_at)
+    tokens.truncate(at)
     tokens.push(:number(both))
   } else {
     tokens.push(token)
