@@ -131,6 +131,13 @@ const restating_words = word_list("""
   skin weighed weighing weight when without yields
   """)
 
+// An amount can begin after one of these words or marks. After any other, a bare number may be
+// something else, as in "gas 4".
+const leads = word_list("( [ , ; : = / + & ~ about and approx approximately around of or plus with")
+
+// These say how many, but aren't read as numbers.
+const unread_numbers = word_list("another couple thirty forty fifty sixty hundred")
+
 // A heading ends in one of these.
 const section_words = word_list("""
   batter bread cake crumble directions dry extras filling finish frosting garnish glaze icing
@@ -149,6 +156,11 @@ pub fn is_about_the_oven(word: Str) -> Bool { oven_words.has(word) }
 pub fn is_for_adding(word: Str) -> Bool { adding_words.has(word) }
 
 pub fn is_for_restating(word: Str) -> Bool { restating_words.has(word) }
+
+// It's given "" for the start of a line.
+pub fn can_lead_to_an_amount(word: Str) -> Bool { word == "" or leads.has(word) }
+
+pub fn is_an_unread_number(word: Str) -> Bool { unread_numbers.has(word) }
 
 pub fn is_setting(word: Str) -> Bool { settings.has(word) or word.starts_with("°") }
 

@@ -1,56 +1,33 @@
-// Finds the amounts in a line's own text, so that others can be written in their place. This only
-// proposes, and `rescaling.stet` reads the line back before it's trusted.
+// Finds the numbers in a flagged line's own text, and judges which of them are amounts.
 import ../reading/containers { is_counting }
 import ../reading/parts { amount_at }
 import ../reading/tokens { counted_tokens_of, singular, unmarked, words_of }
 import ../reading/vocabulary {
-  describes_measure, food_called, is_about_the_oven, is_container, is_setting, is_vague, name_words,
-  size_named, unit_named,
+  can_lead_to_an_amount, food_called, is_about_the_oven, is_an_unread_number, is_container,
+  is_setting, is_vague, name_words, size_named, unit_named,
 }
 import ../rules/units { Amount, Quantity, one }
-import ./numerals { numeral }
+import ./pieces { piece_after, piece_before, pieces_of, words_from }
 
 // A number, as pieces `from..to` of its line. A range is one number, which is its middle.
-type Figure { from: Int, to: Int, amount: Amount }
+pub data Figure { from: Int, to: Int, amount: Amount }
 
 // `in_words` is an amount such as "a pear", which isn't rewritten.
 type Role = amount | in_words | other | doubtful
 
-// Puts what `change` gives in place of each amount, with its unit made plural or singular to suit.
-// A first "a" is an amount if the line `counts_articles`. Returns none unless it's sure of every
-// number, and leaves no amount behind the others.
-pub fn with_amounts(text: Str, counts_articles: Bool, change: fn(Amount) -> i128) -> Text? {
-  is_one_pinch = text.lower_ascii().cut(' ').0 is "pinch" | "dash"
-  full: Text = if is_one_pinch { "1 {text}" } else { text }
-  var choices = List<Text>(), has_scaled = false, has_one_in_words = false
-  for choice in full.split_text(" or ") {
-    var pieces = pieces_of(choice)
-    figures = figures_in(pieces)
-    roles = List.filled_by(
-      figures.size,
-      at => role_of(pieces, figures[at], at == 0, counts_articles and choices.is_empty()),
-    )
-    has_one_in_words = has_one_in_words
-      or roles.has(:in_words)
-      or (any at in 0..pieces.size { begins_a_loose_amount(pieces, at) })
-    for figure in reverse try amounts_among(figures, roles, words_of(choice)) {
-      has_scaled = true
-      quantity = change(figure.amount)
-      number = try numeral(quantity, prefers_fractions: not figure.amount.is_metric())
-      if pieces.get(figure.to) == " " and figure.to + 1 < pieces.size {
-        pieces[figure.to + 1] = agreeing(pieces[figure.to + 1], quantity > one)
-      }
+// One of a line's choices, with the figures that have to be scaled. If it `has_one_in_words`, it
+// also has an amount that can't be.
+pub data Judged { pieces: List<Text>, amounts: List<Figure>, has_one_in_words: Bool }
 
-      // The ounces of "1 lb 12 oz" may come to over a pound, and still have to be added.
-      is_a_remainder = unit_named(word_before(pieces, figure.from)) is some(:pound | :kilogram)
-      pieces.remove_range(figure.from + 1, figure.to)
-      pieces[figure.from] = if is_a_remainder { "plus {number}" } else { number }
-    }
-
-    choices.push(pieces.join(""))
-  }
-
-  if has_scaled and has_one_in_words { none } else { choices.join(" or ") }
+// A first "a" is an amount if it `counts_articles`. Returns none unless it's sure of every number.
+pub fn Judged.of(choice: Str, counts_articles: Bool) -> Judged? {
+  pieces = pieces_of(choice)
+  figures = figures_in(pieces)
+  roles = List.filled_by(figures.size, at => role_of(pieces, figures[at], at == 0, counts_articles))
+  amounts = try amounts_among(figures, roles, words_of(choice))
+  has_one_in_words =
+    roles.has(:in_words) or (any at in 0..pieces.size { begins_a_loose_amount(pieces, at) })
+  Judged { pieces, amounts, has_one_in_words }
 }
 
 // Whether a size on the line may be that of each can or piece.
@@ -81,23 +58,6 @@ fn amounts_among(figures: [Figure], roles: [Role], words: [Text]) -> List<Figure
   }
 }
 
-// Each run of letters or of digits is a piece, and so is each other character.
-fn pieces_of(text: Str) -> List<Text> {
-  var pieces = List<Text>(), last = ' '
-  for char in text.char_list() {
-    if not (is_letter(last) and is_letter(char)) and not (last.is_digit() and char.is_digit()) {
-      pieces.push("")
-    }
-
-    pieces[pieces.size - 1].push_char(char)
-    last = char
-  }
-
-  pieces
-}
-
-fn is_letter(char: Char) -> Bool { char is 'a'..='z' | 'A'..='Z' }
-
 fn figures_in(pieces: [Text]) -> List<Figure> {
   var figures = List<Figure>(), at = 0
   while at < pieces.size {
@@ -118,7 +78,7 @@ fn figure_at(pieces: [Text], from: Int) -> Figure? {
   for to in reverse from + 1..=min(pieces.size, from + most_pieces) {
     if number_in(pieces[to - 1]) is none { continue }
     quantity = number_in(pieces[from..to].join("")) else continue
-    unit = unit_named(word_after(pieces, to)) else :whole
+    unit = unit_named(piece_after(pieces, to)) else :whole
     return Figure { from, to, amount: Amount { quantity, unit } }
   }
 
@@ -136,7 +96,7 @@ fn number_in(text: Str) -> Quantity? {
 // The numbers of "2% milk", "five spice", "(1 inch cubes)" and "see note 2" are surely no amounts.
 // An amount has to be as sure, since "180C" looks like cups and "9x5" like a count.
 fn role_of(pieces: [Text], figure: Figure, is_first: Bool, counts_articles: Bool) -> Role {
-  (before, after) = (word_before(pieces, figure.from), word_after(pieces, figure.to))
+  (before, after) = (piece_before(pieces, figure.from), piece_after(pieces, figure.to))
   if pieces.get(figure.to) is some("%" | "°" | "\"") or before is "note" | "step" { return :other }
   if is_setting(after) or after is "spice" | "grain" {
     // It may count the buns of "and 2 day-old buns".
@@ -152,7 +112,7 @@ fn role_of(pieces: [Text], figure: Figure, is_first: Bool, counts_articles: Bool
     before == "" and figure.amount.quantity <= 12 * one
   } else {
     figure.amount.unit != :whole
-      or (is_an_opener(before) and is_counting_them(pieces, figure, is_first))
+      or (can_lead_to_an_amount(before) and is_counting_them(pieces, figure, is_first))
   }
 
   if is_sure and not may_size_a_pan(pieces, figure) { :amount } else { :doubtful }
@@ -195,48 +155,11 @@ fn may_size_a_pan(pieces: [Text], figure: Figure) -> Bool {
   words_of(pieces[..figure.to + end].join("")).any(word => is_about_the_oven(word))
 }
 
-// As in "and some honey", or a number that's too large to be read from its word.
+// As in "and some honey" or "thirty cherries".
 fn begins_a_loose_amount(pieces: [Text], at: Int) -> Bool {
   word = singular(pieces[at].lower_ascii())
-  is_an_opener(word_before(pieces, at))
+  can_lead_to_an_amount(piece_before(pieces, at))
     and (unit_named(word) is not none
       or (is_vague(word) and word is not "generous" | "heaped" | "heaping" | "scant")
-      or word is "another" | "couple" | "thirty" | "forty" | "fifty" | "sixty" | "hundred")
-}
-
-fn is_an_opener(word: Str) -> Bool { word == "" or openers.has(word) }
-
-const openers: List<Text> =
-  "( [ , ; : = / + & ~ about and approx approximately around of or plus with".split_text(" ")
-    .map(word => "{word}")
-
-// The words up to the next mark or number, in lower case.
-fn words_from(pieces: [Text], at: Int) -> List<Text> {
-  rest = pieces[at..].filter(piece => not is_a_gap(piece))
-  end = rest.find_where(piece => piece[0] < 128 and not is_letter(Char(piece[0]))) else rest.size
-  rest[..end].map(word => word.lower_ascii())
-}
-
-fn word_before(pieces: [Text], at: Int) -> Text {
-  singular(pieces[..at].last_where(piece => not is_a_gap(piece))?.lower_ascii() else "")
-}
-
-fn word_after(pieces: [Text], at: Int) -> Text {
-  words = pieces[at..].filter(piece => not is_a_gap(piece)).map(it => singular(it.lower_ascii()))
-  if words is ["fl" | "fluid", ..] { return "floz" }
-  words.first_where(word => not describes_measure(word)) else ""
-}
-
-fn is_a_gap(piece: Str) -> Bool { piece is " " | "\t" | "\u{a0}" | "\u{2009}" | "-" | "." }
-
-// Only a unit that's spelled out has a plural.
-fn agreeing(piece: Str, is_plural: Bool) -> Text {
-  single = singular(piece)
-  word = single.lower_ascii()
-  if unit_named(word) is none or word.size < 3 or word is "tsp" | "tbsp" | "tbl" | "pkg" {
-    return piece
-  }
-
-  if not is_plural { return single }
-  if word.ends_with("ch") or word is "box" | "dash" { "{single}es" } else { "{single}s" }
+      or is_an_unread_number(word))
 }

@@ -13,8 +13,9 @@ import ../teaching/lessons { Lessons }
 import ../teaching/lots { Lots, with_articles_counted }
 import ../teaching/taught { Taught }
 import ../teaching/wording { wording }
-import ./figures { speaks_of_each, with_amounts }
+import ./figures { speaks_of_each }
 import ./numerals { is_a_cooks_fraction, numeral }
+import ./rewriting { with_amounts }
 
 // Returns none if there's nothing to change, as with "a drizzle of honey". If its amounts can't be
 // rewritten for sure, it ends in the factor instead.
