@@ -1,20 +1,16 @@
 // Scales a flagged line in its own words, since it has no weight to write in their place.
 import ../reading/endings { Written }
-import ../reading/interpreting { parts_in }
-import ../reading/parts { Parts }
 import ../reading/reader { read_line }
 import ../reading/tokens { counted_tokens_of, words_in }
 import ../rules/lines { Line, Times }
 import ../rules/sizing { Factor }
 import ../rules/units { Amount, one }
 import ../teaching/additions { adds_an_amount }
-import ../teaching/answers { foods_on }
 import ../teaching/lessons { Lessons }
-import ../teaching/lots { Lots, with_articles_counted }
-import ../teaching/taught { Taught }
-import ../teaching/wording { wording }
+import ../teaching/lots { Lots }
 import ./figures { speaks_of_each }
 import ./numerals { is_a_cooks_fraction, numeral }
+import ./proofreading { is_sound }
 import ./rewriting { with_amounts }
 
 // Returns none if there's nothing to change, as with "a drizzle of honey". If its amounts can't be
@@ -26,10 +22,7 @@ pub fn rescaled(line: Line, factor: Factor, lessons: Lessons) -> Text? {
   written = Written(line.text)
   if in_its_words(written, flag.amount is not none, factor, lessons) is some(text) {
     if text == line.text and flag.amount is none { return none }
-    if [lessons, Lessons.of(Taught {})].all(it => is_read_alike(line.text, text, factor, it))
-        and says_it_scaled(line.text, text, factor, lessons) {
-      return text
-    }
+    if is_sound(line.text, text, factor, lessons) { return text }
   }
 
   ending_in(written, factor)
@@ -92,69 +85,4 @@ fn for_a_cook(amount: Amount, factor: Factor) -> i128 {
   }
 
   if is_a_cooks_fraction(exact) { exact } else { factor.rounded(amount.quantity, one / 100, one) }
-}
-
-// It's flagged as it was. A whole multiple has to match in all that folding goes by.
-fn is_read_alike(before: Str, after: Str, factor: Factor, lessons: Lessons) -> Bool {
-  (some(:flagged(flag)), some(:flagged(found))) =
-    (lessons.read_row("- {before}"), lessons.read_row(after)) else return false
-  if (found.problem, found.food) != (flag.problem, flag.food) { return false }
-  if not factor.is_whole() { return true }
-
-  found.name == flag.name
-    and found.amount?.unit.dimension == flag.amount?.unit.dimension
-    and found.amount.map(it => i128(it.size()) * factor.had)
-      == flag.amount.map(it => i128(it.size()) * factor.wanted)
-}
-
-// It has the same words, and whichever choice she may answer with, the amount has been scaled.
-fn says_it_scaled(before: Str, after: Str, factor: Factor, lessons: Lessons) -> Bool {
-  has_pieces = foods_on(before, lessons.own).any(food => food.each is not none)
-  (old_lots, new_lots) = (lots_of(before, has_pieces), lots_of(after, has_pieces))
-  if wording(Written(before)) != wording(Written(after)) or old_lots.size != new_lots.size {
-    return false
-  }
-
-  for at, lot in old_lots {
-    if not is_lot_scaled(lot, new_lots[at], factor) { return false }
-  }
-
-  true
-}
-
-fn lots_of(text: Str, has_pieces: Bool) -> List<Parts> {
-  lots = Lots.of(with_articles_counted(counted_tokens_of(text), has_pieces))
-  List.filled_by(lots.choices.size, at => parts_in(lots.tokens_for(at), none))
-}
-
-fn is_lot_scaled(before: Parts, after: Parts, factor: Factor) -> Bool {
-  if (before.is_garbled, before.is_unpacked, before.amounts.size)
-      != (after.is_garbled, after.is_unpacked, after.amounts.size) {
-    return false
-  }
-
-  // In "2 (4 oz) apples" or "3-8 oz packets", there's no telling whether a size should grow.
-  is_in_doubt =
-    before.is_garbled or (speaks_of_each(before.clauses.flatten()) and not before.is_unpacked)
-  for at, amount in before.amounts {
-    scaled = after.amounts[at]
-    is_right = if at == 0 {
-      is_scaled(amount, scaled, factor) and (amount.is_a_count() or not is_in_doubt)
-    } else if is_in_doubt {
-      scaled == amount
-    } else {
-      is_scaled(amount, scaled, factor) or (scaled == amount and amount.is_a_count())
-    }
-
-    if not is_right { return false }
-  }
-
-  true
-}
-
-// Rounding is allowed a twentieth.
-fn is_scaled(before: Amount, after: Amount, factor: Factor) -> Bool {
-  meant = i128(before.size()) * factor.wanted
-  before.unit.dimension == after.unit.dimension
-    and 20 * (i128(after.size()) * factor.had - meant).abs() <= meant
 }

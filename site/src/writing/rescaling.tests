@@ -1,7 +1,9 @@
 import ../rules/pantry { Staple }
 import ../rules/sizing { Bananas }
+import ../teaching/taught { Taught }
 import ../testing/cooks { Hand, Item, amount_scraps, jumble }
 import ../testing/readback { answering }
+import ./proofreading { lots_of }
 
 fn times(row: Str, wanted: Int, had: Int) -> Text {
   line = read_line(row) else panic("It's a line.")

@@ -1,5 +1,5 @@
-// Writes other amounts into a line's own text. This only proposes, and the line is read back before
-// it's trusted.
+// Writes other amounts into a line's own text. This only proposes, and proofreading.stet reads the
+// line back before it's trusted.
 import ../reading/tokens { singular }
 import ../reading/vocabulary { unit_named }
 import ../rules/units { Amount, one }
