@@ -1,7 +1,35 @@
 import test_tabs { css, open_tab, wait }
-import ./baker { click_each, ingredients, paste, save, type_out }
+import ./baker { click_each, ingredients, paste, ratios_in, save, type_out }
 
 with test_tabs
+
+test "the example in README.md runs as it's shown" {
+  set_time_limit(120s)
+  tab = open_tab("/")
+  paste(tab, """
+    2 cups flour
+    3 ripe bananas
+    1/2 cup sugar
+    1/4 cup honey
+    1/2 cup butter, melted
+    2 eggs
+    """)
+  expect tab.is_visible("250 g white flour") and tab.is_visible("85 g honey")
+  expect ratios_in(tab, "dialog") == "85%, 42%, 162%"
+  click_each(tab, [save, "Less sweet"])
+  expect tab.texts(css(".start .sources"))[0].replace("\u{a0}", " ")
+    == "white sugar 40 · honey 28 · banana 17"
+  expect tab.texts(css(".results h2")) == ["15 recipes are less sweet"]
+  expect tab.texts(css(".result h3")) == ["Breakfast Slice", "Weekday Loaf", "Peanut Butter Loaf"]
+  for at, (ratios, difference) in [
+    ("44%, 42%, 156%", "67 g white sugar, down from 100 g"),
+    ("79%, 42%, 157%", "160 g brown sugar in place of 100 g white sugar"),
+    ("63%, 48%, 138%", "Adds 129 g peanut butter"),
+  ] {
+    card = ".result:nth-child({at + 1})"
+    expect ratios_in(tab, card) == ratios and tab.texts(css("{card} li")).has(difference)
+  }
+}
 
 test "the classic, doubled in other words, is folded in with it" {
   set_time_limit(120s)
