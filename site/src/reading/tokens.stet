@@ -40,7 +40,7 @@ const respellings: List<(Text, Text)> = glyphs.map(((glyph, _)) => (glyph, " {gl
 ]
 
 // Each of these has to end up as one token.
-const phrases: List<(Text, Text)> = [
+const compounds: List<(Text, Text)> = [
   (" and a half ", " and ½ "), ("extra-large", "xl"), ("extra large", "xl"),
   ("fluid ounce", "floz"), ("fl. oz", "floz"), ("fl oz", "floz"),
 ]
@@ -142,7 +142,7 @@ pub fn Token.as_word(self) -> Text? {
 }
 
 fn respell(line: Str) -> Text {
-  plain = replace_each(text_search.fold(replace_each(line, respellings).trim()), phrases)
+  plain = replace_each(text_search.fold(replace_each(line, respellings).trim()), compounds)
 
   // The "a" of "a 1/2 cup" counts nothing.
   if plain.cut(' ') is ("a" | "an", some(rest)) and begins_with_a_fraction(rest) { return rest }

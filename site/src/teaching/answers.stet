@@ -10,7 +10,7 @@ import ./own_names { OwnNames }
 
 pub data Offer { food: Food, reading: Reading }
 
-// The foods that the line names, once each and in order.
+// The foods that the line names, once each and in order. Any factor can stay on its text.
 pub fn foods_on(text: Str, own: OwnNames) -> List<Food> {
   claim every later in 0..result.size {
     every earlier in 0..later { result[earlier] != result[later] }

@@ -107,6 +107,7 @@ fn OwnNames.food_in(self, parts: Parts) -> Food? {
   if parts.shared_end is some(end) and @is_a_name(end) { names += 1 }
   if names > 1 { return none }
 
+  // Half of a name only matches one of hers that has its end too, as "maple or syrup" does.
   var written: List<List<Text>> = [parts.plain_name()]
   if parts.shared_end is none { written.push(parts.written_name()) }
   preferred = parts.preferences.flat_map(
